@@ -1,0 +1,88 @@
+// Everything that people enter about a dinner, and the ways to change it. What anyone owes is
+// worked out from this, in reckoning.stet, and is never stored.
+import json { Json }
+import unicode
+import ./money { Cents, Currency, Rate }
+
+part bill_changes
+
+// These keep the table readable, and stop a link from holding a bill that would stall the page.
+pub const max_diners = 30
+pub const max_dishes = 200
+pub const max_shares = 99
+pub const max_name_length = 60
+
+pub type DinerId = distinct Int
+pub type DishId = distinct Int
+pub type Shares = Int where 0 <= it <= max_shares
+pub type Name = Text where not it.is_blank() and it.char_count() <= max_name_length
+
+pub data Diner {
+  key id: DinerId,
+  name: Name,
+  // What they've handed to the restaurant.
+  paid: Cents = 0,
+  // A guest is treated by everyone who isn't a guest too, apart from those who are excused.
+  is_guest: Bool = false,
+  excused: List<DinerId> = [],
+}
+
+pub data Dish { key id: DishId, name: Name, price: Cents, shares: Map<DinerId, Shares> = Map() }
+
+// The tax or the tip. A percentage is of the dishes' prices, so a tip isn't paid on tax.
+pub type Charge = percent(Rate) | amount(Cents)
+
+pub type Bill {
+  pub title: Name? = none,
+  pub currency: Currency = :dollar,
+  pub tax: Charge = :percent(0),
+  pub tip: Charge = :percent(0),
+  pub readonly diners: List<Diner> = [],
+  pub readonly dishes: List<Dish> = [],
+  next_id: Int = 1,
+} where diners.size <= max_diners and dishes.size <= max_dishes
+  // No id is used twice, so a share or a payment can't land on the wrong person.
+  claim every at, diner in @diners {
+    Int(diner.id) < @next_id and every earlier in 0..at { @diners[earlier].id != diner.id }
+  }
+  claim every at, dish in @dishes {
+    Int(dish.id) < @next_id and every earlier in 0..at { @dishes[earlier].id != dish.id }
+  }
+
+pub Bill is Json
+
+pub type Refusal = table_is_full | receipt_is_full | name_is_taken(Text)
+
+pub fn Bill.new() -> Bill { Bill {} }
+
+pub fn read_name(typed: Str) -> Name? { Name.of(unicode.trim(typed)) }
+
+pub fn Charge.on(self, subtotal: Int) -> Int {
+  match self {
+    :percent(rate) => money.percent_of(subtotal, rate)
+    :amount(cents) => cents
+  }
+}
+
+pub fn Bill.subtotal(self) -> Int { @dishes.sum(dish => dish.price) }
+pub fn Bill.tax_amount(self) -> Int { @tax.on(@subtotal()) }
+pub fn Bill.tip_amount(self) -> Int { @tip.on(@subtotal()) }
+pub fn Bill.total(self) -> Int { @subtotal() + @tax_amount() + @tip_amount() }
+pub fn Bill.paid(self) -> Int { @diners.sum(diner => diner.paid) }
+
+pub fn Bill.diner(self, id: DinerId) -> read Diner? { @diners.first_where(diner => diner.id == id) }
+pub fn Bill.dish(self, id: DishId) -> read Dish? { @dishes.first_where(dish => dish.id == id) }
+
+pub fn Dish.shares_of(self, diner: DinerId) -> Shares { @shares.get(diner) else 0 }
+
+pub fn Bill.sharers_of(self, dish: Dish) -> List<Diner> {
+  @diners.filter(diner => dish.shares_of(diner.id) > 0)
+}
+
+pub fn Diner.treats(self, guest: Diner) -> Bool {
+  guest.is_guest and not @is_guest and not guest.excused.has(@id)
+}
+
+pub fn Bill.hosts_of(self, guest: Diner) -> List<Diner> {
+  @diners.filter(diner => diner.treats(guest))
+}

@@ -1,0 +1,58 @@
+test "the tax and the tip are both figured on the dishes alone" {
+  var bill = Bill()
+  bill.add_dish("Soup", 1250)
+  bill.add_dish("Steak", 3000)
+  bill.tax = :percent(8875)
+  bill.tip = :percent(20_000)
+  expect (bill.subtotal(), bill.tax_amount(), bill.tip_amount()) == (4250, 377, 850)
+  bill.tip = :amount(500)
+  expect bill.total() == 5127
+}
+
+test "two diners can't have the same name, however it's capitalized" {
+  var bill = Bill()
+  zoe = bill.add_diner("Zoë")
+  ben = bill.add_diner("Ben")
+  expect bill.add_diner("ZOË") fails :name_is_taken("Zoë")
+  expect bill.rename_diner(ben, "zoë") fails :name_is_taken("Zoë")
+  bill.rename_diner(zoe, "ZOË")
+  expect bill.diners.map(diner => diner.name) == ["ZOË", "Ben"]
+}
+
+test "passing a dish around leaves alone the shares that people have" {
+  var bill = Bill()
+  (ana, ben) = (bill.add_diner("Ana"), bill.add_diner("Ben"))
+  pie = bill.add_dish("Pie", 900)
+  bill.serve(pie, ana, count: 2)
+  for _ in 0..2 { bill.pass_around(pie, [ana, ben]) }
+  expect (bill.dishes[0].shares_of(ana), bill.dishes[0].shares_of(ben)) == (2, 1)
+}
+
+test "a diner who leaves takes their shares, and can't be served again" {
+  var bill = Bill()
+  ana = bill.add_diner("Ana")
+  pie = bill.add_dish("Pie", 900)
+  bill.serve(pie, ana)
+  bill.remove_diner(ana)
+  bill.serve(pie, ana)
+  expect bill.dishes[0].shares.is_empty()
+}
+
+test "the table and the receipt each have a limit" {
+  var bill = Bill()
+  for n in 0..30 { bill.add_diner("Diner {n}") }
+  for n in 0..200 { bill.add_dish("Dish {n}", 100) }
+  expect bill.add_diner("One more") fails :table_is_full
+  expect bill.add_dish("One more", 100) fails :receipt_is_full
+}
+
+test "a saved bill reads back, unless two diners have one id" {
+  var bill = Bill()
+  bill.add_diner("Ana")
+  ben = bill.add_diner("Ben")
+  pie = bill.add_dish("Pie", 900)
+  bill.serve(pie, ben)
+  saved = json.encode(bill)
+  expect json.try_decode<Bill>(saved) == bill
+  expect json.try_decode<Bill>(saved.replace(`"id":2`, `"id":1`)) is none
+}

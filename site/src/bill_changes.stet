@@ -1,0 +1,79 @@
+// The changes that can be made to a bill. Another tab may have removed the diner or the dish that a
+// change names, and then the change does nothing.
+part of bill
+
+pub fn Bill.add_diner(edit self, name: Name) -> ignorable DinerId {
+  if @diners.size >= max_diners { fail Refusal.table_is_full }
+  id = DinerId(@next_id)
+  @check_name(id, name)
+  @next_id += 1
+  @diners.push(Diner { id, name })
+  id
+}
+
+pub fn Bill.rename_diner(edit self, id: DinerId, name: Name) {
+  @check_name(id, name)
+  @diners[@seat_of(id) else return].name = name
+}
+
+// Their shares go with them, so a dish that only they had is unclaimed again.
+pub fn Bill.remove_diner(edit self, id: DinerId) {
+  @diners.remove(@seat_of(id) else return)
+  for edit diner in @diners { diner.excused.retain(other => other != id) }
+  for edit dish in @dishes { dish.shares.swap_remove(id) }
+}
+
+pub fn Bill.set_paid(edit self, id: DinerId, paid: Cents) {
+  @diners[@seat_of(id) else return].paid = paid
+}
+
+pub fn Bill.set_treat(edit self, id: DinerId, is_guest: Bool, excused: [DinerId] = []) {
+  edit diner = @diners[@seat_of(id) else return]
+  diner.is_guest = is_guest
+  diner.excused = if is_guest { excused.list() } else { [] }
+}
+
+pub fn Bill.add_dish(edit self, name: Name, price: Cents) -> ignorable DishId {
+  if @dishes.size >= max_dishes { fail Refusal.receipt_is_full }
+  id = DishId(@next_id)
+  @next_id += 1
+  @dishes.push(Dish { id, name, price })
+  id
+}
+
+pub fn Bill.correct_dish(edit self, id: DishId, name: Name, price: Cents) {
+  edit dish = @dishes[@line_of(id) else return]
+  dish.name = name
+  dish.price = price
+}
+
+pub fn Bill.remove_dish(edit self, id: DishId) { @dishes.remove(@line_of(id) else return) }
+
+// Gives a diner more shares of a dish, or takes some back if `count` is negative.
+pub fn Bill.serve(edit self, id: DishId, diner: DinerId, count: Int = 1) {
+  if @seat_of(diner) is none { return }
+  edit dish = @dishes[@line_of(id) else return]
+  shares = (dish.shares_of(diner) + count).clamp(0, max_shares)
+  if shares == 0 { dish.shares.swap_remove(diner) } else { dish.shares[diner] = shares }
+}
+
+// Gives a share to each of these diners who has none yet, so doing it twice changes nothing.
+pub fn Bill.pass_around(edit self, id: DishId, diners: [DinerId]) {
+  for diner in diners {
+    if @dish(id)?.shares_of(diner) == 0 { @serve(id, diner) }
+  }
+}
+
+pub fn Bill.unclaim(edit self, id: DishId) { @dishes[@line_of(id) else return].shares.clear() }
+
+fn Bill.seat_of(self, id: DinerId) -> Int? { @diners.find_where(diner => diner.id == id) }
+fn Bill.line_of(self, id: DishId) -> Int? { @dishes.find_where(dish => dish.id == id) }
+
+// A slip says whom to repay by name, so two diners can't be given the same one.
+fn Bill.check_name(self, id: DinerId, name: Name) {
+  for other in @diners {
+    if other.id != id and unicode.name_key(other.name) == unicode.name_key(name) {
+      fail Refusal.name_is_taken(other.name)
+    }
+  }
+}
