@@ -1,0 +1,96 @@
+// Works out what each diner owes, and states the rules that the answer keeps. A seat is a position
+// in the bill's diners, and a line is a position in its dishes.
+import ./bill { Bill, Diner, Dish }
+import ./sharing { Cost, divide_all, is_fair }
+
+part reckoning_rounds
+
+// What someone had: their part of each line of the receipt, and the tax and the tip on that.
+pub data Portion { dishes: List<Int>, tax: Int, tip: Int }
+
+pub fn Portion.total(self) -> Int { @dishes.sum() + @tax + @tip }
+
+pub data Reckoning {
+  portions: List<Portion>,
+  unclaimed: Portion,
+  // `bears[payer][eater]` is how much of the eater's portion falls to the payer.
+  bears: List<List<Int>>,
+}
+
+// The total on a diner's slip.
+pub fn Reckoning.share(self, seat: Size) -> Int { @bears[seat].sum() }
+
+pub fn reckon(bill: Bill) -> Reckoning {
+  claim result.portions.size == bill.diners.size and result.bears.size == bill.diners.size
+
+  // The slips and the unclaimed dishes add up to the bill exactly.
+  claim result.bears.sum(row => row.sum()) + exact_total(result.unclaimed) == bill.total()
+
+  // Nobody pays toward a dish that they didn't share, unless they're treating someone who did.
+  claim every payer, row in result.bears {
+    every eater, portion in result.portions {
+      every line, dish in bill.dishes {
+        if row[eater] != 0 and portion.dishes[line] != 0 {
+          dish.shares_of(bill.diners[eater].id) > 0
+            and (payer == eater or bill.diners[payer].treats(bill.diners[eater]))
+        }
+      }
+    }
+  }
+
+  claim every seat, portion in result.portions {
+    follows_shares(portion.dishes, bill.diners[seat], bill) and follows_order(portion, bill)
+  }
+
+  claim is_whats_left(result.unclaimed.dishes, bill)
+  claim every seat, row in result.bears { follows_treats(row, seat, result.portions, bill) }
+
+  var portions = add_charges(bill, divide_dishes(bill))
+  unclaimed = portions.remove(bill.diners.size)
+  Reckoning { bears: spread_treats(bill, portions), portions, unclaimed }
+}
+
+// A diner's part of each dish is in proportion to their shares of it.
+pub spec fn follows_shares(parts: [Int], diner: Diner, bill: Bill) -> Bool {
+  parts.size == bill.dishes.size and every line, dish in bill.dishes {
+    if dish.shares_of(diner.id) == 0 {
+      parts[line] == 0
+    } else {
+      all_shares = bill.diners.sum(other => Int(dish.shares_of(other.id)))
+      is_fair(parts[line], dish.price, dish.shares_of(diner.id), all_shares)
+    }
+  }
+}
+
+// What's unclaimed is the whole of each dish that nobody has a share of, and no part of any other.
+pub spec fn is_whats_left(parts: [Int], bill: Bill) -> Bool {
+  parts.size == bill.dishes.size and every line, dish in bill.dishes {
+    parts[line]
+      == if bill.diners.any(diner => dish.shares_of(diner.id) > 0) { 0 } else { dish.price }
+  }
+}
+
+// A diner's tax and tip are in proportion to what their dishes cost.
+pub spec fn follows_order(portion: Portion, bill: Bill) -> Bool {
+  if bill.subtotal() == 0 { return portion.tax == 0 and portion.tip == 0 }
+  is_fair(portion.tax, bill.tax_amount(), portion.dishes.sum(), bill.subtotal())
+    and is_fair(portion.tip, bill.tip_amount(), portion.dishes.sum(), bill.subtotal())
+}
+
+// Hosts bear equal parts of their guest's portion. Someone with no hosts bears all of their own.
+pub spec fn follows_treats(row: [Int], seat: Int, portions: [Portion], bill: Bill) -> Bool {
+  require 0 <= seat < bill.diners.size and portions.size == bill.diners.size
+
+  row.size == bill.diners.size and every at, eater in bill.diners {
+    hosts = bill.diners.count(diner => diner.treats(eater))
+    if bill.diners[seat].treats(eater) {
+      is_fair(row[at], exact_total(portions[at]), 1, hosts)
+    } else {
+      row[at] == if at == seat and hosts == 0 { exact_total(portions[at]) } else { 0 }
+    }
+  }
+}
+
+pub spec fn exact_total(portion: Portion) -> Int {
+  portion.dishes.sum() + portion.tax + portion.tip
+}

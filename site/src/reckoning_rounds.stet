@@ -1,0 +1,120 @@
+// A bill is divided in three rounds: each dish by its shares, the tax and the tip by what people
+// ordered, and each guest's portion among their hosts. In the first two there's a spare seat after
+// the diners', which takes whatever nobody has claimed.
+part of reckoning
+
+fn divide_dishes(bill: Bill) -> List<List<Int>> {
+  claim result.size == bill.diners.size + 1
+  claim every row in result { row.sum() >= 0 }
+  claim result.sum(row => row.sum()) == bill.subtotal()
+  claim every seat, diner in bill.diners { follows_shares(result[seat], diner, bill) }
+  claim is_whats_left(result[bill.diners.size], bill)
+
+  var costs = List<Cost>()
+  for line, dish in bill.dishes {
+    invariant costs.size == line
+    invariant costs.sum(cost => cost.amount) == bill.dishes[..line].sum(done => done.price)
+    invariant every at, cost in costs { is_dish_cost(cost, bill.dishes[at], bill.diners) }
+
+    costs.push(dish_cost(dish, bill.diners))
+  }
+
+  divide_all(costs, bill.diners.size + 1)
+}
+
+spec fn is_dish_cost(cost: Cost, dish: Dish, diners: [Diner]) -> Bool {
+  all_shares = diners.sum(diner => Int(dish.shares_of(diner.id)))
+  spare = if diners.any(diner => dish.shares_of(diner.id) > 0) { 0 } else { 1 }
+  cost.amount == dish.price
+    and cost.weights.size == diners.size + 1
+    and cost.weights[diners.size] == spare
+    and cost.weights.sum() == (if spare == 0 { all_shares } else { 1 })
+    and every seat, diner in diners { cost.weights[seat] == dish.shares_of(diner.id) }
+}
+
+fn dish_cost(dish: Dish, diners: [Diner]) -> Cost {
+  claim is_dish_cost(result, dish, diners)
+
+  var weights = diners.map(diner => Int(dish.shares_of(diner.id)))
+  weights.push(if weights.sum() == 0 { 1 } else { 0 })
+  Cost { amount: dish.price, weights }
+}
+
+fn add_charges(bill: Bill, orders: [List<Int>]) -> List<Portion> {
+  proved require orders.size == bill.diners.size + 1
+  proved require every row in orders { row.sum() >= 0 }
+  proved require orders.sum(row => row.sum()) == bill.subtotal()
+  claim result.size == orders.size
+  claim result.sum(exact_total) == bill.total()
+  claim every seat, portion in result { portion.dishes == orders[seat] }
+  claim every seat in 0..bill.diners.size { follows_order(result[seat], bill) }
+
+  var weights = orders.map(row => row.sum())
+
+  // With nothing ordered, a tax or a tip that was typed as an amount is nobody's.
+  if weights.sum() == 0 { weights[bill.diners.size] = 1 }
+  prove weights.sum() == max(bill.subtotal(), 1)
+  costs = [Cost { amount: bill.tax_amount(), weights }, Cost { amount: bill.tip_amount(), weights }]
+  charges = divide_all(costs, orders.size)
+
+  var portions = List<Portion>()
+  for seat, dishes in orders {
+    invariant portions.size == seat
+    invariant portions.sum(exact_total)
+      == orders[..seat].sum(row => row.sum()) + charges[..seat].sum(row => row.sum())
+    invariant every at, portion in portions {
+      portion.dishes == orders[at] and (at == bill.diners.size or follows_order(portion, bill))
+    }
+
+    portion = Portion { dishes, tax: charges[seat][0], tip: charges[seat][1] }
+    prove sharing.is_fair_part(portion.tax, seat, costs[0])
+    prove sharing.is_fair_part(portion.tip, seat, costs[1])
+    prove if seat < bill.diners.size { costs[0].weights[seat] == dishes.sum() }
+    prove if seat < bill.diners.size { follows_order(portion, bill) }
+    portions.push(portion)
+  }
+
+  portions
+}
+
+fn spread_treats(bill: Bill, portions: [Portion]) -> List<List<Int>> {
+  proved require portions.size == bill.diners.size
+  claim result.size == bill.diners.size
+  claim result.sum(row => row.sum()) == portions.sum(exact_total)
+  claim every seat, row in result { follows_treats(row, seat, portions, bill) }
+
+  var costs = List<Cost>()
+  for seat, portion in portions {
+    invariant costs.size == seat
+    invariant costs.sum(cost => cost.amount) == portions[..seat].sum(exact_total)
+    invariant every at, cost in costs {
+      cost.amount == exact_total(portions[at]) and are_bearers(cost.weights, bill.diners, at)
+    }
+
+    costs.push(Cost { amount: portion.total(), weights: bearers(bill.diners, seat) })
+  }
+
+  divide_all(costs, bill.diners.size)
+}
+
+spec fn are_bearers(weights: [Int], diners: [Diner], seat: Int) -> Bool {
+  eater = diners.get(seat) else return false
+  hosts = diners.count(diner => diner.treats(eater))
+  weights.size == diners.size and weights.sum() == max(hosts, 1) and every at, diner in diners {
+    if diner.treats(eater) {
+      weights[at] == 1 and hosts > 0
+    } else {
+      weights[at] == if at == seat and hosts == 0 { 1 } else { 0 }
+    }
+  }
+}
+
+// Has a 1 for each diner who bears the portion at this seat, and a 0 for the others.
+fn bearers(diners: [Diner], seat: Size) -> List<Int> {
+  proved require seat < diners.size
+  claim are_bearers(result, diners, seat)
+
+  var weights = diners.map(diner => if diner.treats(diners[seat]) { 1 } else { 0 })
+  if weights.sum() == 0 { weights[seat] = 1 }
+  weights
+}
