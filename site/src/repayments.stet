@@ -1,0 +1,57 @@
+// Says who should pay whom. The diners' payments needn't match their shares in total, since a dish
+// may be unclaimed, or the restaurant may have had too little or too much. So the unclaimed dishes
+// and the restaurant are parties too, and the repayments come out right for every bill.
+import ./bill { Bill, Diner }
+import ./reckoning { Reckoning, exact_total, reckon }
+import ./settling { Transfer, net_paid, settle }
+
+pub type Party = diner(Diner) | unclaimed | restaurant
+
+// The diners are numbered by their seats, and the other two parties come after them.
+pub fn party(bill: Bill, number: Size) -> Party {
+  if bill.diners.get(number) is some(diner) { return :diner(diner) }
+  if number == bill.diners.size { :unclaimed } else { :restaurant }
+}
+
+pub data Outcome { reckoning: Reckoning, repayments: List<Transfer> }
+
+pub fn work_out(bill: Bill) -> Outcome {
+  claim result.reckoning == reckon(bill)
+
+  // After the repayments, everyone has paid exactly their own share.
+  claim every seat, diner in bill.diners {
+    diner.paid + net_paid(result.repayments, seat) == result.reckoning.bears[seat].sum()
+  }
+
+  // And the restaurant has had exactly the bill.
+  claim bill.paid() - net_paid(result.repayments, bill.diners.size + 1) == bill.total()
+
+  reckoning = reckon(bill)
+  Outcome { repayments: settle(balances(bill, reckoning)), reckoning }
+}
+
+fn balances(bill: Bill, reckoning: Reckoning) -> List<Int> {
+  proved require reckoning.bears.size == bill.diners.size
+  proved require reckoning.bears.sum(row => row.sum()) + exact_total(reckoning.unclaimed)
+    == bill.total()
+  claim result.size == bill.diners.size + 2 and result.sum() == 0
+  claim every seat, diner in bill.diners {
+    result[seat] == diner.paid - reckoning.bears[seat].sum()
+  }
+
+  claim result[bill.diners.size + 1] == bill.total() - bill.paid()
+
+  var owed = List<Int>()
+  for seat, diner in bill.diners {
+    invariant owed.size == seat
+    invariant every at in 0..seat { owed[at] == bill.diners[at].paid - reckoning.bears[at].sum() }
+    invariant owed.sum()
+      == bill.diners[..seat].sum(done => done.paid) - reckoning.bears[..seat].sum(row => row.sum())
+
+    owed.push(diner.paid - reckoning.share(seat))
+  }
+
+  owed.push(-reckoning.unclaimed.total())
+  owed.push(bill.total() - bill.paid())
+  owed
+}

@@ -1,0 +1,69 @@
+// Finds a short list of transfers that evens out some balances. A party is a position in the list
+// of balances, and one whose balance is positive is owed money.
+
+pub data Transfer { from: Size, to: Size, amount: Int }
+
+// What a party hands over in these transfers, less what it receives.
+pub spec fn net_paid(transfers: [Transfer], party: Int) -> Int {
+  transfers.sum(transfer => if transfer.from == party { transfer.amount } else { 0 })
+    - transfers.sum(transfer => if transfer.to == party { transfer.amount } else { 0 })
+}
+
+pub fn settle(balances: [Int]) -> List<Transfer> {
+  proved require balances.sum() == 0
+  claim every party, balance in balances { balance + net_paid(result, party) == 0 }
+
+  // Money goes straight from those who owe it to those who are owed, with nobody in between.
+  claim every transfer in result { is_direct(transfer, balances) }
+
+  // There are fewer transfers than parties who aren't even.
+  claim result.is_empty() or result.size < balances.count(balance => balance != 0)
+  claim terminates
+
+  var left = balances.list(), transfers = List<Transfer>()
+  loop {
+    invariant left.size == balances.size and left.sum() == 0
+    invariant every party, balance in balances {
+      left[party] == balance + net_paid(transfers, party)
+    }
+
+    invariant every party, balance in balances { min(balance, 0) <= left[party] <= max(balance, 0) }
+    invariant every transfer in transfers { is_direct(transfer, balances) }
+    invariant transfers.is_empty()
+      or transfers.size + max(left.count(balance => balance != 0), 1)
+        <= balances.count(balance => balance != 0)
+    decreases left.count(balance => balance != 0)
+
+    (from, to) = next_pair(left) else return transfers
+    amount = min(-left[from], left[to])
+    left[from] += amount
+    left[to] -= amount
+    transfers.push(Transfer { from, to, amount })
+  }
+}
+
+pub spec fn is_direct(transfer: Transfer, balances: [Int]) -> Bool {
+  transfer.amount > 0
+    and transfer.from < balances.size
+    and balances[transfer.from] < 0
+    and transfer.to < balances.size
+    and balances[transfer.to] > 0
+}
+
+// A debt and a credit that match go first, since one transfer clears them both. Otherwise the
+// largest debt goes toward the largest credit.
+fn next_pair(balances: [Int]) -> (Size, Size)? {
+  proved require balances.sum() == 0
+  claim if result is some((from, to)) { is_direct(Transfer { from, to, amount: 1 }, balances) }
+  claim if result is none {
+    every balance in balances { balance == 0 }
+  }
+
+  for from, balance in balances {
+    if balance < 0 and balances.find(-balance) is some(to) { return (from, to) }
+  }
+
+  from = try balances.find_min_by(balance => balance)
+  to = try balances.find_max_by(balance => balance)
+  if balances[from] < 0 and balances[to] > 0 { (from, to) } else { none }
+}
