@@ -30,6 +30,12 @@ pub fn percent_of(amount: Int, rate: Rate) -> Int {
   (amount * rate + hundred_percent / 2) / hundred_percent
 }
 
+// The percentage that's nearest to `part` out of `whole`.
+pub fn rate_of(part: Cents, whole: Int) -> Rate {
+  if whole <= 0 { return 0 }
+  min((part * hundred_percent + whole / 2) / whole, hundred_percent)
+}
+
 // Writes an amount to be read, as in "$1,234.50".
 pub fn Currency.show(self, cents: Int) -> Text {
   sign = if cents < 0 { "−" } else { "" }

@@ -38,3 +38,5 @@ test "half a cent rounds up, and less rounds down" {
   expect percent_of(105, 10_000) == 11
   expect percent_of(104, 10_000) == 10
 }
+
+expect (rate_of(200, 300), rate_of(500, 100), rate_of(500, 0)) == (66_667, 100_000, 0)

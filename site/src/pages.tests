@@ -1,0 +1,19 @@
+// Helpers for the page tests.
+import json
+import test_tabs { BrowserTab, css, open_tab }
+import ./bill { Bill }
+
+pub fn open_with(bill: Bill) -> BrowserTab {
+  tab = open_tab("/")
+  tab.store(:local, "bill", json.encode(bill))
+  tab
+}
+
+// Types in a field, and presses Enter.
+pub fn enter(tab: BrowserTab, field: Str, text: Str) {
+  tab.type(field, text)
+  tab.press_in(field, "enter")
+}
+
+// The subtotal, the tax, the tip and the total.
+pub fn totals(tab: BrowserTab) -> List<Text> { tab.texts(css(".totals .sum")) }

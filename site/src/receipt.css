@@ -1,0 +1,28 @@
+.receipt { padding: 1rem 1rem 1.75rem }
+
+.title {
+  width: 100%;
+  height: auto;
+  padding: 0.25rem;
+  border-color: transparent;
+  background: none;
+  box-shadow: none;
+  font: italic 600 1.5rem var(--font-heading);
+  text-align: center;
+  text-overflow: ellipsis;
+}
+.title:hover { border-color: var(--border) }
+
+.dishes {
+  margin: 0.5rem 0;
+  padding: 0.5rem 0 0;
+  border-top: var(--tear-line);
+  list-style: none;
+  outline: none;
+}
+.hint { margin: 1rem 0 1.5rem; color: var(--muted-foreground); text-align: center }
+
+.dish { display: flex; align-items: center }
+.dish .name { flex: 1; font-weight: 500; overflow-wrap: anywhere }
+.dish .price { font-family: var(--font-figures) }
+.dish > .ghost { color: var(--muted-foreground) }

@@ -1,0 +1,65 @@
+// The foot of the receipt, where the tax and the tip are entered.
+import ./bill { Charge }
+import ./dinner { show }
+import ./money { Cents }
+import ./number_fields { AmountField, RateField }
+
+pub view Totals() {
+  <dl class="totals">
+    <div><dt>"Subtotal"</dt><dd class="sum">{show(dinner.bill.subtotal())}</dd></div>
+    <ChargeLine
+      label="Tax"
+      charge={dinner.bill.tax}
+      on.enter={dinner.change(bill => bill.tax = value)}
+    />
+    <ChargeLine
+      label="Tip"
+      charge={dinner.bill.tip}
+      on.enter={dinner.change(bill => bill.tip = value)}
+    />
+    <div class="total"><dt>"Total"</dt><dd class="sum">{show(dinner.bill.total())}</dd></div>
+  </dl>
+}
+
+// Switching between a percentage and an amount keeps the charge as near as it can to what it was.
+view ChargeLine(label: Str, charge: Charge, on.enter: Charge) {
+  live subtotal = dinner.bill.subtotal()
+  live amount = charge.on(@subtotal)
+
+  <div>
+    <dt>{label}</dt>
+    <dd class="entry">
+      match charge {
+        :percent(rate) => <RateField
+          aria-label="{label} percentage"
+          rate={rate}
+          on.enter={on.enter(:percent(value))}
+        />
+        :amount(cents) => <AmountField
+          aria-label="{label} amount"
+          cents={cents}
+          on.enter={on.enter(:amount(value))}
+        />
+      }
+      <span class="segmented">
+        <button
+          aria-label="{label} as a percentage"
+          aria-pressed={charge is :percent(_)}
+          on.click={
+            if charge is :amount(cents) { on.enter(:percent(money.rate_of(cents, @subtotal))) }
+          }
+        >
+          "%"
+        </button>
+        <button
+          aria-label="{label} as an amount"
+          aria-pressed={charge is :amount(_)}
+          on.click={on.enter(:amount(min(@amount, money.max_cents)))}
+        >
+          {dinner.bill.currency.symbol}
+        </button>
+      </span>
+    </dd>
+    <dd class="sum">{show(@amount)}</dd>
+  </div>
+}
