@@ -23,3 +23,11 @@ html, body { background: var(--room) }
 input.number { font-family: var(--font-figures); text-align: end }
 
 dialog footer .remove { margin-inline-end: auto }
+
+/* An element in a diner's color sets --hue, and gets these shades of it. */
+.colored {
+  --mark: oklch(0.64 0.14 var(--hue));
+  --tint: light-dark(oklch(0.9 0.07 var(--hue)), oklch(0.38 0.08 var(--hue)));
+  --ink: light-dark(oklch(0.36 0.1 var(--hue)), oklch(0.92 0.06 var(--hue)));
+}
+.diner-badge { background: var(--tint); color: var(--ink) }

@@ -1,4 +1,5 @@
 import widgets/toasts
+import ./dining_table { DiningTable }
 import ./receipt { Receipt }
 
 view Page() {
@@ -7,6 +8,7 @@ view Page() {
     <main>
       <div class="workspace">
         <Receipt/>
+        <DiningTable/>
       </div>
     </main>
     <toasts.ToastList/>

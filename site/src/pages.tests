@@ -17,3 +17,6 @@ pub fn enter(tab: BrowserTab, field: Str, text: Str) {
 
 // The subtotal, the tax, the tip and the total.
 pub fn totals(tab: BrowserTab) -> List<Text> { tab.texts(css(".totals .sum")) }
+
+// What each place card says that its diner owes.
+pub fn shares(tab: BrowserTab) -> List<Text> { tab.texts(css(".seat .owes")) }

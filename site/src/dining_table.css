@@ -1,0 +1,52 @@
+.dining { display: grid; grid-template-columns: minmax(0, 1fr); gap: 1rem }
+
+.tabletop {
+  --plate: 7.5rem;
+  display: grid;
+  align-content: center;
+  gap: 1.25rem;
+  min-height: 20rem;
+  padding: 1.25rem 0;
+  border-radius: 3rem;
+  background:
+    repeating-linear-gradient(#0000 0 5.5rem, #0000001f 5.5rem calc(5.5rem + 2px)),
+    repeating-linear-gradient(0.4deg, #ffffff08 0 3px, #0000 3px 11px, #00000008 11px 13px, #0000 13px 23px),
+    radial-gradient(light-dark(#b98150, #6b472b), light-dark(#96603a, #452c1a));
+  box-shadow: inset 0 0 0 0.25rem #0000001f, 0 0.75rem 1.5rem -0.5rem #2a120080;
+}
+.crowded { --plate: 5rem }
+
+.seats {
+  display: flex;
+  flex-wrap: wrap;
+  justify-content: space-evenly;
+  gap: 1rem 0.25rem;
+  margin: 0;
+  padding: 0 1rem;
+  list-style: none;
+  outline: none;
+}
+.far { --seat-direction: column-reverse }
+
+/* A gingham cloth runs down the middle. */
+.runner {
+  --check: light-dark(#b83a3a47, #b83a3a40);
+  display: flex;
+  flex-wrap: wrap;
+  align-items: center;
+  justify-content: center;
+  gap: 0.625rem;
+  min-height: 5.5rem;
+  padding: 0.75rem 1rem;
+  background:
+    repeating-linear-gradient(var(--check) 0 0.5rem, #0000 0.5rem 1rem),
+    repeating-linear-gradient(90deg, var(--check) 0 0.5rem, #0000 0.5rem 1rem),
+    light-dark(#fdf6ea, #6f6054);
+  box-shadow: 0 0.125rem 0.25rem #2a120040;
+}
+.runner p { margin: 0; padding: 0.5rem 1rem; border-radius: 2rem; background: var(--paper) }
+
+.add-diners { display: grid; grid-template-columns: minmax(0, 20rem) auto; justify-content: center; gap: 0.375rem }
+.add-diners input { width: 100% }
+.add-diners button { background: var(--paper); box-shadow: inset 0 0 0 1px var(--input) }
+.add-diners small { grid-column: 1 / -1 }

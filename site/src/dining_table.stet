@@ -1,0 +1,46 @@
+// The table, seen from above, with the diners along its two sides.
+import icons { Icon }
+import ./bill { max_name_length, read_name }
+import ./dinner
+import ./seat { Seat }
+
+pub view DiningTable() {
+  live diners = dinner.bill.diners
+  live far_side = @diners.size.ceil_div(2)
+
+  <section class="dining" aria-label="Table">
+    <div class="tabletop" class.crowded={@diners.size > 10}>
+      <ul class="seats far" tabindex="-1">
+        for seat, diner in @diners if seat < @far_side { <Seat seat={seat} diner={diner}/> }
+      </ul>
+      <div class="runner">
+        if @diners.is_empty() { <p>"Who came to dinner? Add their names below."</p> }
+      </div>
+      <ul class="seats" tabindex="-1">
+        for seat, diner in @diners if seat >= @far_side { <Seat seat={seat} diner={diner}/> }
+      </ul>
+    </div>
+    <AddDiners/>
+  </section>
+}
+
+view AddDiners() {
+  var typed = ""
+  var problem = ""
+
+  fn add() {
+    entries = @typed.split(',').list().filter(entry => not entry.is_blank())
+    names = entries.filter_map(read_name)
+    if names.size < entries.size {
+      @problem = "Put commas between the names, and keep each to {max_name_length} characters."
+    } else if dinner.change(bill => for name in names { bill.add_diner(name) }) {
+      @typed = ""
+    }
+  }
+
+  <form class="add-diners" autocomplete="off" on.submit={add()} on.input={@problem = ""}>
+    <input aria-label="New diners" placeholder="Add diners: Ida, Jo, Kai" value={edit @typed}/>
+    <button><Icon name={icons.user_plus}/>"Seat them"</button>
+    if not @problem.is_empty() { <small class="danger" role="alert">{@problem}</small> }
+  </form>
+}

@@ -1,0 +1,61 @@
+.seat {
+  position: relative;
+  display: flex;
+  flex-direction: var(--seat-direction, column);
+  align-items: center;
+  gap: 0.75rem;
+  width: calc(var(--plate) + 1.25rem);
+}
+
+.plate {
+  position: relative;
+  display: grid;
+  place-items: center;
+  width: var(--plate);
+  height: var(--plate);
+  padding: 0;
+  border-radius: 50%;
+  background: radial-gradient(closest-side,
+    #fff 0 62%, #e9e3d8 72%, #fffdf8 73% 87%, var(--mark) 88% 94%, #fffdf8 95%);
+  box-shadow: 0 0.25rem 0.625rem #2a120066;
+  color: #3d342c;
+  transition: scale 0.15s, box-shadow 0.15s;
+}
+.plate > * { position: absolute; line-height: 1 }
+
+/* A lone dish sits in the middle. With more, the ring widens and they shrink. */
+.morsel {
+  --angle: calc(1turn * var(--place) / var(--count) - 45deg);
+  --reach: calc(var(--plate) * min(var(--count) - 1, 0.12 + var(--count) * 0.021));
+  font-size: calc(var(--plate) * (0.17 + 0.26 / var(--count)));
+  transform: rotate(var(--angle)) translateY(calc(-1 * var(--reach))) rotate(calc(-1 * var(--angle)));
+}
+.more { font-size: 0.6875rem; font-weight: 700 }
+
+.place-card {
+  display: grid;
+  justify-items: center;
+  gap: 0;
+  width: 90%;
+  padding: 0.25rem 0.375rem;
+  border-top: 0.25rem solid var(--mark);
+  border-radius: 0.25rem;
+  background: var(--paper);
+  box-shadow: 0 0.125rem 0.375rem #2a120059;
+}
+.name {
+  max-width: 100%;
+  overflow: hidden;
+  font: 700 1.0625rem var(--font-heading);
+  text-overflow: ellipsis;
+  white-space: nowrap;
+}
+.owes { font-family: var(--font-figures) }
+
+@media (prefers-reduced-motion: no-preference) {
+  .morsel { animation: land 0.3s ease-out; transition: transform 0.3s, font-size 0.3s }
+}
+
+@keyframes land {
+  from { opacity: 0; scale: 2 }
+}
