@@ -8,6 +8,10 @@
   --font-figures: ui-monospace, "SF Mono", Menlo, Consolas, "Liberation Mono", monospace;
   --room: light-dark(#f4ecdf, #191513);
   --paper: light-dark(#fffdf8, #282320);
+  --wood: light-dark(#b98150, #6b472b);
+  --wood-edge: light-dark(#96603a, #452c1a);
+  --linen: light-dark(#fdf6ea, #6f6054);
+  --glow: #ffd75e;
   --tear-line: 1px dashed var(--input);
 }
 
@@ -31,3 +35,5 @@ dialog footer .remove { margin-inline-end: auto }
   --ink: light-dark(oklch(0.36 0.1 var(--hue)), oklch(0.92 0.06 var(--hue)));
 }
 .diner-badge { background: var(--tint); color: var(--ink) }
+
+body:has(.dragging) { cursor: grabbing; user-select: none }

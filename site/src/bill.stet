@@ -79,6 +79,16 @@ pub fn Bill.sharers_of(self, dish: Dish) -> List<Diner> {
   @diners.filter(diner => dish.shares_of(diner.id) > 0)
 }
 
+pub fn Bill.unclaimed_dishes(self) -> List<Dish> {
+  @dishes.filter(dish => @sharers_of(dish).is_empty())
+}
+
+// How much of a dish is a diner's, as in "2/5". It's none if the dish has only one share.
+pub fn Bill.fraction_of(self, dish: Dish, diner: DinerId) -> Text? {
+  all_shares = @diners.sum(other => Int(dish.shares_of(other.id)))
+  if all_shares == 1 { none } else { "{dish.shares_of(diner)}/{all_shares}" }
+}
+
 pub fn Diner.treats(self, guest: Diner) -> Bool {
   guest.is_guest and not @is_guest and not guest.excused.has(@id)
 }

@@ -64,6 +64,13 @@ pub fn Bill.pass_around(edit self, id: DishId, diners: [DinerId]) {
   }
 }
 
+pub fn Bill.move_shares(edit self, id: DishId, from: DinerId, to: DinerId) {
+  if @seat_of(to) is none or from == to { return }
+  count = @dish(id)?.shares_of(from) else return
+  @serve(id, from, count: -count)
+  @serve(id, to, count: count)
+}
+
 pub fn Bill.unclaim(edit self, id: DishId) { @dishes[@line_of(id) else return].shares.clear() }
 
 fn Bill.seat_of(self, id: DinerId) -> Int? { @diners.find_where(diner => diner.id == id) }

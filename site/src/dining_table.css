@@ -1,4 +1,5 @@
-.dining { display: grid; grid-template-columns: minmax(0, 1fr); gap: 1rem }
+/* The table stays in reach while a long receipt is scrolled. */
+.dining { position: sticky; top: 1rem; display: grid; grid-template-columns: minmax(0, 1fr); gap: 1rem }
 
 .tabletop {
   --plate: 7.5rem;
@@ -11,7 +12,7 @@
   background:
     repeating-linear-gradient(#0000 0 5.5rem, #0000001f 5.5rem calc(5.5rem + 2px)),
     repeating-linear-gradient(0.4deg, #ffffff08 0 3px, #0000 3px 11px, #00000008 11px 13px, #0000 13px 23px),
-    radial-gradient(light-dark(#b98150, #6b472b), light-dark(#96603a, #452c1a));
+    radial-gradient(var(--wood), var(--wood-edge));
   box-shadow: inset 0 0 0 0.25rem #0000001f, 0 0.75rem 1.5rem -0.5rem #2a120080;
 }
 .crowded { --plate: 5rem }
@@ -30,7 +31,7 @@
 
 /* A gingham cloth runs down the middle. */
 .runner {
-  --check: light-dark(#b83a3a47, #b83a3a40);
+  --check: #b83a3a47;
   display: flex;
   flex-wrap: wrap;
   align-items: center;
@@ -41,10 +42,21 @@
   background:
     repeating-linear-gradient(var(--check) 0 0.5rem, #0000 0.5rem 1rem),
     repeating-linear-gradient(90deg, var(--check) 0 0.5rem, #0000 0.5rem 1rem),
-    light-dark(#fdf6ea, #6f6054);
+    var(--linen);
   box-shadow: 0 0.125rem 0.25rem #2a120040;
 }
 .runner p { margin: 0; padding: 0.5rem 1rem; border-radius: 2rem; background: var(--paper) }
+
+.platter {
+  height: 3rem;
+  padding: 0 1.5rem;
+  border-radius: 2rem;
+  background: var(--paper);
+  box-shadow: 0 0.125rem 0.5rem #2a120066;
+  font: 700 1.0625rem var(--font-heading);
+  transition: scale 0.15s, box-shadow 0.15s;
+}
+.platter.aimed { box-shadow: 0 0 0 0.3rem var(--glow), 0 0.5rem 1.25rem #2a120099; scale: 1.1 }
 
 .add-diners { display: grid; grid-template-columns: minmax(0, 20rem) auto; justify-content: center; gap: 0.375rem }
 .add-diners input { width: 100% }

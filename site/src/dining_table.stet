@@ -1,20 +1,36 @@
 // The table, seen from above, with the diners along its two sides.
 import icons { Icon }
 import ./bill { max_name_length, read_name }
+import ./carrying
 import ./dinner
 import ./seat { Seat }
+import ./serving { Target }
+import ./serving_bar { ServingBar }
 
 pub view DiningTable() {
   live diners = dinner.bill.diners
   live far_side = @diners.size.ceil_div(2)
 
   <section class="dining" aria-label="Table">
+    <ServingBar/>
     <div class="tabletop" class.crowded={@diners.size > 10}>
       <ul class="seats far" tabindex="-1">
         for seat, diner in @diners if seat < @far_side { <Seat seat={seat} diner={diner}/> }
       </ul>
       <div class="runner">
-        if @diners.is_empty() { <p>"Who came to dinner? Add their names below."</p> }
+        if @diners.is_empty() {
+          <p>"Who came to dinner? Add their names below."</p>
+        } else {
+          <button
+            id={Target.everyone.element_id()}
+            class="platter target"
+            class.aimed={carrying.aim == :everyone}
+            aria-label="Serve everyone"
+            on.click={serving.serve(:everyone)}
+          >
+            <Icon name={icons.users}/>"Everyone"
+          </button>
+        }
       </div>
       <ul class="seats" tabindex="-1">
         for seat, diner in @diners if seat >= @far_side { <Seat seat={seat} diner={diner}/> }

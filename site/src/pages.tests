@@ -5,9 +5,12 @@ import ./bill { Bill }
 
 pub fn open_with(bill: Bill) -> BrowserTab {
   tab = open_tab("/")
-  tab.store(:local, "bill", json.encode(bill))
+  save_elsewhere(tab, bill)
   tab
 }
+
+// Saves a bill as another tab would.
+pub fn save_elsewhere(tab: BrowserTab, bill: Bill) { tab.store(:local, "bill", json.encode(bill)) }
 
 // Types in a field, and presses Enter.
 pub fn enter(tab: BrowserTab, field: Str, text: Str) {

@@ -21,8 +21,3 @@
   outline: none;
 }
 .hint { margin: 1rem 0 1.5rem; color: var(--muted-foreground); text-align: center }
-
-.dish { display: flex; align-items: center }
-.dish .name { flex: 1; font-weight: 500; overflow-wrap: anywhere }
-.dish .price { font-family: var(--font-figures) }
-.dish > .ghost { color: var(--muted-foreground) }

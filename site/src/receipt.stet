@@ -1,12 +1,13 @@
 // The paper receipt: its dishes, a line to add one, and the totals.
-import icons { Icon }
-import ./bill { Dish, max_name_length, read_name }
-import ./dinner { show }
-import ./dish_forms { AddDish, DishDialog }
+import ./bill { max_name_length, read_name }
+import ./dinner
+import ./dish_forms { AddDish }
+import ./dish_line { DishLine }
+import ./serving { Target }
 import ./totals { Totals }
 
 pub view Receipt() {
-  <section class="receipt paper" aria-label="Receipt">
+  <section id={Target.receipt.element_id()} class="receipt paper target" aria-label="Receipt">
     <input
       class="title"
       aria-label="Restaurant"
@@ -22,17 +23,4 @@ pub view Receipt() {
     <AddDish/>
     <Totals/>
   </section>
-}
-
-view DishLine(dish: Dish) {
-  var is_editing = false
-
-  <li class="dish">
-    <span class="name">{dish.name}</span>
-    <span class="price">{show(dish.price)}</span>
-    <button class="ghost icon small" aria-label="Edit {dish.name}" on.click={@is_editing = true}>
-      <Icon name={icons.pencil}/>
-    </button>
-    if @is_editing { <DishDialog dish={dish} on.close={@is_editing = false}/> }
-  </li>
 }

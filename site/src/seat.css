@@ -7,6 +7,8 @@
   width: calc(var(--plate) + 1.25rem);
 }
 
+.setting { position: relative }
+
 .plate {
   position: relative;
   display: grid;
@@ -21,6 +23,7 @@
   color: #3d342c;
   transition: scale 0.15s, box-shadow 0.15s;
 }
+.aimed .plate { box-shadow: 0 0 0 0.3rem var(--glow), 0 0.5rem 1.25rem #2a120099; scale: 1.1 }
 .plate > * { position: absolute; line-height: 1 }
 
 /* A lone dish sits in the middle. With more, the ring widens and they shrink. */
@@ -29,8 +32,25 @@
   --reach: calc(var(--plate) * min(var(--count) - 1, 0.12 + var(--count) * 0.021));
   font-size: calc(var(--plate) * (0.17 + 0.26 / var(--count)));
   transform: rotate(var(--angle)) translateY(calc(-1 * var(--reach))) rotate(calc(-1 * var(--angle)));
+  cursor: grab;
+  user-select: none;
 }
 .more { font-size: 0.6875rem; font-weight: 700 }
+
+.stepper {
+  position: absolute;
+  bottom: -0.5rem;
+  left: 50%;
+  display: flex;
+  translate: -50%;
+  border-radius: 2rem;
+  background: var(--tint);
+  box-shadow: 0 0 0 2px var(--mark), 0 0.125rem 0.5rem #2a120080;
+  color: var(--ink);
+}
+.stepper button { display: grid; place-items: center; width: 1.875rem; padding: 0; border-radius: 2rem }
+.stepper span { display: grid; padding: 0.125rem 0; line-height: 1.15; text-align: center }
+.stepper small { color: inherit; font-size: 0.6875rem; line-height: inherit }
 
 .place-card {
   display: grid;

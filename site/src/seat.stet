@@ -1,14 +1,29 @@
 // One diner's place at the table: a plate with what they had, and a card with what they owe.
-import ./bill { Diner }
+import icons { Icon }
+import ./bill { Diner, max_shares }
+import ./carrying { Load }
 import ./diner_badge { hue_of }
 import ./dinner { show }
 import ./food_pictures { picture_of }
+import ./serving { Target }
 
 const max_morsels = 6
 
 pub view Seat(seat: Size, diner: Diner) {
-  <li class="seat colored" style.--hue={hue_of(diner)}>
-    <div class="plate"><Morsels diner={diner}/></div>
+  live target = Target.diner(diner.id)
+
+  <li
+    id={@target.element_id()}
+    class="seat target colored"
+    class.aimed={carrying.aim == @target}
+    style.--hue={hue_of(diner)}
+  >
+    <div class="setting">
+      <button class="plain plate" aria-label="Serve {diner.name}" on.click={serving.serve(@target)}>
+        <Morsels diner={diner}/>
+      </button>
+      if serving.picked_line is some(line) { <Stepper seat={seat} diner={diner} line={line}/> }
+    </div>
     <div class="place-card">
       <strong class="name">{diner.name}</strong>
       <span class="owes">{show(dinner.outcome.reckoning.share(seat))}</span>
@@ -22,9 +37,44 @@ view Morsels(diner: Diner) {
   live count = min(@dishes.size, max_morsels)
 
   for place, dish in @dishes.first_items(@count) {
-    <span class="morsel" title={dish.name} style.--place={place} style.--count={@count}>
+    <span
+      class="morsel"
+      title={dish.name}
+      style.--place={place}
+      style.--count={@count}
+      on.pointerdown={carrying.begin(Load { dish: dish.id, from: diner.id }, event)}
+    >
       {picture_of(dish.name)}
     </span>
   }
   if @dishes.size > @count { <span class="more">"+{@dishes.size - @count}"</span> }
+}
+
+// Shows and changes a diner's part of the dish that's in hand.
+view Stepper(seat: Size, diner: Diner, line: Size) {
+  dish = dinner.bill.dishes[line]
+
+  if dish.shares_of(diner.id) == 0 { return }
+
+  <div class="stepper">
+    <button
+      class="plain"
+      aria-label="Less for {diner.name}"
+      on.click={serving.take_back_share(diner.id)}
+    >
+      <Icon name={icons.minus}/>
+    </button>
+    <span>
+      <b>{dinner.bill.fraction_of(dish, diner.id) else "all"}</b>
+      <small>{show(dinner.outcome.reckoning.portions[seat].dishes[line])}</small>
+    </span>
+    <button
+      class="plain"
+      aria-label="More for {diner.name}"
+      disabled={dish.shares_of(diner.id) == max_shares}
+      on.click={serving.serve(:diner(diner.id))}
+    >
+      <Icon name={icons.plus}/>
+    </button>
+  </div>
 }

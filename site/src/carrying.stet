@@ -1,0 +1,89 @@
+// Dragging a dish, from the receipt or from a plate. The bill only changes at the drop, so there's
+// nothing to put right when a drag is interrupted.
+import browser
+import extra/sortable/dragging
+import ./bill { DinerId, DishId }
+import ./dinner { show }
+import ./food_pictures { picture_of }
+import ./serving { Target }
+
+// `from` is whose plate the dish was lifted off, if it didn't come from the receipt.
+pub data Load { dish: DishId, from: DinerId? = none }
+
+var carried: Load? = none
+
+// Where the dish would land if it were let go now.
+pub var aim: Target? = none
+
+live drag = dragging.drag<Load>(
+  on.lift: lift(value),
+  on.follow: @aim = target_under_pointer(),
+  on.drop: drop(),
+  on.cancel: abandon(),
+)
+
+pub live is_dragging = @carried is not none
+
+pub fn begin(load: Load, event: PointerEvent, on_handle: Bool = false) {
+  @drag.begin(load, event.handle, on_handle: on_handle)
+}
+
+fn lift(load: Load) {
+  @carried = load
+  serving.pick(load.dish)
+  @drag.capture_in(document.body)
+}
+
+fn drop() {
+  load = @carried else return
+  target = target_under_pointer() else return abandon()
+  if target == :receipt and load.from is none { return abandon() }
+  (@carried, @aim) = (none, none)
+  if load.from is some(diner) { serving.move(diner, target) } else { serving.serve(target) }
+}
+
+// Puts the dish down unserved, whether it was tapped or is being dragged.
+pub fn abandon() {
+  @drag.stop()
+  (@carried, @aim) = (none, none)
+  serving.put_down()
+}
+
+fn element_under_pointer() -> Element? {
+  document.element_from_point(@drag.pointer.x, @drag.pointer.y)
+}
+
+fn target_under_pointer() -> Target? {
+  id = (try element_under_pointer()?.closest(".target")).id
+  serving.targets.first_where(target => target.element_id() == id)
+}
+
+// A dish that's held at the edge of the window scrolls it, to reach a plate that's out of sight.
+task scroll_at_edges {
+  run while @is_dragging
+
+  var last_frame = await Window.next_frame()
+  loop {
+    now = await Window.next_frame()
+    if element_under_pointer()?.as<HTMLElement>() is some(element) {
+      @drag.scroll_near_edges(element, now - last_frame)
+    }
+
+    last_frame = now
+    @aim = target_under_pointer()
+  }
+}
+
+pub view CarriedDish() {
+  if @is_dragging and serving.picked is some(dish) {
+    <div
+      class="carried"
+      aria-hidden="true"
+      style.left="{@drag.pointer.x}px"
+      style.top="{@drag.pointer.y}px"
+    >
+      <span class="picture">{picture_of(dish.name)}</span>
+      <span class="tag">"{dish.name} {show(dish.price)}"</span>
+    </div>
+  }
+}

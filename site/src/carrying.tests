@@ -1,0 +1,64 @@
+import test_tabs { BrowserTab, css }
+import ./examples { lunch }
+import ./pages { open_with, shares }
+
+with test_tabs
+
+fn hold_over(tab: BrowserTab, from: Str, to: Str) {
+  tab.point_at(from, 60.0, 15.0)
+  tab.pointer_down()
+  tab.point_at(to, 40.0, 30.0)
+}
+
+test "a dish is dragged onto a plate, and again for a bigger share" {
+  tab = open_with(lunch())
+  tab.drag("Pick up Cake", "Serve Ana")
+  expect shares(tab) == ["$33.80", "$24.70", "$19.50"]
+  tab.drag("Pick up Cake", "Serve Ana")
+  expect shares(tab) == ["$36.40", "$24.70", "$16.90"]
+  expect tab.texts(css(".stepper b")) == ["2/3", "1/3"]
+}
+
+test "a dish is dragged onto everyone" {
+  tab = open_with(lunch())
+  tab.drag("Pick up Cake", "Serve everyone")
+  expect shares(tab) == ["$31.20", "$29.90", "$16.90"]
+}
+
+test "dragging from one plate to another moves all of that diner's shares" {
+  tab = open_with(lunch())
+  tab.drag(css("#diner-1 .morsel"), "Serve Cy")
+  expect shares(tab) == ["$0.00", "$24.70", "$53.30"]
+}
+
+test "a dish that's put back on the same plate stays as it was" {
+  tab = open_with(lunch())
+  tab.drag(css("#diner-1 .morsel"), css("#diner-1 .place-card"))
+  expect shares(tab) == ["$26.00", "$24.70", "$27.30"]
+}
+
+test "dragging from a plate to the receipt leaves the dish to the others who had it" {
+  tab = open_with(lunch())
+  tab.drag(css("#diner-1 .morsel"), "Pick up Wine")
+  expect shares(tab) == ["$0.00", "$50.70", "$27.30"]
+}
+
+test "a drag that's escaped, or let go over nothing, changes nothing" {
+  tab = open_with(lunch())
+  hold_over(tab, "Pick up Cake", "Serve Ana")
+  expect tab.texts(css(".aimed .name")) == ["Ana"] and tab.count(css(".carried")) == 1
+  if each(true, false) { tab.press("escape") } else { tab.point_at(css("h1"), 5.0, 5.0) }
+  tab.pointer_up()
+  expect tab.count(css(".aimed, .carried, .stepper")) == 0
+  expect shares(tab) == ["$26.00", "$24.70", "$27.30"]
+}
+
+test "a dish that another tab removes in the middle of a drag isn't served" {
+  tab = open_with(lunch())
+  hold_over(tab, "Pick up Cake", "Serve Ana")
+  var without_cake = lunch()
+  without_cake.remove_dish(without_cake.dishes[2].id)
+  pages.save_elsewhere(tab, without_cake)
+  tab.pointer_up()
+  expect shares(tab) == ["$26.00", "$24.70", "$11.70"]
+}
