@@ -24,6 +24,15 @@ html, body { background: var(--room) }
   mask: conic-gradient(from -45deg at bottom, #0000, #000 1deg 89deg, #0000 90deg) 50% / 14px 100%;
 }
 
+.chapter { margin-top: 2.5rem }
+.chapter > header { display: flex; flex-wrap: wrap; align-items: center; gap: 0.5rem; margin-bottom: 1rem }
+.chapter h2 { margin: 0 auto 0 0; font-size: 1.625rem }
+
+.panel { padding: 1.25rem; border-radius: 1rem; background: var(--paper) }
+.panel h3 { margin: 0 0 0.75rem; font-size: 1.1875rem }
+
+.status { white-space: normal }
+.figure { font-family: var(--font-figures); white-space: nowrap }
 input.number { font-family: var(--font-figures); text-align: end }
 
 dialog footer .remove { margin-inline-end: auto }

@@ -9,3 +9,5 @@
   align-items: start;
   gap: 2rem;
 }
+
+.settle { display: grid; grid-template-columns: repeat(auto-fit, minmax(min(24rem, 100%), 1fr)); gap: 1.25rem }

@@ -1,7 +1,10 @@
 import widgets/toasts
 import ./carrying { CarriedDish }
 import ./dining_table { DiningTable }
+import ./dinner
+import ./payments { Payments }
 import ./receipt { Receipt }
+import ./repayment_list { RepaymentList }
 
 view Page() {
   <div
@@ -16,6 +19,12 @@ view Page() {
         <Receipt/>
         <DiningTable/>
       </div>
+      if not dinner.bill.diners.is_empty() {
+        <section id="settle-up" class="chapter" aria-labelledby="settle-title">
+          <header><h2 id="settle-title">"Settle up"</h2></header>
+          <div class="settle"><Payments/><RepaymentList/></div>
+        </section>
+      }
     </main>
     <CarriedDish/>
     <toasts.ToastList/>

@@ -51,7 +51,7 @@ pub type Bill {
 
 pub Bill is Json
 
-pub type Refusal = table_is_full | receipt_is_full | name_is_taken(Text)
+pub type Refusal = table_is_full | receipt_is_full | name_is_taken(Text) | amount_is_too_large
 
 pub fn Bill.new() -> Bill { Bill {} }
 
@@ -69,6 +69,9 @@ pub fn Bill.tax_amount(self) -> Int { @tax.on(@subtotal()) }
 pub fn Bill.tip_amount(self) -> Int { @tip.on(@subtotal()) }
 pub fn Bill.total(self) -> Int { @subtotal() + @tax_amount() + @tip_amount() }
 pub fn Bill.paid(self) -> Int { @diners.sum(diner => diner.paid) }
+
+// This is negative if the restaurant has had too much.
+pub fn Bill.unpaid(self) -> Int { @total() - @paid() }
 
 pub fn Bill.diner(self, id: DinerId) -> read Diner? { @diners.first_where(diner => diner.id == id) }
 pub fn Bill.dish(self, id: DishId) -> read Dish? { @dishes.first_where(dish => dish.id == id) }

@@ -27,6 +27,16 @@ pub fn Bill.set_paid(edit self, id: DinerId, paid: Cents) {
   @diners[@seat_of(id) else return].paid = paid
 }
 
+pub fn Bill.pay_rest(edit self, id: DinerId) {
+  so_far = @diner(id)?.paid else return
+  @set_paid(id, Cents.of(so_far + max(@unpaid(), 0)) else fail Refusal.amount_is_too_large)
+}
+
+pub fn Bill.leave_change_as_tip(edit self) {
+  tip = @tip_amount() + max(-@unpaid(), 0)
+  @tip = :amount(Cents.of(tip) else fail Refusal.amount_is_too_large)
+}
+
 pub fn Bill.set_treat(edit self, id: DinerId, is_guest: Bool, excused: [DinerId] = []) {
   edit diner = @diners[@seat_of(id) else return]
   diner.is_guest = is_guest

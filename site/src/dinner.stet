@@ -2,6 +2,7 @@
 import storage
 import widgets/toasts
 import ./bill { Bill, Refusal, max_diners, max_dishes }
+import ./money
 import ./repayments
 import ./sample
 
@@ -29,6 +30,7 @@ fn explain(refusal: Refusal) -> Text {
     :table_is_full => "The table only seats {max_diners}."
     :receipt_is_full => "The receipt only holds {max_dishes} dishes."
     :name_is_taken(name) => "{name} is at the table already. Add an initial to tell them apart."
+    :amount_is_too_large => "An amount can be at most {show(money.max_cents)}."
   }
 }
 

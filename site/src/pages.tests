@@ -23,3 +23,9 @@ pub fn totals(tab: BrowserTab) -> List<Text> { tab.texts(css(".totals .sum")) }
 
 // What each place card says that its diner owes.
 pub fn shares(tab: BrowserTab) -> List<Text> { tab.texts(css(".seat .owes")) }
+
+// The list of repayments, each as in "Ben > Ana $5.00".
+pub fn repayments(tab: BrowserTab) -> List<Text> {
+  cells = tab.texts(css(".repayments .name, .repayments .figure"))
+  cells.chunks(3).list().map(row => "{row[0]} > {row[1]} {row[2]}")
+}

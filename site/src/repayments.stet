@@ -7,6 +7,14 @@ import ./settling { Transfer, net_paid, settle }
 
 pub type Party = diner(Diner) | unclaimed | restaurant
 
+pub fn Party.label(self) -> Text {
+  match self {
+    :diner(diner) => diner.name
+    :unclaimed => "Unclaimed"
+    :restaurant => "Restaurant"
+  }
+}
+
 // The diners are numbered by their seats, and the other two parties come after them.
 pub fn party(bill: Bill, number: Size) -> Party {
   if bill.diners.get(number) is some(diner) { return :diner(diner) }
@@ -14,6 +22,10 @@ pub fn party(bill: Bill, number: Size) -> Party {
 }
 
 pub data Outcome { reckoning: Reckoning, repayments: List<Transfer> }
+
+pub fn Outcome.repayments_by_payer(self) -> List<Transfer> {
+  @repayments.sorted_by(repayment => (repayment.from, repayment.to))
+}
 
 pub fn work_out(bill: Bill) -> Outcome {
   claim result.reckoning == reckon(bill)

@@ -51,5 +51,7 @@ view Progress() {
   </p>
   if @left > 0 {
     <progress aria-label="Dishes claimed" value={@dishes - @left} max={@dishes}></progress>
+  } else if @dishes > 0 {
+    <button class="primary" on.click={Window.scroll_to("settle-up")}>"Settle up"</button>
   }
 }

@@ -1,0 +1,10 @@
+.who { display: flex; align-items: center; gap: 0.5rem; font-weight: 500; overflow-wrap: anywhere; white-space: normal }
+
+.paid { display: flex; align-items: center; justify-content: end; gap: 0.25rem }
+.paid :global(input) { width: 6rem }
+.paid button { color: var(--primary-text) }
+.paid button:disabled { opacity: 0 }
+
+.payments :global(td) { height: auto; padding-block: 0.3125rem }
+
+.shortfall { display: flex; flex-wrap: wrap; gap: 0.25rem 0.75rem; margin: 0.875rem 0 0 }

@@ -1,0 +1,19 @@
+.repayments { display: grid; grid-template-columns: 1fr auto 1fr auto; margin: 0; padding: 0 }
+
+li {
+  display: grid;
+  grid-column: 1 / -1;
+  grid-template-columns: subgrid;
+  align-items: center;
+  gap: 0.75rem;
+  margin: 0;
+  padding: 0.4375rem 0;
+  border-bottom: 1px solid var(--border);
+  font-size: 1rem;
+}
+
+.party { display: flex; align-items: center; gap: 0.5rem; overflow-wrap: anywhere }
+.outsider { background: var(--warning-soft); color: var(--warning) }
+.arrow { display: flex; padding-inline-end: min(1rem, 1vw); color: var(--muted-foreground) }
+.figure { text-align: end }
+.status { margin: 0.875rem 0 0 }
