@@ -5,6 +5,7 @@ import ./dinner
 import ./payments { Payments }
 import ./receipt { Receipt }
 import ./repayment_list { RepaymentList }
+import ./slip_cards { Slips }
 
 view Page() {
   <div
@@ -24,6 +25,7 @@ view Page() {
           <header><h2 id="settle-title">"Settle up"</h2></header>
           <div class="settle"><Payments/><RepaymentList/></div>
         </section>
+        <Slips/>
       }
     </main>
     <CarriedDish/>

@@ -29,3 +29,7 @@ pub fn repayments(tab: BrowserTab) -> List<Text> {
   cells = tab.texts(css(".repayments .name, .repayments .figure"))
   cells.chunks(3).list().map(row => "{row[0]} > {row[1]} {row[2]}")
 }
+
+pub fn slip(tab: BrowserTab, name: Str) -> Text {
+  tab.texts(css(".slip[aria-label='{name}'] p > span")).join(" ")
+}

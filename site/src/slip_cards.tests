@@ -1,0 +1,37 @@
+import test_tabs { css }
+import ./examples { lunch }
+import ./pages { open_with, slip }
+
+with test_tabs
+
+test "each slip lists what its diner had, and whom to repay" {
+  tab = open_with(lunch())
+  expect slip(tab, "Ana")
+    == "Pizza 2/3 $20.00 Tax $2.00 Tip $4.00 Your share $26.00 "
+      + "Already paid $78.00 Get from Ben $24.70 Get from Cy $27.30"
+  expect slip(tab, "Cy")
+    == "Wine 1/2 $9.00 Cake $12.00 Tax $2.10 Tip $4.20 Your share $27.30 Pay Ana $27.30"
+  expect tab.texts(css(".tally")) == ["$78.00 on slips = the $78.00 bill"]
+  expect tab.count(css(".slip")) == 3
+}
+
+test "unclaimed dishes get a slip, which makes up the rest of the bill" {
+  var bill = lunch()
+  bill.unclaim(bill.dishes[1].id)
+  tab = open_with(bill)
+  expect slip(tab, "Unclaimed") == "Wine $18.00 Tax $1.80 Tip $3.60 Nobody's yet $23.40"
+  expect slip(tab, "Ana").ends_with("Get from whoever claims the rest $23.40")
+  expect tab.texts(css(".tally")) == ["$54.60 on slips + $23.40 unclaimed = the $78.00 bill"]
+}
+
+test "a treat shows on the guest's slip and on the hosts'" {
+  var bill = lunch()
+  bill.set_treat(bill.diners[2].id, true)
+  tab = open_with(bill)
+  expect slip(tab, "Ben")
+    == "Pizza 1/3 $10.00 Wine 1/2 $9.00 Tax $1.90 Tip $3.80 "
+      + "Treating Cy $13.65 Your share $38.35 Pay Ana $38.35"
+  expect slip(tab, "Cy")
+    == "Wine 1/2 $9.00 Cake $12.00 Tax $2.10 Tip $4.20 "
+      + "Treated by friends −$27.30 Your share $0.00 Nothing to pay"
+}
