@@ -16,12 +16,16 @@
 }
 
 html, body { background: var(--room) }
+h2, h3 { font-family: var(--font-heading) }
 
 /* The receipt and the slips are torn off a roll. */
-.paper {
-  border-radius: 0.375rem 0.375rem 0 0;
-  background: var(--paper);
-  mask: conic-gradient(from -45deg at bottom, #0000, #000 1deg 89deg, #0000 90deg) 50% / 14px 100%;
+.paper { position: relative; border-radius: 0.375rem 0.375rem 0 0; background: var(--paper) }
+.paper::after {
+  content: "";
+  position: absolute;
+  inset: calc(100% - 0.5px) 0 auto;
+  height: 7px;
+  background: conic-gradient(from -45deg at bottom, var(--paper) 90deg, #0000 0) 0 0 / 14px 7px round;
 }
 
 .chapter { margin-top: 2.5rem }

@@ -6,7 +6,7 @@ import ./money
 import ./repayments
 import ./sample
 
-live saved = storage.slot("bill", sample.dinner)
+live saved = storage.slot("bill", sample.dinner())
 
 pub live bill = @saved.value
 pub live outcome = repayments.work_out(@bill)

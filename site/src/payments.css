@@ -5,6 +5,7 @@
 .paid button { color: var(--primary-text) }
 .paid button:disabled { opacity: 0 }
 
+.payments :global(tr) { --row-background: var(--paper) }
 .payments :global(td) { height: auto; padding-block: 0.3125rem }
 
 .shortfall { display: flex; flex-wrap: wrap; gap: 0.25rem 0.75rem; margin: 0.875rem 0 0 }

@@ -1,7 +1,7 @@
 // What each diner handed to the restaurant, beside what they should end up paying.
 import fields
 import extra/data_table
-import ./bill { Diner }
+import ./bill { Diner, max_diners }
 import ./diner_badge { DinerBadge }
 import ./dinner { show }
 import ./number_fields { AmountField }
@@ -10,6 +10,7 @@ data Row { seat: Size, id: Int, name: Text, share: Int, paid: Int }
 pub Row is fields.Fields
 
 pub view Payments() {
+  var query = data_table.Query { page_size: max_diners }
   live rows = List.filled_by(dinner.bill.diners.size, seat => row_for(seat))
   live columns = [
     data_table.column("name", "Diner"),
@@ -17,7 +18,8 @@ pub view Payments() {
     // Sorting by this would move a row while someone is tabbing out of its field.
     data_table.column("paid", "Paid", sortable: false, numeric: true),
   ]
-  live table = data_table.table(@rows, row => "{row.id}", @columns, is_paged: false)
+  live table =
+    data_table.table(@rows, row => "{row.id}", @columns, @query, on.query: @query = value)
 
   <section class="panel payments" aria-labelledby="payments-title">
     <h3 id="payments-title">"Who paid the restaurant?"</h3>

@@ -1,4 +1,4 @@
-.receipt { padding: 1rem 1rem 1.75rem }
+.receipt { padding: 1rem }
 
 .title {
   width: 100%;

@@ -2,7 +2,9 @@
 import ./bill { Bill, DinerId, Name }
 import ./money { Cents }
 
-pub const dinner: Bill = build() catch _ { panic("the sample dinner is a valid bill") }
+pub fn dinner() -> Bill {
+  build() catch _ { panic("the sample dinner is a valid bill") }
+}
 
 fn build() -> Bill {
   var bill = Bill()
@@ -36,4 +38,4 @@ fn order(edit bill: Bill, name: Name, price: Cents, shares: [DinerId]) {
   for diner in shares { bill.serve(dish, diner) }
 }
 
-expect dinner.paid() == dinner.total()
+expect dinner().unpaid() == 0

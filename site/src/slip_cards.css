@@ -1,16 +1,16 @@
 .tally { margin: 0; color: var(--muted-foreground) }
 
-.slips { display: grid; grid-template-columns: repeat(auto-fill, minmax(15.5rem, 1fr)); gap: 1.25rem }
+.slips { display: grid; grid-template-columns: repeat(auto-fill, minmax(15.5rem, 1fr)); gap: 1.75rem 1.25rem }
 
 .slip {
   display: flex;
   flex-direction: column;
   gap: 0.1875rem;
-  padding: 0.875rem 1rem 1.375rem;
+  padding: 0.875rem 1rem 0.75rem;
   border-top: 0.375rem solid var(--mark);
   overflow-wrap: anywhere;
 }
-.slip.unclaimed { border-color: var(--warning-mark); background: var(--warning-soft) }
+.slip.unclaimed { --mark: var(--warning-mark); --paper: var(--warning-soft) }
 
 .slip header { display: flex; align-items: center; gap: 0.5rem; margin-bottom: 0.5rem }
 .slip h3 { flex: 1; margin: 0; font-size: 1.25rem }
