@@ -37,6 +37,9 @@ pub view DiningTable() {
       </ul>
     </div>
     <AddDiners/>
+    if @diners.size > 1 {
+      <p class="hint">"Someone's birthday? Tap their name to treat them."</p>
+    }
   </section>
 }
 

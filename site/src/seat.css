@@ -52,8 +52,27 @@
 .stepper span { display: grid; padding: 0.125rem 0; line-height: 1.15; text-align: center }
 .stepper small { color: inherit; font-size: 0.6875rem; line-height: inherit }
 
+.ribbon {
+  position: absolute;
+  top: -0.375rem;
+  left: 50%;
+  padding: 0.0625rem 0.5rem;
+  translate: -50%;
+  rotate: -6deg;
+  border-radius: 0.25rem;
+  background: var(--glow);
+  box-shadow: 0 0.125rem 0.25rem #2a120066;
+  color: #4a3200;
+  font-size: 0.75rem;
+  font-weight: 700;
+  white-space: nowrap;
+  pointer-events: none;
+}
+
 .place-card {
+  position: relative;
   display: grid;
+  grid-template-columns: minmax(0, 1fr);
   justify-items: center;
   gap: 0;
   width: 90%;
@@ -63,8 +82,15 @@
   background: var(--paper);
   box-shadow: 0 0.125rem 0.375rem #2a120059;
 }
+.place-card :global(svg) {
+  position: absolute;
+  inset: 0.25rem 0.25rem auto auto;
+  width: 0.75rem;
+  height: 0.75rem;
+  color: var(--muted-foreground);
+}
 .name {
-  max-width: 100%;
+  max-width: calc(100% - 1rem);
   overflow: hidden;
   font: 700 1.0625rem var(--font-heading);
   text-overflow: ellipsis;

@@ -3,6 +3,7 @@ import icons { Icon }
 import ./bill { Diner, max_shares }
 import ./carrying { Load }
 import ./diner_badge { hue_of }
+import ./diner_dialog { DinerDialog }
 import ./dinner { show }
 import ./food_pictures { picture_of }
 import ./serving { Target }
@@ -10,6 +11,7 @@ import ./serving { Target }
 const max_morsels = 6
 
 pub view Seat(seat: Size, diner: Diner) {
+  var is_editing = false
   live target = Target.diner(diner.id)
 
   <li
@@ -22,12 +24,28 @@ pub view Seat(seat: Size, diner: Diner) {
       <button class="plain plate" aria-label="Serve {diner.name}" on.click={serving.serve(@target)}>
         <Morsels diner={diner}/>
       </button>
+      if diner.is_guest {
+        <span class="ribbon">
+          if dinner.bill.hosts_of(diner).is_empty() { "Who's treating?" } else { "🎂 Our treat" }
+        </span>
+      }
       if serving.picked_line is some(line) { <Stepper seat={seat} diner={diner} line={line}/> }
     </div>
-    <div class="place-card">
+    <button
+      class="plain place-card"
+      aria-label="Edit {diner.name}"
+      aria-describedby="owes-{Int(diner.id)}"
+      on.click={@is_editing = true}
+    >
       <strong class="name">{diner.name}</strong>
-      <span class="owes">{show(dinner.outcome.reckoning.share(seat))}</span>
-    </div>
+      <span class="owes" id="owes-{Int(diner.id)}">
+        {show(dinner.outcome.reckoning.share(seat))}
+      </span>
+      <Icon name={icons.pencil}/>
+    </button>
+    if @is_editing {
+      <DinerDialog diner={diner} on.close={@is_editing = false}/>
+    }
   </li>
 }
 

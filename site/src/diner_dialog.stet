@@ -1,0 +1,64 @@
+// Renames or removes a diner, or makes them the guest of the others.
+import widgets/dialog
+import ./bill { Diner, DinerId, max_name_length, read_name }
+import ./diner_picker { DinerPicker }
+import ./dinner
+
+pub view DinerDialog(diner: Diner, on.close) {
+  var typed_name: Text = diner.name
+  var is_guest = diner.is_guest
+  var excused = diner.excused
+
+  fn save() {
+    name = read_name(@typed_name) else return
+    is_saved = dinner.change(bill => {
+      bill.rename_diner(diner.id, name)
+      bill.set_treat(diner.id, @is_guest, excused: @excused)
+    })
+
+    if is_saved { on.close() }
+  }
+
+  <dialog.Dialog aria-label="Edit the diner" on.close={on.close()}>
+    <form autocomplete="off" on.submit={save()}>
+      <h2>{diner.name}</h2>
+      <label>"Name" <input maxlength={max_name_length} value={edit @typed_name}/></label>
+      <label><input type="checkbox" role="switch" checked={edit @is_guest}/>"It's our treat"</label>
+      if @is_guest {
+        <Hosts guest={diner} excused={edit @excused}/>
+      } else {
+        <small class="muted">
+          "For a birthday guest. Their dishes, tax and tip go to the others."
+        </small>
+      }
+      <footer>
+        <button
+          type="button"
+          class="ghost danger remove"
+          on.click={dinner.change(bill => bill.remove_diner(diner.id))}
+        >
+          "Remove"
+        </button>
+        <button type="button" on.click={on.close()}>"Cancel"</button>
+        <button class="primary" disabled={read_name(@typed_name) is none}>"Save"</button>
+      </footer>
+    </form>
+  </dialog.Dialog>
+}
+
+view Hosts(guest: Diner, edit excused: List<DinerId>) {
+  live others = dinner.bill.diners.filter(other => other.id != guest.id and not other.is_guest)
+  live hosts = @others.map(other => other.id).filter(id => not @excused.has(id))
+
+  <DinerPicker
+    label="Who's chipping in?"
+    among={@others}
+    chosen={@hosts}
+    on.change={@excused = (@excused + @hosts).filter(id => not value.has(id))}
+  />
+  if @hosts.is_empty() {
+    <small class="warning">"With nobody chipping in, {guest.name} pays as usual."</small>
+  } else {
+    <small class="muted">"They split {guest.name}'s dishes, tax and tip evenly."</small>
+  }
+}

@@ -1,0 +1,64 @@
+import test_tabs { css }
+import ./examples { lunch }
+import ./pages { enter, open_with, repayments, shares }
+
+with test_tabs
+
+test "a guest is treated by everyone, then by one friend, and then by nobody" {
+  tab = open_with(lunch())
+  tab.click("Edit Cy")
+  tab.click("It's our treat")
+  tab.click("Save")
+  expect shares(tab) == ["$39.65", "$38.35", "$0.00"]
+  expect tab.texts(css(".ribbon")) == ["🎂 Our treat"]
+
+  tab.click("Edit Cy")
+  tab.click("Remove: Ana")
+  tab.click("Save")
+  expect shares(tab) == ["$26.00", "$52.00", "$0.00"]
+  expect repayments(tab) == ["Ben > Ana $52.00"]
+
+  tab.click("Edit Cy")
+  tab.click("Remove: Ben")
+  expect tab.is_visible("With nobody chipping in, Cy pays as usual.")
+  tab.click("Save")
+  expect shares(tab) == ["$26.00", "$24.70", "$27.30"]
+  expect tab.texts(css(".ribbon")) == ["Who's treating?"]
+}
+
+test "someone who's seated later chips in too" {
+  var bill = lunch()
+  bill.set_treat(bill.diners[2].id, true)
+  tab = open_with(bill)
+  enter(tab, "New diners", "Di")
+  expect shares(tab) == ["$35.10", "$33.80", "$0.00", "$9.10"]
+}
+
+test "a dialog that's left half done changes nothing, and starts afresh" {
+  tab = open_with(lunch())
+  tab.click("Edit Cy")
+  tab.click("It's our treat")
+  tab.type("Name", " ")
+  expect tab.is_disabled("Save")
+  tab.press("escape")
+  expect shares(tab) == ["$26.00", "$24.70", "$27.30"]
+  tab.click("Edit Cy")
+  expect tab.value("Name") == "Cy" and not tab.is_checked("It's our treat")
+}
+
+test "a diner is renamed, but not to another's name" {
+  tab = open_with(lunch())
+  tab.click("Edit Ana")
+  enter(tab, "Name", "Ben")
+  expect tab.is_visible("Ben is at the table already. Add an initial to tell them apart.")
+  enter(tab, "Name", "Ben K")
+  expect repayments(tab) == ["Ben > Ben K $24.70", "Cy > Ben K $27.30"]
+}
+
+test "a removed diner's shared dish goes to the other sharer, and their own is unclaimed" {
+  tab = open_with(lunch())
+  tab.click("Edit Cy")
+  tab.click("Remove")
+  expect shares(tab) == ["$26.00", "$36.40"]
+  expect tab.texts(css(".dish.unclaimed .name")) == ["Cake"]
+}
