@@ -9,11 +9,13 @@ part bill_changes
 // These keep the table readable, and stop a link from holding a bill that would stall the page.
 pub const max_diners = 30
 pub const max_dishes = 200
+pub const max_groups = 8
 pub const max_shares = 99
 pub const max_name_length = 60
 
 pub type DinerId = distinct Int
 pub type DishId = distinct Int
+pub type GroupId = distinct Int
 pub type Shares = Int where 0 <= it <= max_shares
 pub type Name = Text where not it.is_blank() and it.char_count() <= max_name_length
 
@@ -29,6 +31,9 @@ pub data Diner {
 
 pub data Dish { key id: DishId, name: Name, price: Cents, shares: Map<DinerId, Shares> = Map() }
 
+// A quick way to serve several diners. A dish records the diners, and not the group.
+pub data Group { key id: GroupId, name: Name, members: List<DinerId> }
+
 // The tax or the tip. A percentage is of the dishes' prices, so a tip isn't paid on tax.
 pub type Charge = percent(Rate) | amount(Cents)
 
@@ -39,8 +44,9 @@ pub type Bill {
   pub tip: Charge = :percent(0),
   pub readonly diners: List<Diner> = [],
   pub readonly dishes: List<Dish> = [],
+  pub readonly groups: List<Group> = [],
   next_id: Int = 1,
-} where diners.size <= max_diners and dishes.size <= max_dishes
+} where diners.size <= max_diners and dishes.size <= max_dishes and groups.size <= max_groups
   // No id is used twice, so a share or a payment can't land on the wrong person.
   claim every at, diner in @diners {
     Int(diner.id) < @next_id and every earlier in 0..at { @diners[earlier].id != diner.id }
@@ -48,10 +54,18 @@ pub type Bill {
   claim every at, dish in @dishes {
     Int(dish.id) < @next_id and every earlier in 0..at { @dishes[earlier].id != dish.id }
   }
+  claim every at, group in @groups {
+    Int(group.id) < @next_id and every earlier in 0..at { @groups[earlier].id != group.id }
+  }
 
 pub Bill is Json
 
-pub type Refusal = table_is_full | receipt_is_full | name_is_taken(Text) | amount_is_too_large
+pub type Refusal =
+  | table_is_full
+  | receipt_is_full
+  | too_many_groups
+  | name_is_taken(Text)
+  | amount_is_too_large
 
 pub fn Bill.new() -> Bill { Bill {} }
 
@@ -75,6 +89,7 @@ pub fn Bill.unpaid(self) -> Int { @total() - @paid() }
 
 pub fn Bill.diner(self, id: DinerId) -> read Diner? { @diners.first_where(diner => diner.id == id) }
 pub fn Bill.dish(self, id: DishId) -> read Dish? { @dishes.first_where(dish => dish.id == id) }
+pub fn Bill.group(self, id: GroupId) -> read Group? { @groups.first_where(group => group.id == id) }
 
 pub fn Dish.shares_of(self, diner: DinerId) -> Shares { @shares.get(diner) else 0 }
 

@@ -21,6 +21,7 @@ pub fn Bill.remove_diner(edit self, id: DinerId) {
   @diners.remove(@seat_of(id) else return)
   for edit diner in @diners { diner.excused.retain(other => other != id) }
   for edit dish in @dishes { dish.shares.swap_remove(id) }
+  for edit group in @groups { group.members.retain(other => other != id) }
 }
 
 pub fn Bill.set_paid(edit self, id: DinerId, paid: Cents) {
@@ -83,6 +84,20 @@ pub fn Bill.move_shares(edit self, id: DishId, from: DinerId, to: DinerId) {
 
 pub fn Bill.unclaim(edit self, id: DishId) { @dishes[@line_of(id) else return].shares.clear() }
 
+pub fn Bill.add_group(edit self, name: Name, members: [DinerId]) {
+  if @groups.size >= max_groups { fail Refusal.too_many_groups }
+  id = GroupId(@next_id)
+  @next_id += 1
+  @groups.push(Group { id, name, members })
+}
+
+pub fn Bill.change_group(edit self, id: GroupId, name: Name, members: [DinerId]) {
+  @groups[@place_of(id) else return] = Group { id, name, members }
+}
+
+pub fn Bill.remove_group(edit self, id: GroupId) { @groups.remove(@place_of(id) else return) }
+
+fn Bill.place_of(self, id: GroupId) -> Int? { @groups.find_where(group => group.id == id) }
 fn Bill.seat_of(self, id: DinerId) -> Int? { @diners.find_where(diner => diner.id == id) }
 fn Bill.line_of(self, id: DishId) -> Int? { @dishes.find_where(dish => dish.id == id) }
 

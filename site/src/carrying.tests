@@ -21,7 +21,7 @@ test "a dish is dragged onto a plate, and again for a bigger share" {
 
 test "a dish is dragged onto everyone" {
   tab = open_with(lunch())
-  tab.drag("Pick up Cake", "Serve everyone")
+  tab.drag("Pick up Cake", "Serve Everyone")
   expect shares(tab) == ["$31.20", "$29.90", "$16.90"]
 }
 

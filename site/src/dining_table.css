@@ -47,17 +47,6 @@
 }
 .runner p { margin: 0; padding: 0.5rem 1rem; border-radius: 2rem; background: var(--paper) }
 
-.platter {
-  height: 3rem;
-  padding: 0 1.5rem;
-  border-radius: 2rem;
-  background: var(--paper);
-  box-shadow: 0 0.125rem 0.5rem #2a120066;
-  font: 700 1.0625rem var(--font-heading);
-  transition: scale 0.15s, box-shadow 0.15s;
-}
-.platter.aimed { box-shadow: 0 0 0 0.3rem var(--glow), 0 0.5rem 1.25rem #2a120099; scale: 1.1 }
-
 .add-diners { display: grid; grid-template-columns: minmax(0, 20rem) auto; justify-content: center; gap: 0.375rem }
 .add-diners input { width: 100% }
 .add-diners button { background: var(--paper); box-shadow: inset 0 0 0 1px var(--input) }

@@ -1,10 +1,9 @@
 // The table, seen from above, with the diners along its two sides.
 import icons { Icon }
 import ./bill { max_name_length, read_name }
-import ./carrying
 import ./dinner
+import ./platters { Platters }
 import ./seat { Seat }
-import ./serving { Target }
 import ./serving_bar { ServingBar }
 
 pub view DiningTable() {
@@ -21,15 +20,7 @@ pub view DiningTable() {
         if @diners.is_empty() {
           <p>"Who came to dinner? Add their names below."</p>
         } else {
-          <button
-            id={Target.everyone.element_id()}
-            class="platter target"
-            class.aimed={carrying.aim == :everyone}
-            aria-label="Serve everyone"
-            on.click={serving.serve(:everyone)}
-          >
-            <Icon name={icons.users}/>"Everyone"
-          </button>
+          <Platters/>
         }
       </div>
       <ul class="seats" tabindex="-1">

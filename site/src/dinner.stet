@@ -1,7 +1,7 @@
 // The bill that's on the page, which is saved in the browser. Every change goes through `change`.
 import storage
 import widgets/toasts
-import ./bill { Bill, Refusal, max_diners, max_dishes }
+import ./bill { Bill, Refusal, max_diners, max_dishes, max_groups }
 import ./money
 import ./repayments
 import ./sample
@@ -29,6 +29,7 @@ fn explain(refusal: Refusal) -> Text {
   match refusal {
     :table_is_full => "The table only seats {max_diners}."
     :receipt_is_full => "The receipt only holds {max_dishes} dishes."
+    :too_many_groups => "There's only room for {max_groups} groups."
     :name_is_taken(name) => "{name} is at the table already. Add an initial to tell them apart."
     :amount_is_too_large => "An amount can be at most {show(money.max_cents)}."
   }

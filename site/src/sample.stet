@@ -27,6 +27,8 @@ fn build() -> Bill {
   order(edit bill, "Two beers", 1600, [])
   order(edit bill, "Tiramisu", 1250, [])
 
+  bill.add_group("Wine drinkers", [ana, cleo, dev, hana])
+  bill.add_group("Beer fans", [ben, gus])
   bill.set_treat(cleo, true)
   bill.set_paid(ana, 20_000)
   bill.set_paid(gus, 17_374)

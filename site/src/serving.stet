@@ -1,20 +1,22 @@
 // The dish that the person has picked up, and the places that it can be served to.
 import widgets/toasts
-import ./bill { Bill, DinerId, DishId, max_shares }
+import ./bill { Bill, DinerId, DishId, GroupId, max_shares }
 import ./dinner
 
-pub type Target = diner(DinerId) | everyone | receipt
+pub type Target = diner(DinerId) | group(GroupId) | everyone | receipt
 
 pub fn Target.element_id(self) -> HtmlName {
   match self {
     :diner(id) => "diner-{Int(id)}"
+    :group(id) => "group-{Int(id)}"
     :everyone => "everyone"
     :receipt => "receipt"
   }
 }
 
-pub live targets: List<Target> =
-  [:everyone, :receipt] + dinner.bill.diners.map(diner => Target.diner(diner.id))
+pub live targets: List<Target> = [:everyone, :receipt]
+  + dinner.bill.diners.map(diner => Target.diner(diner.id))
+  + dinner.bill.groups.map(group => Target.group(group.id))
 
 var picked_id: DishId? = none
 
@@ -48,6 +50,7 @@ pub fn move(from: DinerId, target: Target) {
 fn serve_to(edit bill: Bill, dish: DishId, target: Target) {
   match target {
     :diner(diner) => bill.serve(dish, diner)
+    :group(id) => bill.pass_around(dish, bill.group(id)?.members else [])
     :everyone => bill.pass_around(dish, bill.diners.map(diner => diner.id))
     :receipt => {}
   }

@@ -23,7 +23,7 @@ test "each tap on a plate gives one more share, and minus takes one back" {
 test "serving everyone twice gives nobody a second share" {
   tab = open_with(lunch())
   tab.click("Pick up Wine")
-  for _ in 0..2 { tab.click("Serve everyone") }
+  for _ in 0..2 { tab.click("Serve Everyone") }
   expect tab.texts(css(".stepper b")) == ["1/3", "1/3", "1/3"]
   expect shares(tab) == ["$33.80", "$20.80", "$23.40"]
 }
