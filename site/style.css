@@ -35,6 +35,9 @@ h2, h3 { font-family: var(--font-heading) }
 .panel { padding: 1.25rem; border-radius: 1rem; background: var(--paper) }
 .panel h3 { margin: 0 0 0.75rem; font-size: 1.1875rem }
 
+button.outlined { background: var(--paper); box-shadow: inset 0 0 0 1px var(--input) }
+button.outlined:hover { background: var(--secondary) }
+
 .status { white-space: normal }
 .figure { font-family: var(--font-figures); white-space: nowrap }
 input.number { font-family: var(--font-figures); text-align: end }

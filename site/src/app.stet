@@ -1,4 +1,6 @@
+import widgets/shortcuts
 import widgets/toasts
+import widgets/tooltips
 import ./carrying { CarriedDish }
 import ./dining_table { DiningTable }
 import ./dinner
@@ -6,15 +8,35 @@ import ./payments { Payments }
 import ./receipt { Receipt }
 import ./repayment_list { RepaymentList }
 import ./slip_cards { Slips }
+import ./toolbar { Toolbar }
+
+type Shortcut = undo | redo | put_down
+
+const commands: List<shortcuts.Command<Shortcut>> = [
+  shortcuts.Command { id: :undo, label: "Undo", keys: "mod+z" },
+  shortcuts.Command { id: :redo, label: "Redo", keys: "mod+shift+z" },
+  shortcuts.Command { id: :put_down, label: "Put the dish down", keys: "escape" },
+]
+
+var listener = shortcuts.Listener()
+
+fn press(key: KeyEvent) {
+  shortcut = @listener.press(key, commands) else return
+  match shortcut {
+    :undo => dinner.undo_change()
+    :redo => dinner.redo_change()
+    :put_down => carrying.abandon()
+  }
+}
 
 view Page() {
   <div
     class="page"
-    on.keydown.escape={carrying.abandon()}
+    on.keydown={press(event)}
     class.dragging={carrying.is_dragging}
     on.touchmove={if carrying.is_dragging { event.prevent_default() }}
   >
-    <header class="top"><h1>"Split the Dinner Bill"</h1></header>
+    <Toolbar/>
     <main>
       <div class="workspace">
         <Receipt/>
@@ -30,5 +52,6 @@ view Page() {
     </main>
     <CarriedDish/>
     <toasts.ToastList/>
+    <tooltips.Tooltips/>
   </div>
 }

@@ -69,6 +69,15 @@ pub type Refusal =
 
 pub fn Bill.new() -> Bill { Bill {} }
 
+// An empty bill in the same currency.
+pub fn Bill.start_afresh(self) -> Bill { Bill { currency: @currency } }
+
+// An empty bill for the same friends, of whom none has paid or is being treated.
+pub fn Bill.dine_again(self) -> Bill {
+  diners = @diners.map(diner => Diner { id: diner.id, name: diner.name })
+  Bill { currency: @currency, diners, groups: @groups, next_id: @next_id }
+}
+
 pub fn read_name(typed: Str) -> Name? { Name.of(unicode.trim(typed)) }
 
 pub fn Charge.on(self, subtotal: Int) -> Int {

@@ -19,6 +19,10 @@ pub view DinerDialog(diner: Diner, on.close) {
     if is_saved { on.close() }
   }
 
+  fn remove() {
+    dinner.change_and_tell("Removed {diner.name}.", bill => bill.remove_diner(diner.id))
+  }
+
   <dialog.Dialog aria-label="Edit the diner" on.close={on.close()}>
     <form autocomplete="off" on.submit={save()}>
       <h2>{diner.name}</h2>
@@ -32,13 +36,7 @@ pub view DinerDialog(diner: Diner, on.close) {
         </small>
       }
       <footer>
-        <button
-          type="button"
-          class="ghost danger remove"
-          on.click={dinner.change(bill => bill.remove_diner(diner.id))}
-        >
-          "Remove"
-        </button>
+        <button type="button" class="ghost danger remove" on.click={remove()}>"Remove"</button>
         <button type="button" on.click={on.close()}>"Cancel"</button>
         <button class="primary" disabled={read_name(@typed_name) is none}>"Save"</button>
       </footer>

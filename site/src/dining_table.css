@@ -49,7 +49,6 @@
 
 .add-diners { display: grid; grid-template-columns: minmax(0, 20rem) auto; justify-content: center; gap: 0.375rem }
 .add-diners input { width: 100% }
-.add-diners button { background: var(--paper); box-shadow: inset 0 0 0 1px var(--input) }
 .add-diners small { grid-column: 1 / -1 }
 
 .hint { margin: -0.375rem 0 0; color: var(--muted-foreground); text-align: center }

@@ -50,7 +50,7 @@ view AddDiners() {
 
   <form class="add-diners" autocomplete="off" on.submit={add()} on.input={@problem = ""}>
     <input aria-label="New diners" placeholder="Add diners: Ida, Jo, Kai" value={edit @typed}/>
-    <button><Icon name={icons.user_plus}/>"Seat them"</button>
+    <button class="outlined"><Icon name={icons.user_plus}/>"Seat them"</button>
     if not @problem.is_empty() { <small class="danger" role="alert">{@problem}</small> }
   </form>
 }

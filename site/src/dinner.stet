@@ -1,28 +1,77 @@
 // The bill that's on the page, which is saved in the browser. Every change goes through `change`.
 import storage
+import extra/undo
 import widgets/toasts
 import ./bill { Bill, Refusal, max_diners, max_dishes, max_groups }
 import ./money
 import ./repayments
 import ./sample
 
-live saved = storage.slot("bill", sample.dinner())
+live saved = storage.slot("bill", sample.dinner(), on.outside_change: forget_history())
+var history = undo.History<Bill>.new(max_steps: 200)
 
 pub live bill = @saved.value
 pub live outcome = repayments.work_out(@bill)
+pub live is_unreadable = @saved.is_unreadable
+pub live can_undo = @history.can_undo()
+pub live can_redo = @history.can_redo()
 
 // If the change is refused, this tells the person why, and returns false.
 pub fn change(make_change: fn(edit Bill) fails Refusal) -> ignorable Bool {
-  // Another tab may have saved a change that this one hasn't heard of yet.
-  @saved.read_again()
-  var changed = copy @bill
+  var changed = newest()
   make_change(edit changed) catch refusal {
     toasts.show(explain(refusal), kind: :error)
     return false
   }
 
-  @saved.set(changed)
+  if changed != @bill {
+    @history.record(@bill)
+    save(changed)
+  }
+
   true
+}
+
+// For a change that throws something away. The toast has a button to undo it.
+pub fn change_and_tell(message: Str, make_change: fn(edit Bill)) {
+  before = copy @bill
+  change(make_change)
+  if @bill != before { offer_undo(message) }
+}
+
+action offer_undo(message: Text) {
+  restart if running
+
+  if await toasts.show_with_button(message, "Undo") { undo_change() }
+}
+
+pub fn undo_change() {
+  var earlier = newest()
+  if @history.undo(edit earlier) { save(earlier) }
+}
+
+pub fn redo_change() {
+  var later = newest()
+  if @history.redo(edit later) { save(later) }
+}
+
+// Another tab may have saved a change that this one hasn't heard of yet.
+fn newest() -> Bill {
+  @saved.read_again()
+  @bill
+}
+
+fn save(next: Bill) {
+  @saved.set(next)
+
+  // The toast's button would now undo some other change than the one that it names.
+  offer_undo.stop()
+}
+
+// Going back from another tab's change would erase that tab's work.
+fn forget_history() {
+  @history.clear()
+  offer_undo.stop()
 }
 
 fn explain(refusal: Refusal) -> Text {

@@ -67,6 +67,10 @@ pub view DishDialog(dish: Dish, on.close) {
     on.close()
   }
 
+  fn remove() {
+    dinner.change_and_tell("Removed {dish.name}.", bill => bill.remove_dish(dish.id))
+  }
+
   <dialog.Dialog aria-label="Edit the dish" on.close={on.close()}>
     <form autocomplete="off" on.submit={save()} on.input={@problem = ""}>
       <h2>"Edit the dish"</h2>
@@ -74,13 +78,7 @@ pub view DishDialog(dish: Dish, on.close) {
       <label>"Price" <input inputmode="decimal" value={edit @typed_price}/></label>
       if not @problem.is_empty() { <p class="danger" role="alert">{@problem}</p> }
       <footer>
-        <button
-          type="button"
-          class="ghost danger remove"
-          on.click={dinner.change(bill => bill.remove_dish(dish.id))}
-        >
-          "Remove"
-        </button>
+        <button type="button" class="ghost danger remove" on.click={remove()}>"Remove"</button>
         <button type="button" on.click={on.close()}>"Cancel"</button>
         <button class="primary">"Save"</button>
       </footer>

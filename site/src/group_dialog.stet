@@ -19,6 +19,10 @@ pub view GroupDialog(group: Group?, on.close) {
     if is_saved { on.close() }
   }
 
+  fn remove(existing: Group) {
+    dinner.change_and_tell("Removed {existing.name}.", bill => bill.remove_group(existing.id))
+  }
+
   <dialog.Dialog aria-label={@heading} on.close={on.close()}>
     <form autocomplete="off" on.submit={save()}>
       <h2>{@heading}</h2>
@@ -38,11 +42,7 @@ pub view GroupDialog(group: Group?, on.close) {
       </small>
       <footer>
         if group is some(existing) {
-          <button
-            type="button"
-            class="ghost danger remove"
-            on.click={dinner.change(bill => bill.remove_group(existing.id))}
-          >
+          <button type="button" class="ghost danger remove" on.click={remove(existing)}>
             "Remove"
           </button>
         }

@@ -12,11 +12,11 @@ pub type Cents = Int where 0 <= it <= max_cents
 // A percentage in thousandths of a percent, which is fine enough for a sales tax of 8.875%.
 pub type Rate = Int where 0 <= it <= hundred_percent
 
-pub table Currency | symbol: Str | label: Str {
-  dollar           | "$"         | "Dollars"
-  euro             | "€"         | "Euros"
-  pound            | "£"         | "Pounds"
-  rupee            | "₹"         | "Rupees"
+pub table Currency | symbol: Str {
+  dollar           | "$"
+  euro             | "€"
+  pound            | "£"
+  rupee            | "₹"
 }
 
 pub Currency is Json

@@ -2,13 +2,15 @@
 import ./bill { Bill, DinerId, Name }
 import ./money { Cents }
 
+pub const title: Name = "Trattoria Esempio"
+
 pub fn dinner() -> Bill {
   build() catch _ { panic("the sample dinner is a valid bill") }
 }
 
 fn build() -> Bill {
   var bill = Bill()
-  bill.title = "Trattoria Luna"
+  bill.title = title
   bill.tax = :percent(8875)
   bill.tip = :percent(20_000)
 

@@ -17,3 +17,4 @@ dd { margin: 0 }
 
 .total { margin-top: 0.375rem; padding-top: 0.625rem; border-top: 3px double var(--input) }
 .total > * { font-size: 1.25rem; font-weight: 700 }
+select { width: auto; font-size: 0.875rem; font-weight: 400 }

@@ -1,7 +1,7 @@
 // The foot of the receipt, where the tax and the tip are entered.
 import ./bill { Charge }
 import ./dinner { show }
-import ./money { Cents }
+import ./money { Currency }
 import ./number_fields { AmountField, RateField }
 
 pub view Totals() {
@@ -17,7 +17,9 @@ pub view Totals() {
       charge={dinner.bill.tip}
       on.enter={dinner.change(bill => bill.tip = value)}
     />
-    <div class="total"><dt>"Total"</dt><dd class="sum">{show(dinner.bill.total())}</dd></div>
+    <div class="total">
+      <dt>"Total"</dt><dd><CurrencyChoice/></dd><dd class="sum">{show(dinner.bill.total())}</dd>
+    </div>
   </dl>
 }
 
@@ -62,4 +64,14 @@ view ChargeLine(label: Str, charge: Charge, on.enter: Charge) {
     </dd>
     <dd class="sum">{show(@amount)}</dd>
   </div>
+}
+
+view CurrencyChoice() {
+  <select
+    aria-label="Currency"
+    value={dinner.bill.currency}
+    on.change={dinner.change(bill => bill.currency = value)}
+  >
+    for currency in Currency.all { <option value={currency.name}>{currency.symbol}</option> }
+  </select>
 }
