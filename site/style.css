@@ -53,3 +53,7 @@ dialog footer .remove { margin-inline-end: auto }
 .diner-badge { background: var(--tint); color: var(--ink) }
 
 body:has(.dragging) { cursor: grabbing; user-select: none }
+
+@media print {
+  :root { --room: #fff; --paper: #fff }
+}

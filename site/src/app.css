@@ -8,3 +8,8 @@
 }
 
 .settle { display: grid; grid-template-columns: repeat(auto-fit, minmax(min(24rem, 100%), 1fr)); gap: 1.25rem }
+
+@media print {
+  .page { padding: 0 }
+  .workspace, #settle-up { display: none }
+}

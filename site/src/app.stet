@@ -1,14 +1,18 @@
+import site
 import widgets/shortcuts
 import widgets/toasts
 import widgets/tooltips
 import ./carrying { CarriedDish }
 import ./dining_table { DiningTable }
 import ./dinner
+import ./links { LinkQuestion }
 import ./payments { Payments }
 import ./receipt { Receipt }
 import ./repayment_list { RepaymentList }
 import ./slip_cards { Slips }
 import ./toolbar { Toolbar }
+
+const config = site.Config { base: "./" }
 
 type Shortcut = undo | redo | put_down
 
@@ -51,6 +55,7 @@ view Page() {
       }
     </main>
     <CarriedDish/>
+    <LinkQuestion/>
     <toasts.ToastList/>
     <tooltips.Tooltips/>
   </div>

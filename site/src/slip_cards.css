@@ -29,3 +29,9 @@
   color: var(--ink);
 }
 .pay { font-size: 1.0625rem; font-weight: 700 }
+
+@media print {
+  .slips { grid-template-columns: repeat(3, 1fr); gap: 0.75rem }
+  .slip { border: var(--tear-line); break-inside: avoid }
+  .slip::after, .slip button { display: none }
+}

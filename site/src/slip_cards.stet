@@ -1,7 +1,10 @@
 // Everyone's itemized slip, and one more for what's unclaimed.
+import icons { Icon }
 import ./bill { Diner }
+import ./chat_text
 import ./diner_badge { DinerBadge, hue_of }
 import ./dinner { show }
+import ./send_menu
 import ./slips { Line }
 
 pub view Slips() {
@@ -33,8 +36,26 @@ pub view Slips() {
 view Slip(seat: Size, diner: Diner) {
   live errands = slips.errands(dinner.bill, dinner.outcome, seat)
 
+  fn copy_slip() {
+    send_menu.copy_text(
+      "{diner.name}'s slip",
+      chat_text.for_diner(dinner.bill, dinner.outcome, seat),
+    )
+  }
+
   <article class="slip paper colored" style.--hue={hue_of(diner)} aria-label={diner.name}>
-    <header><DinerBadge diner={diner}/><h3>{diner.name}</h3></header>
+    <header>
+      <DinerBadge diner={diner}/>
+      <h3>{diner.name}</h3>
+      <button
+        class="ghost icon small"
+        aria-label="Copy {diner.name}'s slip"
+        data-tip="Copy as text"
+        on.click={copy_slip()}
+      >
+        <Icon name={icons.clipboard_copy}/>
+      </button>
+    </header>
     <Lines lines={slips.itemize(dinner.bill, dinner.outcome.reckoning, seat)}/>
     <Entry class="sum" label="Your share" amount={dinner.outcome.reckoning.share(seat)}/>
     if diner.paid > 0 {

@@ -5,3 +5,7 @@ h1 { margin: 0; color: var(--primary-text); font-size: 1.75rem }
 p { margin: 0 }
 
 .commands { display: flex; gap: 0.375rem }
+
+@media print {
+  .toolbar { display: none }
+}

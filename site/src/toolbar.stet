@@ -5,6 +5,7 @@ import ./bill { Bill }
 import ./dinner
 import ./sample
 import ./serving
+import ./send_menu { SendMenu }
 
 pub view Toolbar() {
   <header class="toolbar">
@@ -35,6 +36,7 @@ pub view Toolbar() {
       >
         <Icon name={icons.redo_2}/>
       </button>
+      <SendMenu/>
       <NewBillMenu/>
     </div>
   </header>

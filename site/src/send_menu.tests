@@ -1,0 +1,70 @@
+import test_tabs { BrowserTab, css, open_tab }
+import ./examples { lunch }
+import ./pages { enter, open_with, shares }
+
+with test_tabs
+
+fn copy_from_menu(tab: BrowserTab, item: Str) -> Text {
+  tab.click("Send")
+  tab.click(item)
+  tab.copied() else panic("nothing was copied")
+}
+
+fn lunch_link() -> Text {
+  link = copy_from_menu(open_with(lunch()), "Copy a link to this bill")
+  expect link.starts_with("http")
+  "/#{link.cut('#').1 else ""}"
+}
+
+test "the repayments and a slip are copied as text" {
+  tab = open_with(lunch())
+  enter(tab, "Ana paid", "68")
+  enter(tab, "Cy paid", "10")
+  expect copy_from_menu(tab, "Copy who pays whom")
+    == "Dinner: $78.00\nBen → Ana: $24.70\nCy → Ana: $17.30"
+  tab.click("Copy Cy's slip")
+  expect tab.copied() == """
+    Dinner: Cy's slip
+    Wine (1/2): $9.00
+    Cake: $12.00
+    Tax: $2.10
+    Tip: $4.20
+    Your share: $27.30
+    Already paid: $10.00
+    Pay Ana: $17.30
+    """
+}
+
+test "a friend opens the link, and a reload keeps their changes" {
+  friend = open_tab(lunch_link(), browser: "friend")
+  expect shares(friend) == ["$26.00", "$24.70", "$27.30"]
+  enter(friend, "Tip percentage", "10")
+  friend.reload()
+  expect shares(friend) == ["$24.00", "$22.80", "$25.20"] and friend.count(css("dialog")) == 0
+}
+
+test "a link asks before it takes the place of someone's own bill" {
+  link = lunch_link()
+  friend = open_tab("/", browser: "friend")
+  enter(friend, "Restaurant", "Mine")
+  friend.visit(link)
+  friend.click("Cancel")
+  expect friend.value("Restaurant") == "Mine"
+  friend.visit(link)
+  friend.click("Open it")
+  expect shares(friend) == ["$26.00", "$24.70", "$27.30"]
+}
+
+test "a link that was cut short changes nothing" {
+  friend = open_tab(lunch_link().first_bytes(120), browser: "friend")
+  expect friend.is_visible("That link is damaged. Ask for it to be sent again.")
+  expect pages.totals(friend)[3] == "$373.74"
+}
+
+test "a printout has just the slips" {
+  tab = open_with(lunch())
+  expect tab.is_visible(css(".receipt")) and tab.is_visible(css(".payments"))
+  tab.set_printing(true)
+  expect not tab.is_visible(css(".receipt")) and not tab.is_visible(css(".payments"))
+  expect tab.texts(css(".slip h3")) == ["Ana", "Ben", "Cy"]
+}
