@@ -4,6 +4,7 @@ import widgets/dialog
 import ./bill { Dish, max_name_length, read_name }
 import ./dinner
 import ./money
+import ./paste_dialog { PasteDialog }
 
 const needs_name = "Give the dish a name."
 const needs_price = "Give it a price, such as 12.50."
@@ -12,6 +13,7 @@ pub view AddDish() {
   var typed_name = ""
   var typed_price = ""
   var problem = ""
+  var pasted: Text? = none
 
   fn complain(message: Str, field: Str) {
     @problem = message
@@ -26,11 +28,18 @@ pub view AddDish() {
     Window.focus("new-dish")
   }
 
+  fn paste(clipping: TextEvent) {
+    if clipping.text.trim().lines().size < 2 { return }
+    clipping.prevent_default()
+    @pasted = clipping.text
+  }
+
   <form class="add-dish" autocomplete="off" on.submit={add()} on.input={@problem = ""}>
     <input
       id="new-dish"
       aria-label="New dish"
       placeholder="Add a dish"
+      on.paste={paste(event)}
       maxlength={max_name_length}
       value={edit @typed_name}
     />
@@ -45,6 +54,10 @@ pub view AddDish() {
     <button class="icon" aria-label="Add dish"><Icon name={icons.plus}/></button>
     if not @problem.is_empty() { <small class="danger" role="alert">{@problem}</small> }
   </form>
+  <button class="link paste" on.click={@pasted = ""}>"Paste a whole receipt"</button>
+  if @pasted is some(text) {
+    <PasteDialog text={edit text} on.close={@pasted = none}/>
+  }
 }
 
 pub view DishDialog(dish: Dish, on.close) {

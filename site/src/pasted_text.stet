@@ -1,0 +1,72 @@
+// Reads a receipt that was pasted as text, in which each line ends with a price.
+import ./bill { Bill, Name, Refusal, read_name }
+import ./money { Cents, Currency }
+
+pub type Entry = dish(name: Name, price: Cents) | tax(Cents) | tip(Cents) | skipped(line: Text)
+
+pub fn read_entries(text: Str) -> List<Entry> {
+  text.lines().filter(line => not line.is_blank()).map(line => read_entry(line) else :skipped(line))
+}
+
+fn read_entry(line: Str) -> Entry? {
+  var words = line.words().list().filter(word => not is_filler(word)).map(word => Text(word))
+  price = try money.read_cents(try words.pop())
+  name = try read_name(words.join(" "))
+  label = letters_of(name)
+
+  // A discount isn't always printed with a minus, and mustn't be charged as a dish.
+  if ["discount", "coupon", "voucher"].any(word => label.contains(word)) { return none }
+
+  // The whole label has to match, so that a "Tri-tip" is still a dish.
+  match label {
+    "tax" | "salestax" | "statetax" | "citytax" | "gst" | "hst" | "pst" => :tax(price)
+    "tip" | "gratuity" | "service" | "servicecharge" => :tip(price)
+    "subtotal" | "total" | "grandtotal" | "totaldue" | "amountdue" | "balancedue" => none
+    "table" | "guests" | "vat" | "cash" | "change" | "card" | "visa" | "mastercard" => none
+    else => :dish(name, price)
+  }
+}
+
+// Whether a word is a lone currency symbol, a dash or a row of dots.
+fn is_filler(word: Str) -> Bool {
+  Currency.all.any(currency => currency.symbol == word) or word.bytes.all(byte => byte is '.' | '-')
+}
+
+fn letters_of(name: Str) -> Text {
+  name.lower_ascii().bytes.filter(byte => byte is 'a'..='z').utf8_lossy()
+}
+
+// Adds the dishes. If there's any tax or tip among the entries, that replaces the bill's own.
+pub fn add_entries(edit bill: Bill, entries: [Entry]) {
+  var tax: Int? = none, tip: Int? = none
+  for entry in entries {
+    match entry {
+      :dish(name, price) => bill.add_dish(name, price)
+      :tax(cents) => tax = (tax else 0) + cents
+      :tip(cents) => tip = (tip else 0) + cents
+      :skipped(_) => {}
+    }
+  }
+
+  if tax is some(sum) {
+    bill.tax = :amount(Cents.of(sum) else fail Refusal.amount_is_too_large)
+  }
+
+  if tip is some(sum) {
+    bill.tip = :amount(Cents.of(sum) else fail Refusal.amount_is_too_large)
+  }
+}
+
+test "a line is a name and then a price, however it's spaced" {
+  line = each("Pad thai 12.50", " Pad thai\t$12.50 ", "Pad thai ..... 12,50 €", "Pad thai - 12.5")
+  expect read_entry(line) == :dish("Pad thai", 1250)
+}
+
+test "totals, discounts and lines with no name or price aren't dishes" {
+  line = each("SUB-TOTAL: 40", "Deal -5.00", "Coupon - 5.00", "Thank you!", "12.50")
+  expect read_entry(line) is none
+}
+
+expect read_entry("Tax (8.875%) 3.55") == :tax(355)
+expect read_entry("Tri-tip 28") == :dish("Tri-tip", 2800)
+expect read_entry("餃子 8") == :dish("餃子", 800)
