@@ -7,10 +7,14 @@ import ./dinner { show }
 import ./food_pictures { picture_of }
 import ./serving { Target }
 
+// In pixels. A drag that's shorter than this only picks the dish up, as a tap does.
+const least_travel = 16.0
+
 // `from` is whose plate the dish was lifted off, if it didn't come from the receipt.
 pub data Load { dish: DishId, from: DinerId? = none }
 
 var carried: Load? = none
+var pressed_at = (0.0, 0.0)
 
 // Where the dish would land if it were let go now.
 pub var aim: Target? = none
@@ -22,10 +26,16 @@ live drag = dragging.drag<Load>(
   on.cancel: abandon(),
 )
 
+// On a phone the table rises under a resting finger, which mustn't serve whoever lands there.
+live has_traveled =
+  (@drag.pointer.x - @pressed_at.0).abs() + (@drag.pointer.y - @pressed_at.1).abs() > least_travel
+
 pub live is_dragging = @carried is not none
 
 pub fn begin(load: Load, event: PointerEvent, on_handle: Bool = false) {
-  @drag.begin(load, event.handle, on_handle: on_handle)
+  if @drag.begin(load, event.handle, on_handle: on_handle) {
+    @pressed_at = (event.client_x, event.client_y)
+  }
 }
 
 fn lift(load: Load) {
@@ -36,10 +46,13 @@ fn lift(load: Load) {
 
 fn drop() {
   load = @carried else return
-  target = target_under_pointer() else return abandon()
-  if target == :receipt and load.from is none { return abandon() }
   (@carried, @aim) = (none, none)
-  if load.from is some(diner) { serving.move(diner, target) } else { serving.serve(target) }
+  if not @has_traveled { return }
+  match (load.from, target_under_pointer()) {
+    (_, none) | (none, some(:receipt)) => serving.put_down()
+    (none, some(target)) => serving.serve(target)
+    (some(diner), some(target)) => serving.move(diner, target)
+  }
 }
 
 // Puts the dish down unserved, whether it was tapped or is being dragged.
@@ -54,6 +67,7 @@ fn element_under_pointer() -> Element? {
 }
 
 fn target_under_pointer() -> Target? {
+  if not @has_traveled { return none }
   id = (try element_under_pointer()?.closest(".target")).id
   serving.targets.first_where(target => target.element_id() == id)
 }
@@ -65,7 +79,8 @@ task scroll_at_edges {
   var last_frame = await Window.next_frame()
   loop {
     now = await Window.next_frame()
-    if element_under_pointer()?.as<HTMLElement>() is some(element) {
+    is_searching = @has_traveled and (@aim is none or @aim == :receipt)
+    if is_searching and element_under_pointer()?.as<HTMLElement>() is some(element) {
       @drag.scroll_near_edges(element, now - last_frame)
     }
 

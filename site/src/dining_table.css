@@ -2,7 +2,7 @@
 .dining { position: sticky; top: 1rem; display: grid; grid-template-columns: minmax(0, 1fr); gap: 1rem }
 
 .tabletop {
-  --plate: 7.5rem;
+  --plate: clamp(4.75rem, min(15vh, 9vw), 7.5rem);
   display: grid;
   align-content: center;
   gap: 1.25rem;
@@ -15,7 +15,7 @@
     radial-gradient(var(--wood), var(--wood-edge));
   box-shadow: inset 0 0 0 0.25rem #0000001f, 0 0.75rem 1.5rem -0.5rem #2a120080;
 }
-.crowded { --plate: 5rem }
+.crowded { --plate: 4.5rem }
 
 .seats {
   display: flex;
@@ -52,3 +52,23 @@
 .add-diners small { grid-column: 1 / -1 }
 
 .hint { margin: -0.375rem 0 0; color: var(--muted-foreground); text-align: center }
+
+/* A narrow screen has the table below the receipt, so it rises into view when a dish is picked up. */
+@media (width < 56rem) {
+  .dining { position: static; gap: 0.5rem }
+  .tabletop { --plate: clamp(3.25rem, 17vw, 5.5rem); gap: 0.75rem; min-height: 0; padding: 0.625rem 0; border-radius: 1rem }
+  .seats { gap: 0.75rem 0; padding: 0 }
+  .runner { gap: 0.375rem; min-height: 0; padding: 0.375rem }
+  .hint { margin: 0 }
+
+  .serving {
+    position: sticky;
+    inset: auto auto 0;
+    z-index: 5;
+    gap: 0;
+    margin-inline: -0.75rem;
+    box-shadow: 0 -0.5rem 1.5rem #2a120059;
+  }
+  .serving .tabletop { align-content: start; max-height: 55dvh; overflow: hidden auto; border-radius: 0 }
+  .serving .add-diners, .serving .hint, .serving :global(.new-group) { display: none }
+}

@@ -4,13 +4,14 @@ import ./bill { max_name_length, read_name }
 import ./dinner
 import ./platters { Platters }
 import ./seat { Seat }
+import ./serving
 import ./serving_bar { ServingBar }
 
 pub view DiningTable() {
   live diners = dinner.bill.diners
   live far_side = @diners.size.ceil_div(2)
 
-  <section class="dining" aria-label="Table">
+  <section class="dining" class.serving={serving.picked is not none} aria-label="Table">
     <ServingBar/>
     <div class="tabletop" class.crowded={@diners.size > 10}>
       <ul class="seats far" tabindex="-1">

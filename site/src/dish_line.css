@@ -39,3 +39,8 @@
   box-shadow: 0 0 0 1px var(--paper);
   font-size: 0.6875rem;
 }
+
+@media (width < 30rem) {
+  .pick { font-size: 0.875rem }
+  .sharers small { font-size: 0.75rem }
+}

@@ -9,3 +9,9 @@
 .payments :global(td) { height: auto; padding-block: 0.3125rem }
 
 .shortfall { display: flex; flex-wrap: wrap; gap: 0.25rem 0.75rem; margin: 0.875rem 0 0 }
+
+@media (width < 30rem) {
+  .who :global(.diner-badge) { display: none }
+  .paid :global(input) { width: 5.25rem }
+  .payments :global(:is(td, th)) { padding-inline: 0.25rem }
+}

@@ -11,3 +11,10 @@
 .members i { width: 0.5rem; height: 0.5rem; border-radius: 50%; background: var(--mark) }
 
 .new-group { color: var(--muted-foreground) }
+
+@media (width < 56rem) {
+  .serve { gap: 0.125rem; padding: 0.375rem 0.75rem }
+  .serve strong { font-size: 0.875rem }
+  .members i { width: 0.375rem; height: 0.375rem }
+  .platter .ghost { margin: 0 0.125rem 0 -0.625rem }
+}

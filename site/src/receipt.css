@@ -21,3 +21,9 @@
   outline: none;
 }
 .hint { margin: 1rem 0 1.5rem; color: var(--muted-foreground); text-align: center }
+
+/* A wide screen has these directions above the table. */
+.phone-hint { margin: 0; color: var(--muted-foreground); font-size: 0.875rem; text-align: center }
+@media (width >= 56rem) {
+  .phone-hint { display: none }
+}

@@ -16,6 +16,9 @@ pub view Receipt() {
       value={"{dinner.bill.title else ""}"}
       on.change={dinner.change(bill => bill.title = read_name(value))}
     />
+    if not dinner.bill.dishes.is_empty() {
+      <p class="phone-hint">"Tap a dish, or drag its picture, to hand it out."</p>
+    }
     <ul class="dishes" tabindex="-1">
       for dish in dinner.bill.dishes { <DishLine dish={dish}/> }
     </ul>

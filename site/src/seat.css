@@ -47,8 +47,10 @@
   background: var(--tint);
   box-shadow: 0 0 0 2px var(--mark), 0 0.125rem 0.5rem #2a120080;
   color: var(--ink);
+  /* A tap on the figures goes through to the plate. */
+  pointer-events: none;
 }
-.stepper button { display: grid; place-items: center; width: 1.875rem; padding: 0; border-radius: 2rem }
+.stepper button { display: grid; place-items: center; width: 1.875rem; padding: 0; border-radius: 2rem; pointer-events: auto }
 .stepper span { display: grid; padding: 0.125rem 0; line-height: 1.15; text-align: center }
 .stepper small { color: inherit; font-size: 0.6875rem; line-height: inherit }
 
@@ -97,6 +99,17 @@
   white-space: nowrap;
 }
 .owes { font-family: var(--font-figures) }
+
+@media (width < 56rem) {
+  .seat { gap: 0.5rem }
+  .stepper { bottom: -0.375rem; font-size: 0.75rem }
+  .stepper button { width: 1.5rem }
+  .stepper small { font-size: 0.625rem }
+  .place-card { padding: 0 0.125rem; line-height: 1.25 }
+  .place-card :global(svg) { display: none }
+  .name { max-width: 100%; font-size: 0.9375rem }
+  .owes { font-size: 0.75rem }
+}
 
 @media (prefers-reduced-motion: no-preference) {
   .morsel { animation: land 0.3s ease-out; transition: transform 0.3s, font-size 0.3s }

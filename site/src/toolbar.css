@@ -9,3 +9,8 @@ p { margin: 0 }
 @media print {
   .toolbar { display: none }
 }
+
+@media (width < 36rem) {
+  .commands { flex: 1 1 100% }
+  .commands > :nth-child(2) { margin-inline-end: auto }
+}
