@@ -10,7 +10,7 @@
   --paper: light-dark(#fffdf8, #282320);
   --wood: light-dark(#b98150, #6b472b);
   --wood-edge: light-dark(#96603a, #452c1a);
-  --linen: light-dark(#fdf6ea, #6f6054);
+  --linen: light-dark(#fdf6ea, #b5a490);
   --glow: #ffd75e;
   --tear-line: 1px dashed var(--input);
 }

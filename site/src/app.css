@@ -14,7 +14,7 @@
   .workspace, #settle-up { display: none }
 }
 
-@media (width < 56rem) {
+@media screen and (width < 56rem) {
   .page { padding-inline: 0.75rem }
   .workspace { display: flex; flex-direction: column; align-items: stretch; gap: 1.5rem }
 }

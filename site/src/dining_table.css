@@ -59,7 +59,7 @@
   .tabletop { --plate: clamp(3.25rem, 17vw, 5.5rem); gap: 0.75rem; min-height: 0; padding: 0.625rem 0; border-radius: 1rem }
   .seats { gap: 0.75rem 0; padding: 0 }
   .runner { gap: 0.375rem; min-height: 0; padding: 0.375rem }
-  .hint { margin: 0 }
+  .hint { margin: 0; font-size: 0.8125rem }
 
   .serving {
     position: sticky;

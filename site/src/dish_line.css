@@ -28,7 +28,7 @@
   font-size: 1.25rem;
   touch-action: none;
 }
-.name { flex: 1; font-weight: 500; line-height: 1.2; overflow-wrap: anywhere }
+.name { flex: 1; padding-block: 0.25rem; font-weight: 500; line-height: 1.2; overflow-wrap: anywhere }
 .price { min-width: 3.25rem; font-family: var(--font-figures); text-align: end }
 
 .badges { display: flex }

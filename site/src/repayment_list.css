@@ -17,3 +17,7 @@ li {
 .arrow { display: flex; padding-inline-end: min(1rem, 1vw); color: var(--muted-foreground) }
 .figure { text-align: end }
 .status { margin: 0.875rem 0 0 }
+
+@media (width < 30rem) {
+  .party :global(:is(.diner-badge, .outsider)) { display: none }
+}

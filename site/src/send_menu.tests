@@ -64,6 +64,9 @@ test "a link that was cut short changes nothing" {
 test "a printout has just the slips" {
   tab = open_with(lunch())
   expect tab.is_visible(css(".receipt")) and tab.is_visible(css(".payments"))
+
+  // A sheet of paper is as narrow as a tablet.
+  tab.resize(720, 1000)
   tab.set_printing(true)
   expect not tab.is_visible(css(".receipt")) and not tab.is_visible(css(".payments"))
   expect tab.texts(css(".slip h3")) == ["Ana", "Ben", "Cy"]
