@@ -7,13 +7,14 @@ import ./dinner { show }
 import ./food_pictures { picture_of }
 import ./serving { Target }
 
-// In pixels. A drag that's shorter than this only picks the dish up, as a tap does.
+// In pixels. A drag that's shorter than this counts as a tap.
 const least_travel = 16.0
 
 // `from` is whose plate the dish was lifted off, if it didn't come from the receipt.
 pub data Load { dish: DishId, from: DinerId? = none }
 
 var carried: Load? = none
+var picked_before: DishId? = none
 var pressed_at = (0.0, 0.0)
 
 // Where the dish would land if it were let go now.
@@ -40,6 +41,7 @@ pub fn begin(load: Load, event: PointerEvent, on_handle: Bool = false) {
 
 fn lift(load: Load) {
   @carried = load
+  @picked_before = serving.picked?.id
   serving.pick(load.dish)
   @drag.capture_in(document.body)
 }
@@ -47,12 +49,20 @@ fn lift(load: Load) {
 fn drop() {
   load = @carried else return
   (@carried, @aim) = (none, none)
-  if not @has_traveled { return }
+  if not @has_traveled { return finish_as_tap(load) }
   match (load.from, target_under_pointer()) {
     (_, none) | (none, some(:receipt)) => serving.put_down()
     (none, some(target)) => serving.serve(target)
     (some(diner), some(target)) => serving.move(diner, target)
   }
+}
+
+// A slow or shaky tap on a plate lifts the food that it lands on, though it was meant to serve the
+// dish that was already in hand.
+fn finish_as_tap(load: Load) {
+  diner = load.from else return
+  serving.pick(@picked_before else return)
+  serving.serve(:diner(diner))
 }
 
 // Puts the dish down unserved, whether it was tapped or is being dragged.

@@ -62,3 +62,14 @@ test "a dish that another tab removes in the middle of a drag isn't served" {
   tab.pointer_up()
   expect shares(tab) == ["$26.00", "$24.70", "$11.70"]
 }
+
+test "a shaky click on a plate serves the dish in hand, and not the food that it lands on" {
+  tab = open_with(lunch())
+  tab.click("Pick up Cake")
+  tab.point_at("Serve Ana", 50.0, 50.0)
+  tab.pointer_down()
+  tab.point_at("Serve Ana", 60.0, 50.0)
+  expect tab.count(css(".carried")) == 1
+  tab.pointer_up()
+  expect shares(tab) == ["$33.80", "$24.70", "$19.50"] and tab.is_visible("Cake · $12.00")
+}
