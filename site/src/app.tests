@@ -1,5 +1,7 @@
-import test_tabs { BrowserTab, css, open_blank_tab, wait }
-import ./pages { shares }
+import test_tabs { BrowserTab, css, open_blank_tab, open_tab, wait }
+import ./bill { Bill }
+import ./money
+import ./pages { open_with, shares }
 
 with test_tabs
 
@@ -58,4 +60,36 @@ test "a touch that the browser cancels serves nobody" {
   expect tab.texts(css(".aimed .name")) == ["Finn"]
   tab.cancel_touch()
   expect shares(tab) == before and tab.count(css(".carried, .aimed")) == 0
+}
+
+fn add_up(figures: [Text]) -> Int {
+  figures.sum(figure => Int(money.read_cents(figure) else panic("a figure isn't an amount")))
+}
+
+test "after any clicks and typing, the slips on the page add up to the total on the receipt" {
+  set_time_limit(3m)
+  tab = open_tab("/")
+  for _ in 0..6 {
+    tab.run_random_steps(15)
+    tab.reload()
+    if shares(tab).is_empty() { continue }
+    expect add_up(tab.texts(css(".slip .sum .figure"))) == add_up([pages.totals(tab)[3]])
+  }
+}
+
+test "the largest dinner is drawn whole, and can be changed" {
+  set_time_limit(3m)
+  var bill = Bill()
+  for n in 0..30 { bill.add_diner("Diner {n}") }
+  everyone = bill.diners.map(diner => diner.id)
+  for n in 0..200 {
+    dish = bill.add_dish("Dish {n}", 3000)
+    bill.pass_around(dish, everyone)
+  }
+
+  tab = open_with(bill)
+  pages.enter(tab, "Tip percentage", "10")
+  tab.click("Diner 29 paid the rest")
+  expect shares(tab) == List.filled(30, Text("$220.00"))
+  expect pages.repayments(tab) == List.filled_by(29, n => "Diner {n} > Diner 29 $220.00")
 }

@@ -1,4 +1,4 @@
-import test_tabs { BrowserTab, css }
+import test_tabs { BrowserTab, css, wait }
 import ./examples { lunch }
 import ./pages { open_with, shares }
 
@@ -72,4 +72,15 @@ test "a shaky click on a plate serves the dish in hand, and not the food that it
   expect tab.count(css(".carried")) == 1
   tab.pointer_up()
   expect shares(tab) == ["$33.80", "$24.70", "$19.50"] and tab.is_visible("Cake · $12.00")
+}
+
+test "a dish that's held at the window's edge scrolls to the plates that are out of sight" {
+  tab = open_with(lunch())
+  tab.resize(1200, 400)
+  expect tab.bounding_box("Serve Cy").y > 395.0
+  tab.point_at("Pick up Pizza", 60.0, 15.0)
+  tab.pointer_down()
+  tab.point_at(css("h1"), 100.0, 370.0)
+  wait(200ms)
+  expect tab.bounding_box("Serve Cy").y < 380.0
 }
