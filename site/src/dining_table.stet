@@ -14,9 +14,7 @@ pub view DiningTable() {
   <section class="dining" class.serving={serving.picked is not none} aria-label="Table">
     <ServingBar/>
     <div class="tabletop" class.crowded={@diners.size > 10}>
-      <ul class="seats far" tabindex="-1">
-        for seat, diner in @diners if seat < @far_side { <Seat seat={seat} diner={diner}/> }
-      </ul>
+      <Side class="far" from={0} to={@far_side}/>
       <div class="runner">
         if @diners.is_empty() {
           <p>"Who came to dinner? Add their names below."</p>
@@ -24,15 +22,22 @@ pub view DiningTable() {
           <Platters/>
         }
       </div>
-      <ul class="seats" tabindex="-1">
-        for seat, diner in @diners if seat >= @far_side { <Seat seat={seat} diner={diner}/> }
-      </ul>
+      <Side from={@far_side} to={@diners.size}/>
     </div>
     <AddDiners/>
     if @diners.size > 1 {
       <p class="hint">"Someone's birthday? Tap their name to treat them."</p>
     }
   </section>
+}
+
+view Side(from: Int, to: Int, ...ul) {
+  <ul class="seats" tabindex="-1" ...>
+    for seat, diner in dinner.bill.diners if from <= seat < to {
+      // allow(old-index): The seat is only used to draw figures. Every change names the diner's id.
+      <Seat seat={seat} diner={diner}/>
+    }
+  </ul>
 }
 
 view AddDiners() {

@@ -32,7 +32,7 @@ view GroupPlatter(group: Group) {
     </button>
   </Platter>
   if @is_editing {
-    <GroupDialog group={group} on.close={@is_editing = false}/>
+    <GroupDialog key={group.id} group={copy group} on.close={@is_editing = false}/>
   }
 }
 

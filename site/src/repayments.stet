@@ -24,6 +24,8 @@ pub fn party(bill: Bill, number: Size) -> Party {
 pub data Outcome { reckoning: Reckoning, repayments: List<Transfer> }
 
 pub fn Outcome.repayments_by_payer(self) -> List<Transfer> {
+  claim is_permutation(result, @repayments)
+
   @repayments.sorted_by(repayment => (repayment.from, repayment.to))
 }
 
@@ -37,6 +39,16 @@ pub fn work_out(bill: Bill) -> Outcome {
 
   // And the restaurant has had exactly the bill.
   claim bill.paid() - net_paid(result.repayments, bill.diners.size + 1) == bill.total()
+
+  // Nobody has to pass money along.
+  claim every one in result.repayments {
+    one.amount > 0 and every other in result.repayments { one.to != other.from }
+  }
+
+  // Once the bill is all claimed and paid, there are fewer repayments than diners.
+  claim if bill.paid() == bill.total() and exact_total(result.reckoning.unclaimed) == 0 {
+    result.repayments.is_empty() or result.repayments.size < bill.diners.size
+  }
 
   reckoning = reckon(bill)
   Outcome { repayments: settle(balances(bill, reckoning)), reckoning }
@@ -52,6 +64,9 @@ fn balances(bill: Bill, reckoning: Reckoning) -> List<Int> {
   }
 
   claim result[bill.diners.size + 1] == bill.total() - bill.paid()
+  claim if bill.paid() == bill.total() and exact_total(reckoning.unclaimed) == 0 {
+    result.count(balance => balance != 0) <= bill.diners.size
+  }
 
   var owed = List<Int>()
   for seat, diner in bill.diners {
