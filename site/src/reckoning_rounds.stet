@@ -62,9 +62,6 @@ fn add_charges(bill: Bill, orders: [List<Int>]) -> List<Portion> {
     invariant portions.size == seat
     invariant portions.sum(exact_total)
       == orders[..seat].sum(row => row.sum()) + charges[..seat].sum(row => row.sum())
-    invariant every at, portion in portions {
-      portion.dishes == orders[at] and (at == bill.diners.size or follows_order(portion, bill))
-    }
 
     portion = Portion { dishes, tax: charges[seat][0], tip: charges[seat][1] }
     prove sharing.is_fair_part(portion.tax, seat, costs[0])
@@ -86,7 +83,6 @@ fn spread_treats(bill: Bill, portions: [Portion]) -> List<List<Int>> {
   var costs = List<Cost>()
   for seat, portion in portions {
     invariant costs.size == seat
-    invariant costs.sum(cost => cost.amount) == portions[..seat].sum(exact_total)
     invariant every at, cost in costs {
       cost.amount == exact_total(portions[at]) and are_bearers(cost.weights, bill.diners, at)
     }

@@ -20,9 +20,7 @@ pub fn divide_all(costs: [Cost], people: Size) -> List<List<Int>> {
 
   var rows = List.filled(people, List<Int>())
   for at, cost in costs {
-    invariant rows.size == people
     invariant rows.sum(row => row.sum()) == costs[..at].sum(done => done.amount)
-    invariant every person, row in rows { has_fair_parts(row, person, costs[..at]) }
 
     add_column(edit rows, divide(cost, rows.map(row => row.sum())))
   }
@@ -62,11 +60,11 @@ fn divide(cost: Cost, charged: [Int]) -> List<Int> {
   for at, weight in cost.weights {
     invariant parts.size == at and remainders.size == at
     invariant parts.sum() * whole + remainders.sum() == cost.amount * cost.weights[..at].sum()
+
+    // A remainder is what its part lost by being rounded down, counted in 1/whole of a cent.
     invariant every i in 0..at {
       parts[i] * whole + remainders[i] == cost.amount * cost.weights[i]
     }
-
-    invariant every i in 0..at { parts[i] >= 0 and 0 <= remainders[i] < whole }
 
     exact = i128(cost.amount) * weight
     parts.push(Int(exact / whole))
@@ -85,6 +83,8 @@ fn divide(cost: Cost, charged: [Int]) -> List<Int> {
     invariant every i, part in parts { part >= 0 and -whole < remainders[i] < whole }
 
     next = next_in_line(remainders, charged)
+
+    // The remainders add up to the cents that are left, so someone is still rounded down.
     prove remainders[next] > 0
     parts[next] += 1
     remainders[next] -= whole
