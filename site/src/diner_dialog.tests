@@ -10,6 +10,7 @@ test "a guest is treated by everyone, then by one friend, and then by nobody" {
   tab.click("It's our treat")
   tab.click("Save")
   expect shares(tab) == ["$39.65", "$38.35", "$0.00"]
+  expect tab.texts(css(".payments .share")) == ["$39.65", "$38.35", "$0.00"]
   expect tab.texts(css(".ribbon")) == ["🎂 Our treat"]
 
   tab.click("Edit Cy")

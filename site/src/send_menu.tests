@@ -35,6 +35,18 @@ test "the repayments and a slip are copied as text" {
     """
 }
 
+test "the copied text follows a treat, and a bill that's only partly paid" {
+  var bill = lunch()
+  bill.title = "Lunch"
+  bill.set_treat(bill.diners[2].id, true)
+  bill.set_paid(bill.diners[0].id, 3965)
+  tab = open_with(bill)
+  expect copy_from_menu(tab, "Copy who pays whom") == "Lunch: $78.00\nBen → Restaurant: $38.35"
+  tab.click("Copy Ben's slip")
+  ending = "Treating Cy: $13.65\nYour share: $38.35\nPay the restaurant: $38.35"
+  expect tab.copied()?.ends_with(ending) == true
+}
+
 test "a friend opens the link, and a reload keeps their changes" {
   friend = open_tab(lunch_link(), browser: "friend")
   expect shares(friend) == ["$26.00", "$24.70", "$27.30"]

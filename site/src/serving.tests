@@ -1,4 +1,4 @@
-import test_tabs { css }
+import test_tabs { css, open_tab }
 import ./examples { lunch }
 import ./pages { open_with, shares }
 
@@ -36,6 +36,8 @@ test "a dish that's taken back is unclaimed" {
   tab.click("Done")
   expect tab.is_visible("1 dish left to hand out") and tab.is_focused("Pick up Pizza")
   expect tab.texts(css(".dish.unclaimed .name")) == ["Pizza"]
+  expect tab.attribute(css("progress"), "value") == "2"
+    and tab.attribute(css("progress"), "max") == "3"
   expect shares(tab) == ["$0.00", "$11.70", "$27.30"]
 }
 
@@ -55,4 +57,20 @@ test "removing the dish that's in hand puts it down" {
   tab.click("Edit Cake")
   tab.click("Remove")
   expect tab.is_visible("Every dish is claimed") and tab.count(css(".stepper")) == 0
+}
+
+test "the receipt counts a dish's diners when there are too many to show" {
+  tab = open_tab("/")
+  tab.click("Pick up Garlic bread")
+  expect tab.texts(css(".dish:first-child .sharers")) == ["Everyone"]
+  tab.click("Less for Gus")
+  expect tab.texts(css(".dish:first-child .sharers")) == ["7 diners"]
+}
+
+test "a dish can be served with the keyboard alone" {
+  tab = open_with(lunch())
+  tab.press_in("Pick up Cake", "enter")
+  tab.press_in("Serve Ana", "enter")
+  tab.press("escape")
+  expect shares(tab) == ["$33.80", "$24.70", "$19.50"] and tab.count(css(".stepper")) == 0
 }
