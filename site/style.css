@@ -29,7 +29,13 @@ h2, h3 { font-family: var(--font-heading) }
 }
 
 .chapter { margin-top: 2.5rem }
-.chapter > header { display: flex; flex-wrap: wrap; align-items: center; gap: 0.5rem; margin-bottom: 1rem }
+.chapter > header {
+  display: flex;
+  flex-wrap: wrap;
+  align-items: center;
+  gap: 0.5rem;
+  margin-bottom: 1rem;
+}
 .chapter h2 { margin: 0 auto 0 0; font-size: 1.625rem }
 
 .panel { padding: 1.25rem; border-radius: 1rem; background: var(--paper) }

@@ -7,7 +7,11 @@
   gap: 2rem;
 }
 
-.settle { display: grid; grid-template-columns: repeat(auto-fit, minmax(min(24rem, 100%), 1fr)); gap: 1.25rem }
+.settle {
+  display: grid;
+  grid-template-columns: repeat(auto-fit, minmax(min(24rem, 100%), 1fr));
+  gap: 1.25rem;
+}
 
 @media print {
   .page { padding: 0 }

@@ -10,4 +10,10 @@
   pointer-events: none;
 }
 .picture { font-size: 3.25rem; line-height: 1.2 }
-.tag { padding: 0.25rem 0.75rem; border-radius: 1rem; background: var(--paper); font-weight: 600; white-space: nowrap }
+.tag {
+  padding: 0.25rem 0.75rem;
+  border-radius: 1rem;
+  background: var(--paper);
+  font-weight: 600;
+  white-space: nowrap;
+}

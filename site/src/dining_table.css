@@ -1,5 +1,11 @@
 /* The table stays in reach while a long receipt is scrolled. */
-.dining { position: sticky; top: 1rem; display: grid; grid-template-columns: minmax(0, 1fr); gap: 1rem }
+.dining {
+  position: sticky;
+  top: 1rem;
+  display: grid;
+  grid-template-columns: minmax(0, 1fr);
+  gap: 1rem;
+}
 
 .tabletop {
   --plate: clamp(4.75rem, min(15vh, 9vw), 7.5rem);
@@ -47,7 +53,12 @@
 }
 .runner p { margin: 0; padding: 0.5rem 1rem; border-radius: 2rem; background: var(--paper) }
 
-.add-diners { display: grid; grid-template-columns: minmax(0, 20rem) auto; justify-content: center; gap: 0.375rem }
+.add-diners {
+  display: grid;
+  grid-template-columns: minmax(0, 20rem) auto;
+  justify-content: center;
+  gap: 0.375rem;
+}
 .add-diners input { width: 100% }
 .add-diners small { grid-column: 1 / -1 }
 
@@ -56,7 +67,13 @@
 /* A narrow screen has the table below the receipt, so it rises into view when a dish is picked up. */
 @media (width < 56rem) {
   .dining { position: static; gap: 0.5rem }
-  .tabletop { --plate: clamp(3.25rem, 17vw, 5.5rem); gap: 0.75rem; min-height: 0; padding: 0.625rem 0; border-radius: 1rem }
+  .tabletop {
+    --plate: clamp(3.25rem, 17vw, 5.5rem);
+    gap: 0.75rem;
+    min-height: 0;
+    padding: 0.625rem 0;
+    border-radius: 1rem;
+  }
   .seats { gap: 0.75rem 0; padding: 0 }
   .runner { gap: 0.375rem; min-height: 0; padding: 0.375rem }
   .hint { margin: 0; font-size: 0.8125rem }
@@ -69,6 +86,11 @@
     margin-inline: -0.75rem;
     box-shadow: 0 -0.5rem 1.5rem #2a120059;
   }
-  .serving .tabletop { align-content: start; max-height: 55dvh; overflow: hidden auto; border-radius: 0 }
+  .serving .tabletop {
+    align-content: start;
+    max-height: 55dvh;
+    overflow: hidden auto;
+    border-radius: 0;
+  }
   .serving .add-diners, .serving .hint, .serving :global(.new-group) { display: none }
 }

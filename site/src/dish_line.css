@@ -16,7 +16,10 @@
 }
 .unclaimed .pick { background: var(--warning-soft) }
 .pick:hover { background: var(--secondary) }
-.pick[aria-pressed="true"] { background: var(--selected); box-shadow: inset 0 0 0 2px var(--primary) }
+.pick[aria-pressed="true"] {
+  background: var(--selected);
+  box-shadow: inset 0 0 0 2px var(--primary);
+}
 
 .picture {
   display: grid;
@@ -28,7 +31,13 @@
   font-size: 1.25rem;
   touch-action: none;
 }
-.name { flex: 1; padding-block: 0.25rem; font-weight: 500; line-height: 1.2; overflow-wrap: anywhere }
+.name {
+  flex: 1;
+  padding-block: 0.25rem;
+  font-weight: 500;
+  line-height: 1.2;
+  overflow-wrap: anywhere;
+}
 .price { min-width: 3.25rem; font-family: var(--font-figures); text-align: end }
 
 .badges { display: flex }

@@ -1,4 +1,11 @@
-.who { display: flex; align-items: center; gap: 0.5rem; font-weight: 500; overflow-wrap: anywhere; white-space: normal }
+.who {
+  display: flex;
+  align-items: center;
+  gap: 0.5rem;
+  font-weight: 500;
+  overflow-wrap: anywhere;
+  white-space: normal;
+}
 
 .paid { display: flex; align-items: center; justify-content: end; gap: 0.25rem }
 .paid :global(input) { width: 6rem }

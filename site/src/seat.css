@@ -50,7 +50,14 @@
   /* A tap on the figures goes through to the plate. */
   pointer-events: none;
 }
-.stepper button { display: grid; place-items: center; width: 1.875rem; padding: 0; border-radius: 2rem; pointer-events: auto }
+.stepper button {
+  display: grid;
+  place-items: center;
+  width: 1.875rem;
+  padding: 0;
+  border-radius: 2rem;
+  pointer-events: auto;
+}
 .stepper span { display: grid; padding: 0.125rem 0; line-height: 1.15; text-align: center }
 .stepper small { color: inherit; font-size: 0.6875rem; line-height: inherit }
 

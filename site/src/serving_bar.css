@@ -17,7 +17,13 @@ small { color: var(--muted-foreground); font-size: 0.8125rem }
 progress { width: min(8rem, 18%) }
 
 @media (width < 56rem) {
-  .has-dish { gap: 0.25rem; min-height: 0; padding-inline: 0.75rem; border-radius: 0; box-shadow: none }
+  .has-dish {
+    gap: 0.25rem;
+    min-height: 0;
+    padding-inline: 0.75rem;
+    border-radius: 0;
+    box-shadow: none;
+  }
   .has-dish strong { font-size: 0.9375rem }
   .has-dish small { font-size: 0.75rem }
   .picture { display: none }

@@ -1,6 +1,10 @@
 .tally { margin: 0; color: var(--muted-foreground) }
 
-.slips { display: grid; grid-template-columns: repeat(auto-fill, minmax(15.5rem, 1fr)); gap: 1.75rem 1.25rem }
+.slips {
+  display: grid;
+  grid-template-columns: repeat(auto-fill, minmax(15.5rem, 1fr));
+  gap: 1.75rem 1.25rem;
+}
 
 .slip {
   display: flex;
@@ -14,11 +18,22 @@
 
 .slip header { display: flex; align-items: center; gap: 0.5rem; margin-bottom: 0.5rem }
 .slip h3 { flex: 1; margin: 0; font-size: 1.25rem }
-.slip p { display: flex; align-items: baseline; justify-content: space-between; gap: 0.75rem; margin: 0 }
+.slip p {
+  display: flex;
+  align-items: baseline;
+  justify-content: space-between;
+  gap: 0.75rem;
+  margin: 0;
+}
 .slip small, .is-charge { color: var(--muted-foreground) }
 .is-treat { color: var(--primary-text) }
 
-.slip .sum { margin-top: 0.375rem; padding-top: 0.5rem; border-top: var(--tear-line); font-weight: 700 }
+.slip .sum {
+  margin-top: 0.375rem;
+  padding-top: 0.5rem;
+  border-top: var(--tear-line);
+  font-weight: 700;
+}
 .slip p:has(+ footer) { margin-bottom: 0.625rem }
 
 .slip footer {
