@@ -1,4 +1,4 @@
-import test_tabs { css }
+import test_tabs { BrowserTab, css }
 import ./bill { Bill }
 import ./examples { lunch }
 import ./pages { open_with }
@@ -27,4 +27,33 @@ test "a list with no tax or tip leaves the bill's own" {
   expect pages.totals(tab) == ["$70.00", "$7.00", "$14.00", "$91.00"]
   tab.click("Paste a whole receipt")
   expect tab.value(css("textarea")) == ""
+}
+
+// Opens the dialog, and types a receipt whose lines are separated by slashes.
+fn open_pasted(bill: Bill, receipt: Str) -> BrowserTab {
+  tab = open_with(bill)
+  tab.click("Paste a whole receipt")
+  tab.type(css("textarea"), receipt.replace(" / ", "\n"))
+  tab
+}
+
+test "the card payment and the suggested tips after the total are skipped" {
+  meal = "Nachos 14.00 / Steak 41.00 / Salad 13.00 / Subtotal 68.00 / Tax 6.04 / Total 74.04"
+  tab = open_pasted(Bill(), "{meal} / Amex 74.04 / Tip 18% 12.24 / Tip 20% 13.60 / Tip 22% 14.96")
+  expect tab.texts(css(".preview .figure")).last_items(4) == List.filled(4, Text("skipped"))
+  tab.click("Add to the receipt")
+  expect tab.texts(css(".dish .name")) == ["Nachos", "Steak", "Salad"]
+  expect pages.totals(tab) == ["$68.00", "$6.04", "$0.00", "$74.04"]
+}
+
+test "a tip between two totals is charged" {
+  tab = open_pasted(Bill(), "Ramen 14.00 / Tax 1.00 / Total 15.00 / Tip 3.00 / GRAND TOTAL: 18.00")
+  tab.click("Add to the receipt")
+  expect pages.totals(tab) == ["$14.00", "$1.00", "$3.00", "$18.00"]
+}
+
+test "text with only a subtotal is read to its end" {
+  tab = open_pasted(Bill(), "Tea 10 / Subtotal 10 / Cake 5")
+  tab.click("Add to the receipt")
+  expect tab.texts(css(".dish .name")) == ["Tea", "Cake"]
 }
