@@ -1,11 +1,50 @@
 // Reads a receipt that was pasted as text, in which each line ends with a price.
+import unicode
 import ./bill { Bill, Name, Refusal, read_name }
 import ./money { Cents, Currency }
+
+const total_labels: List<Text> = ["total", "grandtotal", "totaldue", "amountdue", "balancedue"]
 
 pub type Entry = dish(name: Name, price: Cents) | tax(Cents) | tip(Cents) | skipped(line: Text)
 
 pub fn read_entries(text: Str) -> List<Entry> {
-  text.lines().filter(line => not line.is_blank()).map(line => read_entry(line) else :skipped(line))
+  spec printed = lines_of(text)
+  claim result.size == printed.size
+
+  // Every line after the last total is skipped.
+  claim every end in 0..printed.size {
+    if is_last_total(printed, end) {
+      every at in end..printed.size { result[at] is :skipped(_) }
+    }
+  }
+
+  lines_of(text).map(line => read_entry(line) else :skipped(line))
+}
+
+spec fn is_last_total(lines: [Str], at: Int) -> Bool {
+  0 <= at < lines.size
+    and read_total(lines[at]) is not none
+    and every later in at + 1..lines.size { read_total(lines[later]) is none }
+}
+
+fn lines_of(text: Str) -> List<Str> { text.lines().filter(line => not line.is_blank()) }
+
+// The amount on a line that's named as a total. Unlike a dish's price, it may touch any
+// punctuation, as in "** TOTAL:$18.00 **".
+fn read_total(line: Str) -> Cents? {
+  (name, rest) = unicode.split_prefix_where(line, char => not char.is_digit())
+  if not total_labels.has(words_of(name).join("")) or ends_in_minus(name) { return none }
+  figure = unicode.trim_where(rest, char => not unicode.is_word_char(char))
+
+  // One dot is a decimal point, as in "$.50", but a row of them only leads up to the amount.
+  (_, dots) = unicode.split_suffix_where(name, char => char == '.')
+  money.read_cents("{dots}{figure}") else money.read_cents(figure)
+}
+
+// Whether digits that came right after this would be a negative amount, as in "Balance due -$5".
+fn ends_in_minus(text: Str) -> Bool {
+  (_, sign) = unicode.split_suffix_where(text, char => not char.is_space())
+  Currency.all.any(currency => sign.replace(currency.symbol, "") is "-" | "−")
 }
 
 fn read_entry(line: Str) -> Entry? {
@@ -30,6 +69,12 @@ fn read_entry(line: Str) -> Entry? {
 // Whether a word is a lone currency symbol, a dash or a row of dots.
 fn is_filler(word: Str) -> Bool {
   Currency.all.any(currency => currency.symbol == word) or word.bytes.all(byte => byte is '.' | '-')
+}
+
+// The runs of letters in a name, with their accents and in lower case.
+fn words_of(name: Str) -> List<Text> {
+  runs = unicode.split_where(name, char => char.is_digit() or not unicode.is_word_char(char))
+  runs.map(run => unicode.lower(run))
 }
 
 fn letters_of(name: Str) -> Text {

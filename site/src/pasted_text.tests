@@ -1,0 +1,108 @@
+// Receipts are printed from generated lines, so a test knows what each line is without reading it.
+
+table TotalName | text: Str {
+  total         | "Total"
+  grand         | "GRAND TOTAL"
+  hyphenated    | "Grand-Total"
+  total_due     | "total due"
+  amount_due    | "Amount Due"
+  balance_due   | "Balance due"
+  spaced_out    | "T O T A L"
+}
+
+table Punctuation | before: Str | between: Str | after: Str {
+  plain           | ""          | " "          | ""
+  colon           | ""          | ": $"        | ""
+  tight           | ""          | ":"          | "."
+  dots            | ""          | "......"     | ""
+  dash            | ""          | " - "        | " €"
+  dashes          | "--"        | "---"        | ""
+  stars           | "*** "      | "\t"         | " ***"
+  brackets        | "["         | "]\u{a0}("   | ")"
+}
+
+type Kind = dish | tax | tip | nothing
+
+table Label | text: Str         | kind: Kind {
+  soup      | "Soup"            | :dish
+  tri_tip   | "Tri-tip"         | :dish
+  card      | "Amex"            | :dish
+  tax       | "Tax (8.875%)"    | :tax
+  gst       | "GST"             | :tax
+  tip       | "Tip 18%"         | :tip
+  service   | "Service charge"  | :tip
+  subtotal  | "Subtotal"        | :nothing
+  sub_total | "SUB-TOTAL:"      | :nothing
+  suggested | "Total 20%"       | :nothing
+  discount  | "Member discount" | :nothing
+}
+
+type Item = (Label, u16)
+data Total { name: TotalName, marks: Punctuation, cents: Cents }
+type Line = item(Item) | total(Total)
+
+// A bill refuses more than 200 dishes.
+type Lines = List<Line> where it.size <= 200
+type Items = List<Item> where it.size <= 200
+
+fn print(lines: [Line]) -> Text {
+  printed = lines.map(line => match line {
+    :item((label, cents)) => "{label.text} {money.write_cents(cents)}"
+    :total(Total { name, marks, cents }) =>
+      "{marks.before}{name.text}{marks.between}{money.write_cents(cents)}{marks.after}"
+  })
+
+  printed.join("\n")
+}
+
+fn sum_of(lines: [Line], kind: Kind) -> Int {
+  lines.sum(line => if line is :item((label, cents)) and label.kind == kind {
+    Int(cents)
+  } else {
+    0
+  })
+}
+
+// What these lines' dishes, tax and tip come to.
+fn sums(lines: [Line]) -> (Int, Int, Int) {
+  (sum_of(lines, :dish), sum_of(lines, :tax), sum_of(lines, :tip))
+}
+
+// The dishes, tax and tip of an empty bill, once these lines are pasted into it.
+fn charged_for(lines: [Line]) -> (Int, Int, Int) {
+  var bill = Bill()
+  add_entries(edit bill, read_entries(print(lines)))
+  (bill.subtotal(), bill.tax_amount(), bill.tip_amount())
+}
+
+test "all that's above the last total is charged, and nothing below it" (
+  above: Lines,
+  total: Total,
+  below: List<Item>,
+) {
+  expect charged_for(above + [:total(total)] + below.map(item => Line.item(item))) == sums(above)
+}
+
+test "with no total, every line is charged" (items: Items) {
+  lines = items.map(item => Line.item(item))
+  expect charged_for(lines) == sums(lines)
+}
+
+test read_total {
+  "Total 1,234.50"     => 123_450
+  "Total...50"         => 5000
+  "Total:$.50"         => 50
+  "Total-18"           => 1800
+  "Total:- ₹500/-"     => 50_000
+  "Balance due 0.00"   => 0
+  "Balance due -$5.00" => none
+  "Balance due −5.00"  => none
+  "Total: ________"    => none
+  "Total 3 items"      => none
+  "Total items 3"      => none
+  "Total 餃子 8"       => none
+  "20% total 81.60"    => none
+  "Sub total 40"       => none
+}
+
+expect read_total("Total{".".repeat(70)} 18.00") == 1800
