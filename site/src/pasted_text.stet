@@ -18,7 +18,11 @@ pub fn read_entries(text: Str) -> List<Entry> {
     }
   }
 
-  lines_of(text).map(line => read_entry(line) else :skipped(line))
+  lines = lines_of(text)
+  end = lines.find_last_where(line => read_total(line) is not none) else lines.size
+  List.filled_by(lines.size, at => {
+    if at < end and read_entry(lines[at]) is some(entry) { entry } else { :skipped(lines[at]) }
+  })
 }
 
 spec fn is_last_total(lines: [Str], at: Int) -> Bool {
