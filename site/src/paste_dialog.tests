@@ -57,3 +57,12 @@ test "text with only a subtotal is read to its end" {
   tab.click("Add to the receipt")
   expect tab.texts(css(".dish .name")) == ["Tea", "Cake"]
 }
+
+test "taxes and a gratuity with longer names aren't dishes, and their own total adds nothing" {
+  taxes = "Food Tax 2.24 / Liquor Tax 1.20 / Total Tax 3.44"
+  receipt = "Tri-tip 28.00 / Taxi cocktail 12.00 / {taxes} / Auto Gratuity 18% 7.20 / Total 50.64"
+  tab = open_pasted(Bill(), receipt)
+  tab.click("Add to the receipt")
+  expect tab.texts(css(".dish .name")) == ["Tri-tip", "Taxi cocktail"]
+  expect pages.totals(tab) == ["$40.00", "$3.44", "$7.20", "$50.64"]
+}
