@@ -88,6 +88,48 @@ test "with no total, every line is charged" (items: Items) {
   expect charged_for(lines) == sums(lines)
 }
 
+table Word | text: Str {
+  tax      | "TAX"
+  gratuity | "Gratuity"
+  total    | "total"
+  subtotal | "SubTotal"
+  discount | "Discount"
+  taxi     | "Taxi"
+  pretax   | "Pretax"
+  accented | "taxé"
+  totally  | "Totally"
+  tip      | "tip"
+  rate     | "18%"
+}
+
+table Gap   | text: Str {
+  space     | " "
+  dash      | "-"
+  bracket   | " ("
+  slash     | "/"
+  long_dash | "—"
+}
+
+// With at most five words, a name is short enough for a dish.
+type Words = List<(Gap, Word)> where it.size <= 5
+
+test "a name counts by its whole words, wherever they stand in it" (words: Words, cents: Cents) {
+  name = "Bar{words.map(((gap, word)) => "{gap.text}{word.text}").join("")}"
+  used = words.map(((_, word)) => word)
+  entry = read_entry("{name} {money.write_cents(cents)}")
+  if used.has(:total) or used.has(:subtotal) {
+    expect entry is none
+  } else if used.has(:tax) {
+    expect entry == :tax(cents)
+  } else if used.has(:gratuity) {
+    expect entry == :tip(cents)
+  } else if used.has(:discount) {
+    expect entry is none
+  } else {
+    expect entry == :dish(name, cents)
+  }
+}
+
 test read_total {
   "Total 1,234.50"     => 123_450
   "Total...50"         => 5000
