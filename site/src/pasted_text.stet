@@ -54,8 +54,15 @@ fn ends_in_minus(text: Str) -> Bool {
 fn read_entry(line: Str) -> Entry? {
   var words = line.words().list().filter(word => not is_filler(word)).map(word => Text(word))
   price = try money.read_cents(try words.pop())
-  name = try read_name(words.join(" "))
+  name = words.join(" ")
+
+  whole_words = words_of(name)
+  if whole_words.has("total") or whole_words.has("subtotal") { return none }
+  if whole_words.has("tax") { return :tax(price) }
+  if whole_words.has("gratuity") { return :tip(price) }
+
   label = letters_of(name)
+  if label == "subtotal" or total_labels.has(label) { return none }
 
   // A discount isn't always printed with a minus, and mustn't be charged as a dish.
   if ["discount", "coupon", "voucher"].any(word => label.contains(word)) { return none }
@@ -64,9 +71,8 @@ fn read_entry(line: Str) -> Entry? {
   match label {
     "tax" | "salestax" | "statetax" | "citytax" | "gst" | "hst" | "pst" => :tax(price)
     "tip" | "gratuity" | "service" | "servicecharge" => :tip(price)
-    "subtotal" | "total" | "grandtotal" | "totaldue" | "amountdue" | "balancedue" => none
     "table" | "guests" | "vat" | "cash" | "change" | "card" | "visa" | "mastercard" => none
-    else => :dish(name, price)
+    else => :dish(try read_name(name), price)
   }
 }
 
@@ -117,5 +123,6 @@ test "totals, discounts and lines with no name or price aren't dishes" {
 }
 
 expect read_entry("Tax (8.875%) 3.55") == :tax(355)
+expect read_entry("Food Tax2{".".repeat(60)} 3.55") == :tax(355)
 expect read_entry("Tri-tip 28") == :dish("Tri-tip", 2800)
 expect read_entry("餃子 8") == :dish("餃子", 800)
