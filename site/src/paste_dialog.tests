@@ -37,10 +37,14 @@ fn open_pasted(bill: Bill, receipt: Str) -> BrowserTab {
   tab
 }
 
+fn verdict(tab: BrowserTab) -> Text { tab.texts(css("dialog .verdict")).join(" ") }
+fn is_warned(tab: BrowserTab) -> Bool { tab.is_visible(css("dialog .verdict.warning")) }
+
 test "the card payment and the suggested tips after the total are skipped" {
   meal = "Nachos 14.00 / Steak 41.00 / Salad 13.00 / Subtotal 68.00 / Tax 6.04 / Total 74.04"
   tab = open_pasted(Bill(), "{meal} / Amex 74.04 / Tip 18% 12.24 / Tip 20% 13.60 / Tip 22% 14.96")
   expect tab.texts(css(".preview .figure")).last_items(4) == List.filled(4, Text("skipped"))
+  expect verdict(tab) == "The lines come to $74.04, and match the receipt's total."
   tab.click("Add to the receipt")
   expect tab.texts(css(".dish .name")) == ["Nachos", "Steak", "Salad"]
   expect pages.totals(tab) == ["$68.00", "$6.04", "$0.00", "$74.04"]
@@ -48,12 +52,14 @@ test "the card payment and the suggested tips after the total are skipped" {
 
 test "a tip between two totals is charged" {
   tab = open_pasted(Bill(), "Ramen 14.00 / Tax 1.00 / Total 15.00 / Tip 3.00 / GRAND TOTAL: 18.00")
+  expect verdict(tab) == "The lines come to $18.00, and match the receipt's total."
   tab.click("Add to the receipt")
   expect pages.totals(tab) == ["$14.00", "$1.00", "$3.00", "$18.00"]
 }
 
 test "text with only a subtotal is read to its end" {
   tab = open_pasted(Bill(), "Tea 10 / Subtotal 10 / Cake 5")
+  expect verdict(tab) == "The lines come to $15.00." and not is_warned(tab)
   tab.click("Add to the receipt")
   expect tab.texts(css(".dish .name")) == ["Tea", "Cake"]
 }
@@ -62,7 +68,56 @@ test "taxes and a gratuity with longer names aren't dishes, and their own total 
   taxes = "Food Tax 2.24 / Liquor Tax 1.20 / Total Tax 3.44"
   receipt = "Tri-tip 28.00 / Taxi cocktail 12.00 / {taxes} / Auto Gratuity 18% 7.20 / Total 50.64"
   tab = open_pasted(Bill(), receipt)
+  expect verdict(tab) == "The lines come to $50.64, and match the receipt's total."
   tab.click("Add to the receipt")
   expect tab.texts(css(".dish .name")) == ["Tri-tip", "Taxi cocktail"]
   expect pages.totals(tab) == ["$40.00", "$3.44", "$7.20", "$50.64"]
+}
+
+test "lines that come to too much get a warning, until the text is mended" {
+  tab = open_pasted(Bill(), "Check 45 / Pizza 20.00 / Total 20.00")
+  expect verdict(tab) == "The lines come to $65.00, which is $45.00 more than the receipt's $20.00."
+  expect is_warned(tab)
+  tab.type(css("textarea"), "Pizza 20.00\nTotal 20.00")
+  expect verdict(tab) == "The lines come to $20.00, and match the receipt's total."
+  expect not is_warned(tab)
+}
+
+test "lines that come to too little get a warning, and can be added anyway" {
+  tab = open_pasted(Bill(), "Pizza 20.00 / Wine / Total 50.00")
+  expect verdict(tab) == "The lines come to $20.00, which is $30.00 less than the receipt's $50.00."
+  expect is_warned(tab)
+  tab.click("Add to the receipt")
+  expect pages.totals(tab) == ["$20.00", "$0.00", "$0.00", "$20.00"]
+}
+
+test "what the bill already holds doesn't count against the receipt's total" {
+  var bill = Bill()
+  bill.add_dish("Steak", 3000)
+  bill.tip = :percent(20_000)
+  tab = open_pasted(bill, "Tea 10.00 / Total 10.00")
+  expect verdict(tab) == "The lines come to $10.00, and match the receipt's total."
+  tab.click("Add to the receipt")
+  expect pages.totals(tab) == ["$40.00", "$0.00", "$8.00", "$48.00"]
+}
+
+test "on a phone, the warning is in sight whenever the button is" {
+  (width, height) = each((340, 560), (700, 320))
+  tab = open_pasted(Bill(), "{"Tea 10 / ".repeat(40)}Total 1,000")
+  tab.resize(width, height)
+  tab.scroll_by(css("dialog"), 0.0, -1000.0)
+  var was_seen = false
+  for _ in 0..16 {
+    frame = tab.bounding_box(css("dialog"))
+    bottom = frame.y + frame.height
+    if tab.bounding_box("Add to the receipt").y < bottom {
+      warning = tab.bounding_box(css("dialog .verdict"))
+      expect 0.0 <= frame.y <= warning.y and warning.y + warning.height <= bottom <= F64(height)
+      was_seen = true
+    }
+
+    tab.scroll_by(css("dialog"), 0.0, 30.0)
+  }
+
+  expect was_seen and not tab.overflows_horizontally(css("dialog"))
 }
