@@ -1,4 +1,6 @@
 // Receipts are printed from generated lines, so a test knows what each line is without reading it.
+import test_tabs { css }
+import ./pages { open_with }
 
 table TotalName | text: Str {
   total         | "Total"
@@ -86,6 +88,33 @@ test "all that's above the last total is charged, and nothing below it" (
 test "with no total, every line is charged" (items: Items) {
   lines = items.map(item => Line.item(item))
   expect charged_for(lines) == sums(lines)
+}
+
+test "however the lines are read, the bill comes to the total, or I was told the difference" (
+  above: Lines,
+  total: Total,
+  below: Items,
+  error: i8,
+) with test_tabs {
+  // A total that's near the lines' sum is the likeliest to be let through.
+  (dishes, tax, tip) = sums(above)
+  printed = Cents.of(dishes + tax + tip + error) else total.cents
+  lines = above + [:total(Total { ..total, cents: printed })] + below.map(item => Line.item(item))
+
+  tab = open_with(Bill())
+  tab.click("Paste a whole receipt")
+  tab.type(css("textarea"), print(lines))
+  warnings = tab.texts(css("dialog .warning"))
+  if tab.is_enabled("Add to the receipt") { tab.click("Add to the receipt") }
+  charged = pages.totals(tab)[3]
+  excess = (money.read_cents(charged) else panic("the total isn't an amount")) - printed
+  if excess == 0 {
+    expect warnings.is_empty()
+  } else {
+    difference = "{Currency.dollar.show(excess.abs())} {if excess > 0 { "more" } else { "less" }}"
+    receipts = "the receipt's {Currency.dollar.show(printed)}"
+    expect warnings == ["The lines come to {charged}, which is {difference} than {receipts}."]
+  }
 }
 
 table Word | text: Str {
