@@ -26,6 +26,7 @@ A line is a name and then an amount. No reading of a receipt is always right, so
 
 - **The receipt ends at its last total.** A total is a line named Total, Grand total, Total due, Amount due or Balance due, with an amount, however it's capitalized or punctuated. A subtotal isn't one, and nor is "Total 20% 81.60" or a negative amount. Every line after the last total is shown as skipped, and adds nothing. Text with no total is read to its end.
 - **Tax and gratuity go by the word.** A name with the whole word "tax" is tax, even "Tax after discount", and otherwise one with the whole word "gratuity" is tip. But any name with the whole word "total" or "subtotal" adds nothing. A line that's just named GST, HST or PST is tax too, and Tip, Service or Service charge is tip. A pasted tax or tip replaces the bill's own.
+- **The reading is checked against that total.** Just above **Add to the receipt**, the dialog says what the pasted dishes, tax and tip come to. If there's a total, it says that they match, or warns with both amounts and the difference. Only the pasted lines count, and not what the bill already holds. A warning doesn't stop you from adding them.
 
 These rules have a limit. Other lines that end in a number, such as "Check 45", are taken for dishes, apart from a few such as Table, Cash and Visa. Discounts are skipped. A tip that's written after the last total has to be typed in.
 
@@ -40,11 +41,17 @@ These are **proved** of the arithmetic, for every bill on which it returns an an
 - Nobody both makes and receives a repayment. Once the bill is all claimed and exactly paid, eight diners need at most seven, and likewise for any number (`work_out`). The list isn't always the shortest possible.
 - The amounts on a slip add up to its diner's share (`itemize`), and a percentage is rounded to the nearest cent (`percent_of`).
 
+These are **proved** of any pasted text that's read and added:
+
+- **Every line after the last total is skipped** (`read_receipt`), and the dishes, tax and tip that are added come to exactly the sum of the lines that weren't skipped (`Reading.add_to`).
+- **If there's a total, then either that sum is exactly the last total, or the verdict has the exact difference** (`read_receipt`, `Reading.verdict`).
+
 These are **only tested**:
 
 - That the arithmetic always returns an answer, and never panics.
 - The short definitions that the proofs start from: the bill's total, how many shares a diner has, and who treats whom.
 - That a drag, a tap, a typed amount, a pasted receipt or a link changes the bill as it should.
+- Which pasted lines are totals, dishes, tax or tip, and what their amounts are. That the dialog shows the verdict, and keeps it in sight.
 - That the page and the copied text show the right figures beside the right names.
 - Who gets the odd cents, saving, undo, two tabs at once, and the layout on a phone and on paper.
 

@@ -2,13 +2,13 @@
 import widgets/dialog
 import ./dinner { show }
 import ./food_pictures { picture_of }
-import ./pasted_text { Entry }
+import ./pasted_text { Entry, Reading }
 
 pub view PasteDialog(edit text: Text, on.close) {
-  live entries = pasted_text.read_entries(@text)
+  live reading = pasted_text.read_receipt(@text)
 
   fn add() {
-    if dinner.change(bill => pasted_text.add_entries(edit bill, @entries)) { on.close() }
+    if dinner.change(bill => @reading.add_to(edit bill)) { on.close() }
   }
 
   <dialog.AlertDialog aria-label="Paste a receipt" on.close={on.close()}>
@@ -21,19 +21,42 @@ pub view PasteDialog(edit text: Text, on.close) {
           value={edit @text}
         ></textarea>
       </label>
-      if not @entries.is_empty() {
+      if not @reading.entries.is_empty() {
         <ul class="preview" aria-label="How it reads">
-          for at, entry in @entries key at { <Preview entry={entry}/> }
+          for at, entry in @reading.entries key at { <Preview entry={entry}/> }
         </ul>
       }
+      // This is just above the buttons, so that nobody can scroll to them without seeing it.
+      <Verdict reading={@reading}/>
       <footer>
         <button type="button" on.click={on.close()}>"Cancel"</button>
-        <button class="primary" disabled={@entries.all(entry => entry is :skipped(_))}>
+        <button class="primary" disabled={@reading.entries.all(entry => entry is :skipped(_))}>
           "Add to the receipt"
         </button>
       </footer>
     </form>
   </dialog.AlertDialog>
+}
+
+view Verdict(reading: Reading) {
+  live verdict = reading.verdict()
+  live sum = show(reading.sum())
+
+  <p
+    class="alert verdict"
+    class.success={@verdict is :matches}
+    class.warning={@verdict is :differs(_, _)}
+    role="status"
+  >
+    match @verdict {
+      :no_total => "The lines come to {@sum}."
+      :matches => "The lines come to {@sum}, and match the receipt's total."
+      :differs(total, excess) => {
+        difference = "{show(excess.abs())} {if excess > 0 { "more" } else { "less" }}"
+        "The lines come to {@sum}, which is {difference} than the receipt's {show(total)}."
+      }
+    }
+  </p>
 }
 
 view Preview(entry: Entry) {

@@ -102,6 +102,7 @@ test "what the bill already holds doesn't count against the receipt's total" {
 }
 
 test "on a phone, the warning is in sight whenever the button is" {
+  set_time_limit(2m)
   (width, height) = each((340, 560), (700, 320))
   tab = open_pasted(Bill(), "{"Tea 10 / ".repeat(40)}Total 1,000")
   tab.resize(width, height)

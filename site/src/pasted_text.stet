@@ -7,22 +7,53 @@ const total_labels: List<Text> = ["total", "grandtotal", "totaldue", "amountdue"
 
 pub type Entry = dish(name: Name, price: Cents) | tax(Cents) | tip(Cents) | skipped(line: Text)
 
-pub fn read_entries(text: Str) -> List<Entry> {
-  spec printed = lines_of(text)
-  claim result.size == printed.size
+// There's an entry for each line that isn't blank. The total is the last one that's printed.
+pub data Reading { entries: List<Entry>, total: Cents? }
 
-  // Every line after the last total is skipped.
+// How the entries compare with the total. The excess is negative if they come to less.
+pub type Verdict = no_total | matches | differs(total: Cents, excess: Int)
+
+pub fn read_receipt(text: Str) -> Reading {
+  spec printed = lines_of(text)
+  claim result.entries.size == printed.size
+  claim (result.total is none) == printed.all(line => read_total(line) is none)
+
+  // The last total is the one to check against, and every line after it is skipped.
   claim every end in 0..printed.size {
     if is_last_total(printed, end) {
-      every at in end..printed.size { result[at] is :skipped(_) }
+      result.total == read_total(printed[end])
+        and every at in end..printed.size { result.entries[at] is :skipped(_) }
     }
   }
 
   lines = lines_of(text)
   end = lines.find_last_where(line => read_total(line) is not none) else lines.size
-  List.filled_by(lines.size, at => {
+  entries: List<Entry> = List.filled_by(lines.size, at => {
     if at < end and read_entry(lines[at]) is some(entry) { entry } else { :skipped(lines[at]) }
   })
+
+  Reading { entries, total: if end < lines.size { read_total(lines[end]) } else { none } }
+}
+
+pub fn Reading.sum(self) -> Int { @entries.sum(entry => entry.cents()) }
+
+fn Entry.cents(self) -> Int {
+  match self {
+    :dish(_, cents) | :tax(cents) | :tip(cents) => cents
+    :skipped(_) => 0
+  }
+}
+
+pub fn Reading.verdict(self) -> Verdict {
+  claim match result {
+    :no_total => @total is none
+    :matches => @total is some(total) and @sum() == total
+    :differs(total, excess) => @total == total and excess != 0 and @sum() == total + excess
+  }
+
+  total = @total else return :no_total
+  excess = @sum() - total
+  if excess == 0 { :matches } else { :differs(total, excess) }
 }
 
 spec fn is_last_total(lines: [Str], at: Int) -> Bool {
@@ -92,9 +123,28 @@ fn letters_of(name: Str) -> Text {
 }
 
 // Adds the dishes. If there's any tax or tip among the entries, that replaces the bill's own.
-pub fn add_entries(edit bill: Bill, entries: [Entry]) {
+pub fn Reading.add_to(self, edit bill: Bill) {
+  spec has_tax = @entries.any(entry => entry is :tax(_))
+  spec has_tip = @entries.any(entry => entry is :tip(_))
+
+  // What's added comes to exactly the sum that was checked.
+  claim if succeeds {
+    @sum()
+      == bill.subtotal()
+        - old bill.subtotal()
+        + (if has_tax { bill.tax_amount() } else { 0 })
+        + (if has_tip { bill.tip_amount() } else { 0 })
+  }
+
+  claim (has_tax or bill.tax == old bill.tax) and (has_tip or bill.tip == old bill.tip)
+
   var tax: Int? = none, tip: Int? = none
-  for entry in entries {
+  for at, entry in @entries {
+    invariant @entries[..at].sum(done => done.cents())
+      == bill.subtotal() - old bill.subtotal() + (tax else 0) + (tip else 0)
+    invariant (tax is not none) == @entries[..at].any(done => done is :tax(_))
+    invariant (tip is not none) == @entries[..at].any(done => done is :tip(_))
+
     match entry {
       :dish(name, price) => bill.add_dish(name, price)
       :tax(cents) => tax = (tax else 0) + cents

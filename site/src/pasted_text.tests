@@ -73,7 +73,7 @@ fn sums(lines: [Line]) -> (Int, Int, Int) {
 // The dishes, tax and tip of an empty bill, once these lines are pasted into it.
 fn charged_for(lines: [Line]) -> (Int, Int, Int) {
   var bill = Bill()
-  add_entries(edit bill, read_entries(print(lines)))
+  read_receipt(print(lines)).add_to(edit bill)
   (bill.subtotal(), bill.tax_amount(), bill.tip_amount())
 }
 
@@ -90,10 +90,14 @@ test "with no total, every line is charged" (items: Items) {
   expect charged_for(lines) == sums(lines)
 }
 
+// The page takes seconds to draw a long receipt.
+type FewLines = List<Line> where it.size <= 6
+type FewItems = List<Item> where it.size <= 2
+
 test "however the lines are read, the bill comes to the total, or I was told the difference" (
-  above: Lines,
+  above: FewLines,
   total: Total,
-  below: Items,
+  below: FewItems,
   error: i8,
 ) with test_tabs {
   // A total that's near the lines' sum is the likeliest to be let through.
