@@ -98,7 +98,7 @@ pub fn Bill.change_group(edit self, id: GroupId, name: Name, members: [DinerId])
 pub fn Bill.remove_group(edit self, id: GroupId) { @groups.remove(@place_of(id) else return) }
 
 fn Bill.place_of(self, id: GroupId) -> Int? { @groups.find_where(group => group.id == id) }
-fn Bill.seat_of(self, id: DinerId) -> Int? { @diners.find_where(diner => diner.id == id) }
+pub fn Bill.seat_of(self, id: DinerId) -> Int? { @diners.find_where(diner => diner.id == id) }
 fn Bill.line_of(self, id: DishId) -> Int? { @dishes.find_where(dish => dish.id == id) }
 
 // A slip says whom to repay by name, so two diners can't be given the same one.
