@@ -46,13 +46,15 @@ These are **proved** of any pasted text that's read and added:
 - **Every line after the last total is skipped** (`read_receipt`), and the dishes, tax and tip that are added come to exactly the sum of the lines that weren't skipped (`Reading.add_to`).
 - **If there's a total, then either that sum is exactly the last total, or the verdict has the exact difference** (`read_receipt`, `Reading.verdict`).
 
+It's also **proved** that no two diners are given the same text for their badges (`monograms_of`).
+
 These are **only tested**:
 
-- That the arithmetic always returns an answer, and never panics.
+- That the arithmetic, the reading of a receipt and the choice of badges always return an answer, and never panic.
 - The short definitions that the proofs start from: the bill's total, how many shares a diner has, and who treats whom.
 - That a drag, a tap, a typed amount, a pasted receipt or a link changes the bill as it should.
 - Which pasted lines are totals, dishes, tax or tip, and what their amounts are. That the dialog shows the verdict, and keeps it in sight.
-- That the page and the copied text show the right figures beside the right names.
+- That the page and the copied text show the right figures and badges beside the right names.
 - Who gets the odd cents, saving, undo, two tabs at once, and the layout on a phone and on paper.
 
 ## Where the brief was silent
@@ -63,6 +65,7 @@ These are **only tested**:
 - An odd cent goes to whoever was rounded down the most, and people take turns at ties. Dishes, tax and tip are rounded separately, so two people who had the same can end a few cents apart.
 - Dropping a dish on a group gives a share to each member who has none. Changing the group later doesn't change that dish.
 - Removing a diner removes their shares and their payment. Two diners can't be given the same name.
+- A badge has a diner's initials. If those are shared, it has their first letter and then a later letter or a number, so Sam, Sara and Sean are Sm, Sr and Se. It can change when someone is seated, renamed or removed.
 - A link holds a copy of the whole bill, so anyone who has it can read it, and later changes don't reach them.
 - A bill holds up to 30 diners, 200 dishes and 8 groups. An amount has two decimals and is under ten million. Choosing a currency only changes the symbol.
 - There are no negative prices, so enter a discount by lowering the prices that it applies to.
@@ -71,12 +74,13 @@ These are **only tested**:
 
 It's all in site/src, with each file's tests and styles beside it.
 
-- The rules have no vars or views. Read `money`, `bill`, `sharing`, `reckoning`, `settling`, `repayments` and `slips`, in that order.
+- The rules have no vars or views. Read `money`, `bill`, `sharing`, `reckoning`, `settling`, `repayments` and `slips`, in that order. `pasted_text` reads a receipt, and `monograms` letters the badges.
 - The state is in `dinner` (the saved bill, and undo), `serving` (the dish in hand) and `carrying` (a drag).
 - The views begin at `app`.
 
-The page uses Stet's look, icons, avatar, dialogs, toasts, menus, tooltips, shortcuts, MultiSelect, data table and undo, and the `dragging` helper of extra/sortable. It leaves out these:
+The page uses Stet's look, icons, dialogs, toasts, menus, tooltips, shortcuts, MultiSelect, data table and undo, and the `dragging` helper of extra/sortable. It leaves out these:
 
 - extra/sortable's lists and boards, which move a row to one place. A dish stays on the receipt, and goes to many plates.
 - extra/data_table for the receipt, the slips and the repayments, which are lists with no headers and nothing to sort.
+- avatar, which works out its own initials from one name, so that Sam and Sara would both be S. The badges use the look's `avatar` class.
 - Tabs and panes, since a drag needs the receipt and the table in sight together, and the page scrolls as one.

@@ -56,7 +56,13 @@ dialog footer .remove { margin-inline-end: auto }
   --tint: light-dark(oklch(0.9 0.07 var(--hue)), oklch(0.38 0.08 var(--hue)));
   --ink: light-dark(oklch(0.36 0.1 var(--hue)), oklch(0.92 0.06 var(--hue)));
 }
-.diner-badge { background: var(--tint); color: var(--ink) }
+.diner-badge {
+  min-width: max-content;
+  padding-inline: 0.125rem;
+  background: var(--tint);
+  color: var(--ink);
+  text-transform: none;
+}
 
 body:has(.dragging) { cursor: grabbing; user-select: none }
 

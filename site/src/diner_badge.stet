@@ -3,7 +3,8 @@ import ./bill { Diner }
 import ./dinner
 import ./monograms { monograms_of }
 
-live monogram_by_seat = monograms_of(dinner.bill.diners.map(diner => diner.name))
+live names = dinner.bill.diners.map(diner => diner.name)
+live monogram_by_seat = monograms_of(@names)
 
 // Steps of about the golden angle keep neighbors' colors far apart, however many there are.
 pub fn hue_of(diner: Diner) -> Int { Int(diner.id).floor_mod(360) * 137 % 360 }

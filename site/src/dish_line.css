@@ -41,15 +41,14 @@
 .price { min-width: 3.25rem; font-family: var(--font-figures); text-align: end }
 
 .badges { display: flex }
-.badges :global(.diner-badge) {
-  width: 1.375rem;
-  height: 1.375rem;
-  margin-inline-start: -0.25rem;
-  box-shadow: 0 0 0 1px var(--paper);
-  font-size: 0.6875rem;
-}
+.badges :global(.diner-badge) { width: 1.375rem; height: 1.375rem; font-size: 0.6875rem }
 
 @media (width < 30rem) {
   .pick { font-size: 0.875rem }
   .sharers small { font-size: 0.75rem }
+}
+
+/* Four badges in a row would squeeze the dish's name. */
+@media (width < 23rem) {
+  .badges:has(> :global(:nth-child(4))) { display: grid; grid-template-columns: auto auto }
 }
