@@ -53,7 +53,7 @@ These are **only tested**:
 - That the arithmetic, the reading of a receipt and the choice of badges always return an answer, and never panic.
 - The short definitions that the proofs start from: the bill's total, how many shares a diner has, and who treats whom.
 - That a drag, a tap, a typed amount, a pasted receipt or a link changes the bill as it should.
-- Which pasted lines are totals, dishes, tax or tip, and what their amounts are. That the dialog shows the verdict, and keeps it in sight.
+- Which pasted lines are totals, dishes, tax or tip, what their amounts are, and that none above the last total is missed. That the dialog shows the verdict, and keeps it in sight.
 - That the page and the copied text show the right figures and badges beside the right names.
 - Who gets the odd cents, saving, undo, two tabs at once, and the layout on a phone and on paper.
 

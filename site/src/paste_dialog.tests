@@ -122,3 +122,14 @@ test "on a phone, the warning is in sight whenever the button is" {
 
   expect was_seen and not tab.overflows_horizontally(css("dialog"))
 }
+
+test "the longest and dearest receipt is checked, and is refused whole if it doesn't fit" {
+  set_time_limit(2m)
+  has_room = each(true, false)
+  tab = open_with(if has_room { Bill() } else { lunch() })
+  tab.paste("New dish", "{"Caviar 9,999,999.99\r\n".repeat(200)}Total 1.00\r\nAmex 1.00")
+  excess = "$1,999,999,997.00 more than the receipt's $1.00"
+  expect verdict(tab) == "The lines come to $1,999,999,998.00, which is {excess}."
+  tab.click("Add to the receipt")
+  expect pages.totals(tab)[3] == if has_room { "$1,999,999,998.00" } else { "$78.00" }
+}

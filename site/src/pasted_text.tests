@@ -90,14 +90,10 @@ test "with no total, every line is charged" (items: Items) {
   expect charged_for(lines) == sums(lines)
 }
 
-// The page takes seconds to draw a long receipt.
-type FewLines = List<Line> where it.size <= 6
-type FewItems = List<Item> where it.size <= 2
-
 test "however the lines are read, the bill comes to the total, or I was told the difference" (
-  above: FewLines,
+  above: Lines,
   total: Total,
-  below: FewItems,
+  below: Items,
   error: i8,
 ) with test_tabs {
   // A total that's near the lines' sum is the likeliest to be let through.
@@ -106,8 +102,7 @@ test "however the lines are read, the bill comes to the total, or I was told the
   lines = above + [:total(Total { ..total, cents: printed })] + below.map(item => Line.item(item))
 
   tab = open_with(Bill())
-  tab.click("Paste a whole receipt")
-  tab.type(css("textarea"), print(lines))
+  tab.paste("New dish", "Chez Nous\n{print(lines)}")
   warnings = tab.texts(css("dialog .warning"))
   if tab.is_enabled("Add to the receipt") { tab.click("Add to the receipt") }
   charged = pages.totals(tab)[3]
