@@ -46,7 +46,7 @@ These are **proved** of any pasted text that's read and added:
 - **Every line after the last total is skipped** (`read_receipt`), and the dishes, tax and tip that are added come to exactly the sum of the lines that weren't skipped (`Reading.add_to`).
 - **If there's a total, then either that sum is exactly the last total, or the verdict has the exact difference** (`read_receipt`, `Reading.verdict`).
 
-It's also **proved** that no two diners are given the same text for their badges (`monograms_of`).
+It's also **proved** that no two diners are given the same text for their badges (`monograms_of`). Each choice is checked against the earlier ones on every call, and that one is always free is only tested.
 
 These are **only tested**:
 

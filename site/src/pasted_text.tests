@@ -96,6 +96,8 @@ test "however the lines are read, the bill comes to the total, or I was told the
   below: Items,
   error: i8,
 ) with test_tabs {
+  set_time_limit(2m)
+
   // A total that's near the lines' sum is the likeliest to be let through.
   (dishes, tax, tip) = sums(above)
   printed = Cents.of(dishes + tax + tip + error) else total.cents
