@@ -66,6 +66,7 @@ pub type Refusal =
   | too_many_groups
   | name_is_taken(Text)
   | amount_is_too_large
+  | too_many_shares
 
 pub fn Bill.new() -> Bill { Bill {} }
 

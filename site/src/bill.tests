@@ -28,6 +28,19 @@ test "passing a dish around leaves alone the shares that people have" {
   expect (bill.dishes[0].shares_of(ana), bill.dishes[0].shares_of(ben)) == (2, 1)
 }
 
+test "shares are moved whole, or not at all" {
+  var bill = Bill()
+  (ana, ben) = (bill.add_diner("Ana"), bill.add_diner("Ben"))
+  pie = bill.add_dish("Pie", 900)
+  bill.serve(pie, ana, count: 60)
+  bill.serve(pie, ben, count: 40)
+  expect bill.move_shares(pie, ana, ben) fails :too_many_shares
+  expect (bill.dishes[0].shares_of(ana), bill.dishes[0].shares_of(ben)) == (60, 40)
+  bill.serve(pie, ben, count: -1)
+  bill.move_shares(pie, ana, ben)
+  expect (bill.dishes[0].shares_of(ana), bill.dishes[0].shares_of(ben)) == (0, 99)
+}
+
 test "a diner who leaves takes their shares, and can't be served again" {
   var bill = Bill()
   ana = bill.add_diner("Ana")

@@ -75,9 +75,12 @@ pub fn Bill.pass_around(edit self, id: DishId, diners: [DinerId]) {
   }
 }
 
+// If only some of the shares arrived, the dish would cost more for everyone else who had it.
 pub fn Bill.move_shares(edit self, id: DishId, from: DinerId, to: DinerId) {
   if @seat_of(to) is none or from == to { return }
-  count = @dish(id)?.shares_of(from) else return
+  dish = @dish(id) else return
+  count = dish.shares_of(from)
+  if dish.shares_of(to) + count > max_shares { fail Refusal.too_many_shares }
   @serve(id, from, count: -count)
   @serve(id, to, count: count)
 }

@@ -31,6 +31,17 @@ test "dragging from one plate to another moves all of that diner's shares" {
   expect shares(tab) == ["$0.00", "$24.70", "$53.30"]
 }
 
+test "dragging more shares than a plate can hold is refused, so nobody else pays more" {
+  var bill = lunch()
+  pizza = bill.dishes[0].id
+  bill.unclaim(pizza)
+  for seat in 0..3 { bill.serve(pizza, bill.diners[seat].id, count: 60) }
+  tab = open_with(bill)
+  tab.drag(css("#diner-1 .morsel"), "Serve Ben")
+  expect tab.is_visible("A diner can have at most 99 shares of a dish.")
+  expect shares(tab) == ["$13.00", "$24.70", "$40.30"]
+}
+
 test "a dish that's put back on the same plate stays as it was" {
   tab = open_with(lunch())
   tab.drag(css("#diner-1 .morsel"), css("#diner-1 .place-card"))

@@ -2,7 +2,7 @@
 import storage
 import extra/undo
 import widgets/toasts
-import ./bill { Bill, Refusal, max_diners, max_dishes, max_groups }
+import ./bill { Bill, Refusal, max_diners, max_dishes, max_groups, max_shares }
 import ./money
 import ./repayments
 import ./sample
@@ -81,6 +81,7 @@ fn explain(refusal: Refusal) -> Text {
     :too_many_groups => "There's only room for {max_groups} groups."
     :name_is_taken(name) => "{name} is at the table already. Add an initial to tell them apart."
     :amount_is_too_large => "An amount can be at most {show(money.max_cents)}."
+    :too_many_shares => "A diner can have at most {max_shares} shares of a dish."
   }
 }
 
