@@ -57,6 +57,16 @@ pub type Bill {
   claim every at, group in @groups {
     Int(group.id) < @next_id and every earlier in 0..at { @groups[earlier].id != group.id }
   }
+  // A slip says whom to repay by name, so no two diners have the same one.
+  claim every diner in @diners {
+    every other in @diners {
+      other.id == diner.id or not unicode.equals_no_case(other.name, diner.name)
+    }
+  }
+  // Only someone at the table has shares, so a newcomer can't inherit any.
+  claim every dish in @dishes {
+    every id, _ in dish.shares { @diners.any(diner => diner.id == id) }
+  }
 
 pub Bill is Json
 
@@ -80,6 +90,30 @@ pub fn Bill.dine_again(self) -> Bill {
 }
 
 pub fn read_name(typed: Str) -> Name? { Name.of(unicode.trim(typed)) }
+
+// Ignores case, and how an accent was typed. Bill's claim makes only the first of these tests,
+// since the prover can't show that `name_key` returns.
+fn is_same_name(one: Name, other: Name) -> Bool {
+  unicode.equals_no_case(one, other) or unicode.name_key(one) == unicode.name_key(other)
+}
+
+// Reads a bill that someone else sent, whose names have to differ as much as typed ones do.
+pub fn read_bill(text: Str) -> Bill? {
+  claim if result is some(bill) {
+    every diner in bill.diners { not bill.is_taken(diner.name, diner.id) }
+  }
+
+  bill = try json.try_decode<Bill>(text)
+  for diner in bill.diners {
+    bill.check_name(diner.id, diner.name) catch _ { return none }
+  }
+
+  bill
+}
+
+spec fn Bill.is_taken(self, name: Name, asker: DinerId) -> Bool {
+  any other in @diners { other.id != asker and is_same_name(other.name, name) }
+}
 
 pub fn Charge.on(self, subtotal: Int) -> Int {
   match self {

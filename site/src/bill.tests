@@ -69,3 +69,14 @@ test "a saved bill reads back, unless two diners have one id" {
   expect json.try_decode<Bill>(saved) == bill
   expect json.try_decode<Bill>(saved.replace(`"id":2`, `"id":1`)) is none
 }
+
+test "a bill that was saved before names and shares were checked still reads" {
+  saved = `{"title":"Lunch","currency":"euro","tax":{"percent":8875},"tip":{"amount":500},`
+    + `"diners":[{"id":1,"name":"Ana","paid":1480,"is_guest":false,"excused":[]},`
+    + `{"id":2,"name":"Ben","paid":0,"is_guest":true,"excused":[1]}],`
+    + `"dishes":[{"id":3,"name":"Pie","price":900,"shares":[[1,2],[2,1]]}],`
+    + `"groups":[{"id":4,"name":"Both","members":[1,2]}],"next_id":5}`
+  expect json.encode(json.decode<Bill>(saved)) == saved
+  expect json.try_decode<Bill>(saved.replace("Ben", "ANA")) is none
+  expect json.try_decode<Bill>(saved.replace("[2,1]", "[5,1]")) is none
+}

@@ -18,10 +18,11 @@ pub fn Bill.rename_diner(edit self, id: DinerId, name: Name) {
 
 // Their shares go with them, so a dish that only they had is unclaimed again.
 pub fn Bill.remove_diner(edit self, id: DinerId) {
-  @diners.remove(@seat_of(id) else return)
-  for edit diner in @diners { diner.excused.retain(other => other != id) }
+  seat = @seat_of(id) else return
   for edit dish in @dishes { dish.shares.swap_remove(id) }
   for edit group in @groups { group.members.retain(other => other != id) }
+  for edit diner in @diners { diner.excused.retain(other => other != id) }
+  @diners.remove(seat)
 }
 
 pub fn Bill.set_paid(edit self, id: DinerId, paid: Cents) {
@@ -104,11 +105,8 @@ fn Bill.place_of(self, id: GroupId) -> Int? { @groups.find_where(group => group.
 pub fn Bill.seat_of(self, id: DinerId) -> Int? { @diners.find_where(diner => diner.id == id) }
 fn Bill.line_of(self, id: DishId) -> Int? { @dishes.find_where(dish => dish.id == id) }
 
-// A slip says whom to repay by name, so two diners can't be given the same one.
 fn Bill.check_name(self, id: DinerId, name: Name) {
   for other in @diners {
-    if other.id != id and unicode.name_key(other.name) == unicode.name_key(name) {
-      fail Refusal.name_is_taken(other.name)
-    }
+    if other.id != id and is_same_name(other.name, name) { fail Refusal.name_is_taken(other.name) }
   }
 }

@@ -5,7 +5,7 @@ import json
 import router
 import widgets/dialog
 import widgets/toasts
-import ./bill { Bill }
+import ./bill { Bill, read_bill }
 import ./dinner
 import ./sample
 import ./serving
@@ -22,7 +22,7 @@ pub fn link_to(bill: Bill) -> Text {
 
 fn decode(code: Str) -> Bill? {
   bytes = try codec.from_base64(code)
-  json.try_decode<Bill>(try bytes.utf8())
+  read_bill(try bytes.utf8())
 }
 
 task read_link {

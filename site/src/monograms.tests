@@ -33,7 +33,7 @@ test "names that are much alike get short monograms, which differ in more than c
   expect Set.of(monograms.map(monogram => monogram.upper_ascii())).size == drawn.size
 }
 
-test "a link can seat thirty diners who have one name" {
+test "thirty names that no letter tells apart are numbered" {
   names: List<Name> = List.filled(30, Name("S"))
   expect monograms_of(names) == List.filled_by(30, seat => "S{seat + 1}")
 }

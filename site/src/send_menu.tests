@@ -1,3 +1,5 @@
+import codec
+import json
 import test_tabs { BrowserTab, css, open_tab }
 import ./examples { lunch }
 import ./pages { enter, open_with, shares }
@@ -69,6 +71,22 @@ test "a link asks before it takes the place of someone's own bill" {
 
 test "a link that was cut short changes nothing" {
   friend = open_tab(lunch_link().first_bytes(120), browser: "friend")
+  expect friend.is_visible("That link is damaged. Ask for it to be sent again.")
+  expect pages.totals(friend)[3] == "$373.74"
+}
+
+test "a link can't seat two of one name, or hold shares for whoever is seated next" {
+  var bill = lunch()
+  bill.rename_diner(bill.diners[2].id, "Zoë")
+  (was, now) = each(
+    ("Ben", "Ana"),
+    ("Ben", "ANA"),
+    ("Ben", " Ana "),
+    ("Ben", "Zoe\u{308}"),
+    ("[[3,1]]", "[[7,1]]"),
+  )
+
+  friend = open_tab("/#bill={codec.base64_url(json.encode(bill).replace(was, now))}")
   expect friend.is_visible("That link is damaged. Ask for it to be sent again.")
   expect pages.totals(friend)[3] == "$373.74"
 }
