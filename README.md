@@ -65,7 +65,7 @@ These are **only tested**:
 - An odd cent goes to whoever was rounded down the most, and people take turns at ties. Dishes, tax and tip are rounded separately, so two people who had the same can end a few cents apart.
 - Dropping a dish on a group gives a share to each member who has none. Changing the group later doesn't change that dish.
 - A diner can have up to 99 shares of a dish. Dragging food to a plate that would then have more is refused.
-- Removing a diner removes their shares and their payment. Two diners can't be given the same name.
+- Removing a diner removes their shares and their payment. Two diners can't be given the same name, even with other capitals or extra spaces.
 - A badge has a diner's initials. If those are shared, it has their first letter and then a later letter or a number, so Sam, Sara and Sean are Sm, Sr and Se. It can change when someone is seated, renamed or removed.
 - A link holds a copy of the whole bill, so anyone who has it can read it, and later changes don't reach them. One that was edited to seat two diners of one name, or to give shares to someone who isn't seated, is refused as damaged.
 - A bill holds up to 30 diners, 200 dishes and 8 groups. An amount has two decimals and is under ten million. Choosing a currency only changes the symbol.

@@ -89,7 +89,8 @@ pub fn Bill.dine_again(self) -> Bill {
   Bill { currency: @currency, diners, groups: @groups, next_id: @next_id }
 }
 
-pub fn read_name(typed: Str) -> Name? { Name.of(unicode.trim(typed)) }
+// A page draws a run of spaces as one, so two names mustn't differ by just those.
+pub fn read_name(typed: Str) -> Name? { Name.of(unicode.words(typed).join(" ")) }
 
 // Ignores case, and how an accent was typed. Bill's claim makes only the first of these tests,
 // since the prover can't show that `name_key` returns.

@@ -30,6 +30,14 @@ test "several diners are seated at once" {
   expect tab.value("New diners") == ""
 }
 
+test "an extra space doesn't make a name different" {
+  tab = open_with(Bill())
+  enter(tab, "New diners", "Mary Jo")
+  enter(tab, "New diners", each("Mary  Jo", "Mary\u{a0}Jo"))
+  expect tab.is_visible("Mary Jo is at the table already. Add an initial to tell them apart.")
+  expect tab.count(css(".seat")) == 1
+}
+
 test "if one name is refused, nobody is seated and the names stay to be corrected" {
   tab = open_with(lunch())
   enter(tab, "New diners", "Ida, ben")
