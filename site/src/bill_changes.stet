@@ -46,6 +46,14 @@ pub fn Bill.set_treat(edit self, id: DinerId, is_guest: Bool, excused: [DinerId]
 }
 
 pub fn Bill.add_dish(edit self, name: Name, price: Cents) -> ignorable DishId {
+  claim fails == (old @dishes.size == max_dishes)
+  claim if fails { identical(self, old self) }
+  claim if succeeds {
+    identical(@dishes, old @dishes + [Dish { id: result, name, price }])
+  }
+
+  claim @changes_only([:dishes], old self)
+
   if @dishes.size >= max_dishes { fail Refusal.receipt_is_full }
   id = DishId(@next_id)
   @next_id += 1
@@ -54,15 +62,36 @@ pub fn Bill.add_dish(edit self, name: Name, price: Cents) -> ignorable DishId {
 }
 
 pub fn Bill.correct_dish(edit self, id: DishId, name: Name, price: Cents) {
+  claim @dishes
+    == (old @dishes).map(was => if was.id == id { Dish { ..was, name, price } } else { was })
+  claim @changes_only([:dishes], old self)
+
   edit dish = @dishes[@line_of(id) else return]
   dish.name = name
   dish.price = price
 }
 
-pub fn Bill.remove_dish(edit self, id: DishId) { @dishes.remove(@line_of(id) else return) }
+pub fn Bill.remove_dish(edit self, id: DishId) {
+  claim @dishes
+    == if old @line_of(id) is some(line) { (old @dishes).without(line) } else { old @dishes }
+  claim @changes_only([:dishes], old self)
+  claim every dish in @dishes { dish.id != id }
+
+  @dishes.remove(@line_of(id) else return)
+}
 
 // Gives a diner more shares of a dish, or takes some back if `count` is negative.
 pub fn Bill.serve(edit self, id: DishId, diner: DinerId, count: Int = 1) {
+  claim @changes_only_shares(id, old self)
+  claim every line, was in old @dishes {
+    every other in @diners {
+      had = was.shares_of(other.id)
+      is_served = was.id == id and other.id == diner
+      @dishes[line].shares_of(other.id)
+        == if is_served { (had + count).clamp(0, max_shares) } else { had }
+    }
+  }
+
   if @seat_of(diner) is none { return }
   edit dish = @dishes[@line_of(id) else return]
   shares = (dish.shares_of(diner) + count).clamp(0, max_shares)
@@ -71,13 +100,49 @@ pub fn Bill.serve(edit self, id: DishId, diner: DinerId, count: Int = 1) {
 
 // Gives a share to each of these diners who has none yet, so doing it twice changes nothing.
 pub fn Bill.pass_around(edit self, id: DishId, diners: [DinerId]) {
-  for diner in diners {
+  claim @changes_only_shares(id, old self)
+  claim every line, was in old @dishes {
+    every other in @diners {
+      had = was.shares_of(other.id)
+      is_served = was.id == id and diners.has(other.id)
+      @dishes[line].shares_of(other.id) == if is_served { max(had, 1) } else { had }
+    }
+  }
+
+  for at, diner in diners {
+    invariant @changes_only_shares(id, old self)
+    invariant every line, was in old @dishes {
+      every other in @diners {
+        had = was.shares_of(other.id)
+        is_served = was.id == id and diners[..at].has(other.id)
+        @dishes[line].shares_of(other.id) == if is_served { max(had, 1) } else { had }
+      }
+    }
+
     if @dish(id)?.shares_of(diner) == 0 { @serve(id, diner) }
   }
 }
 
 // If only some of the shares arrived, the dish would cost more for everyone else who had it.
 pub fn Bill.move_shares(edit self, id: DishId, from: DinerId, to: DinerId) {
+  spec can_move = from != to and old @is_seated(to)
+  claim fails == any was in old @dishes {
+    can_move and was.id == id and was.shares_of(from) + was.shares_of(to) > max_shares
+  }
+
+  claim if fails or not can_move { identical(self, old self) }
+  claim @changes_only_shares(id, old self)
+  claim every line, was in old @dishes {
+    dish = @dishes[line]
+    if succeeds and can_move and was.id == id {
+      dish.shares_of(from) == 0
+        and dish.shares_of(to) == was.shares_of(from) + was.shares_of(to)
+        and every other in @diners {
+          other.id == from or other.id == to or dish.shares_of(other.id) == was.shares_of(other.id)
+        }
+    }
+  }
+
   if @seat_of(to) is none or from == to { return }
   dish = @dish(id) else return
   count = dish.shares_of(from)
@@ -86,7 +151,12 @@ pub fn Bill.move_shares(edit self, id: DishId, from: DinerId, to: DinerId) {
   @serve(id, to, count: count)
 }
 
-pub fn Bill.unclaim(edit self, id: DishId) { @dishes[@line_of(id) else return].shares.clear() }
+pub fn Bill.unclaim(edit self, id: DishId) {
+  claim @changes_only_shares(id, old self)
+  claim every dish in @dishes { dish.id != id or dish.shares.is_empty() }
+
+  @dishes[@line_of(id) else return].shares.clear()
+}
 
 pub fn Bill.add_group(edit self, name: Name, members: [DinerId]) {
   if @groups.size >= max_groups { fail Refusal.too_many_groups }
@@ -109,4 +179,27 @@ fn Bill.check_name(self, id: DinerId, name: Name) {
   for other in @diners {
     if other.id != id and is_same_name(other.name, name) { fail Refusal.name_is_taken(other.name) }
   }
+}
+
+spec fn Bill.is_seated(self, id: DinerId) -> Bool { @diners.any(diner => diner.id == id) }
+
+type Part = tip | diners | dishes | groups
+
+// Whether the rest of the bill is as it was.
+spec fn Bill.changes_only(self, parts: [Part], was: Bill) -> Bool {
+  (@title, @currency, @tax) == (was.title, was.currency, was.tax)
+    and (parts.has(:tip) or @tip == was.tip)
+    and (parts.has(:diners) or @diners == was.diners)
+    and (parts.has(:dishes) or identical(@dishes, was.dishes))
+    and (parts.has(:groups) or @groups == was.groups)
+}
+
+// Whether the bill is as it was, apart from the shares of one dish.
+spec fn Bill.changes_only_shares(self, id: DishId, was: Bill) -> Bool {
+  @changes_only([:dishes], was)
+    and @dishes.size == was.dishes.size
+    and every line, dish in was.dishes {
+      now = @dishes[line]
+      identical(now, if dish.id == id { Dish { ..dish, shares: now.shares } } else { dish })
+    }
 }
