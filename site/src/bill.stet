@@ -85,6 +85,10 @@ pub fn Bill.start_afresh(self) -> Bill { Bill { currency: @currency } }
 
 // An empty bill for the same friends, of whom none has paid or is being treated.
 pub fn Bill.dine_again(self) -> Bill {
+  claim result.dishes.is_empty() and result.total() == 0
+  claim result.diners.map(diner => diner.name) == @diners.map(diner => diner.name)
+  claim every diner in result.diners { diner.paid == 0 and not diner.is_guest }
+
   diners = @diners.map(diner => Diner { id: diner.id, name: diner.name })
   Bill { currency: @currency, diners, groups: @groups, next_id: @next_id }
 }

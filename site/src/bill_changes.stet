@@ -3,6 +3,16 @@
 part of bill
 
 pub fn Bill.add_diner(edit self, name: Name) -> ignorable DinerId {
+  claim fails == (old @diners.size == max_diners or old @is_taken(name, DinerId(@next_id)))
+  claim if fails { identical(self, old self) }
+  claim if succeeds { @diners == old @diners + [Diner { id: result, name }] }
+  claim @changes_only([:diners], old self)
+
+  // A newcomer has no share of anything.
+  claim if succeeds {
+    every dish in @dishes { dish.shares_of(result) == 0 }
+  }
+
   if @diners.size >= max_diners { fail Refusal.table_is_full }
   id = DinerId(@next_id)
   @check_name(id, name)
@@ -12,34 +22,93 @@ pub fn Bill.add_diner(edit self, name: Name) -> ignorable DinerId {
 }
 
 pub fn Bill.rename_diner(edit self, id: DinerId, name: Name) {
+  claim fails == old @is_taken(name, id)
+  claim if fails { identical(self, old self) }
+  claim if succeeds {
+    @changes_only_diner(id, old self, was => Diner { ..was, name })
+  }
+
   @check_name(id, name)
   @diners[@seat_of(id) else return].name = name
 }
 
 // Their shares go with them, so a dish that only they had is unclaimed again.
 pub fn Bill.remove_diner(edit self, id: DinerId) {
+  claim not @is_seated(id)
+  claim old @is_seated(id) or identical(self, old self)
+  claim @changes_only([:diners, :dishes, :groups], old self)
+
+  // The others keep their order, their payments, their treats, their shares and their groups.
+  spec others = (old @diners).filter(diner => diner.id != id)
+  claim @diners.size == others.size and every at, was in others {
+    diner = @diners[at]
+    diner == Diner { ..was, excused: diner.excused }
+      and has_same_others(diner.excused, was.excused, id)
+  }
+
+  claim @groups.size == old @groups.size and every at, was in old @groups {
+    group = @groups[at]
+    group == Group { ..was, members: group.members }
+      and has_same_others(group.members, was.members, id)
+  }
+
+  claim @dishes.size == old @dishes.size and every line, was in old @dishes {
+    dish = @dishes[line]
+    (dish.id, dish.name, dish.price) == (was.id, was.name, was.price)
+      and every other: DinerId { other == id or dish.shares_of(other) == was.shares_of(other) }
+  }
+
   seat = @seat_of(id) else return
+  prove others == @diners.without(seat)
   for edit dish in @dishes { dish.shares.swap_remove(id) }
   for edit group in @groups { group.members.retain(other => other != id) }
-  for edit diner in @diners { diner.excused.retain(other => other != id) }
   @diners.remove(seat)
+  for edit diner in @diners { diner.excused.retain(other => other != id) }
+}
+
+spec fn has_same_others(now: [DinerId], was: [DinerId], id: DinerId) -> Bool {
+  every other: DinerId { other == id or now.has(other) == was.has(other) }
 }
 
 pub fn Bill.set_paid(edit self, id: DinerId, paid: Cents) {
+  claim @changes_only_diner(id, old self, was => Diner { ..was, paid })
+
   @diners[@seat_of(id) else return].paid = paid
 }
 
 pub fn Bill.pay_rest(edit self, id: DinerId) {
+  spec rest = max(old @total() - old @paid(), 0)
+  claim fails == any was in old @diners { was.id == id and was.paid + rest > money.max_cents }
+  claim if fails { identical(self, old self) }
+  claim @changes_only([:diners], old self) and @diners.size == old @diners.size
+  claim if succeeds {
+    every seat, was in old @diners {
+      now = @diners[seat]
+      now == Diner { ..was, paid: now.paid }
+        and now.paid == was.paid + if was.id == id { rest } else { 0 }
+    }
+  }
+
   so_far = @diner(id)?.paid else return
   @set_paid(id, Cents.of(so_far + max(@unpaid(), 0)) else fail Refusal.amount_is_too_large)
 }
 
 pub fn Bill.leave_change_as_tip(edit self) {
+  claim fails == (old @tip_amount() + max(old @paid() - old @total(), 0) > money.max_cents)
+  claim if fails { identical(self, old self) } else { @total() == max(old @total(), @paid()) }
+  claim @changes_only([:tip], old self)
+
   tip = @tip_amount() + max(-@unpaid(), 0)
   @tip = :amount(Cents.of(tip) else fail Refusal.amount_is_too_large)
 }
 
 pub fn Bill.set_treat(edit self, id: DinerId, is_guest: Bool, excused: [DinerId] = []) {
+  claim @changes_only_diner(id, old self, was => Diner {
+    ..was,
+    is_guest,
+    excused: if is_guest { excused } else { [] },
+  })
+
   edit diner = @diners[@seat_of(id) else return]
   diner.is_guest = is_guest
   diner.excused = if is_guest { excused.list() } else { [] }
@@ -72,10 +141,8 @@ pub fn Bill.correct_dish(edit self, id: DishId, name: Name, price: Cents) {
 }
 
 pub fn Bill.remove_dish(edit self, id: DishId) {
-  claim @dishes
-    == if old @line_of(id) is some(line) { (old @dishes).without(line) } else { old @dishes }
+  claim @dishes == (old @dishes).filter(dish => dish.id != id)
   claim @changes_only([:dishes], old self)
-  claim every dish in @dishes { dish.id != id }
 
   @dishes.remove(@line_of(id) else return)
 }
@@ -159,6 +226,14 @@ pub fn Bill.unclaim(edit self, id: DishId) {
 }
 
 pub fn Bill.add_group(edit self, name: Name, members: [DinerId]) {
+  claim fails == (old @groups.size == max_groups)
+  claim if fails { identical(self, old self) }
+  claim if succeeds {
+    @groups == old @groups + [Group { id: GroupId(old @next_id), name, members }]
+  }
+
+  claim @changes_only([:groups], old self)
+
   if @groups.size >= max_groups { fail Refusal.too_many_groups }
   id = GroupId(@next_id)
   @next_id += 1
@@ -166,10 +241,19 @@ pub fn Bill.add_group(edit self, name: Name, members: [DinerId]) {
 }
 
 pub fn Bill.change_group(edit self, id: GroupId, name: Name, members: [DinerId]) {
+  claim @groups
+    == (old @groups).map(was => if was.id == id { Group { id, name, members } } else { was })
+  claim @changes_only([:groups], old self)
+
   @groups[@place_of(id) else return] = Group { id, name, members }
 }
 
-pub fn Bill.remove_group(edit self, id: GroupId) { @groups.remove(@place_of(id) else return) }
+pub fn Bill.remove_group(edit self, id: GroupId) {
+  claim @groups == (old @groups).filter(group => group.id != id)
+  claim @changes_only([:groups], old self)
+
+  @groups.remove(@place_of(id) else return)
+}
 
 fn Bill.place_of(self, id: GroupId) -> Int? { @groups.find_where(group => group.id == id) }
 pub fn Bill.seat_of(self, id: DinerId) -> Int? { @diners.find_where(diner => diner.id == id) }
@@ -192,6 +276,15 @@ spec fn Bill.changes_only(self, parts: [Part], was: Bill) -> Bool {
     and (parts.has(:diners) or @diners == was.diners)
     and (parts.has(:dishes) or identical(@dishes, was.dishes))
     and (parts.has(:groups) or @groups == was.groups)
+}
+
+// Whether the bill is as it was, apart from this change to one diner.
+spec fn Bill.changes_only_diner(self, id: DinerId, was: Bill, change: fn(Diner) -> Diner) -> Bool {
+  @changes_only([:diners], was)
+    and @diners.size == was.diners.size
+    and every seat, diner in was.diners {
+      @diners[seat] == if diner.id == id { change(diner) } else { diner }
+    }
 }
 
 // Whether the bill is as it was, apart from the shares of one dish.
