@@ -121,6 +121,11 @@ spec fn Bill.is_taken(self, name: Name, asker: DinerId) -> Bool {
 }
 
 pub fn Charge.on(self, subtotal: Int) -> Int {
+  claim match self {
+    :percent(rate) => -50_000 < result * 100_000 - subtotal * rate <= 50_000
+    :amount(cents) => result == cents
+  }
+
   match self {
     :percent(rate) => money.percent_of(subtotal, rate)
     :amount(cents) => cents
@@ -130,7 +135,14 @@ pub fn Charge.on(self, subtotal: Int) -> Int {
 pub fn Bill.subtotal(self) -> Int { @dishes.sum(dish => dish.price) }
 pub fn Bill.tax_amount(self) -> Int { @tax.on(@subtotal()) }
 pub fn Bill.tip_amount(self) -> Int { @tip.on(@subtotal()) }
-pub fn Bill.total(self) -> Int { @subtotal() + @tax_amount() + @tip_amount() }
+
+pub fn Bill.total(self) -> Int {
+  spec food = @dishes.sum(dish => dish.price)
+  claim result == food + @tax.on(food) + @tip.on(food)
+
+  @subtotal() + @tax_amount() + @tip_amount()
+}
+
 pub fn Bill.paid(self) -> Int { @diners.sum(diner => diner.paid) }
 
 // This is negative if the restaurant has had too much.

@@ -1,7 +1,7 @@
 // Works out what each diner owes, and states the rules that the answer keeps. A seat is a position
 // in the bill's diners, and a line is a position in its dishes.
 import ./bill { Bill, Diner, Dish }
-import ./sharing { Cost, divide_all, is_fair }
+import ./sharing { Cost, column_sum, divide_all, is_fair }
 
 part reckoning_rounds
 
@@ -43,11 +43,65 @@ pub fn reckon(bill: Bill) -> Reckoning {
   }
 
   claim is_whats_left(result.unclaimed.dishes, bill)
+  claim if bill.subtotal() > 0 { follows_order(result.unclaimed, bill) }
   claim every seat, row in result.bears { follows_treats(row, seat, result.portions, bill) }
+
+  // Each dish, and each diner's portion, is paid for exactly once.
+  claim every line, dish in bill.dishes {
+    result.portions.sum(portion => portion.dishes.get(line) else 0) + result.unclaimed.dishes[line]
+      == dish.price
+  }
+
+  claim every seat, portion in result.portions {
+    column_sum(result.bears, seat) == exact_total(portion)
+  }
+
+  // Nobody is paid for eating.
+  claim every row in result.bears {
+    every amount in row { amount >= 0 }
+  }
 
   var portions = add_charges(bill, divide_dishes(bill))
   unclaimed = portions.remove(bill.diners.size)
   Reckoning { bears: spread_treats(bill, portions), portions, unclaimed }
+}
+
+// What would upset a diner most. These read the bill's own fields, so a slip in `shares_of` or
+// `treats` would break them, though `reckon` and its claims would still agree.
+pub proof fn nobody_is_charged_for_nothing(bill: Bill, seat: Size) {
+  require seat < bill.diners.size
+
+  spec diner = bill.diners[seat]
+  spec had_nothing = every dish in bill.dishes { not dish.shares.has(diner.id) }
+  spec treats_nobody = every other in bill.diners {
+    not other.is_guest or other.excused.has(diner.id)
+  }
+
+  spec has_host = any other in bill.diners {
+    not other.is_guest and not diner.excused.has(other.id)
+  }
+
+  claim if reckon(bill) returns reckoning {
+    if had_nothing and treats_nobody { reckoning.bears[seat].sum() == 0 }
+  }
+
+  claim if reckon(bill) returns reckoning {
+    if diner.is_guest and has_host { reckoning.bears[seat].sum() == 0 }
+  }
+
+  if reckon(bill) returns reckoning {
+    (portion, row) = (reckoning.portions[seat], reckoning.bears[seat])
+    if had_nothing and treats_nobody {
+      prove portion.dishes.sum() == 0
+      prove portion.tax == 0 and portion.tip == 0
+      prove every amount in row { amount == 0 }
+    }
+
+    if diner.is_guest and has_host {
+      prove bill.diners.count(other => other.treats(diner)) > 0
+      prove every amount in row { amount == 0 }
+    }
+  }
 }
 
 // A diner's part of each dish is in proportion to their shares of it.

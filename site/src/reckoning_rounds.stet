@@ -9,6 +9,7 @@ fn divide_dishes(bill: Bill) -> List<List<Int>> {
   claim result.sum(row => row.sum()) == bill.subtotal()
   claim every seat, diner in bill.diners { follows_shares(result[seat], diner, bill) }
   claim is_whats_left(result[bill.diners.size], bill)
+  claim every line, dish in bill.dishes { column_sum(result, line) == dish.price }
 
   var costs = List<Cost>()
   for line, dish in bill.dishes {
@@ -47,7 +48,13 @@ fn add_charges(bill: Bill, orders: [List<Int>]) -> List<Portion> {
   claim result.size == orders.size
   claim result.sum(exact_total) == bill.total()
   claim every seat, portion in result { portion.dishes == orders[seat] }
-  claim every seat in 0..bill.diners.size { follows_order(result[seat], bill) }
+  claim every line: Size {
+    result.sum(portion => portion.dishes.get(line) else 0) == column_sum(orders, line)
+  }
+
+  claim every seat, portion in result {
+    if seat < bill.diners.size or bill.subtotal() > 0 { follows_order(portion, bill) }
+  }
 
   var weights = orders.map(row => row.sum())
 
@@ -66,8 +73,11 @@ fn add_charges(bill: Bill, orders: [List<Int>]) -> List<Portion> {
     portion = Portion { dishes, tax: charges[seat][0], tip: charges[seat][1] }
     prove sharing.is_fair_part(portion.tax, seat, costs[0])
     prove sharing.is_fair_part(portion.tip, seat, costs[1])
-    prove if seat < bill.diners.size { costs[0].weights[seat] == dishes.sum() }
-    prove if seat < bill.diners.size { follows_order(portion, bill) }
+    prove if seat < bill.diners.size or bill.subtotal() > 0 {
+      costs[0].weights[seat] == dishes.sum()
+    }
+
+    prove if seat < bill.diners.size or bill.subtotal() > 0 { follows_order(portion, bill) }
     portions.push(portion)
   }
 
@@ -79,6 +89,10 @@ fn spread_treats(bill: Bill, portions: [Portion]) -> List<List<Int>> {
   claim result.size == bill.diners.size
   claim result.sum(row => row.sum()) == portions.sum(exact_total)
   claim every seat, row in result { follows_treats(row, seat, portions, bill) }
+  claim every seat, portion in portions { column_sum(result, seat) == exact_total(portion) }
+  claim every row in result {
+    every amount in row { amount >= 0 }
+  }
 
   var costs = List<Cost>()
   for seat, portion in portions {

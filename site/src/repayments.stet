@@ -40,6 +40,9 @@ pub fn work_out(bill: Bill) -> Outcome {
   // And the restaurant has had exactly the bill.
   claim bill.paid() - net_paid(result.repayments, bill.diners.size + 1) == bill.total()
 
+  // What's unclaimed is owed by whoever claims it.
+  claim net_paid(result.repayments, bill.diners.size) == exact_total(result.reckoning.unclaimed)
+
   // Nobody has to pass money along.
   claim every one in result.repayments {
     one.amount > 0 and every other in result.repayments { one.to != other.from }
@@ -63,6 +66,7 @@ fn balances(bill: Bill, reckoning: Reckoning) -> List<Int> {
     result[seat] == diner.paid - reckoning.bears[seat].sum()
   }
 
+  claim result[bill.diners.size] == -exact_total(reckoning.unclaimed)
   claim result[bill.diners.size + 1] == bill.total() - bill.paid()
   claim if bill.paid() == bill.total() and exact_total(reckoning.unclaimed) == 0 {
     result.count(balance => balance != 0) <= bill.diners.size

@@ -17,16 +17,21 @@ pub fn divide_all(costs: [Cost], people: Size) -> List<List<Int>> {
   claim result.size == people
   claim result.sum(row => row.sum()) == costs.sum(cost => cost.amount)
   claim every person, row in result { has_fair_parts(row, person, costs) }
+  claim every at, cost in costs { column_sum(result, at) == cost.amount }
 
   var rows = List.filled(people, List<Int>())
   for at, cost in costs {
     invariant rows.sum(row => row.sum()) == costs[..at].sum(done => done.amount)
+    invariant every row in rows { row.size == at }
+    invariant every done in 0..at { column_sum(rows, done) == costs[done].amount }
 
     add_column(edit rows, divide(cost, rows.map(row => row.sum())))
   }
 
   rows
 }
+
+pub spec fn column_sum(rows: [List<Int>], at: Int) -> Int { rows.sum(row => row.get(at) else 0) }
 
 pub spec fn has_fair_parts(row: [Int], person: Int, costs: [Cost]) -> Bool {
   row.size == costs.size and every at, cost in costs { is_fair_part(row[at], person, cost) }
@@ -42,6 +47,13 @@ fn add_column(edit rows: List<List<Int>>, column: [Int]) {
   claim rows.size == old rows.size
   claim every at, row in rows { row == (old rows)[at] + [column[at]] }
   claim rows.sum(row => row.sum()) == (old rows).sum(row => row.sum()) + column.sum()
+  claim every at: Size {
+    if (old rows).all(row => row.size > at) { column_sum(rows, at) == column_sum(old rows, at) }
+  }
+
+  claim every at: Size {
+    if (old rows).all(row => row.size == at) { column_sum(rows, at) == column.sum() }
+  }
 
   for at, cell in column { rows[at].push(cell) }
 }
