@@ -13,6 +13,8 @@ pub const max_groups = 8
 pub const max_shares = 99
 pub const max_name_length = 60
 
+pub const max_subtotal = max_dishes * money.max_cents
+
 pub type DinerId = distinct Int
 pub type DishId = distinct Int
 pub type GroupId = distinct Int
@@ -132,7 +134,12 @@ pub fn Charge.on(self, subtotal: Int) -> Int {
   }
 }
 
-pub fn Bill.subtotal(self) -> Int { @dishes.sum(dish => dish.price) }
+pub fn Bill.subtotal(self) -> Int {
+  claim 0 <= result <= max_subtotal
+
+  @dishes.sum(dish => dish.price)
+}
+
 pub fn Bill.tax_amount(self) -> Int { @tax.on(@subtotal()) }
 pub fn Bill.tip_amount(self) -> Int { @tip.on(@subtotal()) }
 

@@ -1,6 +1,6 @@
 // Works out what each diner owes, and states the rules that the answer keeps. A seat is a position
 // in the bill's diners, and a line is a position in its dishes.
-import ./bill { Bill, Diner, Dish }
+import ./bill { Bill, Diner, Dish, max_subtotal }
 import ./sharing { Cost, column_sum, divide_all, is_fair }
 
 part reckoning_rounds
@@ -8,7 +8,7 @@ part reckoning_rounds
 // What someone had: their part of each line of the receipt, and the tax and the tip on that.
 pub data Portion { dishes: List<Int>, tax: Int, tip: Int }
 
-pub fn Portion.total(self) -> Int { @dishes.sum() + @tax + @tip }
+pub inline fn Portion.total(self) -> Int { @dishes.sum() + @tax + @tip }
 
 pub data Reckoning {
   portions: List<Portion>,
@@ -60,6 +60,10 @@ pub fn reckon(bill: Bill) -> Reckoning {
   claim every row in result.bears {
     every amount in row { amount >= 0 }
   }
+
+  claim is_in_range(result.unclaimed) and every portion in result.portions { is_in_range(portion) }
+  claim never panics
+  claim terminates
 
   var portions = add_charges(bill, divide_dishes(bill))
   unclaimed = portions.remove(bill.diners.size)
@@ -147,4 +151,12 @@ pub spec fn follows_treats(row: [Int], seat: Int, portions: [Portion], bill: Bil
 
 pub spec fn exact_total(portion: Portion) -> Int {
   portion.dishes.sum() + portion.tax + portion.tip
+}
+
+// No part is negative, and none is large enough for a sum to overflow.
+pub spec fn is_in_range(portion: Portion) -> Bool {
+  portion.dishes.all(part => part >= 0)
+    and portion.dishes.sum() <= max_subtotal
+    and 0 <= portion.tax <= max_subtotal
+    and 0 <= portion.tip <= max_subtotal
 }

@@ -5,7 +5,7 @@ part of reckoning
 
 fn divide_dishes(bill: Bill) -> List<List<Int>> {
   claim result.size == bill.diners.size + 1
-  claim every row in result { row.sum() >= 0 }
+  claim every row in result { row.all(part => part >= 0) }
   claim result.sum(row => row.sum()) == bill.subtotal()
   claim every seat, diner in bill.diners { follows_shares(result[seat], diner, bill) }
   claim is_whats_left(result[bill.diners.size], bill)
@@ -43,11 +43,12 @@ fn dish_cost(dish: Dish, diners: [Diner]) -> Cost {
 
 fn add_charges(bill: Bill, orders: [List<Int>]) -> List<Portion> {
   proved require orders.size == bill.diners.size + 1
-  proved require every row in orders { row.sum() >= 0 }
+  proved require every row in orders { row.all(part => part >= 0) }
   proved require orders.sum(row => row.sum()) == bill.subtotal()
+  claim never panics
   claim result.size == orders.size
   claim result.sum(exact_total) == bill.total()
-  claim every seat, portion in result { portion.dishes == orders[seat] }
+  claim every seat, portion in result { portion.dishes == orders[seat] and is_in_range(portion) }
   claim every line: Size {
     result.sum(portion => portion.dishes.get(line) else 0) == column_sum(orders, line)
   }
@@ -56,6 +57,8 @@ fn add_charges(bill: Bill, orders: [List<Int>]) -> List<Portion> {
     if seat < bill.diners.size or bill.subtotal() > 0 { follows_order(portion, bill) }
   }
 
+  prove every row in orders { 0 <= row.sum() }
+  prove every row in orders { row.sum() <= max_subtotal }
   var weights = orders.map(row => row.sum())
 
   // With nothing ordered, a tax or a tip that was typed as an amount is nobody's.
@@ -78,6 +81,7 @@ fn add_charges(bill: Bill, orders: [List<Int>]) -> List<Portion> {
     }
 
     prove if seat < bill.diners.size or bill.subtotal() > 0 { follows_order(portion, bill) }
+    prove is_in_range(portion)
     portions.push(portion)
   }
 
@@ -86,6 +90,8 @@ fn add_charges(bill: Bill, orders: [List<Int>]) -> List<Portion> {
 
 fn spread_treats(bill: Bill, portions: [Portion]) -> List<List<Int>> {
   proved require portions.size == bill.diners.size
+  proved require every portion in portions { is_in_range(portion) }
+  claim never panics
   claim result.size == bill.diners.size
   claim result.sum(row => row.sum()) == portions.sum(exact_total)
   claim every seat, row in result { follows_treats(row, seat, portions, bill) }
@@ -104,6 +110,7 @@ fn spread_treats(bill: Bill, portions: [Portion]) -> List<List<Int>> {
     costs.push(Cost { amount: portion.total(), weights: bearers(bill.diners, seat) })
   }
 
+  proof sum_bounds(costs, cost => cost.amount, 0, 3 * max_subtotal)
   divide_all(costs, bill.diners.size)
 }
 

@@ -2,7 +2,7 @@
 // may be unclaimed, or the restaurant may have had too little or too much. So the unclaimed dishes
 // and the restaurant are parties too, and the repayments come out right for every bill.
 import ./bill { Bill, Diner }
-import ./reckoning { Reckoning, exact_total, reckon }
+import ./reckoning { Reckoning, exact_total, is_in_range, reckon }
 import ./settling { Transfer, net_paid, settle }
 
 pub type Party = diner(Diner) | unclaimed | restaurant
@@ -53,6 +53,9 @@ pub fn work_out(bill: Bill) -> Outcome {
     result.repayments.is_empty() or result.repayments.size < bill.diners.size
   }
 
+  claim never panics
+  claim terminates
+
   reckoning = reckon(bill)
   Outcome { repayments: settle(balances(bill, reckoning)), reckoning }
 }
@@ -61,6 +64,12 @@ fn balances(bill: Bill, reckoning: Reckoning) -> List<Int> {
   proved require reckoning.bears.size == bill.diners.size
   proved require reckoning.bears.sum(row => row.sum()) + exact_total(reckoning.unclaimed)
     == bill.total()
+  proved require every row in reckoning.bears {
+    every amount in row { amount >= 0 }
+  }
+
+  proved require is_in_range(reckoning.unclaimed)
+  claim every balance in result { balance > Int.min_value() }
   claim result.size == bill.diners.size + 2 and result.sum() == 0
   claim every seat, diner in bill.diners {
     result[seat] == diner.paid - reckoning.bears[seat].sum()

@@ -11,6 +11,7 @@ pub spec fn net_paid(transfers: [Transfer], party: Int) -> Int {
 
 pub fn settle(balances: [Int]) -> List<Transfer> {
   proved require balances.sum() == 0
+  proved require every balance in balances { balance > Int.min_value() }
   claim every party, balance in balances { balance + net_paid(result, party) == 0 }
 
   // Money goes straight from those who owe it to those who are owed, with nobody in between.
@@ -54,6 +55,7 @@ pub spec fn is_direct(transfer: Transfer, balances: [Int]) -> Bool {
 // largest debt goes toward the largest credit.
 fn next_pair(balances: [Int]) -> (Size, Size)? {
   proved require balances.sum() == 0
+  proved require every balance in balances { balance > Int.min_value() }
   claim if result is some((from, to)) { is_direct(Transfer { from, to, amount: 1 }, balances) }
   claim if result is none {
     every balance in balances { balance == 0 }

@@ -3,7 +3,7 @@
 
 // An amount, and a weight for each person that says how much of it is theirs.
 pub data Cost { amount: Int, weights: List<Int> }
-  where amount >= 0 and weights.all(weight => weight >= 0) and weights.sum() > 0
+  where amount >= 0 and weights.all(weight => weight >= 0) and 0 < weights.sum() <= Int.max_value()
 
 // A part is fair if it's less than a cent from `amount * weight / whole`.
 pub spec fn is_fair(part: Int, amount: Int, weight: Int, whole: Int) -> Bool {
@@ -14,6 +14,8 @@ pub spec fn is_fair(part: Int, amount: Int, weight: Int, whole: Int) -> Bool {
 // of each cost.
 pub fn divide_all(costs: [Cost], people: Size) -> List<List<Int>> {
   proved require every cost in costs { cost.weights.size == people }
+  proved require costs.sum(cost => cost.amount) <= Int.max_value()
+  claim never panics
   claim result.size == people
   claim result.sum(row => row.sum()) == costs.sum(cost => cost.amount)
   claim every person, row in result { has_fair_parts(row, person, costs) }
@@ -22,10 +24,13 @@ pub fn divide_all(costs: [Cost], people: Size) -> List<List<Int>> {
   var rows = List.filled(people, List<Int>())
   for at, cost in costs {
     invariant rows.sum(row => row.sum()) == costs[..at].sum(done => done.amount)
-    invariant every row in rows { row.size == at }
+    invariant every row in rows { row.size == at and row.all(part => part >= 0) }
     invariant every done in 0..at { column_sum(rows, done) == costs[done].amount }
 
-    add_column(edit rows, divide(cost, rows.map(row => row.sum())))
+    prove every row in rows { 0 <= row.sum() }
+    prove costs[..at].sum(done => done.amount) <= Int.max_value()
+    prove every row in rows { row.sum() <= Int.max_value() }
+    add_column(edit rows, divide(cost, rows.map(row => add_up(row))))
   }
 
   rows
@@ -39,7 +44,16 @@ pub spec fn has_fair_parts(row: [Int], person: Int, costs: [Cost]) -> Bool {
 
 pub spec fn is_fair_part(part: Int, person: Int, cost: Cost) -> Bool {
   weight = cost.weights.get(person) else return false
-  part >= 0 and (weight > 0 or part == 0) and is_fair(part, cost.amount, weight, cost.weights.sum())
+  0 <= part <= cost.amount
+    and (weight > 0 or part == 0)
+    and is_fair(part, cost.amount, weight, cost.weights.sum())
+}
+
+fn add_up(parts: [Int]) -> Int {
+  proved require parts.all(part => part >= 0) and parts.sum() <= Int.max_value()
+  claim never panics
+
+  parts.sum()
 }
 
 fn add_column(edit rows: List<List<Int>>, column: [Int]) {
@@ -63,6 +77,7 @@ fn add_column(edit rows: List<List<Int>>, column: [Int]) {
 // pay the odd cent of every shared dish. Here a tie goes to whoever has been charged least so far.
 fn divide(cost: Cost, charged: [Int]) -> List<Int> {
   proved require charged.size == cost.weights.size
+  claim never panics
   claim result.size == cost.weights.size
   claim result.sum() == cost.amount
   claim every person, part in result { is_fair_part(part, person, cost) }
@@ -83,6 +98,9 @@ fn divide(cost: Cost, charged: [Int]) -> List<Int> {
     remainders.push(Int(exact % whole))
   }
 
+  prove every part in parts { part >= 0 }
+  prove remainders.sum() >= 0
+  prove parts.sum() <= cost.amount
   var cents_left = cost.amount - parts.sum()
   while cents_left > 0 {
     invariant parts.size == cost.weights.size and remainders.size == parts.size
@@ -98,6 +116,7 @@ fn divide(cost: Cost, charged: [Int]) -> List<Int> {
 
     // The remainders add up to the cents that are left, so someone is still rounded down.
     prove remainders[next] > 0
+    prove parts[next] <= parts.sum()
     parts[next] += 1
     remainders[next] -= whole
     cents_left -= 1
@@ -107,7 +126,7 @@ fn divide(cost: Cost, charged: [Int]) -> List<Int> {
 }
 
 fn next_in_line(remainders: [Int], charged: [Int]) -> Size {
-  proved require remainders.size > 0
+  proved require charged.size == remainders.size and remainders.size > 0
   claim result < remainders.size
   claim every remainder in remainders { remainder <= remainders[result] }
 
