@@ -171,6 +171,9 @@ pub fn Bill.unclaimed_dishes(self) -> List<Dish> {
 
 // How much of a dish is a diner's, as in "2/5". It's none if the dish has only one share.
 pub fn Bill.fraction_of(self, dish: Dish, diner: DinerId) -> Text? {
+  spec whole = @diners.sum(other => Int(dish.shares_of(other.id)))
+  claim if result is some(text) { text == "{dish.shares_of(diner)}/{whole}" } else { whole == 1 }
+
   all_shares = @diners.sum(other => Int(dish.shares_of(other.id)))
   if all_shares == 1 { none } else { "{dish.shares_of(diner)}/{all_shares}" }
 }

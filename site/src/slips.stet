@@ -11,13 +11,26 @@ pub data Errand { is_payment: Bool, label: Text, amount: Int }
 
 pub fn itemize(bill: Bill, reckoning: Reckoning, seat: Size) -> List<Line> {
   require seat < reckoning.bears.size and seat < reckoning.bears[seat].size
+  require reckoning.portions.size == bill.diners.size == reckoning.bears[seat].size
+  require reckoning.portions[seat].dishes.size == bill.dishes.size
   claim result.sum(line => line.amount) == reckoning.bears[seat].sum()
+
+  // A slip has the diner's own dishes, their tax and tip, and their treats, and nothing else.
+  spec own = reckoning.portions[seat]
+  claim result
+    == dish_lines(bill, own.dishes, bill.diners[seat].id)
+      + charge_lines(own)
+      + treat_lines(bill, reckoning.bears[seat], own, seat)
 
   portion = reckoning.portions[seat]
   var lines = portion_lines(bill, portion, bill.diners[seat].id)
   for eater, amount in reckoning.bears[seat] {
     invariant lines.sum(line => line.amount)
       == reckoning.bears[seat][..eater].sum() + if eater <= seat { exact_total(portion) } else { 0 }
+    invariant lines
+      == dish_lines(bill, own.dishes, bill.diners[seat].id)
+        + charge_lines(own)
+        + treat_lines(bill, reckoning.bears[seat][..eater], own, seat)
 
     if eater != seat and amount != 0 {
       lines.push(Line { kind: :treat, label: "Treating {bill.diners[eater].name}", amount })
@@ -36,11 +49,14 @@ pub fn itemize(bill: Bill, reckoning: Reckoning, seat: Size) -> List<Line> {
 // Lists a diner's portion, or the unclaimed one if `diner` is none. A dish that they shared is
 // listed even if it cost them nothing.
 pub fn portion_lines(bill: Bill, portion: Portion, diner: DinerId?) -> List<Line> {
+  require portion.dishes.size == bill.dishes.size
   claim result.sum(line => line.amount) == exact_total(portion)
+  claim result == dish_lines(bill, portion.dishes, diner) + charge_lines(portion)
 
   var lines = List<Line>()
   for at, amount in portion.dishes {
     invariant lines.sum(line => line.amount) == portion.dishes[..at].sum()
+    invariant lines == dish_lines(bill, portion.dishes[..at], diner)
 
     dish = bill.dishes[at]
     if diner is some(id) and dish.shares_of(id) > 0 {
@@ -64,6 +80,43 @@ pub fn portion_lines(bill: Bill, portion: Portion, diner: DinerId?) -> List<Line
   }
 
   lines
+}
+
+// Each dish that was shared or costs something, in the receipt's order, beside its own part.
+pub spec fn dish_lines(bill: Bill, parts: [Int], diner: DinerId?) -> [Line] {
+  require parts.size <= bill.dishes.size
+
+  amount = parts.last() else return []
+  (earlier, dish) = (dish_lines(bill, parts[..parts.size - 1], diner), bill.dishes[parts.size - 1])
+  if diner is some(id) and dish.shares_of(id) > 0 {
+    return earlier
+      + [Line { kind: :dish, label: dish.name, fraction: bill.fraction_of(dish, id), amount }]
+  }
+
+  earlier + line_unless_zero(:dish, dish.name, amount)
+}
+
+pub spec fn charge_lines(portion: Portion) -> [Line] {
+  line_unless_zero(:charge, "Tax", portion.tax) + line_unless_zero(:charge, "Tip", portion.tip)
+}
+
+pub spec fn treat_lines(bill: Bill, borne: [Int], own: Portion, seat: Int) -> [Line] {
+  require borne.size <= bill.diners.size
+
+  amount = borne.last() else return []
+  eater = borne.size - 1
+  treat_lines(bill, borne[..eater], own, seat)
+    + if eater == seat {
+      line_unless_zero(:treat, "Treated by friends", amount - exact_total(own))
+    } else {
+      line_unless_zero(:treat, "Treating {bill.diners[eater].name}", amount)
+    }
+}
+
+spec fn line_unless_zero(kind: Kind, label: Text, amount: Int) -> [Line] {
+  // A proof's numbers have no limit, but a Line's do.
+  fits = Int.min_value() <= amount <= Int.max_value()
+  if amount != 0 and fits { [Line { kind, label, amount }] } else { [] }
 }
 
 pub fn errands(bill: Bill, outcome: Outcome, seat: Size) -> List<Errand> {
