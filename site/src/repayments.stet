@@ -17,6 +17,12 @@ pub fn Party.label(self) -> Text {
 
 // The diners are numbered by their seats, and the other two parties come after them.
 pub fn party(bill: Bill, number: Size) -> Party {
+  claim match result {
+    :diner(diner) => bill.diners.get(number) == diner
+    :unclaimed => number == bill.diners.size
+    :restaurant => number > bill.diners.size
+  }
+
   if bill.diners.get(number) is some(diner) { return :diner(diner) }
   if number == bill.diners.size { :unclaimed } else { :restaurant }
 }
@@ -39,6 +45,9 @@ pub fn work_out(bill: Bill) -> Outcome {
 
   // And the restaurant has had exactly the bill.
   claim bill.paid() - net_paid(result.repayments, bill.diners.size + 1) == bill.total()
+
+  // There are no other parties.
+  claim every one in result.repayments { max(one.from, one.to) <= bill.diners.size + 1 }
 
   // What's unclaimed is owed by whoever claims it.
   claim net_paid(result.repayments, bill.diners.size) == exact_total(result.reckoning.unclaimed)

@@ -1,7 +1,8 @@
 // What each diner's slip says.
 import ./bill { Bill, DinerId }
 import ./reckoning { Portion, Reckoning, exact_total }
-import ./repayments { Outcome, party }
+import ./repayments { Outcome, party, work_out }
+import ./settling { Transfer, net_paid }
 
 pub type Kind = dish | charge | treat
 pub data Line { kind: Kind, label: Text, fraction: Text? = none, amount: Int }
@@ -120,6 +121,22 @@ spec fn line_unless_zero(kind: Kind, label: Text, amount: Int) -> [Line] {
 }
 
 pub fn errands(bill: Bill, outcome: Outcome, seat: Size) -> List<Errand> {
+  // There's an errand for each of the diner's repayments, with its direction, name and amount.
+  claim result.size == outcome.repayments.count(it => it.from == seat or it.to == seat)
+  claim every repayment in outcome.repayments {
+    if repayment.from == seat or repayment.to == seat {
+      any errand in result { tells_of(errand, repayment, bill, seat) }
+    }
+  }
+
+  claim every errand in result {
+    any repayment in outcome.repayments { tells_of(errand, repayment, bill, seat) }
+  }
+
+  claim if outcome.repayments.all(it => it.from != it.to) {
+    result.sum(outlay) == net_paid(outcome.repayments, seat)
+  }
+
   outcome.repayments_by_payer().filter(it => it.from == seat or it.to == seat).map(repayment => {
     is_payment = repayment.from == seat
     label = if is_payment {
@@ -137,5 +154,34 @@ fn in_words(bill: Bill, number: Size) -> Text {
     :diner(diner) => diner.name
     :unclaimed => "whoever claims the rest"
     :restaurant => "the restaurant"
+  }
+}
+
+pub spec fn outlay(errand: Errand) -> Int {
+  if errand.is_payment { errand.amount } else { -errand.amount }
+}
+
+pub spec fn tells_of(errand: Errand, repayment: Transfer, bill: Bill, seat: Int) -> Bool {
+  errand.amount == repayment.amount
+    and if errand.is_payment {
+      repayment.from == seat and errand.label == "Pay {name_on_slip(bill, repayment.to)}"
+    } else {
+      repayment.to == seat and errand.label == "Get from {name_on_slip(bill, repayment.from)}"
+    }
+}
+
+// The parties are numbered as in the claims of `work_out`.
+spec fn name_on_slip(bill: Bill, number: Size) -> Str {
+  if number < bill.diners.size { return bill.diners[number].name }
+  if number == bill.diners.size { "whoever claims the rest" } else { "the restaurant" }
+}
+
+// A diner who does what their slip says ends up having paid exactly what its lines add up to.
+pub proof fn following_a_slip_pays_for_it(bill: Bill, seat: Size) {
+  require seat < bill.diners.size
+  claim if work_out(bill) returns outcome
+      and itemize(bill, outcome.reckoning, seat) returns lines
+      and errands(bill, outcome, seat) returns to_do {
+    bill.diners[seat].paid + to_do.sum(outlay) == lines.sum(line => line.amount)
   }
 }
