@@ -57,6 +57,9 @@ pub fn work_out(bill: Bill) -> Outcome {
     one.amount > 0 and every other in result.repayments { one.to != other.from }
   }
 
+  // Nobody pays the same party twice. The list on the page tells its rows apart by that.
+  claim settling.has_no_pair_twice(result.repayments)
+
   // Once the bill is all claimed and paid, there are fewer repayments than diners.
   claim if bill.paid() == bill.total() and exact_total(result.reckoning.unclaimed) == 0 {
     result.repayments.is_empty() or result.repayments.size < bill.diners.size

@@ -16,6 +16,7 @@ pub fn settle(balances: [Int]) -> List<Transfer> {
 
   // Money goes straight from those who owe it to those who are owed, with nobody in between.
   claim every transfer in result { is_direct(transfer, balances) }
+  claim has_no_pair_twice(result)
 
   // There are fewer transfers than parties who aren't even.
   claim result.is_empty() or result.size < balances.count(balance => balance != 0)
@@ -30,6 +31,10 @@ pub fn settle(balances: [Int]) -> List<Transfer> {
 
     invariant every party, balance in balances { min(balance, 0) <= left[party] <= max(balance, 0) }
     invariant every transfer in transfers { is_direct(transfer, balances) }
+    invariant has_no_pair_twice(transfers)
+
+    // Each transfer leaves one of its parties even, so that pair can't come up again.
+    invariant every transfer in transfers { left[transfer.from] == 0 or left[transfer.to] == 0 }
     invariant transfers.is_empty()
       or transfers.size + max(left.count(balance => balance != 0), 1)
         <= balances.count(balance => balance != 0)
@@ -40,6 +45,14 @@ pub fn settle(balances: [Int]) -> List<Transfer> {
     left[from] += amount
     left[to] -= amount
     transfers.push(Transfer { from, to, amount })
+  }
+}
+
+pub spec fn has_no_pair_twice(transfers: [Transfer]) -> Bool {
+  every at, one in transfers {
+    every earlier in 0..at {
+      transfers[earlier].from != one.from or transfers[earlier].to != one.to
+    }
   }
 }
 
