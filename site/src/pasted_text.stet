@@ -26,6 +26,14 @@ pub fn read_receipt(text: Str) -> Reading {
     }
   }
 
+  // Every line above it is read, and so is every line of a text that has no total.
+  claim every at, line in printed {
+    if result.total is none
+        or any later in at + 1..printed.size { read_total(printed[later]) is not none } {
+      result.entries[at] == (read_entry(line) else :skipped(line))
+    }
+  }
+
   lines = lines_of(text)
   end = lines.find_last_where(line => read_total(line) is not none) else lines.size
   entries: List<Entry> = List.filled_by(lines.size, at => {
@@ -83,9 +91,44 @@ fn ends_in_minus(text: Str) -> Bool {
 }
 
 fn read_entry(line: Str) -> Entry? {
+  claim match split_off_price(line) {
+    some((name, price)) => result == entry_for(name, price)
+    none => result is none
+  }
+
+  (name, price) = try split_off_price(line)
+  entry_for(name, price)
+}
+
+fn split_off_price(line: Str) -> (Text, Cents)? {
   var words = line.words().list().filter(word => not is_filler(word)).map(word => Text(word))
   price = try money.read_cents(try words.pop())
-  name = words.join(" ")
+  (words.join(" "), price)
+}
+
+fn entry_for(name: Str, price: Cents) -> Entry? {
+  spec words = words_of(name)
+  spec letters = letters_of(name)
+  spec is_sum = words.has("total") or words.has("subtotal")
+  claim if is_sum {
+    result is none
+  } else if words.has("tax") {
+    result == :tax(price)
+  } else if words.has("gratuity") {
+    result == :tip(price)
+  }
+
+  // A line is charged its whole price, or else it's left out for one of these reasons.
+  claim match result {
+    some(:dish(dish, cents)) => cents == price and read_name(name) == dish
+    some(:tax(cents)) => cents == price
+      and (words.has("tax")
+        or letters is "tax" | "salestax" | "statetax" | "citytax" | "gst" | "hst" | "pst")
+    some(:tip(cents)) => cents == price
+      and (words.has("gratuity") or letters is "tip" | "gratuity" | "service" | "servicecharge")
+    some(:skipped(_)) => false
+    none => is_sum or is_no_charge(letters) or read_name(name) is none
+  }
 
   whole_words = words_of(name)
   if whole_words.has("total") or whole_words.has("subtotal") { return none }
@@ -105,6 +148,14 @@ fn read_entry(line: Str) -> Entry? {
     "table" | "guests" | "vat" | "cash" | "change" | "card" | "visa" | "mastercard" => none
     else => :dish(try read_name(name), price)
   }
+}
+
+spec fn is_no_charge(letters: Str) -> Bool {
+  letters is "subtotal" | "total" | "grandtotal" | "totaldue" | "amountdue" | "balancedue"
+    or letters is "table" | "guests" | "vat" | "cash" | "change" | "card" | "visa" | "mastercard"
+    or letters.contains("discount")
+    or letters.contains("coupon")
+    or letters.contains("voucher")
 }
 
 // Whether a word is a lone currency symbol, a dash or a row of dots.

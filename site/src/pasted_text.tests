@@ -178,3 +178,18 @@ test read_total {
 }
 
 expect read_total("Total{".".repeat(70)} 18.00") == 1800
+
+test "each name that README.md lists is read as it says" {
+  for name in ["GST", "hst", "P.S.T.", "SalesTax"] { expect read_entry("{name} 1") == :tax(100) }
+  for name in ["Tip", "Service", "Service charge"] { expect read_entry("{name} 1") == :tip(100) }
+  for name in ["Table", "Guests", "VAT", "Cash", "Change", "Card", "Visa", "Mastercard"] {
+    expect read_entry("{name} 1") is none
+  }
+
+  for name in ["Discounts", "Lunch coupon", "Gift voucher"] {
+    expect read_entry("{name} 1") is none
+  }
+
+  expect read_entry("{"x".repeat(60)} 1") == :dish("x".repeat(60), 100)
+  expect read_entry("{"x".repeat(61)} 1") is none
+}
