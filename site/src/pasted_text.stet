@@ -1,6 +1,6 @@
 // Reads a receipt that was pasted as text, in which each line ends with a price.
 import unicode
-import ./bill { Bill, Name, Refusal, read_name }
+import ./bill { Bill, Dish, Name, Refusal, read_name }
 import ./money { Cents, Currency }
 
 const total_labels: List<Text> = ["total", "grandtotal", "totaldue", "amountdue", "balancedue"]
@@ -188,6 +188,15 @@ pub fn Reading.add_to(self, edit bill: Bill) {
   }
 
   claim (has_tax or bill.tax == old bill.tax) and (has_tip or bill.tip == old bill.tip)
+  claim if succeeds and has_tax { bill.tax_amount() == @entries.sum(tax_in) }
+
+  // The dishes go after the bill's own, in order and unclaimed, and nothing else changes.
+  claim if succeeds {
+    bill.dishes.map(name_and_price)
+      == (old bill.dishes).map(name_and_price) + @entries.flat_map(dishes_in)
+  }
+
+  claim only_adds_dishes(old bill, bill)
 
   var tax: Int? = none, tip: Int? = none
   for at, entry in @entries {
@@ -195,6 +204,10 @@ pub fn Reading.add_to(self, edit bill: Bill) {
       == bill.subtotal() - old bill.subtotal() + (tax else 0) + (tip else 0)
     invariant (tax is not none) == @entries[..at].any(done => done is :tax(_))
     invariant (tip is not none) == @entries[..at].any(done => done is :tip(_))
+    invariant (tax else 0) == @entries[..at].sum(tax_in)
+    invariant bill.dishes.map(name_and_price)
+      == (old bill.dishes).map(name_and_price) + @entries[..at].flat_map(dishes_in)
+    invariant only_adds_dishes(old bill, bill)
 
     match entry {
       :dish(name, price) => bill.add_dish(name, price)
@@ -211,6 +224,30 @@ pub fn Reading.add_to(self, edit bill: Bill) {
   if tip is some(sum) {
     bill.tip = :amount(Cents.of(sum) else fail Refusal.amount_is_too_large)
   }
+}
+
+spec fn tax_in(entry: Entry) -> Int {
+  if entry is :tax(cents) { cents } else { 0 }
+}
+
+spec fn name_and_price(dish: Dish) -> (Name, Cents) { (dish.name, dish.price) }
+
+spec fn dishes_in(entry: Entry) -> [(Name, Cents)] {
+  if entry is :dish(name, price) { [(name, price)] } else { [] }
+}
+
+// This says nothing of the tax and the tip.
+spec fn only_adds_dishes(was: Bill, now: Bill) -> Bool {
+  (now.title, now.currency, now.diners, now.groups)
+      == (was.title, was.currency, was.diners, was.groups)
+    and now.dishes.size >= was.dishes.size
+    and every line, dish in now.dishes {
+      if line < was.dishes.size {
+        identical(dish, was.dishes[line])
+      } else {
+        dish.shares.is_empty()
+      }
+    }
 }
 
 test "a line is a name and then a price, however it's spaced" {
