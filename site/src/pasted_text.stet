@@ -101,9 +101,24 @@ fn read_entry(line: Str) -> Entry? {
 }
 
 fn split_off_price(line: Str) -> (Text, Cents)? {
-  var words = line.words().list().filter(word => not is_filler(word)).map(word => Text(word))
+  spaced = with_plain_spaces(line)
+  var words = spaced.words().list().filter(word => not is_filler(word)).map(word => Text(word))
   price = try money.read_cents(try words.pop())
   (words.join(" "), price)
+}
+
+// Text that's copied from a web page often has no-break spaces. One between digits is left as it
+// is, since it may separate thousands, and "1 200" mustn't be charged as 200.
+fn with_plain_spaces(line: Str) -> Text {
+  chars = line.char_list()
+  var plain = ""
+  for at, char in chars {
+    is_in_number = 0 < at < chars.size - 1 and chars[at - 1].is_digit() and chars[at + 1].is_digit()
+    is_gap = unicode.category(char) == :space_separator and not is_in_number
+    plain.push_char(if is_gap { ' ' } else { char })
+  }
+
+  plain
 }
 
 fn entry_for(name: Str, price: Cents) -> Entry? {

@@ -193,3 +193,13 @@ test "each name that README.md lists is read as it says" {
   expect read_entry("{"x".repeat(60)} 1") == :dish("x".repeat(60), 100)
   expect read_entry("{"x".repeat(61)} 1") is none
 }
+
+test "a line isn't missed for having a no-break or a wide space" {
+  line =
+    each("Soup\u{a0}12.50", "Soup 12,50\u{a0}€", "Soup 12,50\u{202f}€", "Soup\u{3000}12.50\u{a0}")
+  expect read_entry(line) == :dish("Soup", 1250)
+}
+
+test "a no-break space between thousands doesn't cut a price short" {
+  expect read_entry("Caviar 1\u{202f}200,00\u{a0}€") is none
+}
