@@ -1,0 +1,201 @@
+// Works through a generated dinner in two tabs, and checks the spec's rules against what the page
+// shows. The model is a plain record of what was done, and shares no arithmetic with the page.
+import test_tabs { BrowserTab, css, open_tab }
+import ./bill { Bill }
+import ./pages { enter, open_with }
+
+with test_tabs
+
+table Who | label: Str {
+  ana     | "Ana"
+  ben     | "Ben"
+  cy      | "Cy"
+  di      | "Di"
+}
+
+// These don't divide evenly. With $5.03 of tax and a 15% tip of $9.01, the bill is $74.13.
+table Food | label: Str | price: Int {
+  pizza    | "Pizza"    | 3001
+  wine     | "Wine"     | 1801
+  cake     | "Cake"     | 1207
+}
+
+const subtotal = 6009
+const charges: List<(Text, Int)> = [("Tax", 503), ("Tip", 901)]
+const total = 7413
+const pals: List<Who> = [:ben, :di]
+
+type Step =
+  | serve(Food, Who)
+  | serve_less(Food, Who)
+  | serve_pals(Food)
+  | serve_everyone(Food)
+  | take_back(Food)
+  | switch_treat(Who)
+  | pay(Who, dollars: u8)
+  | remove_ben
+
+// Each step is taken in the first tab or the second.
+type Steps = List<(Step, Bool)> where it.size <= 12
+
+data Model {
+  seated: List<Who> = Who.all,
+  shares: Map<(Food, Who), Int> = Map(),
+  guests: Set<Who> = Set(),
+  paid: Map<Who, Int> = Map(),
+}
+
+fn Model.shares_of(self, food: Food, who: Who) -> Int { @shares.get((food, who)) else 0 }
+
+// Takes the step on the page and in the model, unless the page has no control for it.
+fn Model.follow(edit self, step: Step, tab: BrowserTab) {
+  match step {
+    :serve(food, who) if @seated.has(who) => {
+      press_holding(tab, food, "Serve {who.label}")
+      @shares.get_or_insert((food, who), 0) += 1
+    }
+    :serve_less(food, who) if @seated.has(who) and @shares_of(food, who) > 0 => {
+      press_holding(tab, food, "Less for {who.label}")
+      @shares[(food, who)] -= 1
+    }
+    :serve_pals(food) => {
+      press_holding(tab, food, "Serve Pals")
+      for who in pals { @shares[(food, who)] = max(@shares_of(food, who), 1) }
+    }
+    :serve_everyone(food) => {
+      press_holding(tab, food, "Serve Everyone")
+      for who in Who.all { @shares[(food, who)] = max(@shares_of(food, who), 1) }
+    }
+    :take_back(food) if @seated.any(who => @shares_of(food, who) > 0) => {
+      press_holding(tab, food, "Take back")
+      for who in Who.all { @shares[(food, who)] = 0 }
+    }
+    :switch_treat(who) if @seated.has(who) => {
+      press_each(tab, ["Edit {who.label}", "It's our treat", "Save"])
+      if not @guests.add(who) { @guests.swap_remove(who) }
+    }
+    :pay(who, dollars) if @seated.has(who) => {
+      enter(tab, "{who.label} paid", "{dollars}")
+      @paid[who] = Int(dollars) * 100
+    }
+    :remove_ben if @seated.has(:ben) => {
+      press_each(tab, ["Edit Ben", "Remove"])
+      @seated.retain(who => who != :ben)
+    }
+    else => {}
+  }
+}
+
+fn press_holding(tab: BrowserTab, food: Food, control: Str) {
+  press_each(tab, ["Pick up {food.label}", control, "Done"])
+}
+
+// Some of these can only be clicked in Chromium, which is too slow for a generated test.
+fn press_each(tab: BrowserTab, controls: [Text]) {
+  for control in controls { tab.press_in(control, "space") }
+}
+
+fn cents_in(figure: Str) -> Int {
+  digits = figure.replace("−", "-").replace("$", "").replace(",", "").replace(".", "")
+  digits.to_int() else panic("a figure isn't an amount")
+}
+
+// The labels and amounts of those rows of a slip that the selector matches.
+fn rows(tab: BrowserTab, name: Str, selector: Str) -> List<(Text, Int)> {
+  cells = tab.texts(css(".slip[aria-label='{name}'] {selector} > span"))
+  cells.chunks(2).list().filter(row => row.size == 2).map(row => (row[0], cents_in(row[1])))
+}
+
+fn sum_of(rows: [(Text, Int)], prefix: Str = "") -> Int {
+  rows.sum(((label, cents)) => if label.starts_with(prefix) { cents } else { 0 })
+}
+
+fn is_within_a_cent(part: Int, amount: Int, weight: Int, whole: Int) -> Bool {
+  (part * whole - amount * weight).abs() < whole
+}
+
+fn Model.check_order(self, tab: BrowserTab, who: Who) {
+  dishes = rows(tab, who.label, ".is-dish")
+  had = Food.all.filter(food => @shares_of(food, who) > 0)
+  expect dishes.size == had.size
+  for at, food in had {
+    (mine, whole) = (@shares_of(food, who), @seated.sum(other => @shares_of(food, other)))
+    expect dishes[at].0 == if whole == 1 { "{food.label}" } else { "{food.label} {mine}/{whole}" }
+    expect is_within_a_cent(dishes[at].1, food.price, mine, whole)
+  }
+
+  charged = rows(tab, who.label, ".is-charge")
+  for (label, amount) in charges {
+    expect is_within_a_cent(sum_of(charged, prefix: label), amount, sum_of(dishes), subtotal)
+  }
+}
+
+fn Model.check_treats(self, tab: BrowserTab, who: Who) {
+  treats = rows(tab, who.label, ".is-treat")
+  hosts = @seated.count(other => not @guests.has(other))
+  if hosts == 0 {
+    expect treats.is_empty()
+  } else if @guests.has(who) {
+    expect sum_of(rows(tab, who.label, ".sum")) == 0
+  } else {
+    for other in @seated {
+      portion = if @guests.has(other) {
+        sum_of(rows(tab, other.label, ".is-dish") + rows(tab, other.label, ".is-charge"))
+      } else {
+        0
+      }
+
+      expect is_within_a_cent(sum_of(treats, prefix: "Treating {other.label}"), portion, 1, hosts)
+    }
+  }
+}
+
+fn Model.check_settling(self, tab: BrowserTab, who: Who) {
+  share = sum_of(rows(tab, who.label, ".sum"))
+  expect share == sum_of(rows(tab, who.label, "[class^='is-']"))
+
+  errands = rows(tab, who.label, "footer p")
+  repaid = sum_of(errands, prefix: "Pay ") - sum_of(errands, prefix: "Get from ")
+  expect (@paid.get(who) else 0) + repaid == share
+
+  // The payer's slip, the receiver's slip and the list all tell of the same repayment.
+  listed = pages.repayments(tab).map(row => (row, cents_in(row.cut('$').1 else "")))
+  for other in @seated {
+    owed = sum_of(listed, prefix: "{who.label} > {other.label}")
+    expect sum_of(errands, prefix: "Pay {other.label}") == owed
+    due = sum_of(listed, prefix: "{other.label} > {who.label}")
+    expect sum_of(errands, prefix: "Get from {other.label}") == due
+  }
+}
+
+fn unserved_dinner() -> Bill {
+  var bill = Bill()
+  ids = [bill.add_diner("Ana"), bill.add_diner("Ben"), bill.add_diner("Cy"), bill.add_diner("Di")]
+  for food in Food.all { bill.add_dish(food.label, food.price) }
+  bill.add_group("Pals", pals.map(who => ids[Int(who)]))
+  (bill.tax, bill.tip) = (:amount(503), :percent(15_000))
+  bill
+}
+
+test "whatever is done in two tabs, the slips on the page keep the three rules" (steps: Steps) {
+  set_time_limit(3m)
+  (first, second) = (open_with(unserved_dinner()), open_tab("/"))
+  var model = Model {}
+  for (step, is_in_first) in steps {
+    model.follow(step, if is_in_first { first } else { second })
+  }
+
+  for who in model.seated {
+    model.check_order(first, who)
+    model.check_treats(first, who)
+    model.check_settling(first, who)
+  }
+
+  left = Food.all.filter(food => model.seated.all(who => model.shares_of(food, who) == 0))
+  expect rows(first, "Unclaimed", ".is-dish") == left.map(food => (Text(food.label), food.price))
+
+  sums = first.texts(css(".slip .sum .figure"))
+  expect sums.sum(figure => cents_in(figure)) == total
+  expect pages.shares(second) == sums[..model.seated.size]
+  expect second.texts(css(".payments .share")) == sums[..model.seated.size]
+}
