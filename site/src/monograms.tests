@@ -37,3 +37,9 @@ test "thirty names that no letter tells apart are numbered" {
   names: List<Name> = List.filled(30, Name("S"))
   expect monograms_of(names) == List.filled_by(30, seat => "S{seat + 1}")
 }
+
+test "any names at all get monograms" (typed: List<Text>, start: Char) {
+  // A common first letter makes the names' initials clash.
+  names = typed.flat_map(text => [text, "{start}{text}"]).filter_map(text => Name.of(text))
+  expect monograms_of(names).all(monogram => not monogram.is_empty())
+}

@@ -203,3 +203,10 @@ test "a line isn't missed for having a no-break or a wide space" {
 test "a no-break space between thousands doesn't cut a price short" {
   expect read_entry("Caviar 1\u{202f}200,00\u{a0}€") is none
 }
+
+test "any text is read, and can't hide the lines around it" (junk: Text, cents: Cents) {
+  price = money.write_cents(cents)
+  reading = read_receipt("Tea {price}\n{junk}\n{junk} 1\nTotal{junk}\nPie {price}\nTotal 1.00")
+  expect reading.entries[0] == :dish("Tea", cents) and reading.total == 100
+  expect reading.entries.last_items(2) == [:dish("Pie", cents), :skipped("Total 1.00")]
+}

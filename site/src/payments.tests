@@ -60,3 +60,20 @@ test "in a sorted table, a payment still goes to the diner that it's beside" {
   enter(tab, css("tr:has([aria-label='Ben paid']) input"), "24.70")
   expect repayments(tab) == ["Cy > Ana $27.30", "Restaurant > Ana $24.70"]
 }
+
+test "the dearest bill is exact, though its products are too large for JavaScript's numbers" {
+  set_time_limit(2m)
+  var bill = lunch().dine_again()
+  for _ in 0..199 {
+    caviar = bill.add_dish("Caviar", 999_999_999)
+    bill.pass_around(caviar, bill.diners.map(diner => diner.id))
+  }
+
+  // The tax is 198,998,009,801.00199 cents, and the tip is 99,499,999,900.5.
+  (bill.tax, bill.tip) = (:percent(99_999), :percent(50_000))
+  tab = open_with(bill)
+  expect pages.totals(tab)[1..] == ["$1,989,980,098.01", "$994,999,999.01", "$4,974,980,095.03"]
+  expect pages.shares(tab) == ["$1,658,326,698.35", "$1,658,326,698.34", "$1,658,326,698.34"]
+  tab.click("Ana paid the rest")
+  expect tab.is_visible("An amount can be at most $9,999,999.99.") and tab.value("Ana paid") == ""
+}

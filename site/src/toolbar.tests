@@ -74,6 +74,25 @@ test "a save that this tab hasn't heard of yet isn't lost to a change or an undo
   expect pages.totals(tab)[0] == "$64.00"
 }
 
+test "a name that another tab has just seated is taken, though this tab hasn't heard" {
+  tab = open_with(lunch())
+  var elsewhere = lunch()
+  elsewhere.add_diner("Di")
+  tab.store(:local, "bill", json.encode(elsewhere), is_heard: false)
+  enter(tab, "New diners", "di")
+  expect tab.texts(css(".seat .name")) == ["Ana", "Ben", "Cy", "Di"]
+}
+
+test "a diner whom another tab has just removed isn't served" {
+  tab = open_with(lunch())
+  tab.click("Pick up Cake")
+  var elsewhere = lunch()
+  elsewhere.remove_diner(elsewhere.diners[1].id)
+  tab.store(:local, "bill", json.encode(elsewhere), is_heard: false)
+  tab.click("Serve Ben")
+  expect shares(tab) == ["$39.00", "$39.00"]
+}
+
 test "the page goes on working when nothing can be saved" {
   tab = open_with(lunch())
   tab.set_storage_full(true)

@@ -1,0 +1,26 @@
+import test_tabs { css, open_tab }
+import ./examples { Sketch, lunch }
+import ./pages { enter, shares }
+
+test "any bill comes back from a link as it was" (sketch: Sketch, names: List<Text>) {
+  var sent = sketch.bill()
+  for at, diner in copy sent.diners {
+    name = bill.read_name(names.get(at) else "") else continue
+    sent.title = name
+    sent.rename_diner(diner.id, name) catch :name_is_taken(_) { continue }
+  }
+
+  sent.add_group("All", sent.diners.map(diner => diner.id))
+  expect decode(codec.base64_url(json.encode(sent))) == sent
+}
+
+test "a link with enormous ids is drawn, and can be changed" with test_tabs {
+  text = json.encode(lunch())
+    .replace(`"id":6`, `"id":-9223372036854775808`)
+    .replace(`"next_id":7`, `"next_id":9000000000000000000`)
+  tab = open_tab("/#bill={codec.base64_url(text)}")
+  enter(tab, "New diners", "Di")
+  tab.click("Pick up Cake")
+  tab.click("Serve Di")
+  expect shares(tab) == ["$26.00", "$24.70", "$19.50", "$7.80"]
+}
