@@ -31,6 +31,18 @@ test "dragging from one plate to another moves all of that diner's shares" {
   expect shares(tab) == ["$0.00", "$24.70", "$53.30"]
 }
 
+test "the food that's dragged off a plate is the one that moves" {
+  tab = open_with(lunch())
+  tab.drag(css("#diner-2 .morsel", text: "🍷"), "Serve Ana")
+  expect shares(tab) == ["$37.70", "$13.00", "$27.30"]
+}
+
+test "food that's dragged from a plate to everyone stays on that plate too" {
+  tab = open_with(lunch())
+  tab.drag(css("#diner-1 .morsel"), "Serve Everyone")
+  expect shares(tab) == ["$19.50", "$21.45", "$37.05"]
+}
+
 test "dragging more shares than a plate can hold is refused, so nobody else pays more" {
   var bill = lunch()
   pizza = bill.dishes[0].id

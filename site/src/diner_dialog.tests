@@ -1,4 +1,4 @@
-import test_tabs { css }
+import test_tabs { css, role }
 import ./examples { lunch }
 import ./pages { enter, open_with, repayments, shares }
 
@@ -25,6 +25,17 @@ test "a guest is treated by everyone, then by one friend, and then by nobody" {
   tab.click("Save")
   expect shares(tab) == ["$26.00", "$24.70", "$27.30"]
   expect tab.texts(css(".ribbon")) == ["Who's treating?"]
+}
+
+test "a friend who was excused can chip in after all" {
+  var bill = lunch()
+  bill.set_treat(bill.diners[2].id, true, excused: [bill.diners[0].id])
+  tab = open_with(bill)
+  tab.click("Edit Cy")
+  tab.type(role(:field, "Who's chipping in?"), "Ana")
+  tab.click(role(:option, "Ana"))
+  tab.press_in("Name", "enter")
+  expect shares(tab) == ["$39.65", "$38.35", "$0.00"]
 }
 
 test "someone who's seated later chips in too" {

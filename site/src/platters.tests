@@ -33,6 +33,8 @@ test "changing or removing a group leaves its dishes as they are" {
   tab.click("Save")
   expect tab.attribute("Serve Friends", "title") == "Ben, Cy"
   tab.click("Edit Friends")
+  pages.enter(tab, "Name", "Pals")
+  tab.click("Edit Pals")
   tab.click("Remove")
   expect tab.texts(css(".platter strong")) == ["Everyone"]
   expect shares(tab) == ["$31.20", "$29.90", "$16.90"]

@@ -51,6 +51,15 @@ test "a dish is corrected, left alone or removed" {
   expect pages.totals(tab) == ["$38.00", "$3.80", "$7.60", "$49.40"]
 }
 
+test "a dish that's only renamed keeps its price and its diners" {
+  var bill = lunch()
+  bill.correct_dish(bill.dishes[2].id, "Cake", 1205)
+  tab = open_with(bill)
+  tab.click("Edit Cake")
+  enter(tab, "Dish", "Tart")
+  expect pages.slip(tab, "Cy").starts_with("Wine 1/2 $9.00 Tart $12.05 Tax")
+}
+
 test "the tax and the tip are percentages or amounts" {
   tab = open_with(lunch())
   enter(tab, "Tax percentage", "8.875")

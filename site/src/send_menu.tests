@@ -49,6 +49,16 @@ test "the copied text follows a treat, and a bill that's only partly paid" {
   expect tab.copied()?.ends_with(ending) == true
 }
 
+test "the copied text is in the bill's currency, and says when all is settled" {
+  var bill = lunch()
+  bill.currency = :euro
+  for seat, share in [2600, 2470, 2730] { bill.set_paid(bill.diners[seat].id, share) }
+  tab = open_with(bill)
+  expect copy_from_menu(tab, "Copy who pays whom") == "Dinner: €78.00\nNobody owes anything."
+  tab.click("Copy Ben's slip")
+  expect tab.copied()?.ends_with("Your share: €24.70\nAlready paid: €24.70") == true
+}
+
 test "a friend opens the link, and a reload keeps their changes" {
   friend = open_tab(lunch_link(), browser: "friend")
   expect shares(friend) == ["$26.00", "$24.70", "$27.30"]

@@ -13,6 +13,7 @@ test "each slip lists what its diner had, and whom to repay" {
     == "Wine 1/2 $9.00 Cake $12.00 Tax $2.10 Tip $4.20 Your share $27.30 Pay Ana $27.30"
   expect tab.texts(css(".tally")) == ["$78.00 on slips = the $78.00 bill"]
   expect tab.count(css(".slip")) == 3
+  expect tab.texts(css(".slip .pay > :first-child")) == ["Pay Ana", "Pay Ana"]
 }
 
 test "unclaimed dishes get a slip, which makes up the rest of the bill" {

@@ -55,6 +55,13 @@ test "a new bill can keep the diners, but not their payments or treats" {
   expect pages.totals(tab)[3] == "€373.74"
 }
 
+test "the sample can be shown again" {
+  tab = open_with(lunch())
+  tab.click("New bill")
+  tab.click("Show the sample")
+  expect pages.totals(tab)[3] == "$373.74"
+}
+
 test "two tabs work on one bill, and neither can undo the other's work" {
   first = open_with(lunch())
   second = open_tab("/")
