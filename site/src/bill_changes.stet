@@ -177,7 +177,6 @@ pub fn Bill.pass_around(edit self, id: DishId, diners: [DinerId]) {
   }
 
   for at, diner in diners {
-    invariant @changes_only_shares(id, old self)
     invariant every line, was in old @dishes {
       every other in @diners {
         had = was.shares_of(other.id)

@@ -15,6 +15,8 @@ fn divide_dishes(bill: Bill) -> List<List<Int>> {
   for line, dish in bill.dishes {
     invariant costs.size == line
     invariant costs.sum(cost => cost.amount) == bill.dishes[..line].sum(done => done.price)
+
+    // Each cost is its dish's price, weighted by the diners' shares of it.
     invariant every at, cost in costs { is_dish_cost(cost, bill.dishes[at], bill.diners) }
 
     costs.push(dish_cost(dish, bill.diners))

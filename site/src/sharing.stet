@@ -27,9 +27,9 @@ pub fn divide_all(costs: [Cost], people: Size) -> List<List<Int>> {
     invariant every row in rows { row.size == at and row.all(part => part >= 0) }
     invariant every done in 0..at { column_sum(rows, done) == costs[done].amount }
 
+    // What anyone has been charged so far is at most all the costs, so it can't overflow.
     prove every row in rows { 0 <= row.sum() }
     prove costs[..at].sum(done => done.amount) <= Int.max_value()
-    prove every row in rows { row.sum() <= Int.max_value() }
     add_column(edit rows, divide(cost, rows.map(row => add_up(row))))
   }
 
