@@ -110,6 +110,7 @@ fn split_off_price(line: Str) -> (Text, Cents)? {
 // Text that's copied from a web page often has no-break spaces. One between digits is left as it
 // is, since it may separate thousands, and "1 200" mustn't be charged as 200.
 fn with_plain_spaces(line: Str) -> Text {
+  if line.bytes.is_ascii() { return line }
   chars = line.char_list()
   var plain = ""
   for at, char in chars {
