@@ -32,29 +32,49 @@ These rules have a limit. Other lines that end in a number, such as "Check 45", 
 
 ## The rules
 
-These are **proved** of the arithmetic, for every bill on which it returns an answer:
+### Proved
 
-- **The slips and the unclaimed dishes, with their tax and tip, add up to the bill exactly** (`reckon`).
-- **Nobody pays toward a dish that they didn't share, unless they're treating someone who did** (`reckon`).
+**The arithmetic** gives an answer for every bill, and never panics (`work_out`). In that answer:
+
+- **The slips and the unclaimed dishes, with their tax and tip, add up to the bill exactly,** and each dish is paid for exactly once (`reckon`).
+- **Nobody pays toward a dish that they didn't share, unless they're treating someone who did** (`reckon`). A guest who has a host pays nothing, and nor does someone who had nothing and has nobody to treat (`nobody_is_charged_for_nothing`).
 - **After the repayments, everyone has paid exactly their own share,** and the restaurant has had exactly the bill (`work_out`).
-- A diner's part of a dish is less than a cent from its exact proportion. So are their tax, their tip and their part of a treat (`reckon`).
-- Nobody both makes and receives a repayment. Once the bill is all claimed and exactly paid, eight diners need at most seven, and likewise for any number (`work_out`). The list isn't always the shortest possible.
-- The amounts on a slip add up to its diner's share (`itemize`), and a percentage is rounded to the nearest cent (`percent_of`).
+- A diner's part of a dish is less than a cent from its exact proportion. So are their tax, their tip and their part of a treat, and none is negative (`reckon`). A percentage is rounded to the nearest cent (`percent_of`).
+- Nobody both makes and receives a repayment, or pays the same party twice. Once the bill is all claimed and exactly paid, eight diners need at most seven, and likewise for any number (`work_out`). The list isn't always the shortest possible.
 
-These are **proved** of any pasted text that's read and added:
+The rest is proved only of calls that return.
 
-- **Every line after the last total is skipped** (`read_receipt`), and the dishes, tax and tip that are added come to exactly the sum of the lines that weren't skipped (`Reading.add_to`).
+**A slip:**
+
+- It lists just the dishes that its diner shared, each beside their part of that dish, and then their tax, tip and treats. These add up to their share (`itemize`).
+- It says "Pay Ana" or "Get from Ana" for just the repayments that are theirs, each with its own name and amount (`errands`).
+- Whoever does what their slip says has then paid exactly what its lines add up to (`following_a_slip_pays_for_it`).
+
+**A bill, and the changes to it:**
+
+- In any bill, whether typed, saved or from a link, no two diners have the same id, or names that are the same but for capitals, and only seated diners have shares (`Bill`). A name that's typed or comes in a link is also refused if it differs from another only in how an accent was typed (`add_diner`, `rename_diner`, `read_bill`). Names that merely look alike aren't caught.
+- Adding, changing or removing a diner, a dish, a group, a payment or a treat does just that, and leaves the rest of the bill alone. So does serving a dish or taking it back. Each is refused only at a limit or for a taken name, and then changes nothing (bill_changes.stet).
+- Moving food from one plate to another loses no share (`move_shares`), and a newcomer has none (`add_diner`).
+
+**A pasted receipt:**
+
+- **Every line after the last total is skipped, and every line above it is read,** as is every line of a text with no total (`read_receipt`).
+- Once a line's name and amount have been found, it's charged exactly that amount, unless its name is one of those that are listed above as skipped. The words "total", "subtotal", "tax" and "gratuity" count as that section says (`entry_for`).
+- The dishes are added in order and unclaimed, the tax as tax and the tip as tip. They come to exactly the sum of the lines that weren't skipped, and the bill's own dishes and diners are left alone (`Reading.add_to`).
 - **If there's a total, then either that sum is exactly the last total, or the verdict has the exact difference** (`read_receipt`, `Reading.verdict`).
 
-It's also **proved** that no two diners are given the same text for their badges (`monograms_of`). Each choice is checked against the earlier ones on every call, and that one is always free is only tested.
+### Checked as the page runs
 
-These are **only tested**:
+- A link or a saved bill is checked against `Bill`'s rules each time that it's read, and is reported as damaged or unreadable if it breaks one.
+- No two diners are given the same text for their badges (`monograms_of`). That's proved, but only because each choice is checked against the earlier ones on every call.
 
-- That the arithmetic, the reading of a receipt and the choice of badges always return an answer, and never panic.
-- The short definitions that the proofs start from: the bill's total, how many shares a diner has, and who treats whom.
-- That a drag, a tap, a typed amount, a pasted receipt or a link changes the bill as it should.
-- Which pasted lines are totals, dishes, tax or tip, what their amounts are, and that none above the last total is missed. That the dialog shows the verdict, and keeps it in sight.
-- That the page and the copied text show the right figures and badges beside the right names.
+### Only tested
+
+- The short definitions that the proofs start from: what the dishes and the payments come to, how many shares a diner has, who treats whom, and which names are the same.
+- That listing a slip, changing a bill, reading a receipt and choosing badges never panic.
+- That a drag, a tap or a typed amount asks for the right change, and that a good link or paste is accepted and a link gives back the bill that was sent.
+- Splitting pasted text into lines, and a line into its words and its amount, and telling which lines are totals. That the dialog shows the verdict, and keeps it in sight.
+- That the page and the copied text show the right figures and badges beside the right names. whole_dinner.tests takes generated steps in two tabs, and checks the three main rules against what the page then shows.
 - Who gets the odd cents, saving, undo, two tabs at once, and the layout on a phone and on paper.
 
 ## Where the brief was silent
@@ -65,7 +85,7 @@ These are **only tested**:
 - An odd cent goes to whoever was rounded down the most, and people take turns at ties. Dishes, tax and tip are rounded separately, so two people who had the same can end a few cents apart.
 - Dropping a dish on a group gives a share to each member who has none. Changing the group later doesn't change that dish.
 - A diner can have up to 99 shares of a dish. Dragging food to a plate that would then have more is refused.
-- Removing a diner removes their shares and their payment. Two diners can't be given the same name, even with other capitals or extra spaces.
+- Removing a diner removes their shares and their payment. A name can't be typed for two diners, even with other capitals or extra spaces.
 - A badge has a diner's initials. If those are shared, it has their first letter and then a later letter or a number, so Sam, Sara and Sean are Sm, Sr and Se. It can change when someone is seated, renamed or removed.
 - A link holds a copy of the whole bill, so anyone who has it can read it, and later changes don't reach them. One that was edited to seat two diners of one name, or to give shares to someone who isn't seated, is refused as damaged.
 - A bill holds up to 30 diners, 200 dishes and 8 groups. An amount has two decimals and is under ten million. Choosing a currency only changes the symbol.
@@ -75,7 +95,7 @@ These are **only tested**:
 
 It's all in site/src, with each file's tests and styles beside it.
 
-- The rules have no vars or views. Read `money`, `bill`, `sharing`, `reckoning`, `settling`, `repayments` and `slips`, in that order. `pasted_text` reads a receipt, and `monograms` letters the badges.
+- The rules have no vars or views. Read `money`, `bill`, `bill_changes`, `sharing`, `reckoning`, `settling`, `repayments` and `slips`, in that order. `pasted_text` reads a receipt, and `monograms` letters the badges.
 - The state is in `dinner` (the saved bill, and undo), `serving` (the dish in hand) and `carrying` (a drag).
 - The views begin at `app`.
 
