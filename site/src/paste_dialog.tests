@@ -133,3 +133,10 @@ test "the longest and dearest receipt is checked, and is refused whole if it doe
   tab.click("Add to the receipt")
   expect pages.totals(tab)[3] == if has_room { "$1,999,999,998.00" } else { "$78.00" }
 }
+
+test "a dish isn't taken for tax because its plain letters spell GST" {
+  tab = open_pasted(Bill(), "Gà sốt 12.00 / Phở 14.00 / Total 26.00")
+  tab.click("Add to the receipt")
+  expect tab.texts(css(".dish .name")) == ["Gà sốt", "Phở"]
+  expect pages.totals(tab) == ["$26.00", "$0.00", "$0.00", "$26.00"]
+}
