@@ -210,3 +210,23 @@ test "any text is read, and can't hide the lines around it" (junk: Text, cents: 
   expect reading.entries[0] == :dish("Tea", cents) and reading.total == 100
   expect reading.entries.last_items(2) == [:dish("Pie", cents), :skipped("Total 1.00")]
 }
+
+const short_labels: List<Text> = [
+  "GST", "Tip", "Service", "SalesTax", "VAT", "Cash", "Table", "Amount due",
+]
+
+test "a label with an accent or an accented letter anywhere in it is a dish" (place: u8) {
+  label = short_labels[each(0..short_labels.size)]
+  letter = each("é", "ố", "Ø", "ß", "ł", "\u{301}")
+
+  // An accent goes on the letter before it.
+  at = 1 + Int(place) % label.size
+  name = "{label[..at]}{letter}{label[at..]}"
+  expect read_entry("{name} 1") == :dish(name, 100)
+}
+
+test "a label still counts beside its translation in another script, or a picture" {
+  beside = each("服务费", "サービス料", "ค่าบริการ", "Чаевые", "Чаи\u{306}", "❤️")
+  expect read_entry("{beside} Service 1") == :tip(100)
+  expect read_entry("GST {beside} 1") == :tax(100)
+}
