@@ -185,8 +185,12 @@ fn words_of(name: Str) -> List<Text> {
   runs.map(run => unicode.lower(run))
 }
 
+// A name's Latin letters, with their accents. So "服务费 Service" is a label, but "Gà sốt" isn't
+// GST.
 fn letters_of(name: Str) -> Text {
-  name.lower_ascii().bytes.filter(byte => byte is 'a'..='z').utf8_lossy()
+  parts = unicode.graphemes(name).list()
+  latin = parts.filter(part => part.char_list().any(char => unicode.script(char) == :latin))
+  latin.join("").lower_ascii()
 }
 
 // Adds the dishes. If there's any tax or tip among the entries, that replaces the bill's own.

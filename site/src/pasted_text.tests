@@ -220,7 +220,7 @@ test "a label with an accent or an accented letter anywhere in it is a dish" (pl
   letter = each("é", "ố", "Ø", "ß", "ł", "\u{301}")
 
   // An accent goes on the letter before it.
-  at = 1 + Int(place) % label.size
+  at = label[..1 + Int(place) % label.size].trim_end().size
   name = "{label[..at]}{letter}{label[at..]}"
   expect read_entry("{name} 1") == :dish(name, 100)
 }
