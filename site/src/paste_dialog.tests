@@ -140,3 +140,11 @@ test "a dish isn't taken for tax because its plain letters spell GST" {
   expect tab.texts(css(".dish .name")) == ["Gà sốt", "Phở"]
   expect pages.totals(tab) == ["$26.00", "$0.00", "$0.00", "$26.00"]
 }
+
+test "a total ends the receipt when it names its currency, or has a dot between thousands" {
+  total = each("Total 1200.00 USD", "Total EUR 1200,00", "Total 1.200,00 €")
+  tab = open_pasted(Bill(), "Menu 700 / Wine 500 / {total} / Amex 1200.00")
+  expect verdict(tab) == "The lines come to $1,200.00, and match the receipt's total."
+  tab.click("Add to the receipt")
+  expect pages.totals(tab)[3] == "$1,200.00"
+}
