@@ -166,6 +166,11 @@ test read_total {
   "Total:$.50"         => 50
   "Total-18"           => 1800
   "Total:- ₹500/-"     => 50_000
+  "Total ₹1,00,000.50" => 10_000_050
+  "Total 2 18.00"      => none
+  "Total 18 3 100"     => none
+  "Total 08.01.2027"   => none
+  "Total GST 3.44"     => none
   "Balance due 0.00"   => 0
   "Balance due -$5.00" => none
   "Balance due −5.00"  => none
@@ -229,4 +234,37 @@ test "a label still counts beside its translation in another script, or a pictur
   beside = each("服务费", "サービス料", "ค่าบริการ", "Чаевые", "Чаи\u{306}", "❤️")
   expect read_entry("{beside} Service 1") == :tip(100)
   expect read_entry("GST {beside} 1") == :tax(100)
+}
+
+table Grouping | thousands: Str | decimals: Str {
+  ungrouped    | ""             | "."
+  english      | ","            | "."
+  german       | "."            | ","
+  french       | "\u{202f}"     | ","
+  spaced       | " "            | ","
+  swiss        | "'"            | "."
+}
+
+table Unit   | before: Str | after: Str {
+  bare       | ""          | ""
+  symbol     | ""          | "\u{a0}€"
+  code_first | "EUR "      | ""
+  code_last  | ""          | " USD"
+  touching   | ""          | "gbp"
+  bracketed  | "(CAD) "    | ""
+  country    | "US$"       | ""
+  rupees     | "Rs."       | ""
+}
+
+test "a total is read however its digits are grouped and its currency is named" (
+  name: TotalName,
+  grouping: Grouping,
+  unit: Unit,
+  cents: Cents,
+  has_decimals: Bool,
+) {
+  whole = (cents / 100).with_commas().replace(",", grouping.thousands)
+  decimals = if has_decimals { "{grouping.decimals}{(cents % 100).zero_pad(2)}" } else { "" }
+  expect read_total("{name.text} {unit.before}{whole}{decimals}{unit.after}")
+    == if has_decimals { cents } else { cents - cents % 100 }
 }
