@@ -5,6 +5,9 @@ import ./money { Cents, Currency }
 
 const total_labels: List<Text> = ["total", "grandtotal", "totaldue", "amountdue", "balancedue"]
 
+// A total may name its currency. Not just any three letters will do, since "Total GST" isn't one.
+const currency_words: List<Text> = ["usd", "us", "cad", "aud", "nzd", "eur", "gbp", "inr", "rs"]
+
 pub type Entry = dish(name: Name, price: Cents) | tax(Cents) | tip(Cents) | skipped(line: Text)
 
 // There's an entry for each line that isn't blank. The total is the last one that's printed.
@@ -76,12 +79,35 @@ fn lines_of(text: Str) -> List<Str> { text.lines().filter(line => not line.is_bl
 // punctuation, as in "** TOTAL:$18.00 **".
 fn read_total(line: Str) -> Cents? {
   (name, rest) = unicode.split_prefix_where(line, char => not char.is_digit())
-  if not total_labels.has(words_of(name).join("")) or ends_in_minus(name) { return none }
-  figure = unicode.trim_where(rest, char => not unicode.is_word_char(char))
+  (figure, after) = unicode.split_suffix_where(rest, char => not char.is_digit())
+  if not total_labels.has(label_in(name)) or not label_in(after).is_empty() { return none }
+  if ends_in_minus(name) { return none }
 
-  // One dot is a decimal point, as in "$.50", but a row of them only leads up to the amount.
-  (_, dots) = unicode.split_suffix_where(name, char => char == '.')
-  money.read_cents("{dots}{figure}") else money.read_cents(figure)
+  // One dot is a decimal point in "$.50", but not in "Rs.50", and a row of them only leads up to
+  // the amount.
+  lowered = name.lower_ascii()
+  (_, dots) = unicode.split_suffix_where(lowered, char => char == '.')
+  point = if lowered.ends_with("rs.") { "" } else { dots }
+  money.read_cents("{point}{figure}") else money.read_cents(without_grouping(figure))
+}
+
+// The words of a text run together, apart from any that name a currency.
+fn label_in(text: Str) -> Text {
+  words_of(text).filter(word => not currency_words.has(word)).join("")
+}
+
+// Turns "1.234,50", "1 234,50" or "1,234.50" into "1234.50". Rupees go in twos, as in "1,00,000".
+fn without_grouping(figure: Str) -> Text {
+  runs = unicode.split_where(figure, char => char is '.' | ',' | '\'' | '’' or char.is_space())
+  [first, .., last] = runs else return figure
+  groups = if last.size == 3 { runs[..] } else { runs[..runs.size - 1] }
+  [_, .., hundreds] = groups else return figure
+  is_grouped = first.size <= 3
+    and not first.starts_with("0")
+    and groups[1..].all(group => group.size is 2 | 3)
+    and hundreds.size == 3
+  if not is_grouped { return figure }
+  groups.join("") + if last.size == 3 { "" } else { ".{last}" }
 }
 
 // Whether digits that came right after this would be a negative amount, as in "Balance due -$5".
