@@ -148,3 +148,13 @@ test "a total ends the receipt when it names its currency, or has a dot between 
   tab.click("Add to the receipt")
   expect pages.totals(tab)[3] == "$1,200.00"
 }
+
+test "a reduction isn't charged when its minus comes before the currency" {
+  tab = open_pasted(Bill(), "Pizza € 20,00 / Happy hour -€ 5,00")
+  expect tab.texts(css(".preview .figure")) == ["$20.00", "skipped"]
+}
+
+test "a negative balance isn't the last total" {
+  tab = open_pasted(Bill(), "Pizza 20.00 / Total 20.00 / Amex 25.00 / Balance due 5.00-")
+  expect verdict(tab) == "The lines come to $20.00, and match the receipt's total."
+}
