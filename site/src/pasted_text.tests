@@ -174,6 +174,7 @@ test read_total {
   "Balance due 0.00"   => 0
   "Balance due -$5.00" => none
   "Balance due −5.00"  => none
+  "Balance due -Rs. 5" => none
   "Total: ________"    => none
   "Total 3 items"      => none
   "Total items 3"      => none
@@ -267,4 +268,16 @@ test "a total is read however its digits are grouped and its currency is named" 
   decimals = if has_decimals { "{grouping.decimals}{(cents % 100).zero_pad(2)}" } else { "" }
   expect read_total("{name.text} {unit.before}{whole}{decimals}{unit.after}")
     == if has_decimals { cents } else { cents - cents % 100 }
+}
+
+test "a negative amount is neither a charge nor a total, wherever its minus is" (
+  cents: Cents,
+  currency: Currency,
+) {
+  minus = each("-", "−", "–")
+  form = each("-9", "-$9", "-$ 9", "$-9", "$ -9", "$- 9", "-9 $", "9-", "$ 9-", "9- $", "(-9)")
+  amount =
+    form.replace("-", minus).replace("$", currency.symbol).replace("9", money.write_cents(cents))
+  expect read_entry("Happy hour {amount}") is none
+  expect read_total("Balance due {amount}") is none
 }
