@@ -28,7 +28,7 @@ A line is a name and then an amount, with any kind of space between them. No rea
 - **Tax and gratuity go by the word.** A name with the whole word "tax" is tax, even "Tax after discount", and otherwise one with the whole word "gratuity" is tip. But any name with the whole word "total" or "subtotal" adds nothing. A line that's just named GST, HST or PST is tax too, and Tip, Service or Service charge is tip. Those go by a name's Latin letters, so "服务费 Service" is tip, but "Gà sốt" is a dish. A pasted tax or tip replaces the bill's own.
 - **The reading is checked against that total.** Just above **Add to the receipt**, the dialog says what the pasted dishes, tax and tip come to. If there's a total, it says that they match, or warns with both amounts and the difference. Only the pasted lines count, and not what the bill already holds. A warning doesn't stop you from adding them.
 
-These rules have a limit. Other lines that end in a number, such as "Check 45", are taken for dishes, apart from Table, Guests, VAT, Cash, Change, Card, Visa and Mastercard. Discounts, coupons and vouchers are skipped, and so is a dish whose name has over 60 characters. A tip that's written after the last total has to be typed in.
+These rules have a limit. Other lines that end in a number, such as "Check 45", are taken for dishes, apart from Table, Guests, VAT, Cash, Change, Card, Visa and Mastercard. Discounts, coupons, vouchers and negative amounts are skipped, and so is a dish whose name has over 60 characters. A tip that's written after the last total has to be typed in.
 
 ## The rules
 

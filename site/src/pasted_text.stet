@@ -81,7 +81,7 @@ fn read_total(line: Str) -> Cents? {
   (name, rest) = unicode.split_prefix_where(line, char => not char.is_digit())
   (figure, after) = unicode.split_suffix_where(rest, char => not char.is_digit())
   if not total_labels.has(label_in(name)) or not label_in(after).is_empty() { return none }
-  if ends_in_minus(name) { return none }
+  if ends_in_minus(name) or starts_with_minus(after) { return none }
 
   // One dot is a decimal point in "$.50", but not in "Rs.50", and a row of them only leads up to
   // the amount.
@@ -110,10 +110,24 @@ fn without_grouping(figure: Str) -> Text {
   groups.join("") + if last.size == 3 { "" } else { ".{last}" }
 }
 
-// Whether digits that came right after this would be a negative amount, as in "Balance due -$5".
+// Whether digits that came right after this would be a negative amount, as in "-5" or "-€ 5". A
+// dash that stands alone, as in "Tea - 5", only leads up to the amount.
 fn ends_in_minus(text: Str) -> Bool {
-  (_, sign) = unicode.split_suffix_where(text, char => not char.is_space())
-  Currency.all.any(currency => sign.replace(currency.symbol, "") is "-" | "−")
+  word = unicode.words(text).last() else return false
+  is_minus(word) and (text.ends_with(word) or word.char_count() > 1)
+}
+
+// Whether digits that came right before this would be a negative amount, as in "5.00-".
+fn starts_with_minus(text: Str) -> Bool {
+  is_minus(unicode.split_prefix_where(text, char => not char.is_space()).0)
+}
+
+// Whether a word is just a minus, apart from its currency or an opening bracket.
+fn is_minus(word: Str) -> Bool {
+  var sign = word.trim_prefix("(").lower_ascii().replace("rs.", "")
+  for currency in Currency.all { sign = sign.replace(currency.symbol, "") }
+  for currency in currency_words { sign = sign.replace(currency, "") }
+  sign is "-" | "−" | "–"
 }
 
 fn read_entry(line: Str) -> Entry? {
@@ -130,7 +144,8 @@ fn split_off_price(line: Str) -> (Text, Cents)? {
   spaced = with_plain_spaces(line)
   var words = spaced.words().list().filter(word => not is_filler(word)).map(word => Text(word))
   price = try money.read_cents(try words.pop())
-  (words.join(" "), price)
+  name = words.join(" ")
+  if ends_in_minus("{name} ") { none } else { (name, price) }
 }
 
 // Text that's copied from a web page often has no-break spaces. One between digits is left as it
