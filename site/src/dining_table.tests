@@ -47,3 +47,10 @@ test "if one name is refused, nobody is seated and the names stay to be correcte
   expect tab.is_visible("Put commas between the names, and keep each to 60 characters.")
   expect tab.count(css(".seat")) == 3
 }
+
+test "a name that's copied from a chat, with its unseen direction marks, isn't a new one" {
+  tab = open_with(lunch())
+  enter(tab, "New diners", "\u{202a}Ana\u{202c}")
+  expect tab.count(css(".seat")) == 3
+  expect tab.is_visible("Ana is at the table already. Add an initial to tell them apart.")
+}

@@ -24,3 +24,9 @@ test "a link with enormous ids is drawn, and can be changed" with test_tabs {
   tab.click("Serve Di")
   expect shares(tab) == ["$26.00", "$24.70", "$19.50", "$7.80"]
 }
+
+test "a link can't seat a second Mary Jo by doubling her space" {
+  text = json.encode(lunch()).replace("Ana", "Mary Jo")
+  expect read_bill(text) is not none
+  expect read_bill(text.replace("Ben", "Mary  Jo")) is none
+}
