@@ -80,3 +80,48 @@ test "a bill that was saved before names and shares were checked still reads" {
   expect json.try_decode<Bill>(saved.replace("Ben", "ANA")) is none
   expect json.try_decode<Bill>(saved.replace("[2,1]", "[5,1]")) is none
 }
+
+table Unseen  | text: Str {
+  zero_width  | "\u{200b}"
+  joiner      | "\u{200d}"
+  soft_hyphen | "\u{ad}"
+  direction   | "\u{200e}"
+  isolate     | "\u{2068}"
+  selector    | "\u{fe0f}"
+}
+
+table Space | text: Str {
+  plain     | " "
+  no_break  | "\u{a0}"
+  tab       | "\t"
+  newline   | "\n"
+}
+
+// These keep a name within its 60 characters.
+type Spaces = List<Space> where it.size <= 5
+type Marks = List<(u8, Unseen)> where it.size <= 20
+
+test "a name that's drawn like another is refused, whichever way it comes in" (
+  extra: Spaces,
+  marks: Marks,
+  is_composed: Bool,
+) {
+  gap = extra.map(space => Text(space.text)).join("")
+  spelled = "{gap}{if is_composed { "Zoë" } else { "Zoe\u{308}" }} {gap}Jo{gap}"
+  var parts = spelled.char_list().map(char => "{char}")
+  for (place, mark) in marks { parts.insert(Int(place) % (parts.size + 1), mark.text) }
+  twin = Name(parts.join(""))
+
+  var bill = Bill()
+  bill.add_diner("Zoë Jo")
+  ben = bill.add_diner("Ben")
+  expect read_bill(json.encode(bill).replace(`"Ben"`, json.encode(twin))) is none
+  expect bill.add_diner(twin) fails :name_is_taken("Zoë Jo")
+  expect bill.rename_diner(ben, twin) fails :name_is_taken("Zoë Jo")
+}
+
+test "names that differ by an accent or a space can sit together" {
+  var bill = Bill()
+  for name in ["Zoë Jo", "Zoe Jo", "ZoëJo"] { bill.add_diner(name) }
+  expect read_bill(json.encode(bill)) == bill
+}
