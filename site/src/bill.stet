@@ -98,10 +98,16 @@ pub fn Bill.dine_again(self) -> Bill {
 // A page draws a run of spaces as one, so two names mustn't differ by just those.
 pub fn read_name(typed: Str) -> Name? { Name.of(unicode.words(typed).join(" ")) }
 
-// Ignores case, and how an accent was typed. Bill's claim makes only the first of these tests,
-// since the prover can't show that `name_key` returns.
+// Bill's claim makes only the first of these tests, since the prover can't show that `name_key`
+// returns.
 fn is_same_name(one: Name, other: Name) -> Bool {
-  unicode.equals_no_case(one, other) or unicode.name_key(one) == unicode.name_key(other)
+  unicode.equals_no_case(one, other) or key_of(one) == key_of(other)
+}
+
+// Ignores case, how an accent was typed, extra spaces, and characters that aren't drawn.
+fn key_of(name: Name) -> Text {
+  drawn = unicode.split_where(name, char => unicode.is_default_ignorable(char)).join("")
+  unicode.name_key(unicode.words(drawn).join(" "))
 }
 
 // Reads a bill that someone else sent, whose names have to differ as much as typed ones do.
