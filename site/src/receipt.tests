@@ -79,3 +79,12 @@ test "a percentage that can't be read is turned down" {
   expect tab.is_visible("“180” isn't a percentage from 0 to 100, such as 8.875.")
   expect tab.value("Tip percentage") == "20"
 }
+
+test "renaming a dish doesn't put back a price that another tab has corrected" {
+  (first, second) = (open_with(lunch()), open_tab("/"))
+  first.click("Edit Cake")
+  second.click("Edit Cake")
+  enter(second, "Price", "20")
+  enter(first, "Dish", "Tart")
+  expect pages.slip(first, "Cy").starts_with("Wine 1/2 $9.00 Tart $20.00 Tax")
+}
