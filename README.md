@@ -88,6 +88,7 @@ The rest is proved only of calls that return.
 - Removing a diner removes their shares and their payment. A name can't be typed for two diners, even with other capitals or extra spaces.
 - A badge has a diner's initials. If those are shared, it has their first letter and then a later letter or a number, so Sam, Sara and Sean are Sm, Sr and Se. It can change when someone is seated, renamed or removed.
 - A link holds a copy of the whole bill, so anyone who has it can read it, and later changes don't reach them. One that was edited to seat two diners of one name, or to give shares to someone who isn't seated, is refused as damaged.
+- If another tab changes what an open dialog is editing, the dialog starts over with the new values.
 - A bill holds up to 30 diners, 200 dishes and 8 groups. An amount has two decimals and is under ten million. Choosing a currency only changes the symbol.
 - There are no negative prices, so enter a discount by lowering the prices that it applies to.
 

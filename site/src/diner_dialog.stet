@@ -11,7 +11,7 @@ pub view DinerDialog(diner: Diner, on.close) {
 
   fn save() {
     name = read_name(@typed_name) else return
-    is_saved = dinner.change(bill => {
+    is_saved = dinner.change_as_shown(bill => {
       bill.rename_diner(diner.id, name)
       bill.set_treat(diner.id, @is_guest, excused: @excused)
     })

@@ -32,6 +32,15 @@ pub fn change(make_change: fn(edit Bill) fails Refusal) -> ignorable Bool {
   true
 }
 
+// For a form that writes back all that it shows, and so would undo a change that it hadn't shown.
+// Give such a form a `key` of the fields that it edits, so that it starts over when they change.
+pub fn change_as_shown(make_change: fn(edit Bill) fails Refusal) -> Bool {
+  shown = copy @bill
+  if newest() == shown { return change(make_change) }
+  toasts.show("Another tab has just changed the bill. Check this, and save it again.", kind: :error)
+  false
+}
+
 // For a change that throws something away. The toast has a button to undo it.
 pub fn change_and_tell(message: Str, make_change: fn(edit Bill)) {
   before = copy @bill

@@ -7,7 +7,6 @@ import ./pages { open_with, save_elsewhere }
 with test_tabs
 
 type Change = price | dish_name | diner_name | treat | excuse | group_name | members | new_bill
-type Changes = List<Change> where it.size <= 3
 
 fn Change.apply(self, edit meal: Bill) {
   (dish, diner, group) = (copy meal.dishes[0], copy meal.diners[0], copy meal.groups[0])
@@ -37,16 +36,13 @@ fn birthday_lunch() -> Bill {
   meal
 }
 
-test "saving a dialog untouched leaves the bill as another tab made it" (
-  changes: Changes,
-  is_heard: Bool,
-) {
+test "saving a dialog untouched leaves the bill as another tab made it" {
   set_time_limit(2m)
   var elsewhere = birthday_lunch()
   tab = open_with(elsewhere)
   tab.press_in(each("Edit Pizza", "Edit Ana", "Edit Pals"), "space")
-  for one in changes { one.apply(edit elsewhere) }
-  tab.store(:local, "bill", json.encode(elsewhere), is_heard: is_heard)
+  Change.all[each(0..Change.all.size)].apply(edit elsewhere)
+  tab.store(:local, "bill", json.encode(elsewhere), is_heard: each(true, false))
   tab.press_in("Save", "space")
   expect tab.stored(:local, "bill") == json.encode(elsewhere)
 }

@@ -76,8 +76,7 @@ pub view DishDialog(dish: Dish, on.close) {
       return
     }
 
-    dinner.change(bill => bill.correct_dish(dish.id, name, price))
-    on.close()
+    if dinner.change_as_shown(bill => bill.correct_dish(dish.id, name, price)) { on.close() }
   }
 
   fn remove() {

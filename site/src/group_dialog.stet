@@ -11,7 +11,7 @@ pub view GroupDialog(group: Group?, on.close) {
 
   fn save() {
     name = read_name(@typed_name) else return
-    is_saved = dinner.change(bill => match group {
+    is_saved = dinner.change_as_shown(bill => match group {
       some(existing) => bill.change_group(existing.id, name, @members)
       none => bill.add_group(name, @members)
     })

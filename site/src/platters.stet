@@ -32,7 +32,11 @@ view GroupPlatter(group: Group) {
     </button>
   </Platter>
   if @is_editing {
-    <GroupDialog key={group.id} group={copy group} on.close={@is_editing = false}/>
+    <GroupDialog
+      key={(group.name, copy group.members)}
+      group={copy group}
+      on.close={@is_editing = false}
+    />
   }
 }
 
