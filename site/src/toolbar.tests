@@ -114,3 +114,14 @@ test "a saved bill that's damaged is reported" {
   tab.reload()
   expect tab.is_visible("Your saved bill couldn't be read, so this is the sample.")
 }
+
+test "a new bill keeps a diner whom another tab has just seated" {
+  tab = open_with(lunch())
+  var elsewhere = lunch()
+  elsewhere.add_diner("Di")
+  elsewhere.currency = :euro
+  tab.store(:local, "bill", json.encode(elsewhere), is_heard: false)
+  tab.click("New bill")
+  tab.click("Keep these diners")
+  expect shares(tab) == List.filled(4, Text("€0.00"))
+}
