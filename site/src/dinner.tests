@@ -1,4 +1,5 @@
-// A dialog is left open while another tab changes the bill.
+// Another tab changes the bill under this one.
+import codec
 import json
 import test_tabs
 import ./examples { lunch }
@@ -57,4 +58,24 @@ test "a dialog keeps what was typed while another tab changes something else" {
   elsewhere.set_paid(elsewhere.diners[0].id, 100)
   save_elsewhere(tab, elsewhere)
   expect tab.value(field) == "Typed"
+}
+
+test "each way to replace the bill ends the same, whether or not another tab's save was heard" {
+  way = each("Start from scratch", "Keep these diners", "Show the sample", "a link")
+  var elsewhere = lunch()
+  elsewhere.currency = :euro
+  endings = [true, false].map(is_heard => {
+    tab = test_tabs.open_tab("/", browser: "{is_heard}")
+    tab.store(:local, "bill", json.encode(elsewhere), is_heard: is_heard)
+    if way == "a link" {
+      tab.visit("/#bill={codec.base64_url(json.encode(birthday_lunch()))}")
+    } else {
+      tab.click("New bill")
+      tab.click(way)
+    }
+
+    tab.stored(:local, "bill")
+  })
+
+  expect endings[0] == endings[1]
 }
