@@ -65,7 +65,7 @@ pub fn redo_change() {
 }
 
 // Another tab may have saved a change that this one hasn't heard of yet.
-fn newest() -> Bill {
+pub fn newest() -> Bill {
   @saved.read_again()
   @bill
 }

@@ -30,8 +30,9 @@ task read_link {
 
   fragment = router.fragment()
   code = fragment.strip_prefix(prefix) else return
+  own = dinner.newest()
   match decode(code) {
-    some(shared) if dinner.bill == sample.dinner() or dinner.bill == shared => open(shared)
+    some(shared) if own == sample.dinner() or own == shared => open(shared)
     some(shared) => @offered = shared
     none =>
       toasts.show("That link is damaged. Ask for it to be sent again.", kind: :error, duration: 0s)

@@ -42,18 +42,18 @@ pub view Toolbar() {
   </header>
 }
 
-view NewBillMenu() {
-  fn start(bill: Bill) {
-    serving.put_down()
-    dinner.change_and_tell("Started a new bill.", current => current = copy bill)
-  }
+fn start(next_bill: fn(Bill) -> Bill) {
+  serving.put_down()
+  dinner.change_and_tell("Started a new bill.", bill => bill = next_bill(bill))
+}
 
+view NewBillMenu() {
   <menus.Menu class="outlined">
     view label() { <Icon name={icons.receipt_text}/>"New bill" }
-    <menus.MenuItem on.click={start(dinner.bill.start_afresh())}>
+    <menus.MenuItem on.click={start(bill => bill.start_afresh())}>
       "Start from scratch"
     </menus.MenuItem>
-    <menus.MenuItem on.click={start(dinner.bill.dine_again())}>"Keep these diners"</menus.MenuItem>
-    <menus.MenuItem on.click={start(sample.dinner())}>"Show the sample"</menus.MenuItem>
+    <menus.MenuItem on.click={start(bill => bill.dine_again())}>"Keep these diners"</menus.MenuItem>
+    <menus.MenuItem on.click={start(_ => sample.dinner())}>"Show the sample"</menus.MenuItem>
   </menus.Menu>
 }
