@@ -30,3 +30,11 @@ test "a link can't seat a second Mary Jo by doubling her space" {
   expect read_bill(text) is not none
   expect read_bill(text.replace("Ben", "Mary  Jo")) is none
 }
+
+test "a link that has used up every id opens, and says why nothing can be added" with test_tabs {
+  text = json.encode(lunch()).replace(`"next_id":7`, `"next_id":9223372036854775807`)
+  tab = open_tab("/#bill={codec.base64_url(text)}")
+  enter(tab, "New diners", "Di")
+  expect tab.is_visible("Nothing more can be added to this bill. Start a new one from scratch.")
+  expect shares(tab) == ["$26.00", "$24.70", "$27.30"]
+}
