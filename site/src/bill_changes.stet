@@ -7,6 +7,7 @@ pub fn Bill.add_diner(edit self, name: Name) -> ignorable DinerId {
   claim if fails { identical(self, old self) }
   claim if succeeds { @diners == old @diners + [Diner { id: result, name }] }
   claim @changes_only([:diners], old self)
+  claim never panics
 
   // A newcomer has no share of anything.
   claim if succeeds {
@@ -122,6 +123,7 @@ pub fn Bill.add_dish(edit self, name: Name, price: Cents) -> ignorable DishId {
   }
 
   claim @changes_only([:dishes], old self)
+  claim never panics
 
   if @dishes.size >= max_dishes { fail Refusal.receipt_is_full }
   id = DishId(@next_id)
@@ -232,6 +234,7 @@ pub fn Bill.add_group(edit self, name: Name, members: [DinerId]) {
   }
 
   claim @changes_only([:groups], old self)
+  claim never panics
 
   if @groups.size >= max_groups { fail Refusal.too_many_groups }
   id = GroupId(@next_id)
