@@ -76,6 +76,7 @@ pub type Refusal =
   | table_is_full
   | receipt_is_full
   | too_many_groups
+  | out_of_ids
   | name_is_taken(Text)
   | amount_is_too_large
   | too_many_shares

@@ -3,7 +3,7 @@
 part of bill
 
 pub fn Bill.add_diner(edit self, name: Name) -> ignorable DinerId {
-  claim fails == (old @diners.size == max_diners or old @is_taken(name, DinerId(@next_id)))
+  claim fails == (old @diners.size == max_diners or old @is_out_of_ids() or old @is_taken(name, DinerId(@next_id)))
   claim if fails { identical(self, old self) }
   claim if succeeds { @diners == old @diners + [Diner { id: result, name }] }
   claim @changes_only([:diners], old self)
@@ -15,6 +15,7 @@ pub fn Bill.add_diner(edit self, name: Name) -> ignorable DinerId {
   }
 
   if @diners.size >= max_diners { fail Refusal.table_is_full }
+  if @is_out_of_ids() { fail Refusal.out_of_ids }
   id = DinerId(@next_id)
   @check_name(id, name)
   @next_id += 1
@@ -116,7 +117,7 @@ pub fn Bill.set_treat(edit self, id: DinerId, is_guest: Bool, excused: [DinerId]
 }
 
 pub fn Bill.add_dish(edit self, name: Name, price: Cents) -> ignorable DishId {
-  claim fails == (old @dishes.size == max_dishes)
+  claim fails == (old @dishes.size == max_dishes or old @is_out_of_ids())
   claim if fails { identical(self, old self) }
   claim if succeeds {
     identical(@dishes, old @dishes + [Dish { id: result, name, price }])
@@ -126,6 +127,7 @@ pub fn Bill.add_dish(edit self, name: Name, price: Cents) -> ignorable DishId {
   claim never panics
 
   if @dishes.size >= max_dishes { fail Refusal.receipt_is_full }
+  if @is_out_of_ids() { fail Refusal.out_of_ids }
   id = DishId(@next_id)
   @next_id += 1
   @dishes.push(Dish { id, name, price })
@@ -227,7 +229,7 @@ pub fn Bill.unclaim(edit self, id: DishId) {
 }
 
 pub fn Bill.add_group(edit self, name: Name, members: [DinerId]) {
-  claim fails == (old @groups.size == max_groups)
+  claim fails == (old @groups.size == max_groups or old @is_out_of_ids())
   claim if fails { identical(self, old self) }
   claim if succeeds {
     @groups == old @groups + [Group { id: GroupId(old @next_id), name, members }]
@@ -237,6 +239,7 @@ pub fn Bill.add_group(edit self, name: Name, members: [DinerId]) {
   claim never panics
 
   if @groups.size >= max_groups { fail Refusal.too_many_groups }
+  if @is_out_of_ids() { fail Refusal.out_of_ids }
   id = GroupId(@next_id)
   @next_id += 1
   @groups.push(Group { id, name, members })
@@ -260,6 +263,9 @@ pub fn Bill.remove_group(edit self, id: GroupId) {
 fn Bill.place_of(self, id: GroupId) -> Int? { @groups.find_where(group => group.id == id) }
 pub fn Bill.seat_of(self, id: DinerId) -> Int? { @diners.find_where(diner => diner.id == id) }
 fn Bill.line_of(self, id: DishId) -> Int? { @dishes.find_where(dish => dish.id == id) }
+
+// Only a link that was edited gets this far.
+fn Bill.is_out_of_ids(self) -> Bool { @next_id == Int.max_value() }
 
 fn Bill.check_name(self, id: DinerId, name: Name) {
   for other in @diners {

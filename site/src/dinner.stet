@@ -88,6 +88,7 @@ fn explain(refusal: Refusal) -> Text {
     :table_is_full => "The table only seats {max_diners}."
     :receipt_is_full => "The receipt only holds {max_dishes} dishes."
     :too_many_groups => "There's only room for {max_groups} groups."
+    :out_of_ids => "Nothing more can be added to this bill. Start a new one from scratch."
     :name_is_taken(name) => "{name} is at the table already. Add an initial to tell them apart."
     :amount_is_too_large => "An amount can be at most {show(money.max_cents)}."
     :too_many_shares => "A diner can have at most {max_shares} shares of a dish."
