@@ -3,7 +3,10 @@
 part of bill
 
 pub fn Bill.add_diner(edit self, name: Name) -> ignorable DinerId {
-  claim fails == (old @diners.size == max_diners or old @is_out_of_ids() or old @is_taken(name, DinerId(@next_id)))
+  claim fails
+    == (old @diners.size == max_diners
+      or old @is_out_of_ids()
+      or old @is_taken(name, DinerId(@next_id)))
   claim if fails { identical(self, old self) }
   claim if succeeds { @diners == old @diners + [Diner { id: result, name }] }
   claim @changes_only([:diners], old self)

@@ -39,7 +39,9 @@ pub view DishLine(dish: Dish) {
     <button class="ghost icon small" aria-label="Edit {dish.name}" on.click={@is_editing = true}>
       <Icon name={icons.pencil}/>
     </button>
-    if @is_editing { <DishDialog key={(dish.name, dish.price)} dish={dish} on.close={@is_editing = false}/> }
+    if @is_editing {
+      <DishDialog key={(dish.name, dish.price)} dish={dish} on.close={@is_editing = false}/>
+    }
   </li>
 }
 

@@ -44,7 +44,11 @@ pub view Seat(seat: Size, diner: Diner) {
       <Icon name={icons.pencil}/>
     </button>
     if @is_editing {
-      <DinerDialog key={(diner.name, diner.is_guest, diner.excused)} diner={diner} on.close={@is_editing = false}/>
+      <DinerDialog
+        key={(diner.name, diner.is_guest, copy diner.excused)}
+        diner={diner}
+        on.close={@is_editing = false}
+      />
     }
   </li>
 }
