@@ -38,3 +38,12 @@ test "a link that has used up every id opens, and says why nothing can be added"
   expect tab.is_visible("Nothing more can be added to this bill. Start a new one from scratch.")
   expect shares(tab) == ["$26.00", "$24.70", "$27.30"]
 }
+
+test "a link can't excuse whoever is seated next from a treat" with test_tabs {
+  var sent = lunch()
+  sent.set_treat(sent.diners[2].id, true)
+  text = json.encode(sent).replace(`true,"excused":[]`, `true,"excused":[7]`)
+  tab = open_tab("/#bill={codec.base64_url(text)}")
+  enter(tab, "New diners", "Di")
+  expect shares(tab) == ["$35.10", "$33.80", "$0.00", "$9.10"]
+}
