@@ -12,10 +12,13 @@ pub fn Bill.add_diner(edit self, name: Name) -> ignorable DinerId {
   claim @changes_only([:diners], old self)
   claim never panics
 
-  // A newcomer has no share of anything.
+  // A newcomer has no share of anything, is in no group, and is excused from no treat.
   claim if succeeds {
     every dish in @dishes { dish.shares_of(result) == 0 }
   }
+
+  claim if succeeds { @groups.all(group => not group.members.has(result)) }
+  claim if succeeds { @diners.all(diner => not diner.excused.has(result)) }
 
   if @diners.size >= max_diners { fail Refusal.table_is_full }
   if @is_out_of_ids() { fail Refusal.out_of_ids }
