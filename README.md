@@ -54,7 +54,7 @@ The rest is proved only of calls that return.
 
 - In any bill, whether typed, saved or from a link, no two diners have the same id, or names that are the same but for capitals, and only seated diners have shares (`Bill`). A name that's typed or comes in a link is also refused if it differs from another only in how an accent was typed, in extra spaces or in invisible characters (`add_diner`, `rename_diner`, `read_bill`). That the check is made is proved, and what it ignores is only tested.
 - Adding, changing or removing a diner, a dish, a group, a payment or a treat does just that, and leaves the rest of the bill alone. So does serving a dish or taking it back. Each is refused only at a limit or for a taken name, and then changes nothing (bill_changes.stet).
-- Moving food from one plate to another loses no share (`move_shares`), and a newcomer has none (`add_diner`).
+- Moving food from one plate to another loses no share (`move_shares`), and a newcomer has none, is in no group and is excused from no treat (`add_diner`).
 
 **A pasted receipt:**
 

@@ -8,8 +8,13 @@ pub fn Bill.add_diner(edit self, name: Name) -> ignorable DinerId {
       or old @is_out_of_ids()
       or old @is_taken(name, DinerId(@next_id)))
   claim if fails { identical(self, old self) }
-  claim if succeeds { @diners == old @diners + [Diner { id: result, name }] }
-  claim @changes_only([:diners], old self)
+  claim if succeeds {
+    @diners.last() == Diner { id: result, name }
+      and keeps_diners(@diners[..@diners.size - 1], old @diners, result)
+      and keeps_groups(@groups, old @groups, result)
+  }
+
+  claim @changes_only([:diners, :groups], old self)
   claim never panics
 
   // A newcomer has no share of anything, is in no group, and is excused from no treat.
@@ -25,6 +30,9 @@ pub fn Bill.add_diner(edit self, name: Name) -> ignorable DinerId {
   id = DinerId(@next_id)
   @check_name(id, name)
   @next_id += 1
+
+  // An edited link may have named this id already.
+  @unlist(id)
   @diners.push(Diner { id, name })
   id
 }
@@ -48,18 +56,8 @@ pub fn Bill.remove_diner(edit self, id: DinerId) {
 
   // The others keep their order, their payments, their treats, their shares and their groups.
   spec others = (old @diners).filter(diner => diner.id != id)
-  claim @diners.size == others.size and every at, was in others {
-    diner = @diners[at]
-    diner == Diner { ..was, excused: diner.excused }
-      and has_same_others(diner.excused, was.excused, id)
-  }
-
-  claim @groups.size == old @groups.size and every at, was in old @groups {
-    group = @groups[at]
-    group == Group { ..was, members: group.members }
-      and has_same_others(group.members, was.members, id)
-  }
-
+  claim keeps_diners(@diners, others, id)
+  claim keeps_groups(@groups, old @groups, id)
   claim @dishes.size == old @dishes.size and every line, was in old @dishes {
     dish = @dishes[line]
     (dish.id, dish.name, dish.price) == (was.id, was.name, was.price)
@@ -69,9 +67,33 @@ pub fn Bill.remove_diner(edit self, id: DinerId) {
   seat = @seat_of(id) else return
   prove others == @diners.without(seat)
   for edit dish in @dishes { dish.shares.swap_remove(id) }
-  for edit group in @groups { group.members.retain(other => other != id) }
   @diners.remove(seat)
+  @unlist(id)
+}
+
+fn Bill.unlist(edit self, id: DinerId) {
+  claim every diner in @diners { not diner.excused.has(id) }
+
+  for edit group in @groups { group.members.retain(other => other != id) }
   for edit diner in @diners { diner.excused.retain(other => other != id) }
+}
+
+// Whether the diners are as they were, apart from whether they excuse this one.
+spec fn keeps_diners(diners: [Diner], before: [Diner], id: DinerId) -> Bool {
+  diners.size == before.size and every at, was in before {
+    diner = diners[at]
+    diner == Diner { ..was, excused: diner.excused }
+      and has_same_others(diner.excused, was.excused, id)
+  }
+}
+
+// Whether the groups are as they were, apart from whether this diner is in them.
+spec fn keeps_groups(groups: [Group], before: [Group], id: DinerId) -> Bool {
+  groups.size == before.size and every at, was in before {
+    group = groups[at]
+    group == Group { ..was, members: group.members }
+      and has_same_others(group.members, was.members, id)
+  }
 }
 
 spec fn has_same_others(now: [DinerId], was: [DinerId], id: DinerId) -> Bool {
