@@ -74,3 +74,15 @@ test "a dish can be served with the keyboard alone" {
   tab.press("escape")
   expect shares(tab) == ["$33.80", "$24.70", "$19.50"] and tab.count(css(".stepper")) == 0
 }
+
+test "a new dish isn't in hand because an undone one was" {
+  tab = open_with(lunch())
+  tab.type("New dish", "Tea")
+  pages.enter(tab, "Its price", "3")
+  tab.click("Pick up Tea")
+  expect tab.texts(css(".has-dish strong")) == ["Tea · $3.00"]
+  tab.click("Undo")
+  tab.type("New dish", "Pie")
+  pages.enter(tab, "Its price", "9")
+  expect tab.texts(css(".has-dish strong")) == []
+}
