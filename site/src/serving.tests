@@ -86,3 +86,20 @@ test "a new dish isn't in hand because an undone one was" {
   pages.enter(tab, "Its price", "9")
   expect tab.texts(css(".has-dish strong")) == []
 }
+
+test "however the dish in hand leaves the bill, it stays put down when its id comes back" {
+  tab = open_with(lunch())
+  tab.click("Pick up Cake")
+  match each("removed", "removed elsewhere", "replaced elsewhere") {
+    "removed" => for control in ["Edit Cake", "Remove"] { tab.click(control) }
+    "removed elsewhere" => {
+      var elsewhere = lunch()
+      elsewhere.remove_dish(elsewhere.dishes[2].id)
+      pages.save_elsewhere(tab, elsewhere)
+    }
+    else => pages.save_elsewhere(tab, Bill())
+  }
+
+  pages.save_elsewhere(tab, lunch())
+  expect tab.texts(css(".has-dish strong")) == []
+}
