@@ -27,6 +27,13 @@ pub live picked = @picked_line.map(line => dinner.bill.dishes[line])
 pub fn pick(dish: DishId) { @picked_id = dish }
 pub fn put_down() { @picked_id = none }
 
+// After an undo, or in another bill, the same id can be given to another dish.
+task put_down_missing_dish {
+  run while @picked_id is not none and @picked_line is none
+
+  put_down()
+}
+
 pub fn serve(target: Target) {
   dish = @picked?.id else return toasts.show("Pick a dish on the receipt first.")
   dinner.change(bill => serve_to(edit bill, dish, target))
