@@ -93,3 +93,9 @@ test "the largest dinner is drawn whole, and can be changed" {
   expect shares(tab) == List.filled(30, Text("$220.00"))
   expect pages.repayments(tab) == List.filled_by(29, n => "Diner {n} > Diner 29 $220.00")
 }
+
+test "on a phone, the initial that tells two diners apart is on their place cards" {
+  tab = open_on_phone()
+  pages.enter(tab, "New diners", "Christopher A, Christopher B")
+  expect not tab.overflows_horizontally(css(".seat .name", text: "Christopher B"))
+}
