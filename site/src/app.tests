@@ -99,3 +99,17 @@ test "on a phone, the initial that tells two diners apart is on their place card
   pages.enter(tab, "New diners", "Christopher A, Christopher B")
   expect not tab.overflows_horizontally(css(".seat .name", text: "Christopher B"))
 }
+
+test "every place card has its whole name, at any table and on any screen" {
+  set_time_limit(3m)
+  var bill = Bill()
+  for n in 0..each(6, 12) { bill.add_diner("{"W".repeat(5 * n)} {n}!") }
+  tab = open_with(bill)
+  for width in [340, 900, 1280] {
+    tab.resize(width, 760)
+    expect not tab.overflows_horizontally(css("html"))
+    for diner in bill.diners {
+      expect not tab.overflows_horizontally(css("#diner-{Int(diner.id)} .name"))
+    }
+  }
+}
