@@ -100,11 +100,14 @@
 }
 .name {
   max-width: calc(100% - 1rem);
-  overflow: hidden;
   font: 700 1.0625rem var(--font-heading);
-  text-overflow: ellipsis;
-  white-space: nowrap;
+  overflow-wrap: anywhere;
+  text-align: center;
+  white-space: normal;
 }
+:global(.crowded) .place-card { padding-inline: 0.125rem }
+:global(.crowded) .place-card :global(svg) { display: none }
+:global(.crowded) .name { max-width: 100%; font-size: 0.875rem }
 .owes { font-family: var(--font-figures) }
 
 @media (width < 56rem) {
@@ -114,7 +117,7 @@
   .stepper small { font-size: 0.625rem }
   .place-card { padding: 0 0.125rem; line-height: 1.25 }
   .place-card :global(svg) { display: none }
-  .name { max-width: 100%; font-size: 0.9375rem }
+  .name { max-width: 100%; font-size: 0.875rem }
   .owes { font-size: 0.75rem }
 }
 
