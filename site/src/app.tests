@@ -113,3 +113,11 @@ test "every place card has its whole name, at any table and on any screen" {
     }
   }
 }
+
+test "on a phone, the platters of a large party don't cover its plates" {
+  tab = open_on_phone()
+  pages.enter(tab, "New diners", "Ida, Jo, Kai, Lu")
+  tab.tap("Pick up Chianti")
+  platter = tab.bounding_box("Serve Everyone")
+  expect platter.y + platter.height <= tab.bounding_box("Serve Gus").y
+}
