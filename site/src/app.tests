@@ -121,3 +121,27 @@ test "on a phone, the platters of a large party don't cover its plates" {
   platter = tab.bounding_box("Serve Everyone")
   expect platter.y + platter.height <= tab.bounding_box("Serve Gus").y
 }
+
+test "no two places to serve a dish overlap, at any table and on any screen" {
+  set_time_limit(3m)
+  (diners, groups) = each((2, 0), (8, 8), (30, 3))
+  var bill = Bill()
+  for n in 0..diners { bill.add_diner("Diner {n}") }
+  for n in 0..groups { bill.add_group("Group {n}", [bill.diners[0].id]) }
+  bill.add_dish("Pie", 900)
+  tab = open_with(bill)
+  tab.click("Pick up Pie")
+  for (width, height) in [(340, 560), (700, 320), (1280, 800)] {
+    tab.resize(width, height)
+    boxes = tab.bounding_boxes(css(".tabletop .target"))
+    expect boxes.size == diners + groups + 1
+    for at, one in boxes {
+      for other in boxes[..at] {
+        // Neighbors may touch, and their edges fall on fractions of a pixel.
+        across = min(one.x + one.width, other.x + other.width) - max(one.x, other.x)
+        down = min(one.y + one.height, other.y + other.height) - max(one.y, other.y)
+        expect min(across, down) < 1.0
+      }
+    }
+  }
+}
