@@ -87,6 +87,7 @@
     box-shadow: 0 -0.5rem 1.5rem #2a120059;
   }
   .serving .tabletop {
+    grid-auto-rows: max-content;
     align-content: start;
     max-height: 55dvh;
     overflow: hidden auto;
