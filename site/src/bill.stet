@@ -91,6 +91,8 @@ pub fn Bill.dine_again(self) -> Bill {
   claim result.dishes.is_empty() and result.total() == 0
   claim result.diners.map(diner => diner.name) == @diners.map(diner => diner.name)
   claim every diner in result.diners { diner.paid == 0 and not diner.is_guest }
+  claim result.diners.map(diner => diner.id) == @diners.map(diner => diner.id)
+  claim result.groups == @groups and result.currency == @currency
 
   diners = @diners.map(diner => Diner { id: diner.id, name: diner.name })
   Bill { currency: @currency, diners, groups: @groups, next_id: @next_id }

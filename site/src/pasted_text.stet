@@ -177,12 +177,11 @@ fn entry_for(name: Str, price: Cents) -> Entry? {
 
   // A line is charged its whole price, or else it's left out for one of these reasons.
   claim match result {
-    some(:dish(dish, cents)) => cents == price and read_name(name) == dish
-    some(:tax(cents)) => cents == price
-      and (words.has("tax")
-        or letters is "tax" | "salestax" | "statetax" | "citytax" | "gst" | "hst" | "pst")
-    some(:tip(cents)) => cents == price
-      and (words.has("gratuity") or letters is "tip" | "gratuity" | "service" | "servicecharge")
+    some(:dish(dish, cents)) => cents == price
+      and read_name(name) == dish
+      and not (is_tax(letters) or is_tip(letters) or is_no_charge(letters))
+    some(:tax(cents)) => cents == price and (words.has("tax") or is_tax(letters))
+    some(:tip(cents)) => cents == price and (words.has("gratuity") or is_tip(letters))
     some(:skipped(_)) => false
     none => is_sum or is_no_charge(letters) or read_name(name) is none
   }
@@ -206,6 +205,12 @@ fn entry_for(name: Str, price: Cents) -> Entry? {
     else => :dish(try read_name(name), price)
   }
 }
+
+spec fn is_tax(letters: Str) -> Bool {
+  letters is "tax" | "salestax" | "statetax" | "citytax" | "gst" | "hst" | "pst"
+}
+
+spec fn is_tip(letters: Str) -> Bool { letters is "tip" | "gratuity" | "service" | "servicecharge" }
 
 spec fn is_no_charge(letters: Str) -> Bool {
   letters is "subtotal" | "total" | "grandtotal" | "totaldue" | "amountdue" | "balancedue"
