@@ -67,5 +67,5 @@ dialog footer .remove { margin-inline-end: auto }
 body:has(.dragging) { cursor: grabbing; user-select: none }
 
 @media print {
-  :root { --room: #fff; --paper: #fff }
+  :root { --room: #fff; --paper: #fff; color-scheme: light }
 }
