@@ -9,6 +9,15 @@ It's written in Stet, whose pages are experimental, and it has only been tried i
     stet test --thorough --scripts    # runs the tests, some of them in Chromium
     stet release                      # writes the site to site/dist
 
+## Questions for the owner
+
+- **Who should pay an odd cent at a tie?** It's whoever has been charged least so far. So if Ana has a steak and then shares ten $9.99 dishes with Ben, he pays all ten odd cents. They could take turns instead, but that would move cents on bills and links that people have already settled.
+- **Should "Restaurant" and "Unclaimed" be refused as names?** They're allowed, and the copied repayments can then say "Ben → Restaurant" of a diner and of the restaurant alike. Refusing them would also refuse any link that has one.
+- **Should names that look alike in different alphabets be refused?** "Ana" with a Cyrillic A can sit beside Ana. Catching that needs a table of look-alike letters.
+- **Should a label beside another script still count?** "服务费 Service" is rightly tip, but so is a dish named "牛肉 Tip", which everyone then pays toward. Otherwise both would be dishes.
+- **Should a second pasted receipt add its tax and tip?** They replace the first one's, so the bill comes to less than the two receipts, though each matched its total.
+- **Should a total that can't be read get a warning?** "Total CHF 18.00" and "Total (3 items) 18.00" aren't totals, so the lines below them are read, and nothing is checked.
+
 ## Using it
 
 The first visit shows a sample dinner. **New bill** starts your own.
@@ -28,7 +37,7 @@ A line is a name and then an amount, with any kind of space between them. No rea
 - **Tax and gratuity go by the word.** A name with the whole word "tax" is tax, even "Tax after discount", and otherwise one with the whole word "gratuity" is tip. But any name with the whole word "total" or "subtotal" adds nothing. A line that's just named GST, HST or PST is tax too, and Tip, Service or Service charge is tip. Those go by a name's Latin letters, so "服务费 Service" is tip, but "Gà sốt" is a dish. A pasted tax or tip replaces the bill's own.
 - **The reading is checked against that total.** Just above **Add to the receipt**, the dialog says what the pasted dishes, tax and tip come to. If there's a total, it says that they match, or warns with both amounts and the difference. Only the pasted lines count, and not what the bill already holds. A warning doesn't stop you from adding them.
 
-These rules have a limit. Other lines that end in a number, such as "Check 45", are taken for dishes, apart from Table, Guests, VAT, Cash, Change, Card, Visa and Mastercard. Discounts, coupons, vouchers and negative amounts are skipped, and so is a dish whose name has over 60 characters. A tip that's written after the last total has to be typed in.
+These rules have a limit. Other lines that end in a number, such as "Check 45", are taken for dishes, apart from Table, Guests, VAT, Cash, Change, Card, Visa and Mastercard. Discounts, coupons, vouchers and negative amounts are skipped, and so is a dish whose name has over 60 characters. A plain space always ends a dish's name, so "Caviar 1 200,00" costs 200. A tip that's written after the last total has to be typed in.
 
 ## The rules
 
@@ -53,13 +62,13 @@ The rest is proved only of calls that return.
 **A bill, and the changes to it:**
 
 - In any bill, whether typed, saved or from a link, no two diners have the same id, or names that are the same but for capitals, and only seated diners have shares (`Bill`). A name that's typed or comes in a link is also refused if it differs from another only in how an accent was typed, in extra spaces or in invisible characters (`add_diner`, `rename_diner`, `read_bill`). That the check is made is proved, and what it ignores is only tested.
-- Adding, changing or removing a diner, a dish, a group, a payment or a treat does just that, and leaves the rest of the bill alone. So does serving a dish or taking it back. Each is refused only at a limit or for a taken name, and then changes nothing (bill_changes.stet).
+- Adding, changing or removing a diner, a dish, a group, a payment or a treat does just that, and leaves the rest of the bill alone. So does serving a dish or taking it back. Each is refused only at a limit or for a taken name, and then changes nothing (bill_changes.stet). Adding a diner, a dish or a group never panics.
 - Moving food from one plate to another loses no share (`move_shares`), and a newcomer has none, is in no group and is excused from no treat (`add_diner`).
 
 **A pasted receipt:**
 
 - **Every line after the last total is skipped, and every line above it is read,** as is every line of a text with no total (`read_receipt`).
-- Once a line's name and amount have been found, it's charged exactly that amount, unless its name is one of those that are listed above as skipped. The words "total", "subtotal", "tax" and "gratuity" count as that section says (`entry_for`).
+- Once a line's name and amount have been found, it's charged exactly that amount, unless its name is one of those that are listed above as skipped. No such name, and no name for tax or tip, becomes a dish. The words "total", "subtotal", "tax" and "gratuity" count as that section says (`entry_for`).
 - The dishes are added in order and unclaimed, the tax as tax and the tip as tip. They come to exactly the sum of the lines that weren't skipped, and the bill's own dishes and diners are left alone (`Reading.add_to`).
 - **If there's a total, then either that sum is exactly the last total, or the verdict has the exact difference** (`read_receipt`, `Reading.verdict`).
 
@@ -71,18 +80,19 @@ The rest is proved only of calls that return.
 ### Only tested
 
 - The short definitions that the proofs start from: what the dishes and the payments come to, how many shares a diner has, who treats whom, and which names are the same.
-- That listing a slip, changing a bill, reading a receipt and choosing badges never panic.
+- That listing a slip, the other changes to a bill, reading a receipt and choosing badges never panic.
 - That a drag, a tap or a typed amount asks for the right change, and that a good link or paste is accepted and a link gives back the bill that was sent.
-- Splitting pasted text into lines, and a line into its words and its amount, and telling which lines are totals. That the dialog shows the verdict, and keeps it in sight.
+- Splitting pasted text into lines, and a line into its words, its letters and its amount, and telling which lines are totals or negative. That the dialog shows the verdict, and keeps it in sight.
 - That the page and the copied text show the right figures and badges beside the right names. whole_dinner.tests takes generated steps in two tabs, and checks the three main rules against what the page then shows.
 - Who gets the odd cents, saving, undo, two tabs at once, and the layout on a phone and on paper.
 
 ## Where the brief was silent
 
 - An unclaimed dish keeps its own tax and tip, and no diner is charged for it. Until it's handed out, "Unclaimed" owes that much in the list of repayments. The restaurant is in that list too if it has had too little or too much.
-- A tip that's a percentage is figured before tax.
+- A tip that's a percentage is figured before tax. Switching an amount to a percentage gives the nearest one up to 100%, or 0% if there are no dishes yet.
+- What's typed in a field is saved when you leave it or press Enter.
 - A guest's dishes, tax and tip are spread evenly over their hosts. Everyone is a host, even if they're seated later, unless they're taken off the list or are a guest too. A guest with no hosts pays as usual.
-- An odd cent goes to whoever was rounded down the most, and people take turns at ties. Dishes, tax and tip are rounded separately, so two people who had the same can end a few cents apart.
+- An odd cent goes to whoever was rounded down the most, and at a tie, to whoever has been charged least so far. Dishes, tax and tip are rounded separately, so two people who had the same can end a few cents apart.
 - Dropping a dish on a group gives a share to each member who has none. Changing the group later doesn't change that dish.
 - A diner can have up to 99 shares of a dish. Dragging food to a plate that would then have more is refused.
 - Removing a diner removes their shares and their payment. A name can't be typed for two diners, even with other capitals or extra spaces.
