@@ -158,3 +158,19 @@ test "a negative balance isn't the last total" {
   tab = open_pasted(Bill(), "Pizza 20.00 / Total 20.00 / Amex 25.00 / Balance due 5.00-")
   expect verdict(tab) == "The lines come to $20.00, and match the receipt's total."
 }
+
+fn add_receipt(tab: BrowserTab, receipt: Str) {
+  tab.paste("New dish", receipt.replace(" / ", "\n"))
+  tab.click("Add to the receipt")
+}
+
+test "a second receipt's tax and tip are added to the first one's" {
+  tab = open_with(Bill())
+  add_receipt(tab, "Steak 100.00 / Tax 9.00 / Gratuity 18.00 / Total 127.00")
+  tab.paste("New dish", "Wine 40.00\nTax 4.00\nGratuity 7.20\nTotal 51.20")
+  expect verdict(tab) == "The lines come to $51.20, and match the receipt's total."
+  tab.click("Add to the receipt")
+  expect pages.totals(tab) == ["$140.00", "$13.00", "$25.20", "$178.20"]
+  tab.click("Undo")
+  expect pages.totals(tab) == ["$100.00", "$9.00", "$18.00", "$127.00"]
+}
