@@ -253,6 +253,11 @@ pub fn Reading.add_to(self, edit bill: Bill) {
         + (if has_tip { bill.tip_amount() } else { 0 })
   }
 
+  // A receipt that has a dish takes nothing away from a bill that has one.
+  claim if succeeds and @entries.any(entry => entry is :dish(_, _)) and old bill.dishes.size > 0 {
+    bill.total() >= old bill.total() + @sum()
+  }
+
   claim (has_tax or bill.tax == old bill.tax) and (has_tip or bill.tip == old bill.tip)
   claim if succeeds and has_tax { bill.tax_amount() == @entries.sum(tax_in) }
 

@@ -281,3 +281,24 @@ test "a negative amount is neither a charge nor a total, wherever its minus is" 
   expect read_entry("Happy hour {amount}") is none
   expect read_total("Balance due {amount}") is none
 }
+
+// Ten receipts of twenty lines fit on one bill.
+type FewItems = List<Item> where it.size <= 19
+data Receipt { price: u16, rest: FewItems }
+type Receipts = List<Receipt> where it.size <= 10
+
+test "receipts that each have a dish and match their totals make a bill of those totals" (
+  receipts: Receipts,
+) {
+  var bill = Bill(), paid = 0
+  for receipt in receipts {
+    lines = receipt.rest.map(item => Line.item(item)) + [:item((:soup, receipt.price))]
+    (dishes, tax, tip) = sums(lines)
+    total = Total { name: :total, marks: :plain, cents: dishes + tax + tip }
+    reading = read_receipt(print(lines + [:total(total)]))
+    expect reading.verdict() == :matches
+    reading.add_to(edit bill)
+    paid += total.cents
+    expect bill.total() == paid
+  }
+}
