@@ -15,7 +15,6 @@ It's written in Stet, whose pages are experimental, and it has only been tried i
 - **Should "Restaurant" and "Unclaimed" be refused as names?** They're allowed, and the copied repayments can then say "Ben → Restaurant" of a diner and of the restaurant alike. Refusing them would also refuse any link that has one.
 - **Should names that look alike in different alphabets be refused?** "Ana" with a Cyrillic A can sit beside Ana. Catching that needs a table of look-alike letters.
 - **Should a label beside another script still count?** "服务费 Service" is rightly tip, but so is a dish named "牛肉 Tip", which everyone then pays toward. Otherwise both would be dishes.
-- **Should a second pasted receipt add its tax and tip?** They replace the first one's, so the bill comes to less than the two receipts, though each matched its total.
 - **Should a total that can't be read get a warning?** "Total CHF 18.00" and "Total (3 items) 18.00" aren't totals, so the lines below them are read, and nothing is checked.
 
 ## Using it
@@ -34,7 +33,8 @@ Ctrl+Z undoes a change, and Escape puts a dish down.
 A line is a name and then an amount, with any kind of space between them. No reading of a receipt is always right, so the rules are simple:
 
 - **The receipt ends at its last total.** A total is a line named Total, Grand total, Total due, Amount due or Balance due, with an amount, however it's capitalized or punctuated. Its digits may be grouped, as in 1.234,50, and it may name its currency as USD, US$, CAD, AUD, NZD, EUR, GBP, INR or Rs. A subtotal isn't one, and nor is "Total 20% 81.60" or a negative amount. Every line after the last total is shown as skipped, and adds nothing. Text with no total is read to its end.
-- **Tax and gratuity go by the word.** A name with the whole word "tax" is tax, even "Tax after discount", and otherwise one with the whole word "gratuity" is tip. But any name with the whole word "total" or "subtotal" adds nothing. A line that's just named GST, HST or PST is tax too, and Tip, Service or Service charge is tip. Those go by a name's Latin letters, so "服务费 Service" is tip, but "Gà sốt" is a dish. A pasted tax or tip replaces the bill's own.
+- **Tax and gratuity go by the word.** A name with the whole word "tax" is tax, even "Tax after discount", and otherwise one with the whole word "gratuity" is tip. But any name with the whole word "total" or "subtotal" adds nothing. A line that's just named GST, HST or PST is tax too, and Tip, Service or Service charge is tip. Those go by a name's Latin letters, so "服务费 Service" is tip, but "Gà sốt" is a dish.
+- **A second receipt adds its tax and tip.** If both the bill and the paste have a dish, a pasted tax is added to what the bill's tax came to just before, and the tax is then that sum, as an amount. If either has no dish, a pasted tax replaces the bill's. A paste with no tax leaves the bill's as it's set, so a percentage stays a percentage. All of that goes for the tip too. If a sum would pass the limit on an amount, the whole paste is refused.
 - **The reading is checked against that total.** Just above **Add to the receipt**, the dialog says what the pasted dishes, tax and tip come to. If there's a total, it says that they match, or warns with both amounts and the difference. Only the pasted lines count, and not what the bill already holds. A warning doesn't stop you from adding them.
 
 These rules have a limit. Other lines that end in a number, such as "Check 45", are taken for dishes, apart from Table, Guests, VAT, Cash, Change, Card, Visa and Mastercard. Discounts, coupons, vouchers and negative amounts are skipped, and so is a dish whose name has over 60 characters. A plain space always ends a dish's name, so "Caviar 1 200,00" costs 200. A tip that's written after the last total has to be typed in.
@@ -70,6 +70,7 @@ The rest is proved only of calls that return.
 - **Every line after the last total is skipped, and every line above it is read,** as is every line of a text with no total (`read_receipt`).
 - Once a line's name and amount have been found, it's charged exactly that amount, unless its name is one of those that are listed above as skipped. No such name, and no name for tax or tip, becomes a dish. The words "total", "subtotal", "tax" and "gratuity" count as that section says (`entry_for`).
 - The dishes are added in order and unclaimed, the tax as tax and the tip as tip. They come to exactly the sum of the lines that weren't skipped, and the bill's own dishes and diners are left alone (`Reading.add_to`).
+- If both the bill and the paste have a dish, a pasted tax or tip is added to what the bill's came to, and the bill grows by at least that sum. Otherwise it replaces the bill's. A tax or tip that isn't pasted stays as it's set (`Reading.add_to`).
 - **If there's a total, then either that sum is exactly the last total, or the verdict has the exact difference** (`read_receipt`, `Reading.verdict`).
 
 ### Checked as the page runs

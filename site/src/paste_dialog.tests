@@ -1,6 +1,7 @@
 import test_tabs { BrowserTab, css }
-import ./bill { Bill }
+import ./bill { Bill, Charge }
 import ./examples { lunch }
+import ./money { Cents }
 import ./pages { open_with }
 
 with test_tabs
@@ -173,4 +174,42 @@ test "a second receipt's tax and tip are added to the first one's" {
   expect pages.totals(tab) == ["$140.00", "$13.00", "$25.20", "$178.20"]
   tab.click("Undo")
   expect pages.totals(tab) == ["$100.00", "$9.00", "$18.00", "$127.00"]
+}
+
+fn steak_with(tax: Charge, tip: Charge, price: Cents = 10_000) -> Bill {
+  var bill = Bill()
+  bill.add_dish("Steak", price)
+  (bill.tax, bill.tip) = (tax, tip)
+  bill
+}
+
+test "a pasted tax is added to what a percentage came to, and the tip stays a percentage" {
+  tab = open_with(steak_with(:percent(8875), :percent(20_000)))
+  expect pages.totals(tab)[3] == "$128.88"
+  add_receipt(tab, "Wine 40.00 / Tax 4.00 / Total 44.00")
+  expect tab.value("Tax amount") == "12.88" and tab.value("Tip percentage") == "20"
+  expect pages.totals(tab) == ["$140.00", "$12.88", "$28.00", "$180.88"]
+}
+
+test "a pasted tax replaces the bill's when either has no dish" {
+  var bill = Bill()
+  bill.tax = :amount(500)
+  tab = open_pasted(bill, "Tea 10.00 / Tax 1.00 / Total 11.00")
+  tab.click("Add to the receipt")
+  expect pages.totals(tab) == ["$10.00", "$1.00", "$0.00", "$11.00"]
+  tab.paste("New dish", "Tax 2.00\nTip 3.00")
+  tab.click("Add to the receipt")
+  expect pages.totals(tab) == ["$10.00", "$2.00", "$3.00", "$15.00"]
+}
+
+test "a paste is refused whole if its tax or tip would take the bill's past the limit" {
+  (label, tax, tip) = each(("Tax", 999_999_900, 0), ("Tip", 0, 999_999_900))
+  tab = open_pasted(steak_with(:amount(tax), :amount(tip), price: 1000), "Tea 10.00 / {label} 1.00")
+  before = tab.stored(:local, "bill")
+  tab.click("Add to the receipt")
+  expect tab.is_visible("An amount can be at most $9,999,999.99.")
+  expect tab.stored(:local, "bill") == before and tab.texts(css(".dish .name")) == ["Steak"]
+  tab.type(css("textarea"), "Tea 10.00\n{label} 0.99")
+  tab.click("Add to the receipt")
+  expect tab.value("{label} amount") == "9999999.99" and pages.totals(tab)[3] == "$10,000,019.99"
 }

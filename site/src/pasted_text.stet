@@ -239,27 +239,38 @@ fn letters_of(name: Str) -> Text {
   latin.join("").lower_ascii()
 }
 
-// Adds the dishes. If there's any tax or tip among the entries, that replaces the bill's own.
+// Whether this is a further receipt for the bill, and so has a tax and a tip of its own to add.
+pub fn Reading.is_further_receipt(self, bill: Bill) -> Bool {
+  not bill.dishes.is_empty() and @entries.any(entry => entry is :dish(_, _))
+}
+
+// Adds the dishes. A further receipt's tax and tip are added to the bill's, and any others replace
+// them. If this fails, the bill may have been partly changed.
 pub fn Reading.add_to(self, edit bill: Bill) {
   spec has_tax = @entries.any(entry => entry is :tax(_))
   spec has_tip = @entries.any(entry => entry is :tip(_))
+  spec both_have_dishes = old bill.dishes.size > 0 and @entries.any(entry => entry is :dish(_, _))
+  spec tax_kept = if both_have_dishes { old bill.tax_amount() } else { 0 }
+  spec tip_kept = if both_have_dishes { old bill.tip_amount() } else { 0 }
 
   // What's added comes to exactly the sum that was checked.
   claim if succeeds {
     @sum()
       == bill.subtotal()
         - old bill.subtotal()
-        + (if has_tax { bill.tax_amount() } else { 0 })
-        + (if has_tip { bill.tip_amount() } else { 0 })
+        + (if has_tax { bill.tax_amount() - tax_kept } else { 0 })
+        + (if has_tip { bill.tip_amount() - tip_kept } else { 0 })
   }
 
   // A receipt that has a dish takes nothing away from a bill that has one.
-  claim if succeeds and @entries.any(entry => entry is :dish(_, _)) and old bill.dishes.size > 0 {
-    bill.total() >= old bill.total() + @sum()
-  }
+  claim if succeeds and both_have_dishes { bill.total() >= old bill.total() + @sum() }
 
   claim (has_tax or bill.tax == old bill.tax) and (has_tip or bill.tip == old bill.tip)
-  claim if succeeds and has_tax { bill.tax_amount() == @entries.sum(tax_in) }
+  claim if succeeds and has_tax {
+    bill.tax is :amount(cents) and cents == tax_kept + @entries.sum(tax_in)
+  }
+
+  claim if succeeds and has_tip { bill.tip is :amount(_) }
 
   // The dishes go after the bill's own, in order and unclaimed, and nothing else changes.
   claim if succeeds {
@@ -268,6 +279,13 @@ pub fn Reading.add_to(self, edit bill: Bill) {
   }
 
   claim only_adds_dishes(old bill, bill)
+
+  // A percentage is taken of the bill's own dishes, before these join them.
+  (earlier_tax, earlier_tip) = if @is_further_receipt(bill) {
+    (bill.tax_amount(), bill.tip_amount())
+  } else {
+    (0, 0)
+  }
 
   var tax: Int? = none, tip: Int? = none
   for at, entry in @entries {
@@ -289,11 +307,11 @@ pub fn Reading.add_to(self, edit bill: Bill) {
   }
 
   if tax is some(sum) {
-    bill.tax = :amount(Cents.of(sum) else fail Refusal.amount_is_too_large)
+    bill.tax = :amount(Cents.of(earlier_tax + sum) else fail Refusal.amount_is_too_large)
   }
 
   if tip is some(sum) {
-    bill.tip = :amount(Cents.of(sum) else fail Refusal.amount_is_too_large)
+    bill.tip = :amount(Cents.of(earlier_tip + sum) else fail Refusal.amount_is_too_large)
   }
 }
 
