@@ -34,7 +34,7 @@ A line is a name and then an amount, with any kind of space between them. No rea
 
 - **The receipt ends at its last total.** A total is a line named Total, Grand total, Total due, Amount due or Balance due, with an amount, however it's capitalized or punctuated. Its digits may be grouped, as in 1.234,50, and it may name its currency as USD, US$, CAD, AUD, NZD, EUR, GBP, INR or Rs. A subtotal isn't one, and nor is "Total 20% 81.60" or a negative amount. Every line after the last total is shown as skipped, and adds nothing. Text with no total is read to its end.
 - **Tax and gratuity go by the word.** A name with the whole word "tax" is tax, even "Tax after discount", and otherwise one with the whole word "gratuity" is tip. But any name with the whole word "total" or "subtotal" adds nothing. A line that's just named GST, HST or PST is tax too, and Tip, Service or Service charge is tip. Those go by a name's Latin letters, so "服务费 Service" is tip, but "Gà sốt" is a dish.
-- **A second receipt adds its tax and tip.** If both the bill and the paste have a dish, a pasted tax is added to what the bill's tax came to just before, and the tax is then that sum, as an amount. If either has no dish, a pasted tax replaces the bill's. A paste with no tax leaves the bill's as it's set, so a percentage stays a percentage. All of that goes for the tip too. If a sum would pass the limit on an amount, the whole paste is refused.
+- **A second receipt adds its tax and tip.** If both the bill and the paste have a dish, a pasted tax is added to what the bill's tax came to just before, and the tax is then that sum, as an amount. If either has no dish, a pasted tax replaces the bill's. A paste with no tax leaves the bill's as it's set, so a percentage stays a percentage. All of that goes for the tip too. If a sum would pass the limit on an amount, the whole paste is refused. When a pasted tax or tip meets one on the bill that isn't zero, the dialog says beforehand whether it adds to it or replaces it. A percentage above 0% counts, even while it comes to nothing.
 - **The reading is checked against that total.** Just above **Add to the receipt**, the dialog says what the pasted dishes, tax and tip come to. If there's a total, it says that they match, or warns with both amounts and the difference. Only the pasted lines count, and not what the bill already holds. A warning doesn't stop you from adding them.
 
 These rules have a limit. Other lines that end in a number, such as "Check 45", are taken for dishes, apart from Table, Guests, VAT, Cash, Change, Card, Visa and Mastercard. Discounts, coupons, vouchers and negative amounts are skipped, and so is a dish whose name has over 60 characters. A plain space always ends a dish's name, so "Caviar 1 200,00" costs 200. A tip that's written after the last total has to be typed in.
@@ -99,7 +99,7 @@ The rest is proved only of calls that return.
 - Removing a diner removes their shares and their payment. A name can't be typed for two diners, even with other capitals or extra spaces.
 - A badge has a diner's initials. If those are shared, it has their first letter and then a later letter or a number, so Sam, Sara and Sean are Sm, Sr and Se. It can change when someone is seated, renamed or removed.
 - A link holds a copy of the whole bill, so anyone who has it can read it, and later changes don't reach them. One that was edited to seat two diners of one name, or to give shares to someone who isn't seated, is refused as damaged.
-- If another tab changes what an open dialog is editing, the dialog starts over with the new values.
+- If another tab changes what an open dialog is editing, the dialog starts over with the new values. If it changes what the paste dialog should have said of the tax or the tip, the paste waits for a second press.
 - A bill holds up to 30 diners, 200 dishes and 8 groups. An amount has two decimals and is under ten million. Choosing a currency only changes the symbol.
 - There are no negative prices, so enter a discount by lowering the prices that it applies to.
 

@@ -143,6 +143,8 @@ pub fn Charge.on(self, subtotal: Int) -> Int {
   }
 }
 
+pub fn Charge.is_zero(self) -> Bool { self is :percent(0) | :amount(0) }
+
 pub fn Bill.subtotal(self) -> Int {
   claim 0 <= result <= max_subtotal
 

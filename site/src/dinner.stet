@@ -37,8 +37,12 @@ pub fn change(make_change: fn(edit Bill) fails Refusal) -> ignorable Bool {
 pub fn change_as_shown(make_change: fn(edit Bill) fails Refusal) -> Bool {
   shown = copy @bill
   if newest() == shown { return change(make_change) }
-  toasts.show("Another tab has just changed the bill. Check this, and save it again.", kind: :error)
+  ask_to_check_again()
   false
+}
+
+pub fn ask_to_check_again() {
+  toasts.show("Another tab has just changed the bill. Check this, and save it again.", kind: :error)
 }
 
 // For a change that throws something away. The toast has a button to undo it.

@@ -1,13 +1,18 @@
 // Takes a whole receipt as text, and shows how each line will be read before anything is added.
 import widgets/dialog
+import ./bill { Bill }
 import ./dinner { show }
 import ./food_pictures { picture_of }
 import ./pasted_text { Entry, Reading }
 
 pub view PasteDialog(edit text: Text, on.close) {
   live reading = pasted_text.read_receipt(@text)
+  live notice = notice_of_charges(@reading, dinner.bill)
 
   fn add() {
+    // Another tab's tax or tip mustn't be changed before the dialog has said that it will be.
+    shown = copy @notice
+    if notice_of_charges(@reading, dinner.newest()) != shown { return dinner.ask_to_check_again() }
     if dinner.change(bill => @reading.add_to(edit bill)) { on.close() }
   }
 
@@ -26,6 +31,7 @@ pub view PasteDialog(edit text: Text, on.close) {
           for at, entry in @reading.entries key at { <Preview entry={entry}/> }
         </ul>
       }
+      if @notice is some(notice) { <p class="notice" role="status">{notice}</p> }
       // This is just above the buttons, so that nobody can scroll to them without seeing it.
       <Verdict reading={@reading}/>
       <footer>
@@ -36,6 +42,19 @@ pub view PasteDialog(edit text: Text, on.close) {
       </footer>
     </form>
   </dialog.AlertDialog>
+}
+
+// Says what will become of the bill's own tax and tip, if the paste changes either.
+fn notice_of_charges(reading: Reading, bill: Bill) -> Text? {
+  charges = match (reading.meets_tax(bill), reading.meets_tip(bill)) {
+    (true, true) => "tax and tip"
+    (true, false) => "tax"
+    (false, true) => "tip"
+    (false, false) => return none
+  }
+
+  effect = if reading.is_further_receipt(bill) { "be added to" } else { "replace" }
+  "This receipt's {charges} will {effect} the bill's."
 }
 
 view Verdict(reading: Reading) {

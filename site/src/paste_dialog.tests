@@ -1,3 +1,4 @@
+import json
 import test_tabs { BrowserTab, css }
 import ./bill { Bill, Charge }
 import ./examples { lunch }
@@ -39,6 +40,7 @@ fn open_pasted(bill: Bill, receipt: Str) -> BrowserTab {
 }
 
 fn verdict(tab: BrowserTab) -> Text { tab.texts(css("dialog .verdict")).join(" ") }
+fn notice(tab: BrowserTab) -> Text { tab.texts(css("dialog .notice")).join(" ") }
 fn is_warned(tab: BrowserTab) -> Bool { tab.is_visible(css("dialog .verdict.warning")) }
 
 test "the card payment and the suggested tips after the total are skipped" {
@@ -170,6 +172,7 @@ test "a second receipt's tax and tip are added to the first one's" {
   add_receipt(tab, "Steak 100.00 / Tax 9.00 / Gratuity 18.00 / Total 127.00")
   tab.paste("New dish", "Wine 40.00\nTax 4.00\nGratuity 7.20\nTotal 51.20")
   expect verdict(tab) == "The lines come to $51.20, and match the receipt's total."
+  expect notice(tab) == "This receipt's tax and tip will be added to the bill's."
   tab.click("Add to the receipt")
   expect pages.totals(tab) == ["$140.00", "$13.00", "$25.20", "$178.20"]
   tab.click("Undo")
@@ -195,9 +198,11 @@ test "a pasted tax replaces the bill's when either has no dish" {
   var bill = Bill()
   bill.tax = :amount(500)
   tab = open_pasted(bill, "Tea 10.00 / Tax 1.00 / Total 11.00")
+  expect notice(tab) == "This receipt's tax will replace the bill's."
   tab.click("Add to the receipt")
   expect pages.totals(tab) == ["$10.00", "$1.00", "$0.00", "$11.00"]
   tab.paste("New dish", "Tax 2.00\nTip 3.00")
+  expect notice(tab) == "This receipt's tax will replace the bill's."
   tab.click("Add to the receipt")
   expect pages.totals(tab) == ["$10.00", "$2.00", "$3.00", "$15.00"]
 }
@@ -212,4 +217,46 @@ test "a paste is refused whole if its tax or tip would take the bill's past the 
   tab.type(css("textarea"), "Tea 10.00\n{label} 0.99")
   tab.click("Add to the receipt")
   expect tab.value("{label} amount") == "9999999.99" and pages.totals(tab)[3] == "$10,000,019.99"
+}
+
+test "the dialog speaks of just the charges that are both pasted and on the bill" {
+  (tax, tip, receipt, said) = each(
+    (Charge.amount(500), Charge.amount(500), "Tea 1", ""),
+    (Charge.amount(0), Charge.percent(0), "Tea 1 / Tax 1 / Tip 1", ""),
+    (Charge.amount(500), Charge.amount(0), "Tea 1 / Tip 1", ""),
+    (Charge.amount(500), Charge.amount(500), "Tea 1 / Total 1 / Tip 1", ""),
+    (Charge.percent(1), Charge.amount(500), "Tea 1 / Tax 0", "tax will be added to"),
+    (Charge.percent(0), Charge.amount(1), "Tea 1 / Tax 1 / Tip 1", "tip will be added to"),
+    (Charge.amount(1), Charge.percent(1), "Tax 1 / Tip 1", "tax and tip will replace"),
+  )
+
+  tab = open_pasted(steak_with(tax, tip), receipt)
+  expect notice(tab) == if said == "" { "" } else { "This receipt's {said} the bill's." }
+}
+
+test "the dialog says that it will replace a percentage that has no dishes to come to anything" {
+  var bill = Bill()
+  bill.tip = :percent(20_000)
+  tab = open_pasted(bill, "Tea 10.00 / Tip 1.00")
+  expect notice(tab) == "This receipt's tip will replace the bill's."
+}
+
+test "a tax that another tab has just entered isn't replaced until the dialog has said so" {
+  tab = open_pasted(Bill(), "Tea 10.00 / Tax 1.00")
+  var elsewhere = Bill()
+  elsewhere.tax = :amount(500)
+  tab.store(:local, "bill", json.encode(elsewhere), is_heard: false)
+  tab.click("Add to the receipt")
+  expect tab.is_visible("Another tab has just changed the bill. Check this, and save it again.")
+  expect tab.stored(:local, "bill") == json.encode(elsewhere)
+  expect notice(tab) == "This receipt's tax will replace the bill's."
+  tab.click("Add to the receipt")
+  expect pages.totals(tab) == ["$10.00", "$1.00", "$0.00", "$11.00"]
+}
+
+test "a paste is added to what another tab has just saved, if the dialog has nothing new to say" {
+  tab = open_pasted(steak_with(:amount(100), :amount(0)), "Tea 10.00 / Tax 1.00")
+  tab.store(:local, "bill", json.encode(lunch()), is_heard: false)
+  tab.click("Add to the receipt")
+  expect pages.totals(tab) == ["$70.00", "$7.00", "$14.00", "$91.00"]
 }

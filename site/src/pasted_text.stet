@@ -244,6 +244,15 @@ pub fn Reading.is_further_receipt(self, bill: Bill) -> Bool {
   not bill.dishes.is_empty() and @entries.any(entry => entry is :dish(_, _))
 }
 
+// Whether the paste has a tax, and the bill has one too. A percentage counts even with no dishes.
+pub fn Reading.meets_tax(self, bill: Bill) -> Bool {
+  @entries.any(entry => entry is :tax(_)) and not bill.tax.is_zero()
+}
+
+pub fn Reading.meets_tip(self, bill: Bill) -> Bool {
+  @entries.any(entry => entry is :tip(_)) and not bill.tip.is_zero()
+}
+
 // Adds the dishes. A further receipt's tax and tip are added to the bill's, and any others replace
 // them. If this fails, the bill may have been partly changed.
 pub fn Reading.add_to(self, edit bill: Bill) {
