@@ -71,6 +71,7 @@ The rest is proved only of calls that return.
 - Once a line's name and amount have been found, it's charged exactly that amount, unless its name is one of those that are listed above as skipped. No such name, and no name for tax or tip, becomes a dish. The words "total", "subtotal", "tax" and "gratuity" count as that section says (`entry_for`).
 - The dishes are added in order and unclaimed, the tax as tax and the tip as tip. They come to exactly the sum of the lines that weren't skipped, and the bill's own dishes and diners are left alone (`Reading.add_to`).
 - If both the bill and the paste have a dish, a pasted tax or tip is added to what the bill's came to, and the bill grows by at least that sum. Otherwise it replaces the bill's. A tax or tip that isn't pasted stays as it's set (`Reading.add_to`).
+- **Receipts that are pasted one after another into a new bill, each with a dish, each add exactly their own sum.** So if they match their totals, the bill is the sum of those totals (`Reading.add_to`, `start_afresh`, `dine_again`).
 - **If there's a total, then either that sum is exactly the last total, or the verdict has the exact difference** (`read_receipt`, `Reading.verdict`).
 
 ### Checked as the page runs

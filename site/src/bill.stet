@@ -84,11 +84,15 @@ pub type Refusal =
 pub fn Bill.new() -> Bill { Bill {} }
 
 // An empty bill in the same currency.
-pub fn Bill.start_afresh(self) -> Bill { Bill { currency: @currency } }
+pub fn Bill.start_afresh(self) -> Bill {
+  claim result.total() == 0 and result.has_fixed_charges()
+
+  Bill { currency: @currency }
+}
 
 // An empty bill for the same friends, of whom none has paid or is being treated.
 pub fn Bill.dine_again(self) -> Bill {
-  claim result.dishes.is_empty() and result.total() == 0
+  claim result.dishes.is_empty() and result.total() == 0 and result.has_fixed_charges()
   claim result.diners.map(diner => diner.name) == @diners.map(diner => diner.name)
   claim every diner in result.diners { diner.paid == 0 and not diner.is_guest }
   claim result.diners.map(diner => diner.id) == @diners.map(diner => diner.id)
@@ -144,6 +148,12 @@ pub fn Charge.on(self, subtotal: Int) -> Int {
 }
 
 pub fn Charge.is_zero(self) -> Bool { self is :percent(0) | :amount(0) }
+
+// Whether the tax and the tip are each zero, or else an amount that goes with the bill's dishes.
+pub spec fn Bill.has_fixed_charges(self) -> Bool {
+  (@tax.is_zero() or (@tax is :amount(_) and @dishes.size > 0))
+    and (@tip.is_zero() or (@tip is :amount(_) and @dishes.size > 0))
+}
 
 pub fn Bill.subtotal(self) -> Int {
   claim 0 <= result <= max_subtotal

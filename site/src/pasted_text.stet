@@ -258,7 +258,8 @@ pub fn Reading.meets_tip(self, bill: Bill) -> Bool {
 pub fn Reading.add_to(self, edit bill: Bill) {
   spec has_tax = @entries.any(entry => entry is :tax(_))
   spec has_tip = @entries.any(entry => entry is :tip(_))
-  spec both_have_dishes = old bill.dishes.size > 0 and @entries.any(entry => entry is :dish(_, _))
+  spec has_dish = @entries.any(entry => entry is :dish(_, _))
+  spec both_have_dishes = has_dish and old bill.dishes.size > 0
   spec tax_kept = if both_have_dishes { old bill.tax_amount() } else { 0 }
   spec tip_kept = if both_have_dishes { old bill.tip_amount() } else { 0 }
 
@@ -273,6 +274,11 @@ pub fn Reading.add_to(self, edit bill: Bill) {
 
   // A receipt that has a dish takes nothing away from a bill that has one.
   claim if succeeds and both_have_dishes { bill.total() >= old bill.total() + @sum() }
+
+  // Receipts that are pasted one after another into a new bill each add exactly their own sum.
+  claim if succeeds and has_dish and old bill.has_fixed_charges() {
+    bill.total() == old bill.total() + @sum() and bill.has_fixed_charges()
+  }
 
   claim (has_tax or bill.tax == old bill.tax) and (has_tip or bill.tip == old bill.tip)
   claim if succeeds and has_tax {
