@@ -260,3 +260,16 @@ test "a paste is added to what another tab has just saved, if the dialog has not
   tab.click("Add to the receipt")
   expect pages.totals(tab) == ["$70.00", "$7.00", "$14.00", "$91.00"]
 }
+
+fn unread_warning(sum: Str, line: Str) -> Text {
+  "The lines come to {sum}. “{line}” wasn't read as the total, so nothing was checked, "
+    + "and any lines below it were read too."
+}
+
+test "a total that can't be read gets a warning, until the text is mended" {
+  tab = open_pasted(Bill(), "Fondue 18.00 / Total CHF 18.00 / Maestro 18.00")
+  expect verdict(tab) == unread_warning("$36.00", "Total CHF 18.00") and is_warned(tab)
+  tab.type(css("textarea"), "Fondue 18.00\nTotal 18.00\nMaestro 18.00")
+  expect verdict(tab) == "The lines come to $18.00, and match the receipt's total."
+  expect not is_warned(tab)
+}
