@@ -302,3 +302,37 @@ test "receipts that each have a dish and match their totals make a bill of those
     expect bill.total() == paid
   }
 }
+
+// A line is a few of these, so that it may be a total, only mention one, or be neither.
+table Piece | text: Str   | says_total: Bool {
+  total     | "Total"     | true
+  shouted   | "**TOTAL:"  | true
+  touching  | "total18"   | true
+  subtotal  | "Subtotal"  | false
+  totally   | "Totally"   | false
+  francs    | "CHF"       | false
+  count     | "(3 items)" | false
+  amount    | "18.00"     | false
+  negative  | "-5.00"     | false
+}
+
+type Pieces = List<Piece> where 1 <= it.size <= 4
+type PiecedLines = List<Pieces> where it.size <= 6
+
+test "if a line says total, the sum is checked, or I'm warned of the last line that says so" (
+  pieced: PiecedLines,
+) with test_tabs {
+  set_time_limit(2m)
+  lines = pieced.map(pieces => pieces.map(piece => Text(piece.text)).join(" "))
+  tab = open_with(Bill())
+  tab.paste("New dish", "Chez Nous\nTea 3.00\n{lines.join("\n")}")
+  said = tab.texts(css("dialog .verdict")).join(" ")
+  is_warned = tab.is_visible(css("dialog .warning"))
+  if lines.any(line => read_total(line) is not none) {
+    expect said.contains("the receipt's") and not said.contains("“")
+  } else if pieced.find_last_where(pieces => pieces.any(piece => piece.says_total)) is some(at) {
+    expect is_warned and said.contains("“{lines[at]}” wasn't read as the total")
+  } else {
+    expect not is_warned and not said.contains("total")
+  }
+}
