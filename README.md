@@ -15,7 +15,6 @@ It's written in Stet, whose pages are experimental, and it has only been tried i
 - **Should "Restaurant" and "Unclaimed" be refused as names?** They're allowed, and the copied repayments can then say "Ben → Restaurant" of a diner and of the restaurant alike. Refusing them would also refuse any link that has one.
 - **Should names that look alike in different alphabets be refused?** "Ana" with a Cyrillic A can sit beside Ana. Catching that needs a table of look-alike letters.
 - **Should a label beside another script still count?** "服务费 Service" is rightly tip, but so is a dish named "牛肉 Tip", which everyone then pays toward. Otherwise both would be dishes.
-- **Should a total that can't be read get a warning?** "Total CHF 18.00" and "Total (3 items) 18.00" aren't totals, so the lines below them are read, and nothing is checked.
 
 ## Using it
 
@@ -36,6 +35,7 @@ A line is a name and then an amount, with any kind of space between them. No rea
 - **Tax and gratuity go by the word.** A name with the whole word "tax" is tax, even "Tax after discount", and otherwise one with the whole word "gratuity" is tip. But any name with the whole word "total" or "subtotal" adds nothing. A line that's just named GST, HST or PST is tax too, and Tip, Service or Service charge is tip. Those go by a name's Latin letters, so "服务费 Service" is tip, but "Gà sốt" is a dish.
 - **A second receipt adds its tax and tip.** If both the bill and the paste have a dish, a pasted tax is added to what the bill's tax came to just before, and the tax is then that sum, as an amount. If either has no dish, a pasted tax replaces the bill's. A paste with no tax leaves the bill's as it's set, so a percentage stays a percentage. All of that goes for the tip too. If a sum would pass the limit on an amount, the whole paste is refused. When a pasted tax or tip meets one on the bill that isn't zero, the dialog says beforehand whether it adds to it or replaces it. A percentage above 0% counts, even while it comes to nothing.
 - **The reading is checked against that total.** Just above **Add to the receipt**, the dialog says what the pasted dishes, tax and tip come to. If there's a total, it says that they match, or warns with both amounts and the difference. Only the pasted lines count, and not what the bill already holds. A warning doesn't stop you from adding them.
+- **A total that can't be read gets a warning.** If there's no total, but a line has the whole word "total", as "Total CHF 18.00" and "Sub-total 18.00" do, the dialog quotes the last such line. It says that nothing was checked, and that any lines below it were read too. A very long line scrolls within the warning.
 
 These rules have a limit. Other lines that end in a number, such as "Check 45", are taken for dishes, apart from Table, Guests, VAT, Cash, Change, Card, Visa and Mastercard. Discounts, coupons, vouchers and negative amounts are skipped, and so is a dish whose name has over 60 characters. A plain space always ends a dish's name, so "Caviar 1 200,00" costs 200. A tip that's written after the last total has to be typed in.
 
@@ -72,7 +72,7 @@ The rest is proved only of calls that return.
 - The dishes are added in order and unclaimed, the tax as tax and the tip as tip. They come to exactly the sum of the lines that weren't skipped, and the bill's own dishes and diners are left alone (`Reading.add_to`).
 - If both the bill and the paste have a dish, a pasted tax or tip is added to what the bill's came to, and the bill grows by at least that sum. Otherwise it replaces the bill's. A tax or tip that isn't pasted stays as it's set (`Reading.add_to`).
 - **Receipts that are pasted one after another into a new bill, each with a dish, each add exactly their own sum.** So if they match their totals, the bill is the sum of those totals (`Reading.add_to`, `start_afresh`, `dine_again`).
-- **If there's a total, then either that sum is exactly the last total, or the verdict has the exact difference** (`read_receipt`, `Reading.verdict`).
+- **If there's a total, then either that sum is exactly the last total, or the verdict has the exact difference** (`read_receipt`, `Reading.verdict`). If there's none, the verdict has the last line that was found to say "total", if any was.
 
 ### Checked as the page runs
 
@@ -84,7 +84,7 @@ The rest is proved only of calls that return.
 - The short definitions that the proofs start from: what the dishes and the payments come to, how many shares a diner has, who treats whom, and which names are the same.
 - That listing a slip, the other changes to a bill, reading a receipt and choosing badges never panic.
 - That a drag, a tap or a typed amount asks for the right change, and that a good link or paste is accepted and a link gives back the bill that was sent.
-- Splitting pasted text into lines, and a line into its words, its letters and its amount, and telling which lines are totals or negative. That the dialog shows the verdict, and keeps it in sight.
+- Splitting pasted text into lines, and a line into its words, its letters and its amount, and telling which lines are totals, say "total" or are negative. That the dialog shows the verdict, and keeps it in sight. What it says of the bill's tax and tip, and that a refused paste changes nothing.
 - That the page and the copied text show the right figures and badges beside the right names. whole_dinner.tests takes generated steps in two tabs, and checks the three main rules against what the page then shows.
 - Who gets the odd cents, saving, undo, two tabs at once, and the layout on a phone and on paper.
 

@@ -15,3 +15,14 @@ textarea { min-height: 7rem; max-height: 12rem; font-family: var(--font-figures)
   margin: 0.125rem 0;
   overflow-wrap: anywhere;
 }
+
+.notice { margin: 0 }
+
+/* A long line would otherwise push the start of its warning out of sight. */
+.quoted {
+  display: block;
+  max-height: 2lh;
+  overflow-y: auto;
+  overflow-wrap: anywhere;
+  font-weight: 600;
+}

@@ -1,4 +1,5 @@
 // Takes a whole receipt as text, and shows how each line will be read before anything is added.
+import unicode
 import widgets/dialog
 import ./bill { Bill }
 import ./dinner { show }
@@ -64,11 +65,16 @@ view Verdict(reading: Reading) {
   <p
     class="alert verdict"
     class.success={@verdict is :matches}
-    class.warning={@verdict is :differs(_, _)}
+    class.warning={@verdict is :differs(_, _) | :unread_total(_)}
     role="status"
   >
     match @verdict {
       :no_total => "The lines come to {@sum}."
+      :unread_total(line) => <span>
+        "The lines come to {@sum}. This line wasn't read as the total, so nothing was checked, "
+        "and any lines below it were read too: "
+        <span class="quoted">"“{unicode.trim(line)}”"</span>
+      </span>
       :matches => "The lines come to {@sum}, and match the receipt's total."
       :differs(total, excess) => {
         difference = "{show(excess.abs())} {if excess > 0 { "more" } else { "less" }}"

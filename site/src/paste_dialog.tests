@@ -262,8 +262,8 @@ test "a paste is added to what another tab has just saved, if the dialog has not
 }
 
 fn unread_warning(sum: Str, line: Str) -> Text {
-  "The lines come to {sum}. “{line}” wasn't read as the total, so nothing was checked, "
-    + "and any lines below it were read too."
+  "The lines come to {sum}. This line wasn't read as the total, so nothing was checked, "
+    + "and any lines below it were read too: “{line}”"
 }
 
 test "a total that can't be read gets a warning, until the text is mended" {
@@ -272,4 +272,34 @@ test "a total that can't be read gets a warning, until the text is mended" {
   tab.type(css("textarea"), "Fondue 18.00\nTotal 18.00\nMaestro 18.00")
   expect verdict(tab) == "The lines come to $18.00, and match the receipt's total."
   expect not is_warned(tab)
+}
+
+test "the last line that says total is quoted, and the lines can be added anyway" {
+  tab = open_pasted(Bill(), "Total items 2 / Tea 6.00 / Cake 12.00 /   Total (3 items) 18.00")
+  expect verdict(tab) == unread_warning("$18.00", "Total (3 items) 18.00") and is_warned(tab)
+  tab.click("Add to the receipt")
+  expect pages.totals(tab)[3] == "$18.00"
+}
+
+test "a word that only begins with total gets no warning" {
+  tab = open_pasted(Bill(), "Totally nuts 8.00 / Tea 3.00")
+  expect verdict(tab) == "The lines come to $11.00." and not is_warned(tab)
+}
+
+test "on a phone, the warning of an unread total stays in sight, however long its line is" {
+  set_time_limit(2m)
+  (width, height) = each((340, 560), (700, 320))
+  rest = each("CHF 400.00", "of all that was served ".repeat(50), "x".repeat(999))
+  tab = open_with(lunch())
+  tab.paste("New dish", "{"Tea 10\n".repeat(40)}Tax 1\nTip 1\nTotal {rest}")
+  tab.resize(width, height)
+
+  // The warning is above the button, so it's nearest to leaving when the dialog is at its end.
+  tab.scroll_by(css("dialog"), 0.0, 1000.0)
+  frame = tab.bounding_box(css("dialog"))
+  warning = tab.bounding_box(css("dialog .verdict.warning"))
+  button = tab.bounding_box("Add to the receipt")
+  expect 0.0 <= frame.y <= warning.y and warning.y + warning.height <= button.y
+  expect button.y + button.height <= frame.y + frame.height <= F64(height)
+  expect not tab.overflows_horizontally(css("dialog"))
 }

@@ -11,10 +11,15 @@ const currency_words: List<Text> = ["usd", "us", "cad", "aud", "nzd", "eur", "gb
 pub type Entry = dish(name: Name, price: Cents) | tax(Cents) | tip(Cents) | skipped(line: Text)
 
 // There's an entry for each line that isn't blank. The total is the last one that's printed.
-pub data Reading { entries: List<Entry>, total: Cents? }
+// If there's none, the unread total is the last line that has the word "total" all the same.
+pub data Reading { entries: List<Entry>, total: Cents?, unread_total: Text? }
 
 // How the entries compare with the total. The excess is negative if they come to less.
-pub type Verdict = no_total | matches | differs(total: Cents, excess: Int)
+pub type Verdict =
+  | no_total
+  | unread_total(line: Text)
+  | matches
+  | differs(total: Cents, excess: Int)
 
 pub fn read_receipt(text: Str) -> Reading {
   spec printed = lines_of(text)
@@ -37,13 +42,21 @@ pub fn read_receipt(text: Str) -> Reading {
     }
   }
 
+  // With no total to check against, the last line that says "total" is the one to warn of.
+  claim (result.unread_total is none) == (result.total is not none or not printed.any(says_total))
+  claim if result.unread_total is some(line) { printed.last_where(says_total) == line }
+
   lines = lines_of(text)
   end = lines.find_last_where(line => read_total(line) is not none) else lines.size
   entries: List<Entry> = List.filled_by(lines.size, at => {
     if at < end and read_entry(lines[at]) is some(entry) { entry } else { :skipped(lines[at]) }
   })
 
-  Reading { entries, total: if end < lines.size { read_total(lines[end]) } else { none } }
+  if end < lines.size {
+    Reading { entries, total: read_total(lines[end]), unread_total: none }
+  } else {
+    Reading { entries, total: none, unread_total: lines.last_where(says_total) }
+  }
 }
 
 pub fn Reading.sum(self) -> Int { @entries.sum(entry => entry.cents()) }
@@ -57,12 +70,16 @@ fn Entry.cents(self) -> Int {
 
 pub fn Reading.verdict(self) -> Verdict {
   claim match result {
-    :no_total => @total is none
+    :no_total => @total is none and @unread_total is none
+    :unread_total(line) => @total is none and @unread_total == line
     :matches => @total is some(total) and @sum() == total
     :differs(total, excess) => @total == total and excess != 0 and @sum() == total + excess
   }
 
-  total = @total else return :no_total
+  total = @total else {
+    return if @unread_total is some(line) { :unread_total(line) } else { :no_total }
+  }
+
   excess = @sum() - total
   if excess == 0 { :matches } else { :differs(total, excess) }
 }
@@ -74,6 +91,8 @@ spec fn is_last_total(lines: [Str], at: Int) -> Bool {
 }
 
 fn lines_of(text: Str) -> List<Str> { text.lines().filter(line => not line.is_blank()) }
+
+fn says_total(line: Str) -> Bool { words_of(line).has("total") }
 
 // The amount on a line that's named as a total. Unlike a dish's price, it may touch any
 // punctuation, as in "** TOTAL:$18.00 **".

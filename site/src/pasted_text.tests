@@ -331,8 +331,12 @@ test "if a line says total, the sum is checked, or I'm warned of the last line t
   if lines.any(line => read_total(line) is not none) {
     expect said.contains("the receipt's") and not said.contains("“")
   } else if pieced.find_last_where(pieces => pieces.any(piece => piece.says_total)) is some(at) {
-    expect is_warned and said.contains("“{lines[at]}” wasn't read as the total")
+    expect is_warned
+      and said.contains("wasn't read as the total")
+      and said.ends_with("“{lines[at]}”")
   } else {
     expect not is_warned and not said.contains("total")
   }
 }
+
+expect read_receipt("Tea 3.00\nTotal").verdict() == :unread_total("Total")
