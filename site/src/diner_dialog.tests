@@ -74,3 +74,11 @@ test "a removed diner's shared dish goes to the other sharer, and their own is u
   expect shares(tab) == ["$26.00", "$36.40"]
   expect tab.texts(css(".dish.unclaimed .name")) == ["Cake"]
 }
+
+test "a diner isn't renamed to a name that the repayments use for something else" {
+  tab = open_with(lunch())
+  tab.click("Edit Ben")
+  enter(tab, "Name", "Unclaimed")
+  expect tab.texts(css(".seat .name")) == ["Ana", "Ben", "Cy"]
+  expect tab.is_visible("The list of repayments uses “Unclaimed” already. Choose another name.")
+}

@@ -54,3 +54,18 @@ test "a name that's copied from a chat, with its unseen direction marks, isn't a
   expect tab.count(css(".seat")) == 3
   expect tab.is_visible("Ana is at the table already. Add an initial to tell them apart.")
 }
+
+test "nobody is seated under a name that the repayments use for something else" {
+  (name, meant) = each(
+    ("Restaurant", "Restaurant"),
+    ("UNCLAIMED", "Unclaimed"),
+    ("Ida, restaurant", "Restaurant"),
+  )
+
+  tab = open_with(Bill())
+  enter(tab, "New diners", name)
+  expect tab.texts(css(".seat .name")).is_empty()
+  expect tab.is_visible("The list of repayments uses “{meant}” already. Choose another name.")
+  enter(tab, "New diners", "Restaurant Joe")
+  expect tab.texts(css(".seat .name")) == ["Restaurant Joe"]
+}
