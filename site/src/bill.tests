@@ -1,3 +1,5 @@
+import ./repayments { party }
+
 test "the tax and the tip are both figured on the dishes alone" {
   var bill = Bill()
   bill.add_dish("Soup", 1250)
@@ -101,17 +103,20 @@ table Space | text: Str {
 type Spaces = List<Space> where it.size <= 5
 type Marks = List<(u8, Unseen)> where it.size <= 20
 
+fn disguise(name: Str, extra: Spaces, marks: Marks) -> Name {
+  gap = extra.map(space => Text(space.text)).join("")
+  spelled = "{gap}{name.replace(" ", " {gap}")}{gap}"
+  var parts = spelled.char_list().map(char => "{char}")
+  for (place, mark) in marks { parts.insert(Int(place) % (parts.size + 1), mark.text) }
+  Name(parts.join(""))
+}
+
 test "a name that's drawn like another is refused, whichever way it comes in" (
   extra: Spaces,
   marks: Marks,
   is_composed: Bool,
 ) {
-  gap = extra.map(space => Text(space.text)).join("")
-  spelled = "{gap}{if is_composed { "Zoë" } else { "Zoe\u{308}" }} {gap}Jo{gap}"
-  var parts = spelled.char_list().map(char => "{char}")
-  for (place, mark) in marks { parts.insert(Int(place) % (parts.size + 1), mark.text) }
-  twin = Name(parts.join(""))
-
+  twin = disguise(if is_composed { "Zoë Jo" } else { "Zoe\u{308} Jo" }, extra, marks)
   var bill = Bill()
   bill.add_diner("Zoë Jo")
   ben = bill.add_diner("Ben")
@@ -124,4 +129,22 @@ test "names that differ by an accent or a space can sit together" {
   var bill = Bill()
   for name in ["Zoë Jo", "Zoe Jo", "ZoëJo"] { bill.add_diner(name) }
   expect read_bill(json.encode(bill)) == bill
+}
+
+test "nobody is given a name that's drawn like that of any party to the repayments" (
+  extra: Spaces,
+  marks: Marks,
+  is_shouted: Bool,
+) {
+  var bill = Bill()
+  ben = bill.add_diner("Ben")
+  bill.add_diner("Ana")
+  before = copy bill
+
+  // These are all of the parties but Ben.
+  label = party(bill, each(1..=bill.diners.size + 1)).label()
+  twin = disguise(if is_shouted { label.upper_ascii() } else { label }, extra, marks)
+  expect bill.add_diner(twin) fails _
+  expect bill.rename_diner(ben, twin) fails _
+  expect bill == before
 }
