@@ -12,7 +12,6 @@ It's written in Stet, whose pages are experimental, and it has only been tried i
 ## Questions for the owner
 
 - **Who should pay an odd cent at a tie?** It's whoever has been charged least so far. So if Ana has a steak and then shares ten $9.99 dishes with Ben, he pays all ten odd cents. They could take turns instead, but that would move cents on bills and links that people have already settled.
-- **Should "Restaurant" and "Unclaimed" be refused as names?** They're allowed, and the copied repayments can then say "Ben → Restaurant" of a diner and of the restaurant alike. Refusing them would also refuse any link that has one.
 - **Should names that look alike in different alphabets be refused?** "Ana" with a Cyrillic A can sit beside Ana. Catching that needs a table of look-alike letters.
 - **Should a label beside another script still count?** "服务费 Service" is rightly tip, but so is a dish named "牛肉 Tip", which everyone then pays toward. Otherwise both would be dishes.
 
@@ -62,7 +61,8 @@ The rest is proved only of calls that return.
 **A bill, and the changes to it:**
 
 - In any bill, whether typed, saved or from a link, no two diners have the same id, or names that are the same but for capitals, and only seated diners have shares (`Bill`). A name that's typed or comes in a link is also refused if it differs from another only in how an accent was typed, in extra spaces or in invisible characters (`add_diner`, `rename_diner`, `read_bill`). That the check is made is proved, and what it ignores is only tested.
-- Adding, changing or removing a diner, a dish, a group, a payment or a treat does just that, and leaves the rest of the bill alone. So does serving a dish or taking it back. Each is refused only at a limit or for a taken name, and then changes nothing (bill_changes.stet). Adding a diner, a dish or a group never panics.
+- Nobody is seated or renamed as "Restaurant" or "Unclaimed", by that same comparison (`add_diner`, `rename_diner`).
+- Adding, changing or removing a diner, a dish, a group, a payment or a treat does just that, and leaves the rest of the bill alone. So does serving a dish or taking it back. Each is refused only at a limit or for a taken or reserved name, and then changes nothing (bill_changes.stet). Adding a diner, a dish or a group never panics.
 - Moving food from one plate to another loses no share (`move_shares`), and a newcomer has none, is in no group and is excused from no treat (`add_diner`).
 
 **A pasted receipt:**
@@ -98,6 +98,7 @@ The rest is proved only of calls that return.
 - Dropping a dish on a group gives a share to each member who has none. Changing the group later doesn't change that dish.
 - A diner can have up to 99 shares of a dish. Dragging food to a plate that would then have more is refused.
 - Removing a diner removes their shares and their payment. A name can't be typed for two diners, even with other capitals or extra spaces.
+- "Restaurant" and "Unclaimed" are reserved, since the list of repayments uses them. They're compared as two diners' names are. A saved bill or a link that already has such a diner still opens. That diner keeps the name until they're renamed, even through **Keep these diners**, but can't be given another spelling of it.
 - A badge has a diner's initials. If those are shared, it has their first letter and then a later letter or a number, so Sam, Sara and Sean are Sm, Sr and Se. It can change when someone is seated, renamed or removed.
 - A link holds a copy of the whole bill, so anyone who has it can read it, and later changes don't reach them. One that was edited to seat two diners of one name, or to give shares to someone who isn't seated, is refused as damaged.
 - If another tab changes what an open dialog is editing, the dialog starts over with the new values. If it changes what the paste dialog should have said of the tax or the tip, the paste waits for a second press.

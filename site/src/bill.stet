@@ -21,6 +21,11 @@ pub type GroupId = distinct Int
 pub type Shares = Int where 0 <= it <= max_shares
 pub type Name = Text where not it.is_blank() and it.char_count() <= max_name_length
 
+// What the list of repayments calls the two parties that aren't diners. Nobody is given these
+// names, but an older bill may have a diner who has one.
+pub const restaurant_name: Name = "Restaurant"
+pub const unclaimed_name: Name = "Unclaimed"
+
 pub data Diner {
   key id: DinerId,
   name: Name,
@@ -78,6 +83,7 @@ pub type Refusal =
   | too_many_groups
   | out_of_ids
   | name_is_taken(Text)
+  | name_is_reserved(Text)
   | amount_is_too_large
   | too_many_shares
 
@@ -133,6 +139,10 @@ pub fn read_bill(text: Str) -> Bill? {
 
 spec fn Bill.is_taken(self, name: Name, asker: DinerId) -> Bool {
   any other in @diners { other.id != asker and is_same_name(other.name, name) }
+}
+
+spec fn is_reserved(name: Name) -> Bool {
+  is_same_name(restaurant_name, name) or is_same_name(unclaimed_name, name)
 }
 
 pub fn Charge.on(self, subtotal: Int) -> Int {

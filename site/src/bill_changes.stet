@@ -6,6 +6,7 @@ pub fn Bill.add_diner(edit self, name: Name) -> ignorable DinerId {
   claim fails
     == (old @diners.size == max_diners
       or old @is_out_of_ids()
+      or is_reserved(name)
       or old @is_taken(name, DinerId(@next_id)))
   claim if fails { identical(self, old self) }
   claim if succeeds {
@@ -28,6 +29,7 @@ pub fn Bill.add_diner(edit self, name: Name) -> ignorable DinerId {
   if @diners.size >= max_diners { fail Refusal.table_is_full }
   if @is_out_of_ids() { fail Refusal.out_of_ids }
   id = DinerId(@next_id)
+  check_not_reserved(name)
   @check_name(id, name)
   @next_id += 1
 
@@ -38,12 +40,13 @@ pub fn Bill.add_diner(edit self, name: Name) -> ignorable DinerId {
 }
 
 pub fn Bill.rename_diner(edit self, id: DinerId, name: Name) {
-  claim fails == old @is_taken(name, id)
+  claim fails == (old @is_taken(name, id) or (is_reserved(name) and not old @has_name(id, name)))
   claim if fails { identical(self, old self) }
   claim if succeeds {
     @changes_only_diner(id, old self, was => Diner { ..was, name })
   }
 
+  if not @has_name(id, name) { check_not_reserved(name) }
   @check_name(id, name)
   @diners[@seat_of(id) else return].name = name
 }
@@ -299,6 +302,16 @@ fn Bill.check_name(self, id: DinerId, name: Name) {
   for other in @diners {
     if other.id != id and is_same_name(other.name, name) { fail Refusal.name_is_taken(other.name) }
   }
+}
+
+fn check_not_reserved(name: Name) {
+  if is_same_name(restaurant_name, name) { fail Refusal.name_is_reserved(restaurant_name) }
+  if is_same_name(unclaimed_name, name) { fail Refusal.name_is_reserved(unclaimed_name) }
+}
+
+// Whether this is the diner's name already, as it would be read from a field that showed it.
+fn Bill.has_name(self, id: DinerId, name: Name) -> Bool {
+  @diners.any(diner => diner.id == id and read_name(diner.name) == name)
 }
 
 spec fn Bill.is_seated(self, id: DinerId) -> Bool { @diners.any(diner => diner.id == id) }

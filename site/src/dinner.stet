@@ -94,6 +94,7 @@ fn explain(refusal: Refusal) -> Text {
     :too_many_groups => "There's only room for {max_groups} groups."
     :out_of_ids => "Nothing more can be added to this bill. Start a new one from scratch."
     :name_is_taken(name) => "{name} is at the table already. Add an initial to tell them apart."
+    :name_is_reserved(name) => "The list of repayments uses “{name}” already. Choose another name."
     :amount_is_too_large => "An amount can be at most {show(money.max_cents)}."
     :too_many_shares => "A diner can have at most {max_shares} shares of a dish."
   }

@@ -1,7 +1,7 @@
 // Says who should pay whom. The diners' payments needn't match their shares in total, since a dish
 // may be unclaimed, or the restaurant may have had too little or too much. So the unclaimed dishes
 // and the restaurant are parties too, and the repayments come out right for every bill.
-import ./bill { Bill, Diner }
+import ./bill { Bill, Diner, restaurant_name, unclaimed_name }
 import ./reckoning { Reckoning, exact_total, is_in_range, reckon }
 import ./settling { Transfer, net_paid, settle }
 
@@ -10,8 +10,8 @@ pub type Party = diner(Diner) | unclaimed | restaurant
 pub fn Party.label(self) -> Text {
   match self {
     :diner(diner) => diner.name
-    :unclaimed => "Unclaimed"
-    :restaurant => "Restaurant"
+    :unclaimed => unclaimed_name
+    :restaurant => restaurant_name
   }
 }
 
