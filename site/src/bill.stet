@@ -129,6 +129,11 @@ pub fn read_bill(text: Str) -> Bill? {
     every diner in bill.diners { not bill.is_taken(diner.name, diner.id) }
   }
 
+  // No other name keeps a bill from opening, not even a reserved one.
+  claim if json.try_decode<Bill>(text) is some(sent) {
+    result == sent or any diner in sent.diners { sent.is_taken(diner.name, diner.id) }
+  }
+
   bill = try json.try_decode<Bill>(text)
   for diner in bill.diners {
     bill.check_name(diner.id, diner.name) catch _ { return none }
