@@ -303,3 +303,12 @@ test "on a phone, the warning of an unread total stays in sight, however long it
   expect button.y + button.height <= frame.y + frame.height <= F64(height)
   expect not tab.overflows_horizontally(css("dialog"))
 }
+
+test "lines that end in U+2028 and U+2029 are a receipt, when they're pasted as a dish" {
+  tab = open_with(Bill())
+  tab.paste("New dish", "Tea 5.00\u{2028}Cake 6.00\u{2029}Total 11.00")
+  expect tab.texts(css(".preview .figure")) == ["$5.00", "$6.00", "skipped"]
+  expect verdict(tab) == "The lines come to $11.00, and match the receipt's total."
+  tab.click("Add to the receipt")
+  expect tab.texts(css(".dish .name")) == ["Tea", "Cake"] and pages.totals(tab)[3] == "$11.00"
+}
