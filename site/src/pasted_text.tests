@@ -340,3 +340,31 @@ test "if a line says total, the sum is checked, or I'm warned of the last line t
 }
 
 expect read_receipt("Tea 3.00\nTotal").verdict() == :unread_total("Total")
+
+table Ending | text: Str {
+  newline    | "\n"
+  windows    | "\r\n"
+  line       | "\u{2028}"
+  paragraph  | "\u{2029}"
+}
+
+// A line that's none is blank.
+type EndedLines = List<(Line?, Ending)> where it.size <= 6
+
+fn print_ended(lines: EndedLines) -> Text {
+  lines.map(((line, ending)) => "{line.map(it => print([it])) else ""}{ending.text}").join("")
+}
+
+test "a receipt reads the same however its lines end" (lines: EndedLines) {
+  expect read_receipt(print_ended(lines)) == read_receipt(print(lines.filter_map(it => it.0)))
+}
+
+test "a paste as a dish opens the dialog if it has several lines, however they end" (
+  lines: EndedLines,
+) with test_tabs {
+  set_time_limit(2m)
+  tab = open_with(Bill())
+  tab.paste("New dish", print_ended(lines))
+  count = lines.count(((line, _)) => line is not none)
+  expect tab.count(css(".preview li")) == if count > 1 { count } else { 0 }
+}
