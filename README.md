@@ -28,7 +28,7 @@ Ctrl+Z undoes a change, and Escape puts a dish down.
 
 ## Pasting a receipt
 
-A line is a name and then an amount, with any kind of space between them. No reading of a receipt is always right, so the rules are simple:
+A line is a name and then an amount, with any kind of space between them. It ends at a newline, U+2028 or U+2029. No reading of a receipt is always right, so the rules are simple:
 
 - **The receipt ends at its last total.** A total is a line named Total, Grand total, Total due, Amount due or Balance due, with an amount, however it's capitalized or punctuated. Its digits may be grouped, as in 1.234,50, and it may name its currency as USD, US$, CAD, AUD, NZD, EUR, GBP, INR or Rs. A subtotal isn't one, and nor is "Total 20% 81.60" or a negative amount. Every line after the last total is shown as skipped, and adds nothing. Text with no total is read to its end.
 - **Tax and gratuity go by the word.** A name with the whole word "tax" is tax, even "Tax after discount", and otherwise one with the whole word "gratuity" is tip. But any name with the whole word "total" or "subtotal" adds nothing. A line that's just named GST, HST or PST is tax too, and Tip, Service or Service charge is tip. Those go by a name's Latin letters, so "服务费 Service" is tip, but "Gà sốt" is a dish.

@@ -5,6 +5,7 @@ import ./bill { Dish, max_name_length, read_name }
 import ./dinner
 import ./money
 import ./paste_dialog { PasteDialog }
+import ./pasted_text { with_newlines }
 
 const needs_name = "Give the dish a name."
 const needs_price = "Give it a price, such as 12.50."
@@ -29,9 +30,10 @@ pub view AddDish() {
   }
 
   fn paste(clipping: TextEvent) {
-    if clipping.text.trim().lines().size < 2 { return }
+    text = with_newlines(clipping.text)
+    if text.trim().lines().size < 2 { return }
     clipping.prevent_default()
-    @pasted = clipping.text
+    @pasted = text
   }
 
   <form class="add-dish" autocomplete="off" on.submit={add()} on.input={@problem = ""}>

@@ -312,3 +312,9 @@ test "lines that end in U+2028 and U+2029 are a receipt, when they're pasted as 
   tab.click("Add to the receipt")
   expect tab.texts(css(".dish .name")) == ["Tea", "Cake"] and pages.totals(tab)[3] == "$11.00"
 }
+
+test "U+2028 ends a line that's pasted in the dialog too" {
+  tab = open_pasted(Bill(), "")
+  tab.paste(css("textarea"), "Tea 5.00\u{2028}Cake 6.00")
+  expect tab.texts(css(".preview .figure")) == ["$5.00", "$6.00"]
+}

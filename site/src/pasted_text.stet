@@ -84,13 +84,18 @@ pub fn Reading.verdict(self) -> Verdict {
   if excess == 0 { :matches } else { :differs(total, excess) }
 }
 
-spec fn is_last_total(lines: [Str], at: Int) -> Bool {
+spec fn is_last_total(lines: [Text], at: Int) -> Bool {
   0 <= at < lines.size
     and read_total(lines[at]) is not none
     and every later in at + 1..lines.size { read_total(lines[later]) is none }
 }
 
-fn lines_of(text: Str) -> List<Str> { text.lines().filter(line => not line.is_blank()) }
+fn lines_of(text: Str) -> List<Text> {
+  with_newlines(text).lines().filter(line => not line.is_blank()).map(line => Text(line))
+}
+
+// Unicode's line and paragraph separators each end a line, as a newline does.
+pub fn with_newlines(text: Str) -> Text { text.replace("\u{2028}", "\n").replace("\u{2029}", "\n") }
 
 fn says_total(line: Str) -> Bool { words_of(line).has("total") }
 
