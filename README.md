@@ -9,12 +9,6 @@ It's written in Stet, whose pages are experimental, and it has only been tried i
     stet test --thorough --scripts    # runs the tests, some of them in Chromium
     stet release                      # writes the site to site/dist
 
-## Questions for the owner
-
-- **Who should pay an odd cent at a tie?** It's whoever has been charged least so far. So if Ana has a steak and then shares ten $9.99 dishes with Ben, he pays all ten odd cents. They could take turns instead, but that would move cents on bills and links that people have already settled.
-- **Should names that look alike in different alphabets be refused?** "Ana" with a Cyrillic A can sit beside Ana. Catching that needs a table of look-alike letters.
-- **Should a label beside another script still count?** "服务费 Service" is rightly tip, but so is a dish named "牛肉 Tip", which everyone then pays toward. Otherwise both would be dishes.
-
 ## Using it
 
 The first visit shows a sample dinner. **New bill** starts your own.
@@ -36,7 +30,7 @@ A line is a name and then an amount, with any kind of space between them. It end
 - **The reading is checked against that total.** Just above **Add to the receipt**, the dialog says what the pasted dishes, tax and tip come to. If there's a total, it says that they match, or warns with both amounts and the difference. Only the pasted lines count, and not what the bill already holds. A warning doesn't stop you from adding them.
 - **A total that can't be read gets a warning.** If there's no total, but a line has the whole word "total", as "Total CHF 18.00" and "Sub-total 18.00" do, the dialog quotes the last such line. It says that nothing was checked, and that any lines below it were read too. A very long line scrolls within the warning.
 
-These rules have a limit. Other lines that end in a number, such as "Check 45", are taken for dishes, apart from Table, Guests, VAT, Cash, Change, Card, Visa and Mastercard. Discounts, coupons, vouchers and negative amounts are skipped, and so is a dish whose name has over 60 characters. A plain space always ends a dish's name, so "Caviar 1 200,00" costs 200. A tip that's written after the last total has to be typed in.
+These rules have limits. Other lines that end in a number, such as "Check 45", are taken for dishes, apart from Table, Guests, VAT, Cash, Change, Card, Visa and Mastercard. Discounts, coupons, vouchers and negative amounts are skipped, and so is a dish whose name has over 60 characters. A plain space always ends a dish's name, so "Caviar 1 200,00" costs 200. A tip that's written after the last total has to be typed in. So does a dish named "牛肉 Tip", since a label beside another script counts. A paid receipt that ends in "Balance due 0.00" is checked against zero, so its last lines have to be deleted.
 
 ## The rules
 
@@ -94,10 +88,10 @@ The rest is proved only of calls that return.
 - A tip that's a percentage is figured before tax. Switching an amount to a percentage gives the nearest one up to 100%, or 0% if there are no dishes yet.
 - What's typed in a field is saved when you leave it or press Enter.
 - A guest's dishes, tax and tip are spread evenly over their hosts. Everyone is a host, even if they're seated later, unless they're taken off the list or are a guest too. A guest with no hosts pays as usual.
-- An odd cent goes to whoever was rounded down the most, and at a tie, to whoever has been charged least so far. Dishes, tax and tip are rounded separately, so two people who had the same can end a few cents apart.
+- An odd cent goes to whoever was rounded down the most, and at a tie, to whoever has been charged least so far. They don't take turns, so if Ana has a steak and then shares ten $9.99 dishes with Ben, he pays all ten odd cents. Dishes, tax and tip are rounded separately, so two people who had the same can end a few cents apart.
 - Dropping a dish on a group gives a share to each member who has none. Changing the group later doesn't change that dish.
 - A diner can have up to 99 shares of a dish. Dragging food to a plate that would then have more is refused.
-- Removing a diner removes their shares and their payment. A name can't be typed for two diners, even with other capitals or extra spaces.
+- Removing a diner removes their shares and their payment. A name can't be typed for two diners, even with other capitals or extra spaces. Names that only look alike, in different alphabets, are different names, so "Ana" with a Cyrillic A can sit beside Ana.
 - "Restaurant" and "Unclaimed" are reserved, since the list of repayments uses them. They're compared as two diners' names are. A saved bill or a link that already has such a diner still opens. That diner keeps the name until they're renamed, even through **Keep these diners**, but can't be given another spelling of it.
 - A badge has a diner's initials. If those are shared, it has their first letter and then a later letter or a number, so Sam, Sara and Sean are Sm, Sr and Se. It can change when someone is seated, renamed or removed.
 - A link holds a copy of the whole bill, so anyone who has it can read it, and later changes don't reach them. One that was edited to seat two diners of one name, or to give shares to someone who isn't seated, is refused as damaged.

@@ -125,9 +125,9 @@ test "a name that's drawn like another is refused, whichever way it comes in" (
   expect bill.rename_diner(ben, twin) fails :name_is_taken("Zoë Jo")
 }
 
-test "names that differ by an accent or a space can sit together" {
+test "names that differ by an accent, a space or an alphabet can sit together" {
   var bill = Bill()
-  for name in ["Zoë Jo", "Zoe Jo", "ZoëJo"] { bill.add_diner(name) }
+  for name in ["Zoë Jo", "Zoe Jo", "ZoëJo", "Z\u{43e}e Jo"] { bill.add_diner(name) }
   expect read_bill(json.encode(bill)) == bill
 }
 

@@ -368,3 +368,10 @@ test "a paste as a dish opens the dialog if it has several lines, however they e
   count = lines.count(((line, _)) => line is not none)
   expect tab.count(css(".preview li")) == if count > 1 { count } else { 0 }
 }
+
+test "the limits that README.md gives are as it says" {
+  expect read_entry("牛肉 Tip 12.00") == :tip(1200)
+  expect read_entry("Caviar 1 200,00") == :dish("Caviar 1", 20_000)
+  paid = read_receipt("Tea 5.00\nTotal 5.00\nVisa 5.00\nBalance due 0.00")
+  expect paid.verdict() == :differs(0, 500)
+}
