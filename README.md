@@ -55,7 +55,7 @@ The rest is proved only of calls that return.
 **A bill, and the changes to it:**
 
 - In any bill, whether typed, saved or from a link, no two diners have the same id, or names that are the same but for capitals, and only seated diners have shares (`Bill`). A name that's typed or comes in a link is also refused if it differs from another only in how an accent was typed, in extra spaces or in invisible characters (`add_diner`, `rename_diner`, `read_bill`). That the check is made is proved, and what it ignores is only tested.
-- Nobody is seated or renamed as "Restaurant" or "Unclaimed", by that same comparison (`add_diner`, `rename_diner`). Those names don't keep a link's bill from being read, and no name does unless two diners have it (`read_bill`).
+- Nobody is seated or renamed as "Restaurant" or "Unclaimed", by that same comparison (`add_diner`, `rename_diner`). A link's bill that keeps `Bill`'s rules is read unless two of its names are the same, so one that has such a diner is read too (`read_bill`).
 - Adding, changing or removing a diner, a dish, a group, a payment or a treat does just that, and leaves the rest of the bill alone. So does serving a dish or taking it back. Each is refused only at a limit or for a taken or reserved name, and then changes nothing (bill_changes.stet). Adding a diner, a dish or a group never panics.
 - Moving food from one plate to another loses no share (`move_shares`), and a newcomer has none, is in no group and is excused from no treat (`add_diner`).
 

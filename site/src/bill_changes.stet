@@ -35,6 +35,7 @@ pub fn Bill.add_diner(edit self, name: Name) -> ignorable DinerId {
 
   // An edited link may have named this id already.
   @unlist(id)
+  prove keeps_diners(@diners, old @diners, id)
   @diners.push(Diner { id, name })
   id
 }
@@ -44,6 +45,12 @@ pub fn Bill.rename_diner(edit self, id: DinerId, name: Name) {
   claim if fails { identical(self, old self) }
   claim if succeeds {
     @changes_only_diner(id, old self, was => Diner { ..was, name })
+  }
+
+  // Only a diner who had a reserved name ends up with it, and at most its spaces are tidied.
+  claim every seat, was in old @diners {
+    now = @diners[seat].name
+    if is_reserved(now) { now == was.name or read_name(was.name) == now }
   }
 
   if not @has_name(id, name) { check_not_reserved(name) }
