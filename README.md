@@ -13,12 +13,20 @@ It's written in Stet, whose pages are experimental, and it has only been tried i
 
 The first visit shows a sample dinner. **New bill** starts your own.
 
-1. Type in the dishes, or paste the whole receipt as text. Enter the tax and the tip, and seat the diners.
+1. Type in the dishes, or paste the whole receipt as text. Enter any discounts, the tax and the tip, and seat the diners.
 2. Drag each dish onto a plate, a group or Everyone. Or pick it with a tap or the keyboard, and then pick plates. Serving someone again, or pressing **+**, gives them a bigger share. Food can be dragged from one plate to another, or back to the receipt.
 3. For a birthday, tap the guest's name and turn on **It's our treat**.
 4. Under **Settle up**, enter who paid the restaurant. **Send** copies the repayments or a link, or prints the slips.
 
 Ctrl+Z undoes a change, and Escape puts a dish down.
+
+## Discounts
+
+**Add a discount**, below the subtotal, takes a name and an amount or a percentage up to 100%. It covers the whole bill, including dishes that are added later, or at least one chosen dish. A bill holds up to 30, and a new bill has none.
+
+- **What comes off.** Discounts that cover fewer dishes come off first, and otherwise they go in the order added. Each works on what's left of its dishes' prices. A percentage is rounded to the nearest cent, half up, and an amount takes at most what's left. One whose chosen dishes have all been removed stays, and takes nothing. The subtotal stays at full prices.
+- **Who saves.** Dishes are divided at full price. A discount is spread over its dishes in proportion to what's left of each, and each dish's saving, in receipt order, over its diners in proportion to what's left of their parts. An unclaimed dish keeps its own saving. An odd cent goes to the dish or diner that was rounded down most, then to the one that has saved least so far, then to the first.
+- **Tax, tip and treats.** A percentage tax is figured after discounts. Any tax is shared by what's left of each person's dishes, or by their full prices if nothing is left of the whole bill's. The tip is figured and shared on full prices. Hosts bear a guest's portion after its discounts.
 
 ## Pasting a receipt
 
@@ -26,11 +34,12 @@ A line is a name and then an amount, with any kind of space between them. It end
 
 - **The receipt ends at its last total.** A total is a line named Total, Grand total, Total due, Amount due or Balance due, with an amount, however it's capitalized or punctuated. Its digits may be grouped, as in 1.234,50, and it may name its currency as USD, US$, CAD, AUD, NZD, EUR, GBP, INR or Rs. A subtotal isn't one, and nor is "Total 20% 81.60" or a negative amount. Every line after the last total is shown as skipped, and adds nothing. Text with no total is read to its end.
 - **Tax and gratuity go by the word.** A name with the whole word "tax" is tax, even "Tax after discount", and otherwise one with the whole word "gratuity" is tip. But any name with the whole word "total" or "subtotal" adds nothing. A line that's just named GST, HST or PST is tax too, and Tip, Service or Service charge is tip. Those go by a name's Latin letters, so "服务费 Service" is tip, but "Gà sốt" is a dish.
+- **A negative amount is a discount,** written as -5.00, 5.00- or (5.00), even if its name says "tax" or "tip". So is a line that says "discount", "coupon" or "voucher" and isn't tax or a gratuity. On such a line, "pre-tax" doesn't count as "tax". A pasted discount is an amount that covers just that paste's dishes, until you edit it. If a paste's discounts come to more than its dishes, or would pass the limit of 30, the whole paste is refused.
 - **A second receipt adds its tax and tip.** If both the bill and the paste have a dish, a pasted tax is added to what the bill's tax came to just before, and the tax is then that sum, as an amount. If either has no dish, a pasted tax replaces the bill's. A paste with no tax leaves the bill's as it's set, so a percentage stays a percentage. All of that goes for the tip too. If a sum would pass the limit on an amount, the whole paste is refused. When a pasted tax or tip meets one on the bill that isn't zero, the dialog says beforehand whether it adds to it or replaces it. A percentage above 0% counts, even while it comes to nothing.
-- **The reading is checked against that total.** Just above **Add to the receipt**, the dialog says what the pasted dishes, tax and tip come to. If there's a total, it says that they match, or warns with both amounts and the difference. Only the pasted lines count, and not what the bill already holds. A warning doesn't stop you from adding them.
+- **The reading is checked against that total.** Just above **Add to the receipt**, the dialog says what the pasted dishes, tax and tip come to, less the pasted discounts. If there's a total, it says that they match, or warns with both amounts and the difference. Only the pasted lines count, and not what the bill already holds. A warning doesn't stop you from adding them.
 - **A total that can't be read gets a warning.** If there's no total, but a line has the whole word "total", as "Total CHF 18.00" and "Sub-total 18.00" do, the dialog quotes the last such line. It says that nothing was checked, and that any lines below it were read too. A very long line scrolls within the warning.
 
-These rules have limits. Other lines that end in a number, such as "Check 45", are taken for dishes, apart from Table, Guests, VAT, Cash, Change, Card, Visa and Mastercard. Discounts, coupons, vouchers and negative amounts are skipped, and so is a dish whose name has over 60 characters. A plain space always ends a dish's name, so "Caviar 1 200,00" costs 200. A tip that's written after the last total has to be typed in. So does a dish named "牛肉 Tip", since a label beside another script counts. A paid receipt that ends in "Balance due 0.00" is checked against zero, so its last lines have to be deleted.
+These rules have limits. Other lines that end in a number, such as "Check 45", are taken for dishes, apart from Table, Guests, VAT, Cash, Change, Card, Visa and Mastercard. Those labels are skipped even if their amount is negative, and so is any name with the word "total" or "subtotal", such as "Total discount". A negative line that says "gift card" or "deposit" is skipped too, since that's somebody's payment. A dish or a discount is skipped if it has no name, or one of over 60 characters. A plain space always ends a dish's name, so "Caviar 1 200,00" costs 200. A tip that's written after the last total has to be typed in. So does a dish named "牛肉 Tip", since a label beside another script counts. A paid receipt that ends in "Balance due 0.00" is checked against zero, so its last lines have to be deleted.
 
 ## The rules
 
@@ -85,7 +94,7 @@ The rest is proved only of calls that return.
 ## Where the brief was silent
 
 - An unclaimed dish keeps its own tax and tip, and no diner is charged for it. Until it's handed out, "Unclaimed" owes that much in the list of repayments. The restaurant is in that list too if it has had too little or too much.
-- A tip that's a percentage is figured before tax. Switching an amount to a percentage gives the nearest one up to 100%, or 0% if there are no dishes yet.
+- A tip that's a percentage is figured before tax. Switching an amount to a percentage gives the nearest one up to 100%, or 0% if there's nothing to take a percentage of.
 - What's typed in a field is saved when you leave it or press Enter.
 - A guest's dishes, tax and tip are spread evenly over their hosts. Everyone is a host, even if they're seated later, unless they're taken off the list or are a guest too. A guest with no hosts pays as usual.
 - An odd cent goes to whoever was rounded down the most, and at a tie, to whoever has been charged least so far. They don't take turns, so if Ana has a steak and then shares ten $9.99 dishes with Ben, he pays all ten odd cents. Dishes, tax and tip are rounded separately, so two people who had the same can end a few cents apart.
@@ -97,7 +106,9 @@ The rest is proved only of calls that return.
 - A link holds a copy of the whole bill, so anyone who has it can read it, and later changes don't reach them. One that was edited to seat two diners of one name, or to give shares to someone who isn't seated, is refused as damaged.
 - If another tab changes what an open dialog is editing, the dialog starts over with the new values. If it changes what the paste dialog should have said of the tax or the tip, the paste waits for a second press.
 - A bill holds up to 30 diners, 200 dishes and 8 groups. An amount has two decimals and is under ten million. Choosing a currency only changes the symbol.
-- There are no negative prices, so enter a discount by lowering the prices that it applies to.
+- The receipt and the slips list discounts in the order that they come off. Editing one keeps its place in the order added. Only dishes that are still on the receipt count as covered, so a discount on every dish ties with one on the whole bill.
+- What a dish or a diner "has saved so far" counts every earlier discount, and a diner's earlier dishes in this one.
+- A discount may be zero. One whose dishes have all been removed can't be edited without giving it a dish or the whole bill.
 
 ## The code
 
