@@ -2,6 +2,7 @@
 // worked out from this, in reckoning.stet, and is never stored.
 import json { Json }
 import unicode
+import ./discounts { Cover, Discount, DiscountId }
 import ./money { Cents, Currency, Rate }
 
 part bill_changes
@@ -10,6 +11,7 @@ part bill_changes
 pub const max_diners = 30
 pub const max_dishes = 200
 pub const max_groups = 8
+pub const max_discounts = 30
 pub const max_shares = 99
 pub const max_name_length = 60
 
@@ -41,7 +43,7 @@ pub data Dish { key id: DishId, name: Name, price: Cents, shares: Map<DinerId, S
 // A quick way to serve several diners. A dish records the diners, and not the group.
 pub data Group { key id: GroupId, name: Name, members: List<DinerId> }
 
-// The tax or the tip. A percentage is of the dishes' prices, so a tip isn't paid on tax.
+// The tax, the tip or a discount. A percentage is of dishes' prices, so a tip isn't paid on tax.
 pub type Charge = percent(Rate) | amount(Cents)
 
 pub type Bill {
@@ -52,8 +54,14 @@ pub type Bill {
   pub readonly diners: List<Diner> = [],
   pub readonly dishes: List<Dish> = [],
   pub readonly groups: List<Group> = [],
+  // These are in the order that they were added.
+  pub readonly discounts: List<Discount> = [],
   next_id: Int = 1,
-} where diners.size <= max_diners and dishes.size <= max_dishes and groups.size <= max_groups
+}
+  where diners.size <= max_diners
+    and dishes.size <= max_dishes
+    and groups.size <= max_groups
+    and discounts.size <= max_discounts
   // No id is used twice, so a share or a payment can't land on the wrong person.
   claim every at, diner in @diners {
     Int(diner.id) < @next_id and every earlier in 0..at { @diners[earlier].id != diner.id }
@@ -63,6 +71,15 @@ pub type Bill {
   }
   claim every at, group in @groups {
     Int(group.id) < @next_id and every earlier in 0..at { @groups[earlier].id != group.id }
+  }
+  claim every at, discount in @discounts {
+    Int(discount.id) < @next_id and every earlier in 0..at { @discounts[earlier].id != discount.id }
+  }
+  // A dish that's added later can't have been chosen for a discount.
+  claim every discount in @discounts {
+    if discount.cover is :chosen(ids) {
+      every id in ids { Int(id) < @next_id }
+    }
   }
   // A slip says whom to repay by name, so no two diners have the same one.
   claim every diner in @diners {
@@ -81,6 +98,8 @@ pub type Refusal =
   | table_is_full
   | receipt_is_full
   | too_many_groups
+  | too_many_discounts
+  | no_dish_is_chosen
   | out_of_ids
   | name_is_taken(Text)
   | name_is_reserved(Text)
@@ -91,9 +110,9 @@ pub fn Bill.new() -> Bill { Bill {} }
 
 // An empty bill in the same currency.
 pub fn Bill.start_afresh(self) -> Bill {
-  claim result.total() == 0 and result.has_fixed_charges()
+  claim result.total() == 0 and result.has_fixed_charges() and result.discounts.is_empty()
 
-  Bill { currency: @currency }
+  Bill { currency: @currency, discounts: [] }
 }
 
 // An empty bill for the same friends, of whom none has paid or is being treated.
@@ -102,10 +121,10 @@ pub fn Bill.dine_again(self) -> Bill {
   claim result.diners.map(diner => diner.name) == @diners.map(diner => diner.name)
   claim every diner in result.diners { diner.paid == 0 and not diner.is_guest }
   claim result.diners.map(diner => diner.id) == @diners.map(diner => diner.id)
-  claim result.groups == @groups and result.currency == @currency
+  claim result.groups == @groups and result.currency == @currency and result.discounts.is_empty()
 
   diners = @diners.map(diner => Diner { id: diner.id, name: diner.name })
-  Bill { currency: @currency, diners, groups: @groups, next_id: @next_id }
+  Bill { currency: @currency, diners, groups: @groups, discounts: [], next_id: @next_id }
 }
 
 // A page draws a run of spaces as one, so two names mustn't differ by just those.

@@ -78,7 +78,8 @@ test "a bill that was saved before names and shares were checked still reads" {
     + `{"id":2,"name":"Ben","paid":0,"is_guest":true,"excused":[1]}],`
     + `"dishes":[{"id":3,"name":"Pie","price":900,"shares":[[1,2],[2,1]]}],`
     + `"groups":[{"id":4,"name":"Both","members":[1,2]}],"next_id":5}`
-  expect json.encode(json.decode<Bill>(saved)) == saved
+  expect json.encode(json.decode<Bill>(saved))
+    == saved.replace(`"next_id"`, `"discounts":[],"next_id"`)
   expect json.try_decode<Bill>(saved.replace("Ben", "ANA")) is none
   expect json.try_decode<Bill>(saved.replace("[2,1]", "[5,1]")) is none
 }

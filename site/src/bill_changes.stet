@@ -161,6 +161,13 @@ pub fn Bill.add_dish(edit self, name: Name, price: Cents) -> ignorable DishId {
     identical(@dishes, old @dishes + [Dish { id: result, name, price }])
   }
 
+  // Only a discount on the whole bill covers it.
+  claim if succeeds {
+    every discount in @discounts {
+      discount.cover.has(result) == (discount.cover is :whole_bill)
+    }
+  }
+
   claim @changes_only([:dishes], old self)
   claim never panics
 
@@ -298,6 +305,66 @@ pub fn Bill.remove_group(edit self, id: GroupId) {
   @groups.remove(@place_of(id) else return)
 }
 
+pub fn Bill.add_discount(edit self, name: Name, off: Charge, cover: Cover) {
+  claim fails
+    == (old @discounts.size == max_discounts or old @is_out_of_ids() or old @chooses_none(cover))
+  claim if fails { identical(self, old self) }
+  claim if succeeds {
+    identical(
+      @discounts,
+      old @discounts
+        + [Discount { id: DiscountId(old @next_id), name, off, cover: old @on_receipt(cover) }],
+    )
+  }
+
+  claim @changes_only([:discounts], old self)
+  claim never panics
+
+  if @discounts.size >= max_discounts { fail Refusal.too_many_discounts }
+  if @is_out_of_ids() { fail Refusal.out_of_ids }
+  if @chooses_none(cover) { fail Refusal.no_dish_is_chosen }
+  discount = Discount { id: DiscountId(@next_id), name, off, cover: @on_receipt(cover) }
+  @next_id += 1
+  @discounts.push(discount)
+}
+
+// The discount keeps its place in the order that they were added.
+pub fn Bill.change_discount(edit self, id: DiscountId, name: Name, off: Charge, cover: Cover) {
+  spec changed = Discount { id, name, off, cover: old @on_receipt(cover) }
+  claim fails == old @chooses_none(cover)
+  claim if fails { identical(self, old self) }
+  claim if succeeds {
+    @discounts == (old @discounts).map(was => if was.id == id { changed } else { was })
+  }
+
+  claim @changes_only([:discounts], old self)
+
+  if @chooses_none(cover) { fail Refusal.no_dish_is_chosen }
+  discount = Discount { id, name, off, cover: @on_receipt(cover) }
+  @discounts[@turn_of(id) else return] = discount
+}
+
+pub fn Bill.remove_discount(edit self, id: DiscountId) {
+  claim @discounts == (old @discounts).filter(discount => discount.id != id)
+  claim @changes_only([:discounts], old self)
+
+  @discounts.remove(@turn_of(id) else return)
+}
+
+fn Bill.chooses_none(self, cover: Cover) -> Bool {
+  cover is :chosen(_) and not @dishes.any(dish => cover.has(dish.id))
+}
+
+// Leaves out any chosen dish that isn't on the receipt.
+fn Bill.on_receipt(self, cover: Cover) -> Cover {
+  claim (result is :whole_bill) == (cover is :whole_bill)
+  claim every dish in @dishes { result.has(dish.id) == cover.has(dish.id) }
+
+  :chosen(ids) = cover else return :whole_bill
+  :chosen(ids.filter(id => @dishes.any(dish => dish.id == id)))
+}
+
+fn Bill.turn_of(self, id: DiscountId) -> Int? { @discounts.find_where(it => it.id == id) }
 fn Bill.place_of(self, id: GroupId) -> Int? { @groups.find_where(group => group.id == id) }
 pub fn Bill.seat_of(self, id: DinerId) -> Int? { @diners.find_where(diner => diner.id == id) }
 fn Bill.line_of(self, id: DishId) -> Int? { @dishes.find_where(dish => dish.id == id) }
@@ -323,7 +390,7 @@ fn Bill.has_name(self, id: DinerId, name: Name) -> Bool {
 
 spec fn Bill.is_seated(self, id: DinerId) -> Bool { @diners.any(diner => diner.id == id) }
 
-type Part = tip | diners | dishes | groups
+type Part = tip | diners | dishes | groups | discounts
 
 // Whether the rest of the bill is as it was.
 spec fn Bill.changes_only(self, parts: [Part], was: Bill) -> Bool {
@@ -332,6 +399,7 @@ spec fn Bill.changes_only(self, parts: [Part], was: Bill) -> Bool {
     and (parts.has(:diners) or @diners == was.diners)
     and (parts.has(:dishes) or identical(@dishes, was.dishes))
     and (parts.has(:groups) or @groups == was.groups)
+    and (parts.has(:discounts) or identical(@discounts, was.discounts))
 }
 
 // Whether the bill is as it was, apart from this change to one diner.

@@ -2,7 +2,7 @@
 import storage
 import extra/undo
 import widgets/toasts
-import ./bill { Bill, Refusal, max_diners, max_dishes, max_groups, max_shares }
+import ./bill { Bill, Refusal, max_diners, max_discounts, max_dishes, max_groups, max_shares }
 import ./money
 import ./repayments
 import ./sample
@@ -92,6 +92,8 @@ fn explain(refusal: Refusal) -> Text {
     :table_is_full => "The table only seats {max_diners}."
     :receipt_is_full => "The receipt only holds {max_dishes} dishes."
     :too_many_groups => "There's only room for {max_groups} groups."
+    :too_many_discounts => "The receipt only holds {max_discounts} discounts."
+    :no_dish_is_chosen => "A discount has to cover at least one dish."
     :out_of_ids => "Nothing more can be added to this bill. Start a new one from scratch."
     :name_is_taken(name) => "{name} is at the table already. Add an initial to tell them apart."
     :name_is_reserved(name) => "The list of repayments uses “{name}” already. Choose another name."

@@ -1,5 +1,6 @@
 // Bills for the other tests to use.
 import ./bill { Bill, Charge }
+import ./discounts { Cover }
 import ./money { Cents }
 
 // A lunch that can be worked out in one's head. The dishes come to $60, and the bill to $78.
@@ -22,6 +23,22 @@ pub fn lunch() -> Bill {
   bill.tip = :percent(20_000)
   bill.set_paid(ana, 7800)
   bill
+}
+
+// Ana had a $60 steak and Ben a $40 wine. With 10% of tax and a 20% tip, the bill is $130.
+pub fn steak_dinner() -> Bill {
+  var bill = Bill()
+  (ana, ben) = (bill.add_diner("Ana"), bill.add_diner("Ben"))
+  (steak, wine) = (bill.add_dish("Steak", 6000), bill.add_dish("Wine", 4000))
+  bill.serve(steak, ana)
+  bill.serve(wine, ben)
+  (bill.tax, bill.tip) = (:percent(10_000), :percent(20_000))
+  bill
+}
+
+// Chooses the dishes that are on these lines of the receipt.
+pub fn on_lines(bill: Bill, lines: [Int]) -> Cover {
+  :chosen(Set.of(lines.map(line => bill.dishes[line].id)))
 }
 
 // A generated Bill's shares would seldom name its diners, so tests generate one of these instead.
