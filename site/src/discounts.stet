@@ -1,5 +1,7 @@
 // A bill's discounts, and what each takes off its dishes.
-import ./bill { Charge, Dish, DishId, Name }
+import ./bill { Charge, Dish, DishId, Name, max_dishes }
+import ./prices { Prices }
+import ./sharing { Cost, divide }
 
 pub type DiscountId = distinct Int
 
@@ -13,4 +15,41 @@ pub fn Cover.has(self, dish: DishId) -> Bool {
     :whole_bill => true
     :chosen(ids) => ids.has(dish)
   }
+}
+
+// Discounts that cover fewer dishes come off first, and otherwise they go in the order added.
+pub fn in_order(discounts: [Discount], dishes: [Dish]) -> List<Discount> {
+  claim is_permutation(result, discounts)
+
+  discounts.sorted_by(discount => dishes.count(dish => discount.cover.has(dish.id)))
+}
+
+// Takes each of the discounts off the dishes' prices, in the order given.
+pub fn mark_down(discounts: [Discount], dishes: [Dish]) -> Prices {
+  proved require dishes.size <= max_dishes
+  claim result.full == dishes.map(dish => Int(dish.price))
+  claim result.savings.size == discounts.size
+  claim never panics
+  claim terminates
+
+  var prices = Prices(dishes.map(dish => Int(dish.price)))
+  for discount in discounts { prices.take_off(discount.savings_on(dishes, prices)) }
+
+  prices
+}
+
+// Spreads the discount over its dishes, in proportion to what's left of each.
+fn Discount.savings_on(self, dishes: [Dish], prices: Prices) -> List<Int> {
+  proved require prices.left.size == dishes.size
+
+  weights = List.filled_by(dishes.size, line => if @cover.has(dishes[line].id) {
+    prices.left[line]
+  } else {
+    0
+  })
+
+  left = weights.sum()
+  if left == 0 { return List.filled(dishes.size, 0) }
+  saved = List.filled_by(dishes.size, line => prices.full[line] - prices.left[line])
+  divide(Cost { amount: min(@off.on(left), left), weights }, saved)
 }

@@ -75,7 +75,7 @@ fn add_column(edit rows: List<List<Int>>, column: [Int]) {
 // Rounds each part down, and gives the cents that are left to those who were rounded down the most.
 // Std's `split_by_weights` does that too, but it breaks ties by position, so the first diner would
 // pay the odd cent of every shared dish. Here a tie goes to whoever has been charged least so far.
-fn divide(cost: Cost, charged: [Int]) -> List<Int> {
+pub fn divide(cost: Cost, charged: [Int]) -> List<Int> {
   proved require charged.size == cost.weights.size
   claim never panics
   claim result.size == cost.weights.size
