@@ -2,8 +2,9 @@
 // worked out from this, in reckoning.stet, and is never stored.
 import json { Json }
 import unicode
-import ./discounts { Cover, Discount, DiscountId }
+import ./discounts { Cover, Discount, DiscountId, in_order, mark_down }
 import ./money { Cents, Currency, Rate }
+import ./prices { Prices }
 
 part bill_changes
 
@@ -195,14 +196,27 @@ pub fn Bill.subtotal(self) -> Int {
   @dishes.sum(dish => dish.price)
 }
 
-pub fn Bill.tax_amount(self) -> Int { @tax.on(@subtotal()) }
+pub fn Bill.discounts_in_order(self) -> List<Discount> { in_order(@discounts, @dishes) }
+
+// The savings are in the order of `discounts_in_order`.
+pub fn Bill.prices(self) -> Prices { mark_down(@discounts_in_order(), @dishes) }
+
+pub fn Bill.after_discounts(self) -> Int {
+  claim 0 <= result <= @subtotal()
+  claim result == @subtotal() - @prices().savings.sum(row => row.sum())
+  claim if @discounts.is_empty() { result == @subtotal() }
+
+  @prices().left.sum()
+}
+
+pub fn Bill.tax_amount(self) -> Int { @tax.on(@after_discounts()) }
 pub fn Bill.tip_amount(self) -> Int { @tip.on(@subtotal()) }
 
 pub fn Bill.total(self) -> Int {
   spec food = @dishes.sum(dish => dish.price)
-  claim result == food + @tax.on(food) + @tip.on(food)
+  claim result == @after_discounts() + @tax.on(@after_discounts()) + @tip.on(food)
 
-  @subtotal() + @tax_amount() + @tip_amount()
+  @after_discounts() + @tax_amount() + @tip_amount()
 }
 
 pub fn Bill.paid(self) -> Int { @diners.sum(diner => diner.paid) }

@@ -23,6 +23,8 @@ pub fn Prices.new(full: [Int]) -> Prices {
   Prices { full, savings: [], left: full }
 }
 
+pub fn Prices.saved(self) -> Int { @full.sum() - @left.sum() }
+
 pub fn Prices.take_off(edit self, savings: [Int]) {
   proved require savings.size == @left.size
   proved require every line, saving in savings { 0 <= saving <= @left[line] }

@@ -1,14 +1,19 @@
 // Works out what each diner owes, and states the rules that the answer keeps. A seat is a position
-// in the bill's diners, and a line is a position in its dishes.
+// in the bill's diners, and a line is a position in its dishes. A turn is a position in the order
+// that its discounts come off.
 import ./bill { Bill, Diner, Dish, max_subtotal }
-import ./sharing { Cost, column_sum, divide_all, is_fair }
+import ./prices { Prices }
+import ./sharing { Cost, column_sum, divide_after, divide_all, is_fair }
 
 part reckoning_rounds
 
-// What someone had: their part of each line of the receipt, and the tax and the tip on that.
-pub data Portion { dishes: List<Int>, tax: Int, tip: Int }
+// What someone had: their part of each line of the receipt, what they saved, and the tax and the
+// tip. `savings[turn][line]` is what a discount took off their part of that line.
+pub data Portion { dishes: List<Int>, savings: List<List<Int>> = [], tax: Int, tip: Int }
 
-pub inline fn Portion.total(self) -> Int { @dishes.sum() + @tax + @tip }
+pub inline fn Portion.total(self) -> Int {
+  @dishes.sum() - @savings.sum(row => row.sum()) + @tax + @tip
+}
 
 pub data Reckoning {
   portions: List<Portion>,
@@ -65,7 +70,7 @@ pub fn reckon(bill: Bill) -> Reckoning {
   claim never panics
   claim terminates
 
-  var portions = add_charges(bill, divide_dishes(bill))
+  var portions = add_charges(bill, share_savings(bill.prices(), divide_dishes(bill)))
   unclaimed = portions.remove(bill.diners.size)
   Reckoning { bears: spread_treats(bill, portions), portions, unclaimed }
 }
@@ -123,10 +128,17 @@ pub spec fn is_whats_left(parts: [Int], bill: Bill) -> Bool {
   }
 }
 
-// A diner's tax and tip are in proportion to what their dishes cost.
+// A diner's tax is in proportion to what's left of their dishes, unless nothing is left of
+// anyone's. Then it's in proportion to their full prices, as their tip always is.
 pub spec fn follows_order(portion: Portion, bill: Bill) -> Bool {
   if bill.subtotal() == 0 { return portion.tax == 0 and portion.tip == 0 }
-  is_fair(portion.tax, bill.tax_amount(), portion.dishes.sum(), bill.subtotal())
+  (taxed, all_taxed) = if bill.after_discounts() > 0 {
+    (left_of(portion), bill.after_discounts())
+  } else {
+    (portion.dishes.sum(), bill.subtotal())
+  }
+
+  is_fair(portion.tax, bill.tax_amount(), taxed, all_taxed)
     and is_fair(portion.tip, bill.tip_amount(), portion.dishes.sum(), bill.subtotal())
 }
 
@@ -144,14 +156,17 @@ pub spec fn follows_treats(row: [Int], seat: Int, portions: [Portion], bill: Bil
   }
 }
 
-pub spec fn exact_total(portion: Portion) -> Int {
-  portion.dishes.sum() + portion.tax + portion.tip
+pub spec fn left_of(portion: Portion) -> Int {
+  portion.dishes.sum() - portion.savings.sum(row => row.sum())
 }
+
+pub spec fn exact_total(portion: Portion) -> Int { left_of(portion) + portion.tax + portion.tip }
 
 // No part is negative, and none is large enough for a sum to overflow.
 pub spec fn is_in_range(portion: Portion) -> Bool {
   portion.dishes.all(part => part >= 0)
-    and portion.dishes.sum() <= max_subtotal
+    and portion.savings.all(row => row.all(saving => saving >= 0))
+    and 0 <= left_of(portion) <= portion.dishes.sum() <= max_subtotal
     and 0 <= portion.tax <= max_subtotal
     and 0 <= portion.tip <= max_subtotal
 }

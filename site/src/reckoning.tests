@@ -1,4 +1,4 @@
-import ./examples { Sketch, lunch }
+import ./examples { Sketch, lunch, on_lines, steak_dinner }
 
 fn shares(bill: Bill) -> List<Int> { reckon(bill).bears.map(row => row.sum()) }
 
@@ -54,4 +54,73 @@ test "every dish and every portion is paid for exactly once" (sketch: Sketch) {
   for seat, portion in reckoning.portions {
     expect reckoning.bears.sum(row => row[seat]) == portion.total()
   }
+}
+
+test "a dish on the house leaves just its tip, which is all that its hosts bear" {
+  var bill = steak_dinner()
+  (cy, cake) = (bill.add_diner("Cy"), bill.add_dish("Cake", 1000))
+  bill.serve(cake, cy)
+  bill.add_discount("On the house", :percent(100_000), on_lines(bill, [2]))
+  expect bill.total() == 13_200 and shares(bill) == [7800, 5200, 200]
+  expect reckon(bill).portions[2]
+    == Portion { dishes: [0, 0, 1000], savings: [[0, 0, 1000]], tax: 0, tip: 200 }
+  bill.set_treat(cy, true)
+  expect shares(bill) == [7900, 5300, 0]
+}
+
+test "a voucher that's worth more than its dish saves nobody else anything" {
+  var bill = steak_dinner()
+  bill.add_discount("Voucher", :amount(5000), on_lines(bill, [1]))
+  expect shares(bill) == [7800, 800]
+  bill.remove_dish(bill.dishes[1].id)
+  expect shares(bill) == [7800, 0]
+}
+
+test "with nothing left of the dishes, the tax follows their full prices" {
+  var bill = steak_dinner()
+  bill.add_discount("Free", :percent(100_000), :whole_bill)
+  (bill.tax, bill.tip) = (:amount(500), :percent(0))
+  expect shares(bill) == [300, 200]
+}
+
+test "an unclaimed dish keeps its own saving" {
+  var bill = Bill()
+  (ana, ben) = (bill.add_diner("Ana"), bill.add_diner("Ben"))
+  (soup, salad) = (bill.add_dish("Soup", 1000), bill.add_dish("Salad", 1000))
+  bill.add_dish("Pie", 1000)
+  bill.serve(soup, ana)
+  bill.serve(salad, ben)
+  bill.add_discount("Coupon", :amount(1000), :whole_bill)
+  expect shares(bill) == [666, 667] and reckon(bill).unclaimed.total() == 667
+}
+
+// Ana and Ben share each of these dishes equally.
+fn halved(prices: [u16]) -> Bill {
+  var bill = Bill()
+  both = [bill.add_diner("Ana"), bill.add_diner("Ben")]
+  for price in prices {
+    dish = bill.add_dish("Pizza", price)
+    bill.pass_around(dish, both)
+  }
+
+  bill
+}
+
+test "the odd cent of a saving goes to the diner who was rounded down most" {
+  var bill = halved([999])
+  expect shares(bill) == [500, 499]
+  bill.add_discount("Half", :percent(50_000), :whole_bill)
+  expect shares(bill) == [250, 249]
+}
+
+test "at a tie it goes to whoever has saved least, on any dish or discount, or else is first" {
+  var bill = halved([1000, 1000])
+  bill.add_discount("Cent", :amount(1), on_lines(bill, [0]))
+  expect shares(bill) == [999, 1000]
+  bill.add_discount("Cent", :amount(1), on_lines(bill, [1]))
+  expect shares(bill) == [999, 999]
+
+  bill = halved([1000, 1000])
+  bill.add_discount("Two cents", :amount(2), :whole_bill)
+  expect reckon(bill).portions.map(portion => portion.savings[0]) == [[1, 0], [0, 1]]
 }

@@ -1,6 +1,6 @@
-// A bill is divided in three rounds: each dish by its shares, the tax and the tip by what people
-// ordered, and each guest's portion among their hosts. In the first two there's a spare seat after
-// the diners', which takes whatever nobody has claimed.
+// A bill is divided in four rounds: each dish by its shares, each saving by what's left of its
+// dish, the tax and the tip by what people ordered, and each guest's portion among their hosts. In
+// the first three there's a spare seat after the diners', which takes whatever nobody has claimed.
 part of reckoning
 
 fn divide_dishes(bill: Bill) -> List<List<Int>> {
@@ -43,45 +43,75 @@ fn dish_cost(dish: Dish, diners: [Diner]) -> Cost {
   Cost { amount: dish.price, weights }
 }
 
-fn add_charges(bill: Bill, orders: [List<Int>]) -> List<Portion> {
+fn share_savings(prices: Prices, parts: [List<Int>]) -> List<Prices> {
+  var orders = parts.map(row => Prices(row))
+  for savings in prices.savings {
+    costs = List.filled_by(savings.size, line => saving_cost(savings[line], orders, line))
+    for seat, row in divide_after(costs, orders.map(order => order.saved())) {
+      orders[seat].take_off(row)
+    }
+  }
+
+  orders
+}
+
+// A dish's saving is weighted by what's left of each part of it.
+fn saving_cost(saving: Int, orders: [Prices], line: Size) -> Cost {
+  Cost { amount: saving, weights: or_spare_seat(orders.map(order => order.left[line])) }
+}
+
+// If nobody has any weight, the spare seat gets it all.
+fn or_spare_seat(take weights: List<Int>) -> List<Int> {
+  if weights.sum() == 0 { weights[weights.size - 1] = 1 }
+  weights
+}
+
+fn add_charges(bill: Bill, orders: [Prices]) -> List<Portion> {
   proved require orders.size == bill.diners.size + 1
-  proved require every row in orders { row.all(part => part >= 0) }
-  proved require orders.sum(row => row.sum()) == bill.subtotal()
+  proved require orders.sum(order => order.full.sum()) == bill.subtotal()
+  proved require orders.sum(order => order.left.sum()) == bill.after_discounts()
   claim never panics
   claim result.size == orders.size
   claim result.sum(exact_total) == bill.total()
-  claim every seat, portion in result { portion.dishes == orders[seat] and is_in_range(portion) }
+  claim every seat, portion in result {
+    portion.dishes == orders[seat].full
+      and portion.savings == orders[seat].savings
+      and is_in_range(portion)
+  }
+
   claim every line: Size {
-    result.sum(portion => portion.dishes.get(line) else 0) == column_sum(orders, line)
+    result.sum(portion => portion.dishes.get(line) else 0)
+      == orders.sum(order => order.full.get(line) else 0)
   }
 
   claim every seat, portion in result {
     if seat < bill.diners.size or bill.subtotal() > 0 { follows_order(portion, bill) }
   }
 
-  prove every row in orders { 0 <= row.sum() }
-  prove every row in orders { row.sum() <= max_subtotal }
-  var weights = orders.map(row => row.sum())
-
   // With nothing ordered, a tax or a tip that was typed as an amount is nobody's.
-  if weights.sum() == 0 { weights[bill.diners.size] = 1 }
-  prove weights.sum() == max(bill.subtotal(), 1)
-  costs = [Cost { amount: bill.tax_amount(), weights }, Cost { amount: bill.tip_amount(), weights }]
+  full = or_spare_seat(orders.map(order => order.full.sum()))
+  left = orders.map(order => order.left.sum())
+  costs = [
+    Cost { amount: bill.tax_amount(), weights: if left.sum() > 0 { left } else { full } },
+    Cost { amount: bill.tip_amount(), weights: full },
+  ]
   charges = divide_all(costs, orders.size)
 
   var portions = List<Portion>()
-  for seat, dishes in orders {
+  for seat, order in orders {
     invariant portions.size == seat
     invariant portions.sum(exact_total)
-      == orders[..seat].sum(row => row.sum()) + charges[..seat].sum(row => row.sum())
+      == orders[..seat].sum(done => done.left.sum()) + charges[..seat].sum(row => row.sum())
 
-    portion = Portion { dishes, tax: charges[seat][0], tip: charges[seat][1] }
-    prove sharing.is_fair_part(portion.tax, seat, costs[0])
-    prove sharing.is_fair_part(portion.tip, seat, costs[1])
-    prove if seat < bill.diners.size or bill.subtotal() > 0 {
-      costs[0].weights[seat] == dishes.sum()
+    portion = Portion {
+      dishes: order.full,
+      savings: order.savings,
+      tax: charges[seat][0],
+      tip: charges[seat][1],
     }
 
+    prove sharing.is_fair_part(portion.tax, seat, costs[0])
+    prove sharing.is_fair_part(portion.tip, seat, costs[1])
     prove if seat < bill.diners.size or bill.subtotal() > 0 { follows_order(portion, bill) }
     prove is_in_range(portion)
     portions.push(portion)

@@ -12,16 +12,24 @@ pub spec fn is_fair(part: Int, amount: Int, weight: Int, whole: Int) -> Bool {
 
 // Divides every cost among the same people. The result has a row for each person, with their part
 // of each cost.
-pub fn divide_all(costs: [Cost], people: Size) -> List<List<Int>> {
-  proved require every cost in costs { cost.weights.size == people }
-  proved require costs.sum(cost => cost.amount) <= Int.max_value()
+pub inline fn divide_all(costs: [Cost], people: Size) -> List<List<Int>> {
+  divide_after(costs, List.filled(people, 0))
+}
+
+// The same, for people who have each had an earlier amount, which counts toward breaking ties.
+pub fn divide_after(costs: [Cost], earlier: [Int]) -> List<List<Int>> {
+  proved require every cost in costs { cost.weights.size == earlier.size }
+  proved require every amount in earlier {
+    0 <= amount <= Int.max_value() - costs.sum(cost => cost.amount)
+  }
+
   claim never panics
-  claim result.size == people
+  claim result.size == earlier.size
   claim result.sum(row => row.sum()) == costs.sum(cost => cost.amount)
   claim every person, row in result { has_fair_parts(row, person, costs) }
   claim every at, cost in costs { column_sum(result, at) == cost.amount }
 
-  var rows = List.filled(people, List<Int>())
+  var rows = List.filled(earlier.size, List<Int>())
   for at, cost in costs {
     invariant rows.sum(row => row.sum()) == costs[..at].sum(done => done.amount)
     invariant every row in rows { row.size == at and row.all(part => part >= 0) }
@@ -30,7 +38,8 @@ pub fn divide_all(costs: [Cost], people: Size) -> List<List<Int>> {
     // What anyone has been charged so far is at most all the costs, so it can't overflow.
     prove every row in rows { 0 <= row.sum() }
     prove costs[..at].sum(done => done.amount) <= Int.max_value()
-    add_column(edit rows, divide(cost, rows.map(row => add_up(row))))
+    charged = List.filled_by(rows.size, person => earlier[person] + add_up(rows[person]))
+    add_column(edit rows, divide(cost, charged))
   }
 
   rows

@@ -9,6 +9,7 @@ import ./slips { Line }
 
 pub view Slips() {
   live unclaimed = dinner.outcome.reckoning.unclaimed
+  live unclaimed_lines = slips.portion_lines(dinner.bill, @unclaimed, none)
   live claimed = dinner.outcome.reckoning.bears.sum(row => row.sum())
 
   <section class="chapter" aria-labelledby="slips-title">
@@ -22,10 +23,10 @@ pub view Slips() {
     </header>
     <div class="slips">
       for seat, diner in dinner.bill.diners { <Slip seat={seat} diner={diner}/> }
-      if @unclaimed.total() > 0 {
+      if not @unclaimed_lines.is_empty() {
         <article class="slip paper unclaimed" aria-label="Unclaimed">
           <header><h3>"Unclaimed"</h3></header>
-          <Lines lines={slips.portion_lines(dinner.bill, @unclaimed, none)}/>
+          <Lines lines={@unclaimed_lines}/>
           <Entry class="sum" label="Nobody's yet" amount={@unclaimed.total()}/>
         </article>
       }

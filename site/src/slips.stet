@@ -1,10 +1,11 @@
 // What each diner's slip says.
 import ./bill { Bill, DinerId }
+import ./discounts { Discount }
 import ./reckoning { Portion, Reckoning, exact_total }
 import ./repayments { Outcome, party, work_out }
 import ./settling { Transfer, net_paid }
 
-pub type Kind = dish | charge | treat
+pub type Kind = dish | discount | charge | treat
 pub data Line { kind: Kind, label: Text, fraction: Text? = none, amount: Int }
 
 // One thing to do, such as "Pay Ana", and for how much.
@@ -14,12 +15,14 @@ pub fn itemize(bill: Bill, reckoning: Reckoning, seat: Size) -> List<Line> {
   require seat < reckoning.bears.size and seat < reckoning.bears[seat].size
   require reckoning.portions.size == bill.diners.size == reckoning.bears[seat].size
   require reckoning.portions[seat].dishes.size == bill.dishes.size
+  require reckoning.portions[seat].savings.size == bill.discounts.size
   claim result.sum(line => line.amount) == reckoning.bears[seat].sum()
 
-  // A slip has the diner's own dishes, their tax and tip, and their treats, and nothing else.
+  // A slip has the diner's own dishes, savings, tax, tip and treats, and nothing else.
   spec own = reckoning.portions[seat]
   claim result
     == dish_lines(bill, own.dishes, bill.diners[seat].id)
+      + saving_lines(bill.discounts_in_order(), own.savings)
       + charge_lines(own)
       + treat_lines(bill, reckoning.bears[seat], own, seat)
 
@@ -30,6 +33,7 @@ pub fn itemize(bill: Bill, reckoning: Reckoning, seat: Size) -> List<Line> {
       == reckoning.bears[seat][..eater].sum() + if eater <= seat { exact_total(portion) } else { 0 }
     invariant lines
       == dish_lines(bill, own.dishes, bill.diners[seat].id)
+        + saving_lines(bill.discounts_in_order(), own.savings)
         + charge_lines(own)
         + treat_lines(bill, reckoning.bears[seat][..eater], own, seat)
 
@@ -50,9 +54,9 @@ pub fn itemize(bill: Bill, reckoning: Reckoning, seat: Size) -> List<Line> {
 // Lists a diner's portion, or the unclaimed one if `diner` is none. A dish that they shared is
 // listed even if it cost them nothing.
 pub fn portion_lines(bill: Bill, portion: Portion, diner: DinerId?) -> List<Line> {
-  require portion.dishes.size == bill.dishes.size
+  require portion.dishes.size == bill.dishes.size and portion.savings.size == bill.discounts.size
   claim result.sum(line => line.amount) == exact_total(portion)
-  claim result == dish_lines(bill, portion.dishes, diner) + charge_lines(portion)
+  claim result == dish_lines(bill, portion.dishes, diner) + saving_lines(bill.discounts_in_order(), portion.savings) + charge_lines(portion)
 
   var lines = List<Line>()
   for at, amount in portion.dishes {
@@ -70,6 +74,15 @@ pub fn portion_lines(bill: Bill, portion: Portion, diner: DinerId?) -> List<Line
     } else if amount != 0 {
       lines.push(Line { kind: :dish, label: dish.name, amount })
     }
+  }
+
+  ordered = bill.discounts_in_order()
+  for turn, savings in portion.savings {
+    invariant lines.sum(line => line.amount) == portion.dishes.sum() - portion.savings[..turn].sum(row => row.sum())
+    invariant lines == dish_lines(bill, portion.dishes, diner) + saving_lines(ordered, portion.savings[..turn])
+
+    amount = -savings.sum()
+    if amount != 0 { lines.push(Line { kind: :discount, label: ordered[turn].name, amount }) }
   }
 
   if portion.tax != 0 {
@@ -95,6 +108,15 @@ pub spec fn dish_lines(bill: Bill, parts: [Int], diner: DinerId?) -> [Line] {
   }
 
   earlier + line_unless_zero(:dish, dish.name, amount)
+}
+
+// Each discount that saved something, by name, beside that saving as a negative amount.
+pub spec fn saving_lines(ordered: [Discount], savings: [List<Int>]) -> [Line] {
+  require savings.size <= ordered.size
+
+  row = savings.last() else return []
+  turn = savings.size - 1
+  saving_lines(ordered, savings[..turn]) + line_unless_zero(:discount, ordered[turn].name, -row.sum())
 }
 
 pub spec fn charge_lines(portion: Portion) -> [Line] {

@@ -10,11 +10,13 @@ pub view Totals() {
     <ChargeLine
       label="Tax"
       charge={dinner.bill.tax}
+      base={dinner.bill.after_discounts()}
       on.enter={dinner.change(bill => bill.tax = value)}
     />
     <ChargeLine
       label="Tip"
       charge={dinner.bill.tip}
+      base={dinner.bill.subtotal()}
       on.enter={dinner.change(bill => bill.tip = value)}
     />
     <div class="total">
@@ -24,9 +26,8 @@ pub view Totals() {
 }
 
 // Switching between a percentage and an amount keeps the charge as near as it can to what it was.
-view ChargeLine(label: Str, charge: Charge, on.enter: Charge) {
-  live subtotal = dinner.bill.subtotal()
-  live amount = charge.on(@subtotal)
+view ChargeLine(label: Str, charge: Charge, base: Int, on.enter: Charge) {
+  live amount = charge.on(base)
 
   <div>
     <dt>{label}</dt>
@@ -48,7 +49,7 @@ view ChargeLine(label: Str, charge: Charge, on.enter: Charge) {
           aria-label="{label} as a percentage"
           aria-pressed={charge is :percent(_)}
           on.click={
-            if charge is :amount(cents) { on.enter(:percent(money.rate_of(cents, @subtotal))) }
+            if charge is :amount(cents) { on.enter(:percent(money.rate_of(cents, base))) }
           }
         >
           "%"
