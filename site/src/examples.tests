@@ -42,9 +42,12 @@ pub fn on_lines(bill: Bill, lines: [Int]) -> Cover {
 }
 
 // A generated Bill's shares would seldom name its diners, so tests generate one of these instead.
-pub data Sketch { diners: List<DinerSketch>, dishes: List<DishSketch>, tax: Charge, tip: Charge }
+pub data Sketch { diners: List<DinerSketch>, dishes: List<DishSketch>, discounts: List<DiscountSketch>, tax: Charge, tip: Charge }
 pub data DinerSketch { paid: Cents, is_guest: Bool, excused: List<u8> }
 pub data DishSketch { price: Cents, served_to: List<u8> }
+
+// It covers the whole bill if no dish is chosen.
+pub data DiscountSketch { off: Charge, chosen: List<u8> }
 
 pub fn Sketch.bill(self) -> Bill {
   var bill = Bill()
@@ -61,6 +64,16 @@ pub fn Sketch.bill(self) -> Bill {
     id = bill.add_dish("Dish {line}", dish.price)
     if ids.is_empty() { continue }
     for n in dish.served_to { bill.serve(id, ids[Int(n) % ids.size]) }
+  }
+
+  for number, discount in @discounts.first_items(30) {
+    cover = if discount.chosen.is_empty() or bill.dishes.is_empty() {
+      Cover.whole_bill
+    } else {
+      on_lines(bill, discount.chosen.map(n => Int(n) % bill.dishes.size))
+    }
+
+    bill.add_discount("Discount {number}", discount.off, cover)
   }
 
   bill
