@@ -17,6 +17,11 @@ pub fn Cover.has(self, dish: DishId) -> Bool {
   }
 }
 
+// What's left of an amount once it has taken this much off. A percentage is always used in full.
+pub fn Discount.unused(self, taken: Int) -> Int {
+  if @off is :amount(cents) { cents - taken } else { 0 }
+}
+
 // Discounts that cover fewer dishes come off first, and otherwise they go in the order added.
 pub fn in_order(discounts: [Discount], dishes: [Dish]) -> List<Discount> {
   claim is_permutation(result, discounts)

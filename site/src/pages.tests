@@ -21,6 +21,12 @@ pub fn enter(tab: BrowserTab, field: Str, text: Str) {
 // The subtotal, the tax, the tip and the total.
 pub fn totals(tab: BrowserTab) -> List<Text> { tab.texts(css(".totals .sum")) }
 
+// Each discount on the receipt, as in "Coupon, $5.00 off the whole bill, −$5.00".
+pub fn discounts(tab: BrowserTab) -> List<Text> {
+  cells = tab.texts(css(".discount .name, .discount .terms, .discount .taken"))
+  cells.chunks(3).list().map(row => row.join(", "))
+}
+
 // What each place card says that its diner owes.
 pub fn shares(tab: BrowserTab) -> List<Text> { tab.texts(css(".seat .owes")) }
 

@@ -26,7 +26,7 @@
   margin: 0;
 }
 .slip small, .is-charge { color: var(--muted-foreground) }
-.is-discount { color: var(--success-text) }
+.is-discount { color: var(--success) }
 .is-treat { color: var(--primary-text) }
 
 .slip .sum {

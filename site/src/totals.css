@@ -5,11 +5,14 @@
   margin: 0.875rem 0 0;
   padding-top: 0.75rem;
   border-top: var(--tear-line);
+  outline: none;
 }
 .totals > div { display: flex; align-items: center; gap: 0.5rem }
 
 dt { flex: 1; color: inherit }
 dd { margin: 0 }
+
+.add-discount { font-size: 0.8125rem }
 
 .entry { display: flex; align-items: center; gap: 0.375rem }
 .entry :global(input) { width: 5rem }

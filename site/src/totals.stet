@@ -1,12 +1,21 @@
-// The foot of the receipt, where the tax and the tip are entered.
+// The foot of the receipt, where the discounts, the tax and the tip are entered.
 import ./bill { Charge }
 import ./dinner { show }
+import ./discount_dialog { DiscountDialog }
+import ./discount_line { DiscountLine }
 import ./money { Currency }
 import ./number_fields { AmountField, RateField }
 
 pub view Totals() {
-  <dl class="totals">
-    <div><dt>"Subtotal"</dt><dd class="sum">{show(dinner.bill.subtotal())}</dd></div>
+  live savings = dinner.bill.prices().savings
+
+  <dl class="totals" tabindex="-1">
+    <div>
+      <dt>"Subtotal"</dt><dd><AddDiscount/></dd><dd class="sum">{show(dinner.bill.subtotal())}</dd>
+    </div>
+    for turn, discount in dinner.bill.discounts_in_order() {
+      <DiscountLine discount={discount} taken={@savings[turn].sum()}/>
+    }
     <ChargeLine
       label="Tax"
       charge={dinner.bill.tax}
@@ -23,6 +32,13 @@ pub view Totals() {
       <dt>"Total"</dt><dd><CurrencyChoice/></dd><dd class="sum">{show(dinner.bill.total())}</dd>
     </div>
   </dl>
+}
+
+view AddDiscount() {
+  var is_adding = false
+
+  <button class="link add-discount" on.click={@is_adding = true}>"Add a discount"</button>
+  if @is_adding { <DiscountDialog key="new" discount={none} on.close={@is_adding = false}/> }
 }
 
 // Switching between a percentage and an amount keeps the charge as near as it can to what it was.
