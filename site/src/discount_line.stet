@@ -21,7 +21,7 @@ pub view DiscountLine(discount: Discount, taken: Int) {
         <Icon name={icons.pencil}/>
       </button>
       if @is_editing {
-        <DiscountDialog key={(discount.name, discount.off, copy @chosen)} discount={discount} on.close={@is_editing = false}/>
+        <DiscountDialog key={(discount.name, discount.off, copy @chosen)} discount={copy discount} on.close={@is_editing = false}/>
       }
     </dd>
     <dd class="taken figure">{show(-taken)}</dd>
