@@ -38,7 +38,9 @@ view Page() {
     class="page"
     on.keydown={press(event)}
     class.dragging={carrying.is_dragging}
+    on.touchstart={carrying.start_touch()}
     on.touchmove={if carrying.is_dragging { event.prevent_default() }}
+    on.touchend={if carrying.has_just_dropped { event.prevent_default() }}
   >
     <Toolbar/>
     <main>

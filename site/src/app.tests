@@ -33,13 +33,20 @@ test "on a phone, every plate comes into reach when a finger drags a dish by its
 }
 
 test "a finger that only rests on a dish doesn't serve the plate that rises under it" {
+  set_time_limit(2m)
+  (dish, price) =
+    each(("Whole sea bass", "$48.00"), ("Carbonara", "$22.00"), ("Tiramisu", "$12.50"))
   tab = open_on_phone()
   before = shares(tab)
-  tab.finger_down("Pick up Whole sea bass", 120.0, 20.0)
+  tab.finger_down("Pick up {dish}", 120.0, 20.0)
   wait(1s)
   expect tab.count(css(".carried")) == 1
   tab.finger_up()
-  expect shares(tab) == before and tab.is_visible("Whole sea bass · $48.00")
+  expect shares(tab) == before and tab.is_visible("{dish} · {price}")
+
+  // The next tap is meant.
+  tab.tap("Serve Finn")
+  expect pages.slip(tab, "Finn").contains(dish)
 }
 
 test "a tap or a click on a dish's picture only picks it up" {

@@ -17,6 +17,10 @@ var carried: Load? = none
 var picked_before: DishId? = none
 var pressed_at = (0.0, 0.0)
 
+// A browser follows a touch that hasn't moved with a click, on whatever is under the finger by
+// then. The page stops that if the touch has dropped a dish.
+pub var has_just_dropped = false
+
 // Where the dish would land if it were let go now.
 pub var aim: Target? = none
 
@@ -48,7 +52,7 @@ fn lift(load: Load) {
 
 fn drop() {
   load = @carried else return
-  (@carried, @aim) = (none, none)
+  (@carried, @aim, @has_just_dropped) = (none, none, true)
   if not @has_traveled { return finish_as_tap(load) }
   match (load.from, target_under_pointer()) {
     (_, none) | (none, some(:receipt)) => serving.put_down()
@@ -56,6 +60,8 @@ fn drop() {
     (some(diner), some(target)) => serving.move(diner, target)
   }
 }
+
+pub fn start_touch() { @has_just_dropped = false }
 
 // A slow or shaky tap on a plate lifts the food that it lands on, though it was meant to serve the
 // dish that was already in hand.
