@@ -152,3 +152,30 @@ test "no two places to serve a dish overlap, at any table and on any screen" {
     }
   }
 }
+
+test "on a phone, the − and + hide neither food nor a name, whichever way it's held" {
+  set_time_limit(3m)
+  (diners, dishes) = each((8, 1), (8, 3), (12, 7))
+  var bill = Bill()
+  everyone = List.filled_by(diners, n => bill.add_diner("Diner {n}"))
+  for n in 0..dishes {
+    dish = bill.add_dish("Pie {n}", 9000)
+    bill.pass_around(dish, everyone)
+  }
+
+  tab = open_with(bill)
+  tab.click("Pick up Pie 0")
+  for (width, height) in [(340, 560), (390, 760), (700, 320), (930, 430)] {
+    tab.resize(width, height)
+    wait(1s)
+    steppers = tab.bounding_boxes(css(".stepper"))
+    expect steppers.size == diners
+    for other in tab.bounding_boxes(css(".morsel, .place-card, .runner")) {
+      for one in steppers {
+        across = min(one.x + one.width, other.x + other.width) - max(one.x, other.x)
+        down = min(one.y + one.height, other.y + other.height) - max(one.y, other.y)
+        expect min(across, down) < 1.0
+      }
+    }
+  }
+}

@@ -15,6 +15,9 @@
 .payments :global(tr) { --row-background: var(--paper) }
 .payments :global(td) { height: auto; padding-block: 0.3125rem }
 
+/* The table clips whatever sticks out of it, so this leaves room for a field's focus ring. */
+.payments :global(:is(td, th):last-child) { padding-inline-end: 0.25rem }
+
 .shortfall { display: flex; flex-wrap: wrap; gap: 0.25rem 0.75rem; margin: 0.875rem 0 0 }
 
 @media (width < 30rem) {

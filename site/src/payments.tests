@@ -77,3 +77,12 @@ test "the dearest bill is exact, though its products are too large for JavaScrip
   tab.click("Ana paid the rest")
   expect tab.is_visible("An amount can be at most $9,999,999.99.") and tab.value("Ana paid") == ""
 }
+
+test "a Paid field has room for its focus ring inside the table, which clips what sticks out" {
+  tab = open_with(lunch())
+  for width in [340, 700, 1280] {
+    tab.resize(width, 760)
+    (field, frame) = (tab.bounding_box("Ana paid"), tab.bounding_box(css(".payments table")))
+    expect field.x + field.width + 3.0 <= frame.x + frame.width
+  }
+}

@@ -112,13 +112,20 @@
 
 @media (width < 56rem) {
   .seat { gap: 0.5rem }
-  .stepper { bottom: -0.375rem; font-size: 0.75rem }
+  .stepper { font-size: 0.75rem }
   .stepper button { width: 1.5rem }
   .stepper small { font-size: 0.625rem }
   .place-card { padding: 0 0.125rem; line-height: 1.25 }
   .place-card :global(svg) { display: none }
   .name { max-width: 100%; font-size: 0.875rem }
   .owes { font-size: 0.75rem }
+}
+
+/* A phone's plates are too small to lie under the stepper. Every seat makes room for one while a dish
+   is in hand, so that no plate moves between two taps. */
+@media (width < 56rem), (height < 30rem) {
+  :global(.serving) .setting { margin-bottom: 1.625rem }
+  .stepper { top: calc(100% - 0.125rem); bottom: auto }
 }
 
 @media (prefers-reduced-motion: no-preference) {
