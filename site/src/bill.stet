@@ -101,6 +101,7 @@ pub type Refusal =
   | too_many_groups
   | too_many_discounts
   | no_dish_is_chosen
+  | discounts_exceed_dishes
   | out_of_ids
   | name_is_taken(Text)
   | name_is_reserved(Text)

@@ -94,6 +94,7 @@ fn explain(refusal: Refusal) -> Text {
     :too_many_groups => "There's only room for {max_groups} groups."
     :too_many_discounts => "The receipt only holds {max_discounts} discounts."
     :no_dish_is_chosen => "A discount has to cover at least one dish."
+    :discounts_exceed_dishes => "These discounts come to more than the dishes pasted with them."
     :out_of_ids => "Nothing more can be added to this bill. Start a new one from scratch."
     :name_is_taken(name) => "{name} is at the table already. Add an initial to tell them apart."
     :name_is_reserved(name) => "The list of repayments uses “{name}” already. Choose another name."

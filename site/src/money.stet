@@ -66,7 +66,7 @@ pub fn read_rate(typed: Str) -> Rate? {
   Rate.of(try read_decimal(number.trim(), 3))
 }
 
-fn without_symbol(amount: Str) -> Str {
+pub fn without_symbol(amount: Str) -> Str {
   for currency in Currency.all {
     if amount.strip_prefix(currency.symbol) is some(number) { return number.trim() }
     if amount.strip_suffix(currency.symbol) is some(number) { return number.trim() }

@@ -87,6 +87,7 @@ view Verdict(reading: Reading) {
 view Preview(entry: Entry) {
   (label, figure) = match entry {
     :dish(name, price) => ("{picture_of(name)} {name}", show(price))
+    :discount(name, cents) => ("🏷️ {name}", show(-cents))
     :tax(cents) => ("Tax", show(cents))
     :tip(cents) => ("Tip", show(cents))
     :skipped(line) => (line, "skipped")

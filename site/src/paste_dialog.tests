@@ -1,7 +1,7 @@
 import json
 import test_tabs { BrowserTab, css }
 import ./bill { Bill, Charge }
-import ./examples { lunch }
+import ./examples { lunch, steak_dinner }
 import ./money { Cents }
 import ./pages { open_with }
 
@@ -154,7 +154,7 @@ test "a total ends the receipt when it names its currency, or has a dot between 
 
 test "a reduction isn't charged when its minus comes before the currency" {
   tab = open_pasted(Bill(), "Pizza € 20,00 / Happy hour -€ 5,00")
-  expect tab.texts(css(".preview .figure")) == ["$20.00", "skipped"]
+  expect tab.texts(css(".preview .figure")) == ["$20.00", "−$5.00"]
 }
 
 test "a negative balance isn't the last total" {
@@ -317,4 +317,95 @@ test "U+2028 ends a line that's pasted in the dialog too" {
   tab = open_pasted(Bill(), "")
   tab.paste(css("textarea"), "Tea 5.00\u{2028}Cake 6.00")
   expect tab.texts(css(".preview .figure")) == ["$5.00", "$6.00"]
+}
+
+fn coupon_receipt(coupon: Str = "Coupon -20.00", tax: Str = "Tax 8.00") -> Text {
+  "Steak 60.00 / Wine 40.00 / {coupon} / Subtotal 80.00 / {tax} / Total 88.00"
+}
+
+test "a pasted coupon covers just its own receipt's dishes" {
+  tab = open_pasted(Bill(), coupon_receipt())
+  expect tab.texts(css(".preview .figure"))[..3] == ["$60.00", "$40.00", "−$20.00"]
+  expect verdict(tab) == "The lines come to $88.00, and match the receipt's total."
+  tab.click("Add to the receipt")
+  add_receipt(tab, "Beer 10.00 / Tax 1.00 / Total 11.00")
+  expect pages.totals(tab)[3] == "$99.00"
+  expect pages.discounts(tab) == ["Coupon, $20.00 off Steak, Wine, −$20.00"]
+
+  pages.enter(tab, "New diners", "Ana, Ben, Cy")
+  for (dish, diner) in [("Steak", "Ana"), ("Wine", "Ben"), ("Beer", "Cy")] {
+    for control in ["Pick up {dish}", "Serve {diner}"] { tab.press_in(control, "space") }
+  }
+
+  expect pages.shares(tab) == ["$52.80", "$35.20", "$11.00"]
+  expect pages.slip(tab, "Cy").starts_with("Beer $10.00 Tax $1.00 Your share $11.00")
+}
+
+test "a pasted discount covers the dishes below it too, and none that the bill had" {
+  tab = open_with(steak_dinner())
+  add_receipt(tab, "Tea 4.00 / Promo -5.00 / Pie 6.00")
+  expect pages.discounts(tab) == ["Promo, $5.00 off Tea, Pie, −$5.00"]
+  expect pages.shares(tab) == ["$78.00", "$52.00"]
+}
+
+test "a pasted tax is added to what a percentage came to after the bill's discounts" {
+  var bill = steak_dinner()
+  bill.add_discount("Half", :percent(50_000), :whole_bill)
+  tab = open_with(bill)
+  add_receipt(tab, "Tea 10.00 / Promo -2.00 / Tax 1.00")
+  expect pages.discounts(tab)
+    == ["Promo, $2.00 off Tea, −$2.00", "Half, 50% off the whole bill, −$54.00"]
+  expect pages.totals(tab) == ["$110.00", "$6.00", "$22.00", "$82.00"]
+}
+
+test "a receipt matches however its coupon is written" {
+  receipt = each(
+    coupon_receipt(coupon: "Promo 20.00-"),
+    coupon_receipt(coupon: "Member ($20.00)"),
+    coupon_receipt(coupon: "Coupon 20.00"),
+    coupon_receipt(coupon: "Pre-tax discount 20.00"),
+    coupon_receipt(tax: "Tax after discount 8.00"),
+    "{coupon_receipt()} / Coupon -5.00",
+  )
+
+  tab = open_pasted(Bill(), receipt)
+  expect verdict(tab) == "The lines come to $88.00, and match the receipt's total."
+  tab.click("Add to the receipt")
+  expect pages.totals(tab) == ["$100.00", "$8.00", "$0.00", "$88.00"]
+}
+
+test "a total of discounts and a payment are skipped, and the dialog warns of the difference" {
+  name = each("Total discount", "Visa", "Gift card", "Deposit")
+  tab = open_pasted(Bill(), coupon_receipt(coupon: "{name} -20.00"))
+  expect tab.texts(css(".preview .figure"))[2] == "skipped" and is_warned(tab)
+  expect verdict(tab)
+    == "The lines come to $108.00, which is $20.00 more than the receipt's $88.00."
+}
+
+test "a paste is refused whole if its discounts are more than its dishes, or too many" {
+  too_much = "These discounts come to more than the dishes pasted with them."
+  (receipt, message) = each(
+    ("Tea 5.00 / Voucher 6.00", too_much),
+    ("Tea 5.00 / Voucher 3.00 / Promo -2.01 / Tax 1.00", too_much),
+    ("Voucher 1.00", too_much),
+    ("Voucher 0.00", "A discount has to cover at least one dish."),
+    ("Tea 5.00 / Voucher 1.00 / Promo -1.00", "The receipt only holds 30 discounts."),
+  )
+
+  var bill = steak_dinner()
+  for n in 0..29 { bill.add_discount("Coupon {n}", :amount(1), :whole_bill) }
+  tab = open_pasted(bill, receipt)
+  tab.click("Add to the receipt")
+  expect tab.is_visible(message) and tab.stored(:local, "bill") == json.encode(bill)
+}
+
+test "a voucher may take a whole receipt, and the next bill doesn't keep it" {
+  tab = open_pasted(Bill(), "Tea 5.00 / Voucher 5.00 / Total 0.00")
+  expect verdict(tab) == "The lines come to $0.00, and match the receipt's total."
+  tab.click("Add to the receipt")
+  expect pages.totals(tab) == ["$5.00", "$0.00", "$0.00", "$0.00"]
+  expect pages.discounts(tab) == ["Voucher, $5.00 off Tea, −$5.00"]
+  tab.click("New bill")
+  tab.click("Keep these diners")
+  expect pages.discounts(tab).is_empty()
 }

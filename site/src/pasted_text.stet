@@ -1,14 +1,26 @@
 // Reads a receipt that was pasted as text, in which each line ends with a price.
 import unicode
-import ./bill { Bill, Dish, Name, Refusal, read_name }
+import ./bill { Bill, Dish, DishId, Name, Refusal, read_name }
+import ./discounts { Cover }
 import ./money { Cents, Currency }
 
 const total_labels: List<Text> = ["total", "grandtotal", "totaldue", "amountdue", "balancedue"]
 
+const minus_signs: List<Text> = ["-", "−", "–"]
+
 // A total may name its currency. Not just any three letters will do, since "Total GST" isn't one.
 const currency_words: List<Text> = ["usd", "us", "cad", "aud", "nzd", "eur", "gbp", "inr", "rs"]
 
-pub type Entry = dish(name: Name, price: Cents) | tax(Cents) | tip(Cents) | skipped(line: Text)
+const no_charge_labels: List<Text> = [
+  "table", "guests", "vat", "cash", "change", "card", "visa", "mastercard",
+]
+
+pub type Entry =
+  | dish(name: Name, price: Cents)
+  | discount(name: Name, off: Cents)
+  | tax(Cents)
+  | tip(Cents)
+  | skipped(line: Text)
 
 // There's an entry for each line that isn't blank. The total is the last one that's printed.
 // If there's none, the unread total is the last line that has the word "total" all the same.
@@ -64,6 +76,7 @@ pub fn Reading.sum(self) -> Int { @entries.sum(entry => entry.cents()) }
 fn Entry.cents(self) -> Int {
   match self {
     :dish(_, cents) | :tax(cents) | :tip(cents) => cents
+    :discount(_, cents) => -cents
     :skipped(_) => 0
   }
 }
@@ -151,25 +164,65 @@ fn is_minus(word: Str) -> Bool {
   var sign = word.trim_prefix("(").lower_ascii().replace("rs.", "")
   for currency in Currency.all { sign = sign.replace(currency.symbol, "") }
   for currency in currency_words { sign = sign.replace(currency, "") }
-  sign is "-" | "−" | "–"
+  minus_signs.has(sign)
 }
 
 fn read_entry(line: Str) -> Entry? {
   claim match split_off_price(line) {
-    some((name, price)) => result == entry_for(name, price)
+    some((name, :positive(price))) => result == entry_for(name, price)
+    some((name, :negative(off))) => result == entry_for_negative(name, off)
     none => result is none
   }
 
-  (name, price) = try split_off_price(line)
-  entry_for(name, price)
+  (name, amount) = try split_off_price(line)
+  match amount {
+    :positive(price) => entry_for(name, price)
+    :negative(off) => entry_for_negative(name, off)
+  }
 }
 
-fn split_off_price(line: Str) -> (Text, Cents)? {
+type Amount = positive(Cents) | negative(Cents)
+
+fn split_off_price(line: Str) -> (Text, Amount)? {
   spaced = with_plain_spaces(line)
-  var words = spaced.words().list().filter(word => not is_filler(word)).map(word => Text(word))
-  price = try money.read_cents(try words.pop())
-  name = words.join(" ")
-  if ends_in_minus("{name} ") { none } else { (name, price) }
+  words = spaced.words().list().filter(word => not is_filler(word)).map(word => Text(word))
+  last = try words.last()
+
+  // There may be spaces between brackets, as in "($ 5.00)".
+  start = if last.ends_with(")") {
+    try words.find_last_where(word => word.has('('))
+  } else {
+    words.size - 1
+  }
+
+  (name, figure) = (words[..start].join(" "), words[start..].join(" "))
+  if read_negative(figure) is some(off) { return (name, :negative(off)) }
+  price = try money.read_cents(figure)
+  if not ends_in_minus("{name} ") { return (name, :positive(price)) }
+
+  // The minus is in the word before, as in "-€ 5".
+  (words[..max(start - 1, 0)].join(" "), :negative(price))
+}
+
+// Reads "-5.00", "5.00-" or "(5.00)", with a currency symbol on either side of the sign.
+fn read_negative(figure: Str) -> Cents? {
+  bare = money.without_symbol(figure)
+  inside = bare.strip_prefix("(")?.strip_suffix(")") else return read_with_minus(bare)
+  money.read_cents(inside) else read_with_minus(money.without_symbol(inside.trim()))
+}
+
+fn read_with_minus(figure: Str) -> Cents? {
+  for minus in minus_signs {
+    if figure.strip_prefix(minus) is some(rest) { return money.read_cents(rest) }
+
+    // In "12,-" the dash stands for no cents.
+    if figure.strip_suffix(minus) is some(rest)
+        and not (rest.ends_with(",") or rest.ends_with(".")) {
+      return money.read_cents(rest)
+    }
+  }
+
+  none
 }
 
 // Text that's copied from a web page often has no-break spaces. One between digits is left as it
@@ -191,43 +244,81 @@ fn entry_for(name: Str, price: Cents) -> Entry? {
   spec words = words_of(name)
   spec letters = letters_of(name)
   spec is_sum = words.has("total") or words.has("subtotal")
+  spec says_tax = any at in 0..words.size {
+    words[at] == "tax" and not (is_discount(letters) and at > 0 and words[at - 1] == "pre")
+  }
+
   claim if is_sum {
     result is none
-  } else if words.has("tax") {
+  } else if says_tax {
     result == :tax(price)
   } else if words.has("gratuity") {
     result == :tip(price)
+  } else if is_discount(letters) and read_name(name) is some(title) {
+    result == :discount(title, price)
   }
 
-  // A line is charged its whole price, or else it's left out for one of these reasons.
+  // A line counts for its whole amount, or else it's left out for one of these reasons.
   claim match result {
     some(:dish(dish, cents)) => cents == price
       and read_name(name) == dish
-      and not (is_tax(letters) or is_tip(letters) or is_no_charge(letters))
-    some(:tax(cents)) => cents == price and (words.has("tax") or is_tax(letters))
+      and not (is_tax(letters) or is_tip(letters) or is_discount(letters) or is_no_charge(letters))
+    some(:discount(_, cents)) => cents == price and is_discount(letters)
+    some(:tax(cents)) => cents == price and (says_tax or is_tax(letters))
     some(:tip(cents)) => cents == price and (words.has("gratuity") or is_tip(letters))
     some(:skipped(_)) => false
     none => is_sum or is_no_charge(letters) or read_name(name) is none
   }
 
-  whole_words = words_of(name)
+  (whole_words, label) = (words_of(name), letters_of(name))
   if whole_words.has("total") or whole_words.has("subtotal") { return none }
-  if whole_words.has("tax") { return :tax(price) }
+
+  // A discount isn't always printed with a minus. If it's "pre-tax", that doesn't make it a tax.
+  says_discount = ["discount", "coupon", "voucher"].any(word => label.contains(word))
+  for at, word in whole_words {
+    if word == "tax" and not (says_discount and at > 0 and whole_words[at - 1] == "pre") {
+      return :tax(price)
+    }
+  }
+
   if whole_words.has("gratuity") { return :tip(price) }
-
-  label = letters_of(name)
-  if label == "subtotal" or total_labels.has(label) { return none }
-
-  // A discount isn't always printed with a minus, and mustn't be charged as a dish.
-  if ["discount", "coupon", "voucher"].any(word => label.contains(word)) { return none }
+  if says_discount { return :discount(try read_name(name), price) }
+  if is_skipped_label(label) { return none }
 
   // The whole label has to match, so that a "Tri-tip" is still a dish.
   match label {
     "tax" | "salestax" | "statetax" | "citytax" | "gst" | "hst" | "pst" => :tax(price)
     "tip" | "gratuity" | "service" | "servicecharge" => :tip(price)
-    "table" | "guests" | "vat" | "cash" | "change" | "card" | "visa" | "mastercard" => none
     else => :dish(try read_name(name), price)
   }
+}
+
+fn entry_for_negative(name: Str, off: Cents) -> Entry? {
+  spec words = words_of(name)
+  spec letters = letters_of(name)
+  spec is_left_out = words.has("total")
+    or words.has("subtotal")
+    or is_no_charge(letters)
+    or letters.contains("giftcard")
+    or letters.contains("deposit")
+  claim if read_name(name) is some(title) and not is_left_out {
+    result == :discount(title, off)
+  } else {
+    result is none
+  }
+
+  (whole_words, label) = (words_of(name), letters_of(name))
+  if whole_words.has("total") or whole_words.has("subtotal") or is_skipped_label(label) {
+    return none
+  }
+
+  // These are somebody's payment.
+  if label.contains("giftcard") or label.contains("deposit") { return none }
+  :discount(try read_name(name), off)
+}
+
+fn is_skipped_label(label: Str) -> Bool {
+  label == "subtotal" or total_labels.has(label) or no_charge_labels.has(label)
 }
 
 spec fn is_tax(letters: Str) -> Bool {
@@ -239,9 +330,10 @@ spec fn is_tip(letters: Str) -> Bool { letters is "tip" | "gratuity" | "service"
 spec fn is_no_charge(letters: Str) -> Bool {
   letters is "subtotal" | "total" | "grandtotal" | "totaldue" | "amountdue" | "balancedue"
     or letters is "table" | "guests" | "vat" | "cash" | "change" | "card" | "visa" | "mastercard"
-    or letters.contains("discount")
-    or letters.contains("coupon")
-    or letters.contains("voucher")
+}
+
+spec fn is_discount(letters: Str) -> Bool {
+  letters.contains("discount") or letters.contains("coupon") or letters.contains("voucher")
 }
 
 // Whether a word is a lone currency symbol, a dash or a row of dots.
@@ -277,8 +369,8 @@ pub fn Reading.meets_tip(self, bill: Bill) -> Bool {
   @entries.any(entry => entry is :tip(_)) and not bill.tip.is_zero()
 }
 
-// Adds the dishes. A further receipt's tax and tip are added to the bill's, and any others replace
-// them. If this fails, the bill may have been partly changed.
+// Adds the dishes, and the discounts on them. A further receipt's tax and tip are added to the
+// bill's, and any others replace them. If this fails, the bill may have been partly changed.
 pub fn Reading.add_to(self, edit bill: Bill) {
   spec has_tax = @entries.any(entry => entry is :tax(_))
   spec has_tip = @entries.any(entry => entry is :tip(_))
@@ -326,7 +418,7 @@ pub fn Reading.add_to(self, edit bill: Bill) {
     (0, 0)
   }
 
-  var tax: Int? = none, tip: Int? = none
+  var tax: Int? = none, tip: Int? = none, added = Set<DishId>(), price_sum = 0, off_sum = 0
   for at, entry in @entries {
     invariant @entries[..at].sum(done => done.cents())
       == bill.subtotal() - old bill.subtotal() + (tax else 0) + (tip else 0)
@@ -338,11 +430,21 @@ pub fn Reading.add_to(self, edit bill: Bill) {
     invariant only_adds_dishes(old bill, bill)
 
     match entry {
-      :dish(name, price) => bill.add_dish(name, price)
+      :dish(name, price) => {
+        added.add(bill.add_dish(name, price))
+        price_sum += price
+      }
+      :discount(_, off) => off_sum += off
       :tax(cents) => tax = (tax else 0) + cents
       :tip(cents) => tip = (tip else 0) + cents
       :skipped(_) => {}
     }
+  }
+
+  if off_sum > price_sum { fail Refusal.discounts_exceed_dishes }
+  cover = Cover.chosen(added)
+  for entry in @entries {
+    if entry is :discount(name, off) { bill.add_discount(name, :amount(off), cover) }
   }
 
   if tax is some(sum) {
@@ -383,11 +485,13 @@ test "a line is a name and then a price, however it's spaced" {
   expect read_entry(line) == :dish("Pad thai", 1250)
 }
 
-test "totals, discounts and lines with no name or price aren't dishes" {
-  line = each("SUB-TOTAL: 40", "Deal -5.00", "Coupon - 5.00", "Thank you!", "12.50")
+test "totals and lines with no name or price aren't dishes" {
+  line = each("SUB-TOTAL: 40", "Thank you!", "12.50", "-12.50", "Coupon", "Discount 10%")
   expect read_entry(line) is none
 }
 
+expect read_entry("Deal -5.00") == :discount("Deal", 500)
+expect read_entry("Coupon - 5.00") == :discount("Coupon", 500)
 expect read_entry("Tax (8.875%) 3.55") == :tax(355)
 expect read_entry("Food Tax2{".".repeat(60)} 3.55") == :tax(355)
 expect read_entry("Tri-tip 28") == :dish("Tri-tip", 2800)

@@ -23,7 +23,7 @@ table Punctuation | before: Str | between: Str | after: Str {
   brackets        | "["         | "]\u{a0}("   | ")"
 }
 
-type Kind = dish | tax | tip | nothing
+type Kind = dish | discount | tax | tip | nothing
 
 table Label | text: Str         | kind: Kind {
   soup      | "Soup"            | :dish
@@ -36,7 +36,8 @@ table Label | text: Str         | kind: Kind {
   subtotal  | "Subtotal"        | :nothing
   sub_total | "SUB-TOTAL:"      | :nothing
   suggested | "Total 20%"       | :nothing
-  discount  | "Member discount" | :nothing
+  discount  | "Member discount" | :discount
+  saved     | "Total discount"  | :nothing
 }
 
 type Item = (Label, u16)
@@ -65,16 +66,38 @@ fn sum_of(lines: [Line], kind: Kind) -> Int {
   })
 }
 
-// What these lines' dishes, tax and tip come to.
-fn sums(lines: [Line]) -> (Int, Int, Int) {
-  (sum_of(lines, :dish), sum_of(lines, :tax), sum_of(lines, :tip))
+fn count_of(lines: [Line], kind: Kind) -> Int {
+  lines.count(line => line is :item((label, _)) and label.kind == kind)
 }
 
-// The dishes, tax and tip of an empty bill, once these lines are pasted into it.
-fn charged_for(lines: [Line]) -> (Int, Int, Int) {
+// What these lines' dishes, discounts, tax and tip come to.
+fn sums(lines: [Line]) -> (Int, Int, Int, Int) {
+  (sum_of(lines, :dish), sum_of(lines, :discount), sum_of(lines, :tax), sum_of(lines, :tip))
+}
+
+fn net_sum(lines: [Line]) -> Int {
+  (dishes, discounts, tax, tip) = sums(lines)
+  dishes - discounts + tax + tip
+}
+
+// Whether a bill that has this many discounts has to refuse these lines.
+fn is_refused(lines: [Line], earlier: Int = 0) -> Bool {
+  discounts = count_of(lines, :discount)
+  sum_of(lines, :discount) > sum_of(lines, :dish)
+    or earlier + discounts > 30
+    or (discounts > 0 and count_of(lines, :dish) == 0)
+}
+
+fn due_for(lines: [Line]) -> (Int, Int, Int, Int)? {
+  if is_refused(lines) { none } else { sums(lines) }
+}
+
+// The dishes, discounts, tax and tip of an empty bill, once these lines are pasted into it. It's
+// none if they're refused.
+fn charged_for(lines: [Line]) -> (Int, Int, Int, Int)? {
   var bill = Bill()
-  read_receipt(print(lines)).add_to(edit bill)
-  (bill.subtotal(), bill.tax_amount(), bill.tip_amount())
+  read_receipt(print(lines)).add_to(edit bill) catch _ { return none }
+  (bill.subtotal(), bill.subtotal() - bill.after_discounts(), bill.tax_amount(), bill.tip_amount())
 }
 
 test "all that's above the last total is charged, and nothing below it" (
@@ -82,12 +105,12 @@ test "all that's above the last total is charged, and nothing below it" (
   total: Total,
   below: List<Item>,
 ) {
-  expect charged_for(above + [:total(total)] + below.map(item => Line.item(item))) == sums(above)
+  expect charged_for(above + [:total(total)] + below.map(item => Line.item(item))) == due_for(above)
 }
 
 test "with no total, every line is charged" (items: Items) {
   lines = items.map(item => Line.item(item))
-  expect charged_for(lines) == sums(lines)
+  expect charged_for(lines) == due_for(lines)
 }
 
 test "however the lines are read, the bill comes to the total, or I was told the difference" (
@@ -99,16 +122,16 @@ test "however the lines are read, the bill comes to the total, or I was told the
   set_time_limit(2m)
 
   // A total that's near the lines' sum is the likeliest to be let through.
-  (dishes, tax, tip) = sums(above)
-  printed = Cents.of(dishes + tax + tip + error) else total.cents
+  printed = Cents.of(net_sum(above) + error) else total.cents
   lines = above + [:total(Total { ..total, cents: printed })] + below.map(item => Line.item(item))
 
   tab = open_with(Bill())
   tab.paste("New dish", "Chez Nous\n{print(lines)}")
   warnings = tab.texts(css("dialog .warning"))
   if tab.is_enabled("Add to the receipt") { tab.click("Add to the receipt") }
-  charged = pages.totals(tab)[3]
-  excess = (money.read_cents(charged) else panic("the total isn't an amount")) - printed
+  charged = Currency.dollar.show(net_sum(above))
+  expect pages.totals(tab)[3] == if is_refused(above) { "$0.00" } else { charged }
+  excess = net_sum(above) - printed
   if excess == 0 {
     expect warnings.is_empty()
   } else {
@@ -154,7 +177,7 @@ test "a name counts by its whole words, wherever they stand in it" (words: Words
   } else if used.has(:gratuity) {
     expect entry == :tip(cents)
   } else if used.has(:discount) {
-    expect entry is none
+    expect entry == :discount(name, cents)
   } else {
     expect entry == :dish(name, cents)
   }
@@ -189,12 +212,29 @@ test "each name that README.md lists is read as it says" {
   for name in ["GST", "hst", "P.S.T.", "SalesTax"] { expect read_entry("{name} 1") == :tax(100) }
   for name in ["Tip", "Service", "Service charge"] { expect read_entry("{name} 1") == :tip(100) }
   for name in ["Table", "Guests", "VAT", "Cash", "Change", "Card", "Visa", "Mastercard"] {
-    expect read_entry("{name} 1") is none
+    expect read_entry("{name} 1") is none and read_entry("{name} -1") is none
   }
 
-  for name in ["Discounts", "Lunch coupon", "Gift voucher"] {
-    expect read_entry("{name} 1") is none
+  for name in ["Discounts", "Lunch coupon", "Gift voucher", "Pre-tax discount", "PRE TAX COUPON"] {
+    expect read_entry("{name} 1") == :discount(name, 100)
   }
+
+  for name in ["Pre-tax", "Tax after discount", "Tax on pre-tax discount"] {
+    expect read_entry("{name} 1") == :tax(100)
+  }
+
+  for name in ["Tax", "Tip", "Auto gratuity", "Tax after discount", "Visa promo"] {
+    expect read_entry("{name} -1") == :discount(name, 100)
+  }
+
+  for name in [
+    "Total savings", "Subtotal", "Amount due", "GIFT CARD 1234", "Giftcard", "Less deposit",
+  ] {
+    expect read_entry("{name} -1") is none
+  }
+
+  expect read_entry("Bottle deposit 1") == :dish("Bottle deposit", 100)
+  expect read_entry("{"x".repeat(61)} -1") is none
 
   expect read_entry("{"x".repeat(60)} 1") == :dish("x".repeat(60), 100)
   expect read_entry("{"x".repeat(61)} 1") is none
@@ -270,7 +310,7 @@ test "a total is read however its digits are grouped and its currency is named" 
     == if has_decimals { cents } else { cents - cents % 100 }
 }
 
-test "a negative amount is neither a charge nor a total, wherever its minus is" (
+test "a negative amount is a discount and not a total, wherever its minus is" (
   cents: Cents,
   currency: Currency,
 ) {
@@ -278,8 +318,27 @@ test "a negative amount is neither a charge nor a total, wherever its minus is" 
   form = each("-9", "-$9", "-$ 9", "$-9", "$ -9", "$- 9", "-9 $", "9-", "$ 9-", "9- $", "(-9)")
   amount =
     form.replace("-", minus).replace("$", currency.symbol).replace("9", money.write_cents(cents))
-  expect read_entry("Happy hour {amount}") is none
-  expect read_total("Balance due {amount}") is none
+  expect read_entry("Happy hour {amount}") == :discount("Happy hour", cents)
+  expect read_total("Balance due {amount}") is none and read_entry("Balance due {amount}") is none
+}
+
+test "an amount in brackets is a discount" (cents: Cents, currency: Currency) {
+  form = each("(9)", "($9)", "($ 9)", "$(9)", "$ (9)", "(9 $)", "(9) $", "( 9 )", "(-$ 9)")
+  amount = form.replace("$", currency.symbol).replace("9", money.write_cents(cents))
+  expect read_entry("Member (gold) {amount}") == :discount("Member (gold)", cents)
+}
+
+test "other dashes and brackets don't make a discount" {
+  line = each(
+    "Schnitzel 12,-",
+    "Fondue 18.–",
+    "Tea ---5",
+    "Tel 555-1234",
+    "Wings(6)",
+    "Pie (hot)",
+    "Tea 5)",
+  )
+  expect read_entry(line) is none
 }
 
 // Ten receipts of twenty lines fit on one bill.
@@ -293,8 +352,13 @@ test "receipts that each have a dish and match their totals make a bill of those
   var bill = Bill(), paid = 0
   for receipt in receipts {
     lines = receipt.rest.map(item => Line.item(item)) + [:item((:soup, receipt.price))]
-    (dishes, tax, tip) = sums(lines)
-    total = Total { name: :total, marks: :plain, cents: dishes + tax + tip }
+    if is_refused(lines, earlier: bill.discounts.size) {
+      var spoiled = copy bill
+      expect read_receipt(print(lines)).add_to(edit spoiled) fails _
+      continue
+    }
+
+    total = Total { name: :total, marks: :plain, cents: net_sum(lines) }
     reading = read_receipt(print(lines + [:total(total)]))
     expect reading.verdict() == :matches
     reading.add_to(edit bill)
@@ -372,6 +436,8 @@ test "a paste as a dish opens the dialog if it has several lines, however they e
 test "the limits that README.md gives are as it says" {
   expect read_entry("牛肉 Tip 12.00") == :tip(1200)
   expect read_entry("Caviar 1 200,00") == :dish("Caviar 1", 20_000)
+  expect read_entry("Wings (6)") == :discount("Wings", 600)
+  expect read_entry("Amex -20.00") == :discount("Amex", 2000)
   paid = read_receipt("Tea 5.00\nTotal 5.00\nVisa 5.00\nBalance due 0.00")
   expect paid.verdict() == :differs(0, 500)
 }
