@@ -1,5 +1,6 @@
 import test_tabs { BrowserTab, css, open_blank_tab, open_tab, wait }
 import ./bill { Bill }
+import ./examples
 import ./money
 import ./pages { open_with, shares }
 
@@ -178,4 +179,25 @@ test "on a phone, the − and + hide neither food nor a name, whichever way it's
       }
     }
   }
+}
+
+test "the largest dinner takes the most discounts, each on every dish" {
+  set_time_limit(3m)
+  var bill = Bill()
+  everyone = List.filled_by(30, n => bill.add_diner("Diner {n}"))
+  for n in 0..200 {
+    dish = bill.add_dish("Dish {n}", 999_999_999)
+    bill.pass_around(dish, everyone)
+  }
+
+  every_dish = examples.on_lines(bill, List.filled_by(200, line => Int(line)))
+  for n in 0..30 {
+    bill.add_discount("Deal {n}", :amount(999_999_937), every_dish)
+  }
+
+  tab = open_with(bill)
+  pages.enter(tab, "Tax percentage", "10")
+  expect pages.totals(tab) == ["$1,999,999,998.00", "$170,000,001.69", "$0.00", "$1,870,000,018.59"]
+  expect tab.texts(css(".tally")) == ["$1,870,000,018.59 on slips = the $1,870,000,018.59 bill"]
+  expect tab.count(css(".slip .is-discount")) == 900
 }

@@ -12,6 +12,8 @@ var history = undo.History<Bill>.new(max_steps: 200)
 
 pub live bill = @saved.value
 pub live outcome = repayments.work_out(@bill)
+pub live total = @bill.total()
+pub live unpaid = @bill.unpaid()
 pub live is_unreadable = @saved.is_unreadable
 pub live can_undo = @history.can_undo()
 pub live can_redo = @history.can_redo()

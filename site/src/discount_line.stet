@@ -14,14 +14,24 @@ pub view DiscountLine(discount: Discount, taken: Int) {
     <dt>
       <span class="name">{discount.name}</span>
       <small class="terms">{terms_of(discount)}</small>
-      if @unused > 0 { <small class="unused warning">"{show(@unused)} unused"</small> }
+      if @unused > 0 {
+        <small class="unused warning">"{show(@unused)} unused"</small>
+      }
     </dt>
     <dd>
-      <button class="ghost icon small" aria-label="Edit {discount.name}" on.click={@is_editing = true}>
+      <button
+        class="ghost icon small"
+        aria-label="Edit {discount.name}"
+        on.click={@is_editing = true}
+      >
         <Icon name={icons.pencil}/>
       </button>
       if @is_editing {
-        <DiscountDialog key={(discount.name, discount.off, copy @chosen)} discount={copy discount} on.close={@is_editing = false}/>
+        <DiscountDialog
+          key={(discount.name, discount.off, copy @chosen)}
+          discount={copy discount}
+          on.close={@is_editing = false}
+        />
       }
     </dd>
     <dd class="taken figure">{show(-taken)}</dd>

@@ -20,7 +20,9 @@ pub view DishPicker(chosen: Set<DishId>, on.change: Set<DishId>) {
       aria-label="Which dishes?"
       placeholder="Add a dish"
       chosen={@dishes.filter(dish => chosen.has(dish.id)).map(dish => option_for(dish))}
-      options={@dishes.filter(dish => text_search.contains(dish.name, @search)).map(dish => option_for(dish))}
+      options={@dishes
+        .filter(dish => text_search.contains(dish.name, @search))
+        .map(dish => option_for(dish))}
       on.search={@search = value}
       on.change={choose(value)}
     />

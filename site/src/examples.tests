@@ -42,7 +42,14 @@ pub fn on_lines(bill: Bill, lines: [Int]) -> Cover {
 }
 
 // A generated Bill's shares would seldom name its diners, so tests generate one of these instead.
-pub data Sketch { diners: List<DinerSketch>, dishes: List<DishSketch>, discounts: List<DiscountSketch>, tax: Charge, tip: Charge }
+pub data Sketch {
+  diners: List<DinerSketch>,
+  dishes: List<DishSketch>,
+  discounts: List<DiscountSketch>,
+  tax: Charge,
+  tip: Charge,
+}
+
 pub data DinerSketch { paid: Cents, is_guest: Bool, excused: List<u8> }
 pub data DishSketch { price: Cents, served_to: List<u8> }
 

@@ -48,7 +48,7 @@ view Paid(diner: Diner) {
     <button
       class="ghost small"
       aria-label="{diner.name} paid the rest"
-      disabled={dinner.bill.unpaid() <= 0}
+      disabled={dinner.unpaid <= 0}
       on.click={dinner.change(bill => bill.pay_rest(diner.id))}
     >
       if dinner.bill.paid() == 0 { "All" } else { "Rest" }
@@ -62,8 +62,8 @@ view Paid(diner: Diner) {
 }
 
 view Shortfall() {
-  live unpaid = dinner.bill.unpaid()
-  live total = show(dinner.bill.total())
+  live unpaid = dinner.unpaid
+  live total = show(dinner.total)
 
   <p class="shortfall">
     if @unpaid > 0 {

@@ -18,7 +18,7 @@ pub view Slips() {
       <p class="tally">
         "{show(@claimed)} on slips"
         if @unclaimed.total() > 0 { " + {show(@unclaimed.total())} unclaimed" }
-        " = the {show(dinner.bill.total())} bill"
+        " = the {show(dinner.total)} bill"
       </p>
     </header>
     <div class="slips">

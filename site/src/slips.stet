@@ -56,7 +56,10 @@ pub fn itemize(bill: Bill, reckoning: Reckoning, seat: Size) -> List<Line> {
 pub fn portion_lines(bill: Bill, portion: Portion, diner: DinerId?) -> List<Line> {
   require portion.dishes.size == bill.dishes.size and portion.savings.size == bill.discounts.size
   claim result.sum(line => line.amount) == exact_total(portion)
-  claim result == dish_lines(bill, portion.dishes, diner) + saving_lines(bill.discounts_in_order(), portion.savings) + charge_lines(portion)
+  claim result
+    == dish_lines(bill, portion.dishes, diner)
+      + saving_lines(bill.discounts_in_order(), portion.savings)
+      + charge_lines(portion)
 
   var lines = List<Line>()
   for at, amount in portion.dishes {
@@ -78,11 +81,15 @@ pub fn portion_lines(bill: Bill, portion: Portion, diner: DinerId?) -> List<Line
 
   ordered = bill.discounts_in_order()
   for turn, savings in portion.savings {
-    invariant lines.sum(line => line.amount) == portion.dishes.sum() - portion.savings[..turn].sum(row => row.sum())
-    invariant lines == dish_lines(bill, portion.dishes, diner) + saving_lines(ordered, portion.savings[..turn])
+    invariant lines.sum(line => line.amount)
+      == portion.dishes.sum() - portion.savings[..turn].sum(row => row.sum())
+    invariant lines
+      == dish_lines(bill, portion.dishes, diner) + saving_lines(ordered, portion.savings[..turn])
 
     amount = -savings.sum()
-    if amount != 0 { lines.push(Line { kind: :discount, label: ordered[turn].name, amount }) }
+    if amount != 0 {
+      lines.push(Line { kind: :discount, label: ordered[turn].name, amount })
+    }
   }
 
   if portion.tax != 0 {
@@ -116,7 +123,8 @@ pub spec fn saving_lines(ordered: [Discount], savings: [List<Int>]) -> [Line] {
 
   row = savings.last() else return []
   turn = savings.size - 1
-  saving_lines(ordered, savings[..turn]) + line_unless_zero(:discount, ordered[turn].name, -row.sum())
+  saving_lines(ordered, savings[..turn])
+    + line_unless_zero(:discount, ordered[turn].name, -row.sum())
 }
 
 pub spec fn charge_lines(portion: Portion) -> [Line] {

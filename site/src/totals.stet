@@ -29,7 +29,7 @@ pub view Totals() {
       on.enter={dinner.change(bill => bill.tip = value)}
     />
     <div class="total">
-      <dt>"Total"</dt><dd><CurrencyChoice/></dd><dd class="sum">{show(dinner.bill.total())}</dd>
+      <dt>"Total"</dt><dd><CurrencyChoice/></dd><dd class="sum">{show(dinner.total)}</dd>
     </div>
   </dl>
 }
@@ -38,7 +38,9 @@ view AddDiscount() {
   var is_adding = false
 
   <button class="link add-discount" on.click={@is_adding = true}>"Add a discount"</button>
-  if @is_adding { <DiscountDialog key="new" discount={none} on.close={@is_adding = false}/> }
+  if @is_adding {
+    <DiscountDialog key="new" discount={none} on.close={@is_adding = false}/>
+  }
 }
 
 // Switching between a percentage and an amount keeps the charge as near as it can to what it was.
@@ -64,9 +66,7 @@ view ChargeLine(label: Str, charge: Charge, base: Int, on.enter: Charge) {
         <button
           aria-label="{label} as a percentage"
           aria-pressed={charge is :percent(_)}
-          on.click={
-            if charge is :amount(cents) { on.enter(:percent(money.rate_of(cents, base))) }
-          }
+          on.click={if charge is :amount(cents) { on.enter(:percent(money.rate_of(cents, base))) }}
         >
           "%"
         </button>
