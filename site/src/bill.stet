@@ -3,6 +3,7 @@
 import json { Json }
 import unicode
 import ./discounts { Cover, Discount, DiscountId, in_order, mark_down }
+import ./fixed_discounts { are_fixed }
 import ./money { Cents, Currency, Rate }
 import ./prices { Prices }
 
@@ -185,10 +186,12 @@ pub fn Charge.on(self, subtotal: Int) -> Int {
 
 pub fn Charge.is_zero(self) -> Bool { self is :percent(0) | :amount(0) }
 
-// Whether the tax and the tip are each zero, or else an amount that goes with the bill's dishes.
+// Whether the tax and the tip are each zero, or else an amount that goes with the bill's dishes,
+// and the discounts are amounts that their own dishes can bear.
 pub spec fn Bill.has_fixed_charges(self) -> Bool {
   (@tax.is_zero() or (@tax is :amount(_) and @dishes.size > 0))
     and (@tip.is_zero() or (@tip is :amount(_) and @dishes.size > 0))
+    and are_fixed(@discounts, @dishes)
 }
 
 pub fn Bill.subtotal(self) -> Int {
@@ -204,10 +207,13 @@ pub fn Bill.prices(self) -> Prices { mark_down(@discounts_in_order(), @dishes) }
 
 pub fn Bill.after_discounts(self) -> Int {
   claim 0 <= result <= @subtotal()
+  claim result == @prices().left.sum()
   claim result == @subtotal() - @prices().savings.sum(row => row.sum())
   claim if @discounts.is_empty() { result == @subtotal() }
+  claim never panics
+  claim terminates
 
-  @prices().left.sum()
+  @prices().left_sum()
 }
 
 pub fn Bill.tax_amount(self) -> Int { @tax.on(@after_discounts()) }
@@ -216,6 +222,8 @@ pub fn Bill.tip_amount(self) -> Int { @tip.on(@subtotal()) }
 pub fn Bill.total(self) -> Int {
   spec food = @dishes.sum(dish => dish.price)
   claim result == @after_discounts() + @tax.on(@after_discounts()) + @tip.on(food)
+  claim never panics
+  claim terminates
 
   @after_discounts() + @tax_amount() + @tip_amount()
 }

@@ -1,7 +1,10 @@
 // Reads a receipt that was pasted as text, in which each line ends with a price.
 import unicode
-import ./bill { Bill, Dish, DishId, Name, Refusal, read_name }
-import ./discounts { Cover }
+import ./bill { Bill, Charge, Dish, DishId, Name, Refusal, read_name }
+import ./discounts { Cover, Discount }
+import ./fixed_discounts {
+  a_receipt_adds_its_own_sum, adds_own_discounts, amount_of, are_fixed, are_unchosen,
+}
 import ./money { Cents, Currency }
 
 const total_labels: List<Text> = ["total", "grandtotal", "totaldue", "amountdue", "balancedue"]
@@ -384,12 +387,16 @@ pub fn Reading.add_to(self, edit bill: Bill) {
     @sum()
       == bill.subtotal()
         - old bill.subtotal()
+        - (bill.discounts.sum(amount_of) - (old bill.discounts).sum(amount_of))
         + (if has_tax { bill.tax_amount() - tax_kept } else { 0 })
         + (if has_tip { bill.tip_amount() - tip_kept } else { 0 })
   }
 
-  // A receipt that has a dish takes nothing away from a bill that has one.
-  claim if succeeds and both_have_dishes { bill.total() >= old bill.total() + @sum() }
+  // A receipt that has a dish takes nothing away from a bill that has one, if its discounts are
+  // like pasted ones. One on the whole bill would cover the new dishes too.
+  claim if succeeds and both_have_dishes and are_fixed(old bill.discounts, old bill.dishes) {
+    bill.total() >= old bill.total() + @sum()
+  }
 
   // Receipts that are pasted one after another into a new bill each add exactly their own sum.
   claim if succeeds and has_dish and old bill.has_fixed_charges() {
@@ -411,6 +418,14 @@ pub fn Reading.add_to(self, edit bill: Bill) {
 
   claim only_adds_dishes(old bill, bill)
 
+  // So do the discounts. Each is an amount on just those dishes, and together they're no more.
+  claim if succeeds {
+    bill.discounts.map(name_and_off)
+        == (old bill.discounts).map(name_and_off) + @entries.flat_map(discounts_in)
+      and adds_own_discounts(old bill, bill)
+      and @entries.sum(off_in) <= bill.subtotal() - old bill.subtotal()
+  }
+
   // A percentage is taken of the bill's own dishes, before these join them.
   (earlier_tax, earlier_tip) = if @is_further_receipt(bill) {
     (bill.tax_amount(), bill.tip_amount())
@@ -421,7 +436,15 @@ pub fn Reading.add_to(self, edit bill: Bill) {
   var tax: Int? = none, tip: Int? = none, added = Set<DishId>(), price_sum = 0, off_sum = 0
   for at, entry in @entries {
     invariant @entries[..at].sum(done => done.cents())
-      == bill.subtotal() - old bill.subtotal() + (tax else 0) + (tip else 0)
+      == price_sum - off_sum + (tax else 0) + (tip else 0)
+    invariant price_sum == bill.subtotal() - old bill.subtotal()
+      and off_sum == @entries[..at].sum(off_in)
+    invariant identical(bill.discounts, old bill.discounts)
+    invariant are_unchosen(bill.dishes, old bill.dishes.size, bill.discounts)
+    invariant every line, dish in bill.dishes {
+      added.has(dish.id) == (line >= old bill.dishes.size)
+    }
+
     invariant (tax is not none) == @entries[..at].any(done => done is :tax(_))
     invariant (tip is not none) == @entries[..at].any(done => done is :tip(_))
     invariant (tax else 0) == @entries[..at].sum(tax_in)
@@ -442,10 +465,7 @@ pub fn Reading.add_to(self, edit bill: Bill) {
   }
 
   if off_sum > price_sum { fail Refusal.discounts_exceed_dishes }
-  cover = Cover.chosen(added)
-  for entry in @entries {
-    if entry is :discount(name, off) { bill.add_discount(name, :amount(off), cover) }
-  }
+  @add_discounts(edit bill, :chosen(added))
 
   if tax is some(sum) {
     bill.tax = :amount(Cents.of(earlier_tax + sum) else fail Refusal.amount_is_too_large)
@@ -454,6 +474,74 @@ pub fn Reading.add_to(self, edit bill: Bill) {
   if tip is some(sum) {
     bill.tip = :amount(Cents.of(earlier_tip + sum) else fail Refusal.amount_is_too_large)
   }
+
+  prove adds_own_discounts(old bill, bill)
+  proof a_receipt_adds_its_own_sum(old bill, bill)
+  prove @sum() == price_sum - off_sum + (tax else 0) + (tip else 0)
+  prove if are_fixed(old bill.discounts, old bill.dishes) {
+    bill.after_discounts() == old bill.after_discounts() + price_sum - off_sum
+  }
+
+  prove if are_fixed(old bill.discounts, old bill.dishes) and both_have_dishes {
+    bill.tax_amount() >= old bill.tax_amount() + (tax else 0)
+  }
+
+  prove if both_have_dishes { bill.tip_amount() >= old bill.tip_amount() + (tip else 0) }
+  prove if has_dish { bill.dishes.size > 0 }
+  prove if has_dish and old bill.has_fixed_charges() {
+    bill.tax_amount() == old bill.tax_amount() + (tax else 0)
+  }
+
+  prove if has_dish and old bill.has_fixed_charges() {
+    bill.tip_amount() == old bill.tip_amount() + (tip else 0)
+  }
+}
+
+fn Reading.add_discounts(self, edit bill: Bill, cover: Cover) {
+  claim adds_discounts_on(cover, old bill, bill)
+  claim if succeeds {
+    bill.discounts.map(name_and_off)
+        == (old bill.discounts).map(name_and_off) + @entries.flat_map(discounts_in)
+      and bill.discounts.sum(amount_of)
+        == (old bill.discounts).sum(amount_of) + @entries.sum(off_in)
+  }
+
+  for at, entry in @entries {
+    invariant adds_discounts_on(cover, old bill, bill)
+    invariant bill.discounts.map(name_and_off)
+      == (old bill.discounts).map(name_and_off) + @entries[..at].flat_map(discounts_in)
+    invariant bill.discounts.sum(amount_of)
+      == (old bill.discounts).sum(amount_of) + @entries[..at].sum(off_in)
+
+    if entry is :discount(name, off) { bill.add_discount(name, :amount(off), cover) }
+  }
+}
+
+// Whether the bill is as it was, apart from some more amounts off these dishes.
+spec fn adds_discounts_on(cover: Cover, was: Bill, now: Bill) -> Bool {
+  (now.title, now.currency, now.tax, now.tip, now.diners, now.groups)
+      == (was.title, was.currency, was.tax, was.tip, was.diners, was.groups)
+    and identical(now.dishes, was.dishes)
+    and now.discounts.size >= was.discounts.size
+    and every at, discount in now.discounts {
+      if at < was.discounts.size {
+        identical(discount, was.discounts[at])
+      } else {
+        discount.off is :amount(_)
+          and (discount.cover is :whole_bill) == (cover is :whole_bill)
+          and every dish in was.dishes { discount.cover.has(dish.id) == cover.has(dish.id) }
+      }
+    }
+}
+
+spec fn off_in(entry: Entry) -> Int {
+  if entry is :discount(_, off) { off } else { 0 }
+}
+
+spec fn name_and_off(discount: Discount) -> (Name, Charge) { (discount.name, discount.off) }
+
+spec fn discounts_in(entry: Entry) -> [(Name, Charge)] {
+  if entry is :discount(name, off) { [(name, :amount(off))] } else { [] }
 }
 
 spec fn tax_in(entry: Entry) -> Int {
@@ -466,7 +554,7 @@ spec fn dishes_in(entry: Entry) -> [(Name, Cents)] {
   if entry is :dish(name, price) { [(name, price)] } else { [] }
 }
 
-// This says nothing of the tax and the tip.
+// This says nothing of the discounts, the tax and the tip.
 spec fn only_adds_dishes(was: Bill, now: Bill) -> Bool {
   (now.title, now.currency, now.diners, now.groups)
       == (was.title, was.currency, was.diners, was.groups)

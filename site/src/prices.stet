@@ -23,14 +23,40 @@ pub fn Prices.new(full: [Int]) -> Prices {
   Prices { full, savings: [], left: full }
 }
 
-pub fn Prices.saved(self) -> Int { @full.sum() - @left.sum() }
+pub fn Prices.full_sum(self) -> Int {
+  claim 0 <= result == @full.sum()
+  claim never panics
+
+  @full.sum()
+}
+
+pub fn Prices.left_sum(self) -> Int {
+  claim result == @left.sum() and 0 <= result <= @full.sum()
+  claim never panics
+
+  @left.sum()
+}
+
+pub fn Prices.saved(self) -> Int {
+  claim 0 <= result <= max_subtotal and result == @savings.sum(row => row.sum())
+  claim never panics
+
+  @full_sum() - @left_sum()
+}
 
 pub fn Prices.take_off(edit self, savings: [Int]) {
   proved require savings.size == @left.size
   proved require every line, saving in savings { 0 <= saving <= @left[line] }
   claim @full == old @full and @savings == old @savings + [savings.list()]
+  claim every line, saving in savings { @left[line] == (old @left)[line] - saving }
+  claim @left.sum() == old @left.sum() - savings.sum()
   claim never panics
 
   @left = List.filled_by(savings.size, line => @left[line] - savings[line])
   @savings.push(savings)
+}
+
+// What's left of each line once these rows of savings have come off.
+pub spec fn left_after(full: [Int], savings: [List<Int>]) -> [Int] {
+  range_list(0, full.size).map(line => full[line] - column_sum(savings, line))
 }

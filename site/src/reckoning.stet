@@ -9,11 +9,16 @@ part reckoning_rounds
 
 // What someone had: their part of each line of the receipt, what they saved, and the tax and the
 // tip. `savings[turn][line]` is what a discount took off their part of that line.
-pub data Portion { dishes: List<Int>, savings: List<List<Int>> = [], tax: Int, tip: Int }
-
-pub inline fn Portion.total(self) -> Int {
-  @dishes.sum() - @savings.sum(row => row.sum()) + @tax + @tip
+pub type Portion {
+  pub readonly dishes: List<Int>,
+  pub readonly savings: List<List<Int>> = [],
+  pub readonly saved: Int = 0,
+  pub readonly tax: Int,
+  pub readonly tip: Int,
 }
+  claim @saved == @savings.sum(row => row.sum())
+
+pub inline fn Portion.total(self) -> Int { @dishes.sum() - @saved + @tax + @tip }
 
 pub data Reckoning {
   portions: List<Portion>,
@@ -47,6 +52,16 @@ pub fn reckon(bill: Bill) -> Reckoning {
     follows_shares(portion.dishes, bill.diners[seat], bill) and follows_order(portion, bill)
   }
 
+  // The savings from a discount add up to exactly what it takes off.
+  claim every turn, savings in bill.prices().savings {
+    result.portions.sum(portion => saved_in(portion.savings, turn))
+        + saved_in(result.unclaimed.savings, turn)
+      == savings.sum()
+  }
+
+  // They go only to those who have a part of its dishes, and take no part below zero.
+  claim every portion in result.portions { saves_on_own_dishes(portion, bill) }
+  claim saves_on_own_dishes(result.unclaimed, bill)
   claim is_whats_left(result.unclaimed.dishes, bill)
   claim if bill.subtotal() > 0 { follows_order(result.unclaimed, bill) }
   claim every seat, row in result.bears { follows_treats(row, seat, result.portions, bill) }
@@ -70,7 +85,12 @@ pub fn reckon(bill: Bill) -> Reckoning {
   claim never panics
   claim terminates
 
-  var portions = add_charges(bill, share_savings(bill.prices(), divide_dishes(bill)))
+  orders = share_savings(bill.prices(), divide_dishes(bill))
+  var portions = add_charges(bill, orders)
+  prove every seat, portion in portions { saves_on_own_dishes(portion, bill) } by {
+    savings_are_on_own_dishes(portion, orders[seat], bill)
+  }
+
   unclaimed = portions.remove(bill.diners.size)
   Reckoning { bears: spread_treats(bill, portions), portions, unclaimed }
 }
@@ -128,6 +148,24 @@ pub spec fn is_whats_left(parts: [Int], bill: Bill) -> Bool {
   }
 }
 
+pub spec fn saved_in(savings: [List<Int>], turn: Int) -> Int {
+  if savings.get(turn) is some(row) { row.sum() } else { 0 }
+}
+
+pub spec fn saves_on_own_dishes(portion: Portion, bill: Bill) -> Bool {
+  ordered = bill.discounts_in_order()
+  portion.dishes.size == bill.dishes.size
+    and portion.savings.size == bill.discounts.size
+    and portion.savings.all(row => row.size == bill.dishes.size)
+    and every line, dish in bill.dishes {
+      column_sum(portion.savings, line) <= portion.dishes[line]
+        and every turn, row in portion.savings {
+          row[line] == 0
+            or (0 < row[line] <= portion.dishes[line] and ordered[turn].cover.has(dish.id))
+        }
+    }
+}
+
 // A diner's tax is in proportion to what's left of their dishes, unless nothing is left of
 // anyone's. Then it's in proportion to their full prices, as their tip always is.
 pub spec fn follows_order(portion: Portion, bill: Bill) -> Bool {
@@ -156,16 +194,13 @@ pub spec fn follows_treats(row: [Int], seat: Int, portions: [Portion], bill: Bil
   }
 }
 
-pub spec fn left_of(portion: Portion) -> Int {
-  portion.dishes.sum() - portion.savings.sum(row => row.sum())
-}
+pub spec fn left_of(portion: Portion) -> Int { portion.dishes.sum() - portion.saved }
 
 pub spec fn exact_total(portion: Portion) -> Int { left_of(portion) + portion.tax + portion.tip }
 
 // No part is negative, and none is large enough for a sum to overflow.
 pub spec fn is_in_range(portion: Portion) -> Bool {
   portion.dishes.all(part => part >= 0)
-    and portion.savings.all(row => row.all(saving => saving >= 0))
     and 0 <= left_of(portion) <= portion.dishes.sum() <= max_subtotal
     and 0 <= portion.tax <= max_subtotal
     and 0 <= portion.tip <= max_subtotal

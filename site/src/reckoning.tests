@@ -63,7 +63,7 @@ test "a dish on the house leaves just its tip, which is all that its hosts bear"
   bill.add_discount("On the house", :percent(100_000), on_lines(bill, [2]))
   expect bill.total() == 13_200 and shares(bill) == [7800, 5200, 200]
   expect reckon(bill).portions[2]
-    == Portion { dishes: [0, 0, 1000], savings: [[0, 0, 1000]], tax: 0, tip: 200 }
+    == Portion { dishes: [0, 0, 1000], savings: [[0, 0, 1000]], saved: 1000, tax: 0, tip: 200 }
   bill.set_treat(cy, true)
   expect shares(bill) == [7900, 5300, 0]
 }

@@ -1,7 +1,7 @@
 // Says who should pay whom. The diners' payments needn't match their shares in total, since a dish
 // may be unclaimed, or the restaurant may have had too little or too much. So the unclaimed dishes
 // and the restaurant are parties too, and the repayments come out right for every bill.
-import ./bill { Bill, Diner, restaurant_name, unclaimed_name }
+import ./bill { Bill, Diner, max_subtotal, restaurant_name, unclaimed_name }
 import ./reckoning { Reckoning, exact_total, is_in_range, reckon }
 import ./settling { Transfer, net_paid, settle }
 
@@ -69,13 +69,13 @@ pub fn work_out(bill: Bill) -> Outcome {
   claim terminates
 
   reckoning = reckon(bill)
-  Outcome { repayments: settle(balances(bill, reckoning)), reckoning }
+  Outcome { repayments: settle(balances(bill, reckoning, bill.total())), reckoning }
 }
 
-fn balances(bill: Bill, reckoning: Reckoning) -> List<Int> {
+fn balances(bill: Bill, reckoning: Reckoning, total: Int) -> List<Int> {
   proved require reckoning.bears.size == bill.diners.size
-  proved require reckoning.bears.sum(row => row.sum()) + exact_total(reckoning.unclaimed)
-    == bill.total()
+  proved require reckoning.bears.sum(row => row.sum()) + exact_total(reckoning.unclaimed) == total
+  proved require 0 <= total <= 3 * max_subtotal
   proved require every row in reckoning.bears {
     every amount in row { amount >= 0 }
   }
@@ -88,8 +88,8 @@ fn balances(bill: Bill, reckoning: Reckoning) -> List<Int> {
   }
 
   claim result[bill.diners.size] == -exact_total(reckoning.unclaimed)
-  claim result[bill.diners.size + 1] == bill.total() - bill.paid()
-  claim if bill.paid() == bill.total() and exact_total(reckoning.unclaimed) == 0 {
+  claim result[bill.diners.size + 1] == total - bill.paid()
+  claim if bill.paid() == total and exact_total(reckoning.unclaimed) == 0 {
     result.count(balance => balance != 0) <= bill.diners.size
   }
 
@@ -104,6 +104,6 @@ fn balances(bill: Bill, reckoning: Reckoning) -> List<Int> {
   }
 
   owed.push(-reckoning.unclaimed.total())
-  owed.push(bill.total() - bill.paid())
+  owed.push(total - bill.paid())
   owed
 }

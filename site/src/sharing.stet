@@ -12,7 +12,10 @@ pub spec fn is_fair(part: Int, amount: Int, weight: Int, whole: Int) -> Bool {
 
 // Divides every cost among the same people. The result has a row for each person, with their part
 // of each cost.
-pub inline fn divide_all(costs: [Cost], people: Size) -> List<List<Int>> {
+pub fn divide_all(costs: [Cost], people: Size) -> List<List<Int>> {
+  proved require every cost in costs { cost.weights.size == people }
+  proved require costs.sum(cost => cost.amount) <= Int.max_value()
+
   divide_after(costs, List.filled(people, 0))
 }
 
@@ -55,6 +58,7 @@ pub spec fn is_fair_part(part: Int, person: Int, cost: Cost) -> Bool {
   weight = cost.weights.get(person) else return false
   0 <= part <= cost.amount
     and (weight > 0 or part == 0)
+    and (cost.amount > cost.weights.sum() or part <= weight)
     and is_fair(part, cost.amount, weight, cost.weights.sum())
 }
 
@@ -90,6 +94,7 @@ pub fn divide(cost: Cost, charged: [Int]) -> List<Int> {
   claim result.size == cost.weights.size
   claim result.sum() == cost.amount
   claim every person, part in result { is_fair_part(part, person, cost) }
+  claim terminates
 
   whole = cost.weights.sum()
   var parts = List<Int>(), remainders = List<Int>()
