@@ -1,5 +1,6 @@
 // Receipts are printed from generated lines, so a test knows what each line is without reading it.
 import test_tabs { css }
+import ./examples { Sketch }
 import ./pages { open_with }
 
 table TotalName | text: Str {
@@ -365,6 +366,27 @@ test "receipts that each have a dish and match their totals make a bill of those
     paid += total.cents
     expect bill.total() == paid
   }
+}
+
+test "a receipt that has a dish changes nothing that the bill's discounts on chosen dishes take" (
+  sketch: Sketch,
+  receipt: Receipt,
+) {
+  var bill = Sketch { ..sketch, dishes: sketch.dishes.first_items(100) }.bill()
+  for discount in copy bill.discounts {
+    if discount.cover is :whole_bill { bill.remove_discount(discount.id) }
+  }
+
+  before = copy bill
+  lines = receipt.rest.map(item => Line.item(item)) + [:item((:soup, receipt.price))]
+  read_receipt(print(lines)).add_to(edit bill) catch refusal {
+    expect refusal is :amount_is_too_large or is_refused(lines, earlier: before.discounts.size)
+    return
+  }
+
+  expect bill.after_discounts()
+    == before.after_discounts() + sum_of(lines, :dish) - sum_of(lines, :discount)
+  expect before.dishes.is_empty() or bill.total() >= before.total() + net_sum(lines)
 }
 
 // A line is a few of these, so that it may be a total, only mention one, or be neither.

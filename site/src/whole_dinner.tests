@@ -1,6 +1,6 @@
 // Works through a generated dinner in two tabs, and checks the spec's rules against what the page
 // shows. The model is a plain record of what was done, and shares no arithmetic with the page.
-import test_tabs { BrowserTab, css, open_tab }
+import test_tabs { BrowserTab, css, open_tab, role }
 import ./bill { Bill }
 import ./pages { enter, open_with }
 
@@ -20,8 +20,15 @@ table Food | label: Str | price: Int {
   cake     | "Cake"     | 1207
 }
 
+// The happy hour is half off the wine, and the coupon is off the whole bill.
+table Deal   | label: Str   | taken: Int {
+  happy_hour | "Happy hour" | 901
+  coupon     | "Coupon"     | 701
+}
+
 const subtotal = 6009
-const charges: List<(Text, Int)> = [("Tax", 503), ("Tip", 901)]
+const tax = 503
+const tip = 901
 const total = 7413
 const pals: List<Who> = [:ben, :di]
 
@@ -32,6 +39,7 @@ type Step =
   | serve_everyone(Food)
   | take_back(Food)
   | switch_treat(Who)
+  | switch_deal(Deal)
   | pay(Who, dollars: u8)
   | remove_ben
 
@@ -42,10 +50,17 @@ data Model {
   seated: List<Who> = Who.all,
   shares: Map<(Food, Who), Int> = Map(),
   guests: Set<Who> = Set(),
+  deals: Set<Deal> = Set(),
   paid: Map<Who, Int> = Map(),
 }
 
 fn Model.shares_of(self, food: Food, who: Who) -> Int { @shares.get((food, who)) else 0 }
+
+fn Model.taken_by(self, deal: Deal) -> Int {
+  if @deals.has(deal) { deal.taken } else { 0 }
+}
+
+fn Model.saved(self) -> Int { Deal.all.sum(deal => @taken_by(deal)) }
 
 // Takes the step on the page and in the model, unless the page has no control for it.
 fn Model.follow(edit self, step: Step, tab: BrowserTab) {
@@ -74,6 +89,14 @@ fn Model.follow(edit self, step: Step, tab: BrowserTab) {
       press_each(tab, ["Edit {who.label}", "It's our treat", "Save"])
       if not @guests.add(who) { @guests.swap_remove(who) }
     }
+    :switch_deal(deal) if @deals.has(deal) => {
+      press_each(tab, ["Edit {deal.label}", "Remove"])
+      @deals.swap_remove(deal)
+    }
+    :switch_deal(deal) => {
+      add_deal(tab, deal)
+      @deals.add(deal)
+    }
     :pay(who, dollars) if @seated.has(who) => {
       enter(tab, "{who.label} paid", "{dollars}")
       @paid[who] = Int(dollars) * 100
@@ -84,6 +107,16 @@ fn Model.follow(edit self, step: Step, tab: BrowserTab) {
     }
     else => {}
   }
+}
+
+fn add_deal(tab: BrowserTab, deal: Deal) {
+  press_each(tab, ["Add a discount"])
+  tab.type("Name", deal.label)
+  if deal == :coupon { return enter(tab, "Amount off", "7.01") }
+  press_each(tab, ["Discount as a percentage", "Chosen dishes"])
+  tab.type("Which dishes?", "Wine")
+  tab.click(role(:option, "Wine"))
+  enter(tab, "Percentage off", "50")
 }
 
 fn press_holding(tab: BrowserTab, food: Food, control: Str) {
@@ -125,9 +158,17 @@ fn Model.check_order(self, tab: BrowserTab, who: Who) {
   }
 
   charged = rows(tab, who.label, ".is-charge")
-  for (label, amount) in charges {
-    expect is_within_a_cent(sum_of(charged, prefix: label), amount, sum_of(dishes), subtotal)
-  }
+  savings = rows(tab, who.label, ".is-discount")
+  left = sum_of(dishes) + sum_of(savings)
+  expect left >= 0 and savings.all(((_, cents)) => cents < 0)
+  expect is_within_a_cent(
+    -sum_of(savings, prefix: "Happy hour"),
+    @taken_by(:happy_hour),
+    sum_of(dishes, prefix: "Wine"),
+    Food.wine.price,
+  )
+  expect is_within_a_cent(sum_of(charged, prefix: "Tax"), tax, left, subtotal - @saved())
+  expect is_within_a_cent(sum_of(charged, prefix: "Tip"), tip, sum_of(dishes), subtotal)
 }
 
 fn Model.check_treats(self, tab: BrowserTab, who: Who) {
@@ -140,7 +181,7 @@ fn Model.check_treats(self, tab: BrowserTab, who: Who) {
   } else {
     for other in @seated {
       portion = if @guests.has(other) {
-        sum_of(rows(tab, other.label, ".is-dish") + rows(tab, other.label, ".is-charge"))
+        [".is-dish", ".is-discount", ".is-charge"].sum(kind => sum_of(rows(tab, other.label, kind)))
       } else {
         0
       }
@@ -194,8 +235,14 @@ test "whatever is done in two tabs, the slips on the page keep the three rules" 
   left = Food.all.filter(food => model.seated.all(who => model.shares_of(food, who) == 0))
   expect rows(first, "Unclaimed", ".is-dish") == left.map(food => (Text(food.label), food.price))
 
+  for deal in Deal.all {
+    names = model.seated.map(who => who.label) + ["Unclaimed"]
+    saved = names.sum(name => -sum_of(rows(first, name, ".is-discount"), prefix: deal.label))
+    expect saved == model.taken_by(deal)
+  }
+
   sums = first.texts(css(".slip .sum .figure"))
-  expect sums.sum(figure => cents_in(figure)) == total
+  expect sums.sum(figure => cents_in(figure)) == total - model.saved()
   expect pages.shares(second) == sums[..model.seated.size]
   expect second.texts(css(".payments .share")) == sums[..model.seated.size]
 }
