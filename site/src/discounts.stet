@@ -54,14 +54,6 @@ pub fn mark_down(discounts: [Discount], dishes: [Dish]) -> Prices {
   var prices = Prices(dishes.map(dish => Int(dish.price)))
   for turn, discount in discounts {
     invariant prices.full == dishes.map(dish => Int(dish.price)) and prices.savings.size == turn
-    invariant every done in 0..turn {
-      comes_off(
-        discounts[done],
-        dishes,
-        left_after(prices.full, prices.savings[..done]),
-        prices.savings[done],
-      )
-    }
 
     prove prices.left == left_after(prices.full, prices.savings)
     prices.take_off(discount.savings_on(dishes, prices))

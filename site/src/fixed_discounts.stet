@@ -86,13 +86,8 @@ proof fn comes_off_whole(
   claim savings[turn].sum() == amount_of(ordered[turn])
 
   cover = ordered[turn].cover
-  left = covered(left_after(full, savings[..turn]), cover, dishes)
-  prove comes_off(ordered[turn], dishes, left_after(full, savings[..turn]), savings[turn])
   at_least_left(cover, ordered, dishes, full, savings, turn)
   prove demand_on(cover, ordered[..turn + 1], dishes) <= demand_on(cover, ordered, dishes)
-  prove overlap(cover, cover, dishes) or price_of(cover, dishes) == 0
-  prove overlap(cover, cover, dishes) or demand_on(cover, ordered[..turn], dishes) == 0
-  prove left.sum() >= amount_of(ordered[turn])
 }
 
 // Only the discounts that overlap some dishes can have taken anything off them.
@@ -111,9 +106,7 @@ proof fn at_least_left(
   decreases turn
 
   now = covered(left_after(full, savings[..turn]), cover, dishes)
-  if turn == 0 {
-    prove now == dishes.map(dish => if cover.has(dish.id) { Int(dish.price) } else { 0 })
-  } else {
+  if turn > 0 {
     at_least_left(cover, ordered, dishes, full, savings, turn - 1)
     (last, row, before) =
       (ordered[turn - 1], savings[turn - 1], left_after(full, savings[..turn - 1]))
@@ -123,7 +116,6 @@ proof fn at_least_left(
     prove now.sum() == was.sum() - taken.sum()
     prove taken.sum() <= row.sum() <= amount_of(last)
     prove overlap(cover, last.cover, dishes) or taken.all(saving => saving == 0)
-    prove overlap(cover, last.cover, dishes) or taken.sum() == 0
   }
 }
 
@@ -169,6 +161,8 @@ pub proof fn a_receipt_adds_its_own_sum(was: Bill, now: Bill) {
 
   if are_fixed(was.discounts, was.dishes) {
     a_receipt_keeps_discounts_fixed(was, now)
+
+    // So on both bills, the discounts take off just their amounts.
     fixed_discounts_come_off_whole(was)
     fixed_discounts_come_off_whole(now)
   }
@@ -184,12 +178,6 @@ proof fn a_receipt_keeps_discounts_fixed(was: Bill, now: Bill) {
   claim are_fixed(now.discounts, now.dishes)
 
   (dishes, added) = (now.dishes[was.dishes.size..], now.discounts[was.discounts.size..])
-  prove identical(now.dishes, was.dishes + dishes)
-  prove identical(now.discounts, was.discounts + added)
-  prove added.sum(amount_of) <= dishes.sum(dish => Int(dish.price))
-  prove every discount in was.discounts { dishes.all(dish => not discount.cover.has(dish.id)) }
-  prove every discount in added { dishes.all(dish => discount.cover.has(dish.id)) }
-  prove every discount in added { was.dishes.all(dish => not discount.cover.has(dish.id)) }
   joined_are_fixed(was.discounts, was.dishes, added, dishes)
 }
 
@@ -212,26 +200,16 @@ proof fn joined_are_fixed(
   claim are_fixed(earlier + added, earlier_dishes + dishes)
 
   all = earlier_dishes + dishes
+
+  // The earlier discounts and the added ones have no dish in common, so neither uses up the
+  // other's.
   prove every one in earlier {
     max(amount_of(one), demand_on(one.cover, earlier + added, all)) <= price_of(one.cover, all)
   } by {
-    prove every other in added { not overlap(one.cover, other.cover, all) }
-    prove demand_on(one.cover, added, all) == 0
-    prove every other in earlier {
-      overlap(one.cover, other.cover, all) == overlap(one.cover, other.cover, earlier_dishes)
-    }
-
     prove demand_on(one.cover, earlier, all) == demand_on(one.cover, earlier, earlier_dishes)
-    prove price_of(one.cover, all) >= price_of(one.cover, earlier_dishes)
   }
 
   prove every one in added {
     max(amount_of(one), demand_on(one.cover, earlier + added, all)) <= price_of(one.cover, all)
-  } by {
-    prove every other in earlier { not overlap(one.cover, other.cover, all) }
-    prove demand_on(one.cover, earlier, all) == 0
-    prove demand_on(one.cover, added, all) <= added.sum(amount_of)
-    prove price_of(one.cover, dishes) == dishes.sum(dish => Int(dish.price))
-    prove price_of(one.cover, all) >= price_of(one.cover, dishes)
   }
 }

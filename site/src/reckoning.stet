@@ -6,6 +6,7 @@ import ./prices { Prices }
 import ./sharing { Cost, column_sum, divide_after, divide_all, is_fair }
 
 part reckoning_rounds
+part reckoning_savings
 
 // What someone had: their part of each line of the receipt, what they saved, and the tax and the
 // tip. `savings[turn][line]` is what a discount took off their part of that line.
