@@ -15,6 +15,11 @@ pub spec fn is_fair(part: Int, amount: Int, weight: Int, whole: Int) -> Bool {
 pub fn divide_all(costs: [Cost], people: Size) -> List<List<Int>> {
   proved require every cost in costs { cost.weights.size == people }
   proved require costs.sum(cost => cost.amount) <= Int.max_value()
+  claim never panics
+  claim result.size == people
+  claim result.sum(row => row.sum()) == costs.sum(cost => cost.amount)
+  claim every person, row in result { has_fair_parts(row, person, costs) }
+  claim every at, cost in costs { column_sum(result, at) == cost.amount }
 
   divide_after(costs, List.filled(people, 0))
 }
