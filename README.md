@@ -39,7 +39,7 @@ A line is a name and then an amount, with any kind of space between them. It end
 - **The reading is checked against that total.** Just above **Add to the receipt**, the dialog says what the pasted dishes, tax and tip come to, less the pasted discounts. If there's a total, it says that they match, or warns with both amounts and the difference. Only the pasted lines count, and not what the bill already holds. A warning doesn't stop you from adding them.
 - **A total that can't be read gets a warning.** If there's no total, but a line has the whole word "total", as "Total CHF 18.00" and "Sub-total 18.00" do, the dialog quotes the last such line. It says that nothing was checked, and that any lines below it were read too. A very long line scrolls within the warning.
 
-These rules have limits. Other lines that end in a number, such as "Check 45", are taken for dishes, apart from Table, Guests, VAT, Cash, Change, Card, Visa and Mastercard. Those labels are skipped even if their amount is negative, and so is any name with the word "total" or "subtotal", such as "Total discount". A negative line that says "gift card" or "deposit" is skipped too, since that's somebody's payment. A dish or a discount is skipped if it has no name, or one of over 60 characters. A plain space always ends a dish's name, so "Caviar 1 200,00" costs 200. A tip that's written after the last total has to be typed in. So does a dish named "牛肉 Tip", since a label beside another script counts. A paid receipt that ends in "Balance due 0.00" is checked against zero, so its last lines have to be deleted.
+These rules have limits. Other lines that end in a number, such as "Check 45", are taken for dishes, apart from Table, Guests, VAT, Cash, Change, Card, Visa and Mastercard. Those labels are skipped even if their amount is negative, and so is any name with the word "total" or "subtotal", such as "Total discount". A negative line that says "gift card" or "deposit" is skipped too, since that's somebody's payment. Any other negative line is a discount, even "Amex -20.00" or "Wings (6)". But a total in brackets is still a total, and "Schnitzel 12,-" is skipped. A dish or a discount is skipped if it has no name, or one of over 60 characters. A paste with a discount and no dish is refused, even if the discount is zero. A plain space always ends a dish's name, so "Caviar 1 200,00" costs 200. A tip that's written after the last total has to be typed in. So does a dish named "牛肉 Tip", since a label beside another script counts. A paid receipt that ends in "Balance due 0.00" is checked against zero, so its last lines have to be deleted.
 
 ## The rules
 
@@ -47,7 +47,9 @@ These rules have limits. Other lines that end in a number, such as "Check 45", a
 
 **The arithmetic** gives an answer for every bill, and never panics (`work_out`). In that answer:
 
-- **The slips and the unclaimed dishes, with their tax and tip, add up to the bill exactly,** and each dish is paid for exactly once (`reckon`).
+- **With any discounts, the slips and the unclaimed dishes, with their tax and tip, add up to the bill exactly,** and each dish's price is divided exactly once (`reckon`).
+- **The savings from a discount add up to exactly what it takes off.** They go only to those who have a part of a dish that it covers, or to unclaimed dishes, and never take anyone's part of a dish below zero (`reckon`).
+- Every discount comes off once, and those that cover fewer dishes go first (`in_order`). Each takes its percentage of what's left of its dishes, or its amount up to what's left, and a dish's saving is less than a cent from its exact proportion (`mark_down`). So is a diner's saving on a dish (`divide_savings`).
 - **Nobody pays toward a dish that they didn't share, unless they're treating someone who did** (`reckon`). A guest who has a host pays nothing, and nor does someone who had nothing and has nobody to treat (`nobody_is_charged_for_nothing`).
 - **After the repayments, everyone has paid exactly their own share,** and the restaurant has had exactly the bill (`work_out`).
 - A diner's part of a dish is less than a cent from its exact proportion. So are their tax, their tip and their part of a treat, and none is negative (`reckon`). A percentage is rounded to the nearest cent (`percent_of`).
@@ -57,7 +59,7 @@ The rest is proved only of calls that return.
 
 **A slip:**
 
-- It lists just the dishes that its diner shared, each beside their part of that dish, and then their tax, tip and treats. These add up to their share (`itemize`).
+- It lists just the dishes that its diner shared, each beside their part of that dish, then each discount that saved them something, by name, and then their tax, tip and treats. These add up to their share (`itemize`).
 - It says "Pay Ana" or "Get from Ana" for just the repayments that are theirs, each with its own name and amount (`errands`).
 - Whoever does what their slip says has then paid exactly what its lines add up to (`following_a_slip_pays_for_it`).
 
@@ -65,16 +67,17 @@ The rest is proved only of calls that return.
 
 - In any bill, whether typed, saved or from a link, no two diners have the same id, or names that are the same but for capitals, and only seated diners have shares (`Bill`). A name that's typed or comes in a link is also refused if it differs from another only in how an accent was typed, in extra spaces or in invisible characters (`add_diner`, `rename_diner`, `read_bill`). That the check is made is proved, and what it ignores is only tested.
 - Nobody is seated or renamed as "Restaurant" or "Unclaimed", by that same comparison (`add_diner`, `rename_diner`). A link's bill that keeps `Bill`'s rules is read unless two of its names are the same, so one that has such a diner is read too (`read_bill`).
-- Adding, changing or removing a diner, a dish, a group, a payment or a treat does just that, and leaves the rest of the bill alone. So does serving a dish or taking it back. Each is refused only at a limit or for a taken or reserved name, and then changes nothing (bill_changes.stet). Adding a diner, a dish or a group never panics.
+- Adding, changing or removing a diner, a dish, a discount, a group, a payment or a treat does just that, and leaves the rest of the bill alone. So does serving a dish or taking it back. Each is refused only at a limit, for a taken or reserved name, or for a discount with no dish chosen, and then changes nothing (bill_changes.stet). Adding a diner, a dish, a discount or a group never panics.
+- A dish that's added is covered by just the discounts on the whole bill (`add_dish`), and a new bill has none (`start_afresh`, `dine_again`).
 - Moving food from one plate to another loses no share (`move_shares`), and a newcomer has none, is in no group and is excused from no treat (`add_diner`).
 
 **A pasted receipt:**
 
 - **Every line after the last total is skipped, and every line above it is read,** as is every line of a text with no total (`read_receipt`).
-- Once a line's name and amount have been found, it's charged exactly that amount, unless its name is one of those that are listed above as skipped. No such name, and no name for tax or tip, becomes a dish. The words "total", "subtotal", "tax" and "gratuity" count as that section says (`entry_for`).
-- The dishes are added in order and unclaimed, the tax as tax and the tip as tip. They come to exactly the sum of the lines that weren't skipped, and the bill's own dishes and diners are left alone (`Reading.add_to`).
-- If both the bill and the paste have a dish, a pasted tax or tip is added to what the bill's came to, and the bill grows by at least that sum. Otherwise it replaces the bill's. A tax or tip that isn't pasted stays as it's set (`Reading.add_to`).
-- **Receipts that are pasted one after another into a new bill, each with a dish, each add exactly their own sum.** So if they match their totals, the bill is the sum of those totals (`Reading.add_to`, `start_afresh`, `dine_again`).
+- Once a line's name and amount have been found, it's charged or taken off at exactly that amount, unless its name is one of those that are listed above as skipped. No such name, and no name for a discount, tax or tip, becomes a dish, and a negative amount is never a charge. The words that the section above names count as it says (`entry_for`, `entry_for_negative`).
+- The dishes are added in order and unclaimed, the tax as tax and the tip as tip. Each discount is added as an amount on just those dishes, and together they're no more than those dishes. The dishes, tax and tip, less those amounts, come to exactly the sum of the lines that weren't skipped, and the bill's own dishes, discounts and diners are left alone (`Reading.add_to`).
+- If both the bill and the paste have a dish, a pasted tax or tip is added to what the bill's came to, and otherwise it replaces the bill's. In the first case the bill grows by at least that sum, if it has no discounts or only pasted ones, and they and their dishes are as they were pasted. A tax or tip that isn't pasted stays as it's set (`Reading.add_to`).
+- **Receipts that are pasted one after another into a new bill, each with a dish, each add exactly their own sum,** discounts and all. So if they match their totals, the bill is the sum of those totals (`Reading.add_to`, `start_afresh`, `dine_again`).
 - **If there's a total, then either that sum is exactly the last total, or the verdict has the exact difference** (`read_receipt`, `Reading.verdict`). If there's none, the verdict has the last line that was found to say "total", if any was.
 
 ### Checked as the page runs
@@ -84,10 +87,12 @@ The rest is proved only of calls that return.
 
 ### Only tested
 
-- The short definitions that the proofs start from: what the dishes and the payments come to, how many shares a diner has, who treats whom, and which names are the same.
+- The short definitions that the proofs start from: what the dishes and the payments come to, how many shares a diner has, which dishes a discount covers, who treats whom, and which names are the same.
 - That listing a slip, the other changes to a bill, reading a receipt and choosing badges never panic.
+- That discounts on equally many dishes go in the order added, and what the receipt calls unused. savings_model.tests compares every saving, tax and tip with a slow model, to the cent.
+- That a bill from before there were discounts opens with the same slips and repayments (older_bills.tests).
 - That a drag, a tap or a typed amount asks for the right change, and that a good link or paste is accepted and a link gives back the bill that was sent.
-- Splitting pasted text into lines, and a line into its words, its letters and its amount, and telling which lines are totals, say "total" or are negative. That the dialog shows the verdict, and keeps it in sight. What it says of the bill's tax and tip, and that a refused paste changes nothing.
+- Splitting pasted text into lines, and a line into its words, its letters and its amount, and telling which lines are totals, say "total" or are negative. That the dialog shows the verdict, and keeps it in sight. What it says of the bill's tax and tip, that a refused paste changes nothing, and that a paste doesn't change what a typed discount on chosen dishes takes.
 - That the page and the copied text show the right figures and badges beside the right names. whole_dinner.tests takes generated steps in two tabs, and checks the three main rules against what the page then shows.
 - Who gets the odd cents, saving, undo, two tabs at once, and the layout on a phone and on paper.
 
@@ -108,13 +113,14 @@ The rest is proved only of calls that return.
 - A bill holds up to 30 diners, 200 dishes and 8 groups. An amount has two decimals and is under ten million. Choosing a currency only changes the symbol.
 - The receipt and the slips list discounts in the order that they come off. Editing one keeps its place in the order added. Only dishes that are still on the receipt count as covered, so a discount on every dish ties with one on the whole bill.
 - What a dish or a diner "has saved so far" counts every earlier discount, and a diner's earlier dishes in this one.
+- The unclaimed dishes get a slip even if discounts leave nothing of them to pay.
 - A discount may be zero. One whose dishes have all been removed can't be edited without giving it a dish or the whole bill.
 
 ## The code
 
 It's all in site/src, with each file's tests and styles beside it.
 
-- The rules have no vars or views. Read `money`, `bill`, `bill_changes`, `sharing`, `reckoning`, `settling`, `repayments` and `slips`, in that order. `pasted_text` reads a receipt, and `monograms` letters the badges.
+- The rules have no vars or views. Read `money`, `bill`, `bill_changes`, `sharing`, `prices`, `discounts`, `reckoning`, `settling`, `repayments` and `slips`, in that order. `pasted_text` reads a receipt, `fixed_discounts` proves that its discounts come off whole, and `monograms` letters the badges.
 - The state is in `dinner` (the saved bill, and undo), `serving` (the dish in hand) and `carrying` (a drag).
 - The views begin at `app`.
 
