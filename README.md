@@ -17,12 +17,23 @@ The first visit shows a sample dinner. **New bill** starts your own.
 2. Drag each dish onto a plate, a group or Everyone. Or pick it with a tap or the keyboard, and then pick plates. Serving someone again, or pressing **+**, gives them a bigger share. Food can be dragged from one plate to another, or back to the receipt.
 3. For a birthday, tap the guest's name and turn on **It's our treat**.
 4. Under **Settle up**, enter who paid the restaurant. **Send** copies the repayments or a link, or prints the slips.
+5. As friends pay back, tick their rows in **Who pays back whom**.
 
 Ctrl+Z undoes a change, and Escape puts a dish down.
 
+## Ticking off repayments
+
+Each repayment between two diners has a checkbox, and a row with the restaurant or the unclaimed dishes has none. A ticked row stays in its place, struck through, and can be unticked. Ticking changes nobody's share, nothing that was paid to the restaurant, and no other row.
+
+- **What's left.** While anything is ticked, a line under the list adds up all the unticked rows, as in "$20.00 still to pay", or says "Everyone is square" if there are none.
+- **Slips and copies.** For a ticked repayment, a slip says "Paid Ana" or "Got from Ben", and its line in the copied list ends in " (paid)".
+- **Ticks are part of the bill,** so they're saved, undone and sent in links. A new bill has none, even if it keeps the diners, and nor does a bill or a link from before there were ticks.
+- **If the bill changes afterward, the money that was handed over still counts.** The ticket left this open. A ticked row keeps its two diners and its amount, and the unticked rows make up the difference. So if Ben has paid Ana $40.00 and his share rises to $50.00, a second row has him pay her $10.00, and if it falls to $35.00, she pays him $5.00. Unticking a row from before such a change works out the unticked rows again.
+- Removing a diner removes the ticks that name them, as it does their payment.
+
 ## Discounts
 
-**Add a discount**, below the subtotal, takes a name and an amount or a percentage up to 100%. It covers the whole bill, including dishes that are added later, or at least one chosen dish. A bill holds up to 30, and a new bill has none.
+**Add a discount**, below the subtotal, takes a name and an amount or a percentage up to 100%. It covers the whole bill, including dishes that are added later, or at least one chosen dish. A bill holds up to 30, and a new bill has none. The receipt names a discount's first three chosen dishes and counts the rest, as in "Steak, Wine, Pasta and 2 more". In its dialog, **Clear the dishes** unchooses them all, which takes effect when you save.
 
 - **What comes off.** Discounts that cover fewer dishes come off first, and otherwise they go in the order added. Each works on what's left of its dishes' prices. A percentage is rounded to the nearest cent, half up, and an amount takes at most what's left. One whose chosen dishes have all been removed stays, and takes nothing. The subtotal stays at full prices.
 - **Who saves.** Dishes are divided at full price. A discount is spread over its dishes in proportion to what's left of each, and each dish's saving, in receipt order, over its diners in proportion to what's left of their parts. An unclaimed dish keeps its own saving. An odd cent goes to the dish or diner that was rounded down most, then to the one that has saved least so far, then to the first.
