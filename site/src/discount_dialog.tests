@@ -144,3 +144,19 @@ test "saving the dialog doesn't put back what another tab has changed of the dis
   tab.press_in("Save", "space")
   expect tab.stored(:local, "bill") == json.encode(elsewhere)
 }
+
+test "the receipt names a discount's first three dishes, and counts the rest that are still on it" {
+  var bill = steak_dinner()
+  for name in ["Pasta", "Tea", "Cake", "Pie"] { bill.add_dish(name, 500) }
+  bill.add_discount("Deal", :amount(900), on_lines(bill, [5, 4, 3, 2, 1]))
+  tab = open_with(bill)
+  for (dish, terms) in [
+    ("Pasta", "Wine, Pasta, Tea and 2 more"),
+    ("Pie", "Wine, Tea, Cake and 1 more"),
+    ("Steak", "Wine, Tea, Cake"),
+  ] {
+    expect pages.discounts(tab) == ["Deal, $9.00 off {terms}, −$9.00"]
+    tab.click("Edit {dish}")
+    tab.click("Remove")
+  }
+}

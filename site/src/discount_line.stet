@@ -5,6 +5,8 @@ import ./discounts { Discount }
 import ./dinner { show }
 import ./money
 
+const most_named = 3
+
 pub view DiscountLine(discount: Discount, taken: Int) {
   var is_editing = false
   live chosen = if discount.cover is :chosen(ids) { some(ids.keys()) } else { none }
@@ -38,7 +40,7 @@ pub view DiscountLine(discount: Discount, taken: Int) {
   </div>
 }
 
-// As in "50% off Wine, Beer".
+// As in "50% off Wine, Beer" or "$9.00 off Steak, Wine, Pasta and 2 more".
 fn terms_of(discount: Discount) -> Text {
   off = match discount.off {
     :percent(rate) => "{money.write_rate(rate)}%"
@@ -47,5 +49,7 @@ fn terms_of(discount: Discount) -> Text {
 
   if discount.cover is :whole_bill { return "{off} off the whole bill" }
   names = dinner.bill.dishes.filter(dish => discount.cover.has(dish.id)).map(dish => dish.name)
-  "{off} off {if names.is_empty() { "dishes that were removed" } else { names.join(", ") }}"
+  if names.is_empty() { return "{off} off dishes that were removed" }
+  rest = if names.size > most_named { " and {names.size - most_named} more" } else { "" }
+  "{off} off {names.first_items(most_named).join(", ")}{rest}"
 }
