@@ -160,3 +160,44 @@ test "the receipt names a discount's first three dishes, and counts the rest tha
     tab.click("Remove")
   }
 }
+
+fn open_with_pasted_comp() -> BrowserTab {
+  tab = open_with(Bill())
+  tab.paste(
+    "New dish",
+    "Steak 60.00\nWine 40.00\nPasta 20.00\nTea 5.00\nCake 9.00\nComp cake -9.00",
+  )
+  tab.click("Add to the receipt")
+  expect pages.discounts(tab) == ["Comp cake, $9.00 off Steak, Wine, Pasta and 2 more, −$9.00"]
+  tab
+}
+
+test "a pasted comp is narrowed to the cake by clearing its dishes" {
+  tab = open_with_pasted_comp()
+  tab.click("Edit Comp cake")
+  tab.click("Clear the dishes")
+  choose(tab, "Cake")
+  tab.press_in("Save", "space")
+  expect pages.discounts(tab) == ["Comp cake, $9.00 off Cake, −$9.00"]
+  expect totals(tab)[3] == "$125.00"
+}
+
+test "clearing the dishes changes nothing if it's canceled, or if no other is chosen" {
+  tab = open_with_pasted_comp()
+  before = tab.stored(:local, "bill")
+  tab.click("Edit Comp cake")
+  tab.click("Clear the dishes")
+  tab.click("Cancel")
+  expect tab.stored(:local, "bill") == before
+
+  // The dialog opens with all five again.
+  tab.click("Edit Comp cake")
+  tab.press_in("Save", "space")
+  expect tab.count(css("dialog")) == 0 and tab.stored(:local, "bill") == before
+
+  tab.click("Edit Comp cake")
+  tab.click("Clear the dishes")
+  tab.press_in("Save", "space")
+  expect tab.is_visible("A discount has to cover at least one dish.")
+  expect tab.stored(:local, "bill") == before
+}

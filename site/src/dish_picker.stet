@@ -14,7 +14,10 @@ pub view DishPicker(chosen: Set<DishId>, on.change: Set<DishId>) {
   }
 
   <div class="picker">
-    <label for="dish-picker">"Which dishes?"</label>
+    <div class="heading">
+      <label for="dish-picker">"Which dishes?"</label>
+      <button type="button" class="link" on.click={on.change(Set())}>"Clear the dishes"</button>
+    </div>
     <MultiSelect
       id="dish-picker"
       aria-label="Which dishes?"
