@@ -30,6 +30,7 @@ Each repayment between two diners has a checkbox, and a row with the restaurant 
 - **Ticks are part of the bill,** so they're saved, undone and sent in links. A new bill has none, even if it keeps the diners, and nor does a bill or a link from before there were ticks.
 - **If the bill changes afterward, the money that was handed over still counts.** The ticket left this open. A ticked row keeps its two diners and its amount, and the unticked rows make up the difference. So if Ben has paid Ana $40.00 and his share rises to $50.00, a second row has him pay her $10.00, and if it falls to $35.00, she pays him $5.00. Unticking a row from before such a change works out the unticked rows again.
 - Removing a diner removes the ticks that name them, as it does their payment.
+- One list has at most 31 rows, but ticks can pile up if the bill keeps changing. A bill holds 1,000 of them, so that its sums can't overflow and a link can't stall the page.
 
 ## Discounts
 

@@ -14,6 +14,7 @@ pub const max_diners = 30
 pub const max_dishes = 200
 pub const max_groups = 8
 pub const max_discounts = 30
+pub const max_ticks = 1000
 pub const max_shares = 99
 pub const max_name_length = 60
 
@@ -45,6 +46,10 @@ pub data Dish { key id: DishId, name: Name, price: Cents, shares: Map<DinerId, S
 // A quick way to serve several diners. A dish records the diners, and not the group.
 pub data Group { key id: GroupId, name: Name, members: List<DinerId> }
 
+// A repayment that was ticked off. The money has been handed over, so it stays as it is when the
+// rest of the bill changes.
+pub data Tick { from: DinerId, to: DinerId, amount: Cents } where from != to and amount > 0
+
 // The tax, the tip or a discount. A percentage is of dishes' prices, so a tip isn't paid on tax.
 pub type Charge = percent(Rate) | amount(Cents)
 
@@ -58,12 +63,15 @@ pub type Bill {
   pub readonly groups: List<Group> = [],
   // These are in the order that they were added.
   pub readonly discounts: List<Discount> = [],
+  // These are in the order that they were ticked.
+  pub readonly ticks: List<Tick> = [],
   next_id: Int = 1,
 }
   where diners.size <= max_diners
     and dishes.size <= max_dishes
     and groups.size <= max_groups
     and discounts.size <= max_discounts
+    and ticks.size <= max_ticks
   // No id is used twice, so a share or a payment can't land on the wrong person.
   claim every at, diner in @diners {
     Int(diner.id) < @next_id and every earlier in 0..at { @diners[earlier].id != diner.id }
@@ -93,6 +101,10 @@ pub type Bill {
   claim every dish in @dishes {
     every id, _ in dish.shares { @diners.any(diner => diner.id == id) }
   }
+  // Nor can they inherit a tick.
+  claim every tick in @ticks {
+    @diners.any(diner => diner.id == tick.from) and @diners.any(diner => diner.id == tick.to)
+  }
 
 pub Bill is Json
 
@@ -101,6 +113,7 @@ pub type Refusal =
   | receipt_is_full
   | too_many_groups
   | too_many_discounts
+  | too_many_ticks
   | no_dish_is_chosen
   | discounts_exceed_dishes
   | out_of_ids
@@ -114,8 +127,9 @@ pub fn Bill.new() -> Bill { Bill {} }
 // An empty bill in the same currency.
 pub fn Bill.start_afresh(self) -> Bill {
   claim result.total() == 0 and result.has_fixed_charges() and result.discounts.is_empty()
+  claim result.ticks.is_empty()
 
-  Bill { currency: @currency, discounts: [] }
+  Bill { currency: @currency, discounts: [], ticks: [] }
 }
 
 // An empty bill for the same friends, of whom none has paid or is being treated.
@@ -125,9 +139,10 @@ pub fn Bill.dine_again(self) -> Bill {
   claim every diner in result.diners { diner.paid == 0 and not diner.is_guest }
   claim result.diners.map(diner => diner.id) == @diners.map(diner => diner.id)
   claim result.groups == @groups and result.currency == @currency and result.discounts.is_empty()
+  claim result.ticks.is_empty()
 
   diners = @diners.map(diner => Diner { id: diner.id, name: diner.name })
-  Bill { currency: @currency, diners, groups: @groups, discounts: [], next_id: @next_id }
+  Bill { currency: @currency, diners, groups: @groups, discounts: [], ticks: [], next_id: @next_id }
 }
 
 // A page draws a run of spaces as one, so two names mustn't differ by just those.

@@ -79,7 +79,7 @@ test "a bill that was saved before names and shares were checked still reads" {
     + `"dishes":[{"id":3,"name":"Pie","price":900,"shares":[[1,2],[2,1]]}],`
     + `"groups":[{"id":4,"name":"Both","members":[1,2]}],"next_id":5}`
   expect json.encode(json.decode<Bill>(saved))
-    == saved.replace(`"next_id"`, `"discounts":[],"next_id"`)
+    == saved.replace(`"next_id"`, `"discounts":[],"ticks":[],"next_id"`)
   expect json.try_decode<Bill>(saved.replace("Ben", "ANA")) is none
   expect json.try_decode<Bill>(saved.replace("[2,1]", "[5,1]")) is none
 }
@@ -148,4 +148,59 @@ test "nobody is given a name that's drawn like that of any party to the repaymen
   expect bill.add_diner(twin) fails _
   expect bill.rename_diner(ben, twin) fails _
   expect bill == before
+}
+
+// Ben has handed Ana $5 twice, and Cy has handed Ben $7.
+fn with_ticks() -> Bill {
+  var bill = Bill()
+  (ana, ben, cy) = (bill.add_diner("Ana"), bill.add_diner("Ben"), bill.add_diner("Cy"))
+  bill.tick(ben, ana, 500)
+  bill.tick(cy, ben, 700)
+  bill.tick(ben, ana, 500)
+  bill
+}
+
+fn amounts_ticked(bill: Bill) -> List<Int> { bill.ticks.map(tick => Int(tick.amount)) }
+
+test "unticking takes back one tick, of just that amount and direction" {
+  var bill = with_ticks()
+  (ana, ben) = (bill.diners[0].id, bill.diners[1].id)
+  bill.untick(ana, ben, 500)
+  bill.untick(ben, ana, 700)
+  expect bill == with_ticks()
+  bill.untick(ben, ana, 500)
+  expect amounts_ticked(bill) == [500, 700]
+}
+
+test "a diner who leaves takes the ticks that name them, and gets no more" {
+  (seat, left) = each((0, 1), (1, 0), (2, 2))
+  var bill = with_ticks()
+  gone = bill.diners[seat].id
+  bill.remove_diner(gone)
+  bill.tick(gone, bill.diners[0].id, 100)
+  bill.tick(bill.diners[0].id, gone, 100)
+  expect bill.ticks.size == left
+}
+
+expect with_ticks().dine_again().ticks == [] and with_ticks().start_afresh().ticks == []
+
+test "a tick is refused past the limit on an amount, or on ticks" {
+  var bill = with_ticks()
+  (ana, ben) = (bill.diners[0].id, bill.diners[1].id)
+  expect bill.tick(ana, ben, 1_000_000_000) fails :amount_is_too_large
+  for _ in 3..1000 { bill.tick(ana, ben, 999_999_999) }
+  expect bill.tick(ana, ben, 1) fails :too_many_ticks
+}
+
+test "ticks read back, unless one names a stranger, one diner twice or no money" {
+  (saved, tick) = (json.encode(with_ticks()), `"from":3,"to":2,"amount":700`)
+  expect read_bill(saved) == with_ticks()
+  for edited in [
+    `"from":4,"to":2,"amount":700`,
+    `"from":3,"to":4,"amount":700`,
+    `"from":2,"to":2,"amount":700`,
+    `"from":3,"to":2,"amount":0`,
+  ] {
+    expect read_bill(saved.replace(tick, edited)) is none
+  }
 }

@@ -58,11 +58,12 @@ pub fn Bill.rename_diner(edit self, id: DinerId, name: Name) {
   @diners[@seat_of(id) else return].name = name
 }
 
-// Their shares go with them, so a dish that only they had is unclaimed again.
+// Their shares and their ticks go with them, so a dish that only they had is unclaimed again.
 pub fn Bill.remove_diner(edit self, id: DinerId) {
   claim not @is_seated(id)
   claim old @is_seated(id) or identical(self, old self)
-  claim @changes_only([:diners, :dishes, :groups], old self)
+  claim @changes_only([:diners, :dishes, :groups, :ticks], old self)
+  claim @ticks == (old @ticks).filter(tick => tick.from != id and tick.to != id)
 
   // The others keep their order, their payments, their treats, their shares and their groups.
   spec others = (old @diners).filter(diner => diner.id != id)
@@ -77,6 +78,7 @@ pub fn Bill.remove_diner(edit self, id: DinerId) {
   seat = @seat_of(id) else return
   prove others == @diners.without(seat)
   for edit dish in @dishes { dish.shares.swap_remove(id) }
+  @ticks.retain(tick => tick.from != id and tick.to != id)
   @diners.remove(seat)
   @unlist(id)
 }
@@ -351,6 +353,37 @@ pub fn Bill.remove_discount(edit self, id: DiscountId) {
   @discounts.remove(@turn_of(id) else return)
 }
 
+pub fn Bill.tick(edit self, from: DinerId, to: DinerId, amount: Int) {
+  require from != to and amount > 0
+  spec are_seated = old @is_seated(from) and old @is_seated(to)
+  claim fails == (are_seated and (old @ticks.size == max_ticks or amount > money.max_cents))
+  claim if fails or not are_seated { identical(self, old self) }
+  claim if succeeds and are_seated { @ticks == old @ticks + [Tick { from, to, amount }] }
+  claim @changes_only([:ticks], old self)
+  claim never panics
+
+  if @seat_of(from) is none or @seat_of(to) is none { return }
+  if @ticks.size >= max_ticks { fail Refusal.too_many_ticks }
+  @ticks.push(Tick { from, to, amount: Cents.of(amount) else fail Refusal.amount_is_too_large })
+}
+
+// If the same amount was handed over twice, this takes back just the later one.
+pub fn Bill.untick(edit self, from: DinerId, to: DinerId, amount: Int) {
+  claim if every was in old @ticks { (was.from, was.to, Int(was.amount)) != (from, to, amount) } {
+    identical(self, old self)
+  } else {
+    any at, was in old @ticks {
+      (was.from, was.to, Int(was.amount)) == (from, to, amount)
+        and @ticks == (old @ticks).without(at)
+    }
+  }
+
+  claim @changes_only([:ticks], old self)
+
+  at = @ticks.find_last_where(it => it.from == from and it.to == to and it.amount == amount)
+  @ticks.remove(at else return)
+}
+
 fn Bill.chooses_none(self, cover: Cover) -> Bool {
   cover is :chosen(_) and not @dishes.any(dish => cover.has(dish.id))
 }
@@ -390,7 +423,7 @@ fn Bill.has_name(self, id: DinerId, name: Name) -> Bool {
 
 spec fn Bill.is_seated(self, id: DinerId) -> Bool { @diners.any(diner => diner.id == id) }
 
-type Part = tip | diners | dishes | groups | discounts
+type Part = tip | diners | dishes | groups | discounts | ticks
 
 // Whether the rest of the bill is as it was.
 spec fn Bill.changes_only(self, parts: [Part], was: Bill) -> Bool {
@@ -400,6 +433,7 @@ spec fn Bill.changes_only(self, parts: [Part], was: Bill) -> Bool {
     and (parts.has(:dishes) or identical(@dishes, was.dishes))
     and (parts.has(:groups) or @groups == was.groups)
     and (parts.has(:discounts) or identical(@discounts, was.discounts))
+    and (parts.has(:ticks) or @ticks == was.ticks)
 }
 
 // Whether the bill is as it was, apart from this change to one diner.

@@ -2,7 +2,7 @@
 import storage
 import extra/undo
 import widgets/toasts
-import ./bill { Bill, Refusal, max_diners, max_discounts, max_dishes, max_groups, max_shares }
+import ./bill { Bill, Refusal, max_diners, max_discounts, max_dishes, max_groups, max_shares, max_ticks }
 import ./money
 import ./repayments
 import ./sample
@@ -95,6 +95,7 @@ fn explain(refusal: Refusal) -> Text {
     :receipt_is_full => "The receipt only holds {max_dishes} dishes."
     :too_many_groups => "There's only room for {max_groups} groups."
     :too_many_discounts => "The receipt only holds {max_discounts} discounts."
+    :too_many_ticks => "A bill only holds {max_ticks} ticks."
     :no_dish_is_chosen => "A discount has to cover at least one dish."
     :discounts_exceed_dishes => "These discounts come to more than the dishes pasted with them."
     :out_of_ids => "Nothing more can be added to this bill. Start a new one from scratch."

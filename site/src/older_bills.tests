@@ -33,6 +33,7 @@ test "older bills open with the slips and the repayments that they had" {
   var dice = random.new(1), checksum = 0
   for _ in 0..500 {
     opened = read_bill(saved_text(edit dice)) else panic("an older bill doesn't open")
+    expect opened.ticks.is_empty()
     outcome = work_out(opened)
     slips = List.filled_by(opened.diners.size, seat => chat_text.for_diner(opened, outcome, seat))
     text = chat_text.for_everyone(opened, outcome) + slips.join("\n")

@@ -519,8 +519,8 @@ fn Reading.add_discounts(self, edit bill: Bill, cover: Cover) {
 
 // Whether the bill is as it was, apart from some more amounts off these dishes.
 spec fn adds_discounts_on(cover: Cover, was: Bill, now: Bill) -> Bool {
-  (now.title, now.currency, now.tax, now.tip, now.diners, now.groups)
-      == (was.title, was.currency, was.tax, was.tip, was.diners, was.groups)
+  (now.title, now.currency, now.tax, now.tip, now.diners, now.groups, now.ticks)
+      == (was.title, was.currency, was.tax, was.tip, was.diners, was.groups, was.ticks)
     and identical(now.dishes, was.dishes)
     and now.discounts.size >= was.discounts.size
     and every at, discount in now.discounts {
@@ -556,8 +556,8 @@ spec fn dishes_in(entry: Entry) -> [(Name, Cents)] {
 
 // This says nothing of the discounts, the tax and the tip.
 spec fn only_adds_dishes(was: Bill, now: Bill) -> Bool {
-  (now.title, now.currency, now.diners, now.groups)
-      == (was.title, was.currency, was.diners, was.groups)
+  (now.title, now.currency, now.diners, now.groups, now.ticks)
+      == (was.title, was.currency, was.diners, was.groups, was.ticks)
     and now.dishes.size >= was.dishes.size
     and every line, dish in now.dishes {
       if line < was.dishes.size {
