@@ -28,7 +28,7 @@ Each repayment between two diners has a checkbox, and a row with the restaurant 
 - **What's left.** While anything is ticked, a line under the list adds up all the unticked rows, as in "$20.00 still to pay", or says "Everyone is square" if there are none.
 - **Slips and copies.** For a ticked repayment, a slip says "Paid Ana" or "Got from Ben", and its line in the copied list ends in " (paid)".
 - **Ticks are part of the bill,** so they're saved, undone and sent in links. A new bill has none, even if it keeps the diners, and nor does a bill or a link from before there were ticks.
-- **If the bill changes afterward, the money that was handed over still counts.** The ticket left this open. A ticked row keeps its two diners and its amount, and the unticked rows make up the difference. So if Ben has paid Ana $40.00 and his share rises to $50.00, a second row has him pay her $10.00, and if it falls to $35.00, she pays him $5.00. Unticking a row from before such a change works out the unticked rows again.
+- **If the bill changes afterward, the money that was handed over still counts.** The ticket left this open. A ticked row keeps its two diners and its amount, and the unticked rows make up the difference. So if Ben has paid Ana $40.00 and his share rises to $50.00, a second row has him pay her $10.00, and if it falls to $35.00, he gets $5.00 back, from whoever still owes. Unticking a row from before such a change works out the unticked rows again.
 - Removing a diner removes the ticks that name them, as it does their payment.
 - One list has at most 31 rows, but ticks can pile up if the bill keeps changing. A bill holds 1,000 of them, so that its sums can't overflow and a link can't stall the page.
 

@@ -1,5 +1,5 @@
 // Bills for the other tests to use.
-import ./bill { Bill, Charge }
+import ./bill { Bill, Charge, Name }
 import ./discounts { Cover }
 import ./money { Cents }
 
@@ -33,6 +33,22 @@ pub fn steak_dinner() -> Bill {
   bill.serve(steak, ana)
   bill.serve(wine, ben)
   (bill.tax, bill.tip) = (:percent(10_000), :percent(20_000))
+  bill
+}
+
+// Ana had a $60 steak, Ben a $40 wine and Cy a $20 pasta, with no tax or tip, and Ana paid it all.
+pub fn plain_dinner() -> Bill { one_dish_each([6000, 4000, 2000], [12_000]) }
+
+// Seats as many of Ana, Ben, Cy, Di and Ed as there are prices.
+pub fn one_dish_each(prices: [Cents], payments: [Cents]) -> Bill {
+  orders = [("Ana", "Steak"), ("Ben", "Wine"), ("Cy", "Pasta"), ("Di", "Fish"), ("Ed", "Soup")]
+  var bill = Bill()
+  for seat, price in prices {
+    (diner, dish) = (bill.add_diner(Name(orders[seat].0)), bill.add_dish(Name(orders[seat].1), price))
+    bill.serve(dish, diner)
+  }
+
+  for seat, paid in payments { bill.set_paid(bill.diners[seat].id, paid) }
   bill
 }
 

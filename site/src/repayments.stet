@@ -1,9 +1,9 @@
 // Says who should pay whom. The diners' payments needn't match their shares in total, since a dish
 // may be unclaimed, or the restaurant may have had too little or too much. So the unclaimed dishes
 // and the restaurant are parties too, and the repayments come out right for every bill.
-import ./bill { Bill, Diner, max_subtotal, restaurant_name, unclaimed_name }
+import ./bill { Bill, Diner, DinerId, max_subtotal, restaurant_name, unclaimed_name }
 import ./reckoning { Reckoning, exact_total, is_in_range, reckon }
-import ./settling { Transfer, net_paid, settle }
+import ./settling { Transfer, net_paid, settle_after }
 
 pub type Party = diner(Diner) | unclaimed | restaurant
 
@@ -27,7 +27,9 @@ pub fn party(bill: Bill, number: Size) -> Party {
   if number == bill.diners.size { :unclaimed } else { :restaurant }
 }
 
-pub data Outcome { reckoning: Reckoning, repayments: List<Transfer> }
+// `ticked` has the repayments that have been made, and `repayments` has those that are still to
+// make.
+pub data Outcome { reckoning: Reckoning, ticked: List<Transfer>, repayments: List<Transfer> }
 
 pub fn Outcome.repayments_by_payer(self) -> List<Transfer> {
   claim is_permutation(result, @repayments)
@@ -38,9 +40,13 @@ pub fn Outcome.repayments_by_payer(self) -> List<Transfer> {
 pub fn work_out(bill: Bill) -> Outcome {
   claim result.reckoning == reckon(bill)
 
-  // After the repayments, everyone has paid exactly their own share.
+  // Whatever else has changed, each tick stands for the same money between the same two diners.
+  claim stands_for_ticks(result.ticked, bill)
+
+  // After the repayments, everyone has paid exactly their own share, counting what was ticked.
   claim every seat, diner in bill.diners {
-    diner.paid + net_paid(result.repayments, seat) == result.reckoning.bears[seat].sum()
+    diner.paid + net_paid(result.ticked, seat) + net_paid(result.repayments, seat)
+      == result.reckoning.bears[seat].sum()
   }
 
   // And the restaurant has had exactly the bill.
@@ -69,7 +75,28 @@ pub fn work_out(bill: Bill) -> Outcome {
   claim terminates
 
   reckoning = reckon(bill)
-  Outcome { repayments: settle(balances(bill, reckoning, bill.total())), reckoning }
+  ticked = bill.ticks.map(tick => Transfer {
+    from: seat_in(bill, tick.from),
+    to: seat_in(bill, tick.to),
+    amount: tick.amount,
+  })
+
+  repayments = settle_after(balances(bill, reckoning, bill.total()), ticked)
+  Outcome { reckoning, ticked, repayments }
+}
+
+spec fn stands_for_ticks(ticked: [Transfer], bill: Bill) -> Bool {
+  ticked.size == bill.ticks.size and every at, tick in bill.ticks {
+    one = ticked[at]
+    max(one.from, one.to) < bill.diners.size
+      and bill.diners[one.from].id == tick.from
+      and bill.diners[one.to].id == tick.to
+      and one.amount == tick.amount
+  }
+}
+
+fn seat_in(bill: Bill, id: DinerId) -> Size {
+  bill.seat_of(id) else panic("a tick names only diners who are seated")
 }
 
 fn balances(bill: Bill, reckoning: Reckoning, total: Int) -> List<Int> {

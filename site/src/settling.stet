@@ -48,6 +48,19 @@ pub fn settle(balances: [Int]) -> List<Transfer> {
   }
 }
 
+// The transfers that are still needed once these have been made, in this order. One that was on the
+// list just comes off it. Any other is from before the balances changed, so the list is found anew.
+pub fn settle_after(balances: [Int], made: [Transfer]) -> List<Transfer> {
+  var left = balances.list(), transfers = settle(balances)
+  for one in made {
+    left[one.from] += one.amount
+    left[one.to] -= one.amount
+    if transfers.find(one) is some(at) { transfers.remove(at) } else { transfers = settle(left) }
+  }
+
+  transfers
+}
+
 pub spec fn has_no_pair_twice(transfers: [Transfer]) -> Bool {
   every at, one in transfers {
     every earlier in 0..at {
