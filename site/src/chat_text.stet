@@ -1,16 +1,18 @@
 // The repayments and the slips as plain text, to paste into a chat.
 import ./bill { Bill }
-import ./repayments { Outcome, party }
+import ./repayments { Outcome, Row, party }
 import ./slips
 
 pub fn for_everyone(bill: Bill, outcome: Outcome) -> Text {
   var lines: List<Text> = ["{bill.title else "Dinner"}: {bill.currency.show(bill.total())}"]
-  for repayment in outcome.repayments_by_payer() {
+  rows = outcome.rows()
+  for Row { repayment, is_ticked } in rows {
     (from, to) = (party(bill, repayment.from), party(bill, repayment.to))
-    lines.push("{from.label()} → {to.label()}: {bill.currency.show(repayment.amount)}")
+    note = if is_ticked { " (paid)" } else { "" }
+    lines.push("{from.label()} → {to.label()}: {bill.currency.show(repayment.amount)}{note}")
   }
 
-  if outcome.repayments.is_empty() { lines.push("Nobody owes anything.") }
+  if rows.is_empty() { lines.push("Nobody owes anything.") }
   lines.join("\n")
 }
 

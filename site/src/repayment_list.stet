@@ -5,7 +5,7 @@ import ./dinner { show }
 import ./repayments { party }
 
 pub view RepaymentList() {
-  live repayments = dinner.outcome.repayments_by_payer()
+  live repayments = dinner.outcome.rows().map(row => row.repayment)
   live unclaimed = dinner.outcome.reckoning.unclaimed.total()
 
   <section class="panel" aria-labelledby="repayments-title">

@@ -31,10 +31,19 @@ pub fn party(bill: Bill, number: Size) -> Party {
 // make.
 pub data Outcome { reckoning: Reckoning, ticked: List<Transfer>, repayments: List<Transfer> }
 
-pub fn Outcome.repayments_by_payer(self) -> List<Transfer> {
-  claim is_permutation(result, @repayments)
+// A row of the list of who pays back whom.
+pub data Row { repayment: Transfer, is_ticked: Bool }
 
-  @repayments.sorted_by(repayment => (repayment.from, repayment.to))
+// These are in order of payer and then receiver, so a row that's ticked stays in its place.
+pub fn Outcome.rows(self) -> List<Row> {
+  claim is_permutation(result, @unsorted_rows())
+
+  @unsorted_rows().sorted_by(row => (row.repayment.from, row.repayment.to))
+}
+
+pub fn Outcome.unsorted_rows(self) -> List<Row> {
+  @ticked.map(repayment => Row { repayment, is_ticked: true })
+    + @repayments.map(repayment => Row { repayment, is_ticked: false })
 }
 
 pub fn work_out(bill: Bill) -> Outcome {

@@ -111,3 +111,28 @@ test "a printout has just the slips" {
   expect not tab.is_visible(css(".receipt")) and not tab.is_visible(css(".payments"))
   expect tab.texts(css(".slip h3")) == ["Ana", "Ben", "Cy"]
 }
+
+test "a ticked repayment is told as done, whether it's shown, copied or printed" {
+  var bill = examples.plain_dinner()
+  bill.tick(bill.diners[1].id, bill.diners[0].id, 4000)
+  tab = open_with(bill)
+  expect copy_from_menu(tab, "Copy who pays whom")
+    == "Dinner: $120.00\nBen → Ana: $40.00 (paid)\nCy → Ana: $20.00"
+  tab.click("Copy Ben's slip")
+  expect tab.copied() == "Dinner: Ben's slip\nWine: $40.00\nYour share: $40.00\nPaid Ana: $40.00"
+  tab.click("Copy Ana's slip")
+  expect tab.copied()?.ends_with("\nGot from Ben: $40.00\nGet from Cy: $20.00") == true
+  for is_printing in [false, true] {
+    tab.set_printing(is_printing)
+    expect tab.texts(css(".slip footer p > :first-child"))
+      == ["Got from Ben", "Get from Cy", "Paid Ana", "Pay Ana"]
+  }
+}
+
+test "the copied list keeps its lines once they're all ticked" {
+  var bill = examples.plain_dinner()
+  bill.tick(bill.diners[2].id, bill.diners[0].id, 2000)
+  bill.tick(bill.diners[1].id, bill.diners[0].id, 4000)
+  expect copy_from_menu(open_with(bill), "Copy who pays whom")
+    == "Dinner: $120.00\nBen → Ana: $40.00 (paid)\nCy → Ana: $20.00 (paid)"
+}

@@ -8,7 +8,7 @@ import ./settling { Transfer, net_paid }
 pub type Kind = dish | discount | charge | treat
 pub data Line { kind: Kind, label: Text, fraction: Text? = none, amount: Int }
 
-// One thing to do, such as "Pay Ana", and for how much.
+// One thing to do or that's been done, such as "Pay Ana" or "Paid Ana", and for how much.
 pub data Errand { is_payment: Bool, label: Text, amount: Int }
 
 pub fn itemize(bill: Bill, reckoning: Reckoning, seat: Size) -> List<Line> {
@@ -151,32 +151,46 @@ spec fn line_unless_zero(kind: Kind, label: Text, amount: Int) -> [Line] {
 }
 
 pub fn errands(bill: Bill, outcome: Outcome, seat: Size) -> List<Errand> {
-  // There's an errand for each of the diner's repayments, with its direction, name and amount.
-  claim result.size == outcome.repayments.count(it => it.from == seat or it.to == seat)
+  // There's an errand for each of the diner's repayments, with its direction, name and amount, and
+  // it's told as done just if it's ticked.
+  claim result.size
+    == outcome.ticked.count(it => it.from == seat or it.to == seat)
+      + outcome.repayments.count(it => it.from == seat or it.to == seat)
+  claim every repayment in outcome.ticked {
+    if repayment.from == seat or repayment.to == seat {
+      any errand in result { tells_of(errand, repayment, true, bill, seat) }
+    }
+  }
+
   claim every repayment in outcome.repayments {
     if repayment.from == seat or repayment.to == seat {
-      any errand in result { tells_of(errand, repayment, bill, seat) }
+      any errand in result { tells_of(errand, repayment, false, bill, seat) }
     }
   }
 
   claim every errand in result {
-    any repayment in outcome.repayments { tells_of(errand, repayment, bill, seat) }
+    (any repayment in outcome.ticked { tells_of(errand, repayment, true, bill, seat) })
+      or (any repayment in outcome.repayments { tells_of(errand, repayment, false, bill, seat) })
   }
 
-  claim if outcome.repayments.all(it => it.from != it.to) {
-    result.sum(outlay) == net_paid(outcome.repayments, seat)
+  claim if outcome.ticked.all(it => it.from != it.to)
+      and outcome.repayments.all(it => it.from != it.to) {
+    result.sum(outlay) == net_paid(outcome.ticked, seat) + net_paid(outcome.repayments, seat)
   }
 
-  outcome.repayments_by_payer().filter(it => it.from == seat or it.to == seat).map(repayment => {
-    is_payment = repayment.from == seat
-    label = if is_payment {
-      "Pay {in_words(bill, repayment.to)}"
-    } else {
-      "Get from {in_words(bill, repayment.from)}"
-    }
-
-    Errand { is_payment, label, amount: repayment.amount }
+  outcome.rows().filter(row => row.repayment.from == seat or row.repayment.to == seat).map(row => {
+    is_payment = row.repayment.from == seat
+    other = if is_payment { row.repayment.to } else { row.repayment.from }
+    label = "{verb(is_payment, row.is_ticked)} {in_words(bill, other)}"
+    Errand { is_payment, label, amount: row.repayment.amount }
   })
+}
+
+table verb(is_payment: Bool, is_ticked: Bool) -> Str {
+  true  | false => "Pay"
+  true  | true  => "Paid"
+  false | false => "Get from"
+  false | true  => "Got from"
 }
 
 fn in_words(bill: Bill, number: Size) -> Text {
@@ -191,12 +205,15 @@ pub spec fn outlay(errand: Errand) -> Int {
   if errand.is_payment { errand.amount } else { -errand.amount }
 }
 
-pub spec fn tells_of(errand: Errand, repayment: Transfer, bill: Bill, seat: Int) -> Bool {
+pub spec fn tells_of(errand: Errand, repayment: Transfer, is_ticked: Bool, bill: Bill, seat: Int) -> Bool {
+  (payer, receiver) = (name_on_slip(bill, repayment.from), name_on_slip(bill, repayment.to))
   errand.amount == repayment.amount
     and if errand.is_payment {
-      repayment.from == seat and errand.label == "Pay {name_on_slip(bill, repayment.to)}"
+      repayment.from == seat
+        and errand.label == if is_ticked { "Paid {receiver}" } else { "Pay {receiver}" }
     } else {
-      repayment.to == seat and errand.label == "Get from {name_on_slip(bill, repayment.from)}"
+      repayment.to == seat
+        and errand.label == if is_ticked { "Got from {payer}" } else { "Get from {payer}" }
     }
 }
 
