@@ -2,18 +2,21 @@
 import icons { Icon }
 import ./diner_badge { DinerBadge }
 import ./dinner { show }
-import ./repayments { party }
+import ./repayments { Row, party }
 
 pub view RepaymentList() {
-  live repayments = dinner.outcome.rows().map(row => row.repayment)
+  live rows = dinner.outcome.rows()
   live unclaimed = dinner.outcome.reckoning.unclaimed.total()
 
   <section class="panel" aria-labelledby="repayments-title">
     <h3 id="repayments-title">"Who pays back whom"</h3>
-    if @repayments.is_empty() { <p class="muted">"Nobody owes anything."</p> }
+    if @rows.is_empty() { <p class="muted">"Nobody owes anything."</p> }
     <ul class="repayments">
-      for repayment in @repayments key (repayment.from, repayment.to) {
-        <li>
+      // A row that changes is drawn anew, so a click that began on it can't tick other money.
+      for at, row in @rows key (at, row.repayment.from, row.repayment.to, row.repayment.amount) {
+        repayment = row.repayment
+        <li class.ticked={row.is_ticked}>
+          <span><Checkbox row={row}/></span>
           <PartyName number={repayment.from}/>
           <span class="arrow" role="img" aria-label="pays"><Icon name={icons.move_right}/></span>
           <PartyName number={repayment.to}/>
@@ -21,12 +24,46 @@ pub view RepaymentList() {
         </li>
       }
     </ul>
+    <div role="status">
+      if not dinner.outcome.ticked.is_empty() { <StillToPay/> }
+    </div>
     if @unclaimed > 0 {
       <p class="status warning">
         "{show(@unclaimed)} is unclaimed, with its tax and tip. Hand it out before you settle."
       </p>
     }
   </section>
+}
+
+// Only a repayment between two diners has one.
+view Checkbox(row: Row) {
+  :diner(from) = party(dinner.bill, row.repayment.from) else return
+  :diner(to) = party(dinner.bill, row.repayment.to) else return
+  amount = row.repayment.amount
+
+  // If another tab has just ticked this row, ticking it again would count the money twice.
+  <label class="box">
+    <input
+      type="checkbox"
+      aria-label="{from.name} has paid {to.name} {show(amount)}"
+      checked={row.is_ticked}
+      on.change={_ = dinner.change_as_shown(bill => if checked {
+        bill.tick(from.id, to.id, amount)
+      } else {
+        bill.untick(from.id, to.id, amount)
+      })}
+    />
+  </label>
+}
+
+view StillToPay() {
+  live unticked = dinner.outcome.repayments
+
+  if @unticked.is_empty() {
+    <p class="status success">"Everyone is square"</p>
+  } else {
+    <p class="status">"{show(@unticked.sum(repayment => repayment.amount))} still to pay"</p>
+  }
 }
 
 view PartyName(number: Size) {

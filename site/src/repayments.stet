@@ -72,7 +72,7 @@ pub fn work_out(bill: Bill) -> Outcome {
     one.amount > 0 and every other in result.repayments { one.to != other.from }
   }
 
-  // Nobody pays the same party twice. The list on the page tells its rows apart by that.
+  // Nobody has to pay the same party twice.
   claim settling.has_no_pair_twice(result.repayments)
 
   // Once the bill is all claimed and paid, there are fewer repayments than diners.
