@@ -201,3 +201,25 @@ test "the largest dinner takes the most discounts, each on every dish" {
   expect tab.texts(css(".tally")) == ["$1,870,000,018.59 on slips = the $1,870,000,018.59 bill"]
   expect tab.count(css(".slip .is-discount")) == 900
 }
+
+test "the largest dinner holds the most ticks, and unticking makes room for another" {
+  set_time_limit(3m)
+  var bill = Bill()
+  everyone = List.filled_by(30, n => bill.add_diner("Diner {n}"))
+  for n in 0..200 {
+    dish = bill.add_dish("Dish {n}", 3000)
+    bill.pass_around(dish, everyone)
+  }
+
+  // None of these is on the list, so each has it found anew. They come to $5,005.
+  bill.set_paid(everyone[29], 600_000)
+  for n in 0..1000 { bill.tick(everyone[n % 29], everyone[29], n + 1) }
+  tab = open_with(bill)
+  expect tab.count(css(".ticked")) == 1000 and tab.is_visible("$795.00 still to pay")
+  last_row = "Diner 0 has paid Diner 29 $27.10"
+  tab.press_in(last_row, "space")
+  expect tab.is_visible("A bill only holds 1000 ticks.") and not tab.is_checked(last_row)
+  tab.press_in("Diner 1 has paid Diner 29 $0.02", "space")
+  tab.press_in(last_row, "space")
+  expect tab.is_visible("$767.92 still to pay")
+}

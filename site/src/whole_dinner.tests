@@ -41,6 +41,7 @@ type Step =
   | switch_treat(Who)
   | switch_deal(Deal)
   | pay(Who, dollars: u8)
+  | switch_tick(Who)
   | remove_ben
 
 // Each step is taken in the first tab or the second.
@@ -52,6 +53,8 @@ data Model {
   guests: Set<Who> = Set(),
   deals: Set<Deal> = Set(),
   paid: Map<Who, Int> = Map(),
+  // Each ticked row as it read when it was ticked.
+  ticked: List<Text> = [],
 }
 
 fn Model.shares_of(self, food: Food, who: Who) -> Int { @shares.get((food, who)) else 0 }
@@ -101,12 +104,31 @@ fn Model.follow(edit self, step: Step, tab: BrowserTab) {
       enter(tab, "{who.label} paid", "{dollars}")
       @paid[who] = Int(dollars) * 100
     }
+    :switch_tick(who) => @switch_tick(who, tab)
     :remove_ben if @seated.has(:ben) => {
       press_each(tab, ["Edit Ben", "Remove"])
       @seated.retain(who => who != :ben)
+      @ticked.retain(row => not row.contains("Ben"))
     }
     else => {}
   }
+}
+
+// Switches the first row between two diners that this one is in.
+fn Model.switch_tick(edit self, who: Who, tab: BrowserTab) {
+  listed = pages.repayments(tab)
+  at = listed.find_where(row => {
+    row.contains(who.label) and not row.contains("Restaurant") and not row.contains("Unclaimed")
+  }) else return
+
+  box = css(".repayments li:nth-child({at + 1}) input")
+  if tab.is_checked(box) {
+    @ticked.remove(@ticked.find(listed[at]) else panic("a row was never ticked"))
+  } else {
+    @ticked.push(listed[at])
+  }
+
+  tab.press_in(box, "space")
 }
 
 fn add_deal(tab: BrowserTab, deal: Deal) {
@@ -197,15 +219,22 @@ fn Model.check_settling(self, tab: BrowserTab, who: Who) {
 
   errands = rows(tab, who.label, "footer p")
   repaid = sum_of(errands, prefix: "Pay ") - sum_of(errands, prefix: "Get from ")
-  expect (@paid.get(who) else 0) + repaid == share
+  ticked = @ticked.map(row => (row, cents_in(row.cut('$').1 else "")))
+  handed_over = sum_of(ticked, prefix: "{who.label} > ")
+    - @seated.sum(other => sum_of(ticked, prefix: "{other.label} > {who.label}"))
+  expect (@paid.get(who) else 0) + handed_over + repaid == share
 
   // The payer's slip, the receiver's slip and the list all tell of the same repayment.
   listed = pages.repayments(tab).map(row => (row, cents_in(row.cut('$').1 else "")))
   for other in @seated {
     owed = sum_of(listed, prefix: "{who.label} > {other.label}")
-    expect sum_of(errands, prefix: "Pay {other.label}") == owed
+    given = sum_of(ticked, prefix: "{who.label} > {other.label}")
+    expect sum_of(errands, prefix: "Paid {other.label}") == given
+    expect sum_of(errands, prefix: "Pay {other.label}") == owed - given
     due = sum_of(listed, prefix: "{other.label} > {who.label}")
-    expect sum_of(errands, prefix: "Get from {other.label}") == due
+    got = sum_of(ticked, prefix: "{other.label} > {who.label}")
+    expect sum_of(errands, prefix: "Got from {other.label}") == got
+    expect sum_of(errands, prefix: "Get from {other.label}") == due - got
   }
 }
 
@@ -220,6 +249,26 @@ fn unserved_dinner() -> Bill {
 
 test "whatever is done in two tabs, the slips on the page keep the three rules" (steps: Steps) {
   set_time_limit(3m)
+  _ = check_dinner(steps)
+}
+
+test "the three rules are kept while two tabs tick repayments and go on changing the bill" {
+  model = check_dinner([
+    (:serve_everyone(:pizza), true),
+    (:pay(:ana, dollars: 75), false),
+    (:switch_tick(:ben), true),
+    (:switch_tick(:cy), false),
+    (:serve_pals(:wine), true),
+    (:switch_deal(:coupon), false),
+    (:switch_tick(:di), true),
+    (:switch_treat(:cy), false),
+    (each(Step.remove_ben, Step.switch_tick(:ben)), true),
+  ])
+
+  expect model.ticked.size == 2
+}
+
+fn check_dinner(steps: [(Step, Bool)]) -> Model {
   (first, second) = (open_with(unserved_dinner()), open_tab("/"))
   var model = Model {}
   for (step, is_in_first) in steps {
@@ -245,4 +294,5 @@ test "whatever is done in two tabs, the slips on the page keep the three rules" 
   expect sums.sum(figure => cents_in(figure)) == total - model.saved()
   expect pages.shares(second) == sums[..model.seated.size]
   expect second.texts(css(".payments .share")) == sums[..model.seated.size]
+  model
 }
