@@ -6,6 +6,7 @@ import ./discounts { Cover, Discount, DiscountId, in_order, mark_down }
 import ./fixed_discounts { are_fixed }
 import ./money { Cents, Currency, Rate }
 import ./prices { Prices }
+import ./reckoning { reckon }
 
 part bill_changes
 

@@ -359,7 +359,7 @@ pub fn Bill.tick(edit self, from: DinerId, to: DinerId, amount: Int) {
   claim fails == (are_seated and (old @ticks.size == max_ticks or amount > money.max_cents))
   claim if fails or not are_seated { identical(self, old self) }
   claim if succeeds and are_seated { @ticks == old @ticks + [Tick { from, to, amount }] }
-  claim @changes_only([:ticks], old self)
+  claim @changes_only([:ticks], old self) and reckon(self) == reckon(old self)
   claim never panics
 
   if @seat_of(from) is none or @seat_of(to) is none { return }
@@ -378,7 +378,7 @@ pub fn Bill.untick(edit self, from: DinerId, to: DinerId, amount: Int) {
     }
   }
 
-  claim @changes_only([:ticks], old self)
+  claim @changes_only([:ticks], old self) and reckon(self) == reckon(old self)
 
   at = @ticks.find_last_where(it => it.from == from and it.to == to and it.amount == amount)
   @ticks.remove(at else return)

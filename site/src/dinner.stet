@@ -2,7 +2,9 @@
 import storage
 import extra/undo
 import widgets/toasts
-import ./bill { Bill, Refusal, max_diners, max_discounts, max_dishes, max_groups, max_shares, max_ticks }
+import ./bill {
+  Bill, Refusal, max_diners, max_discounts, max_dishes, max_groups, max_shares, max_ticks,
+}
 import ./money
 import ./repayments
 import ./sample

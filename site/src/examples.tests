@@ -44,7 +44,8 @@ pub fn one_dish_each(prices: [Cents], payments: [Cents]) -> Bill {
   orders = [("Ana", "Steak"), ("Ben", "Wine"), ("Cy", "Pasta"), ("Di", "Fish"), ("Ed", "Soup")]
   var bill = Bill()
   for seat, price in prices {
-    (diner, dish) = (bill.add_diner(Name(orders[seat].0)), bill.add_dish(Name(orders[seat].1), price))
+    (diner, dish) =
+      (bill.add_diner(Name(orders[seat].0)), bill.add_dish(Name(orders[seat].1), price))
     bill.serve(dish, diner)
   }
 

@@ -3,7 +3,7 @@
 // and the restaurant are parties too, and the repayments come out right for every bill.
 import ./bill { Bill, Diner, DinerId, max_subtotal, restaurant_name, unclaimed_name }
 import ./reckoning { Reckoning, exact_total, is_in_range, reckon }
-import ./settling { Transfer, net_paid, settle_after }
+import ./settling { Transfer, are_on_list, is_rest_of, max_amount, net_paid, settle, settle_after }
 
 pub type Party = diner(Diner) | unclaimed | restaurant
 
@@ -36,14 +36,17 @@ pub data Row { repayment: Transfer, is_ticked: Bool }
 
 // These are in order of payer and then receiver, so a row that's ticked stays in its place.
 pub fn Outcome.rows(self) -> List<Row> {
-  claim is_permutation(result, @unsorted_rows())
+  claim every repayment in @ticked { result.has(Row { repayment, is_ticked: true }) }
+  claim every repayment in @repayments { result.has(Row { repayment, is_ticked: false }) }
+  claim every row in result {
+    if row.is_ticked { @ticked.has(row.repayment) } else { @repayments.has(row.repayment) }
+  }
 
-  @unsorted_rows().sorted_by(row => (row.repayment.from, row.repayment.to))
-}
+  claim is_permutation(result.map(row => row.repayment), @ticked + @repayments)
 
-pub fn Outcome.unsorted_rows(self) -> List<Row> {
-  @ticked.map(repayment => Row { repayment, is_ticked: true })
+  rows = @ticked.map(repayment => Row { repayment, is_ticked: true })
     + @repayments.map(repayment => Row { repayment, is_ticked: false })
+  rows.sorted_by(row => (row.repayment.from, row.repayment.to))
 }
 
 pub fn work_out(bill: Bill) -> Outcome {
@@ -78,6 +81,12 @@ pub fn work_out(bill: Bill) -> Outcome {
   // Once the bill is all claimed and paid, there are fewer repayments than diners.
   claim if bill.paid() == bill.total() and exact_total(result.reckoning.unclaimed) == 0 {
     result.repayments.is_empty() or result.repayments.size < bill.diners.size
+  }
+
+  // Ticking rows of the list that the bill has with no ticks changes none of its other rows.
+  claim {
+    list = settle(balances(bill, result.reckoning, bill.total()))
+    if are_on_list(result.ticked, list) { is_rest_of(list, result.ticked, result.repayments) }
   }
 
   claim never panics
@@ -117,7 +126,7 @@ fn balances(bill: Bill, reckoning: Reckoning, total: Int) -> List<Int> {
   }
 
   proved require is_in_range(reckoning.unclaimed)
-  claim every balance in result { balance > Int.min_value() }
+  claim every balance in result { -max_amount <= balance <= max_amount }
   claim result.size == bill.diners.size + 2 and result.sum() == 0
   claim every seat, diner in bill.diners {
     result[seat] == diner.paid - reckoning.bears[seat].sum()
@@ -125,9 +134,6 @@ fn balances(bill: Bill, reckoning: Reckoning, total: Int) -> List<Int> {
 
   claim result[bill.diners.size] == -exact_total(reckoning.unclaimed)
   claim result[bill.diners.size + 1] == total - bill.paid()
-  claim if bill.paid() == total and exact_total(reckoning.unclaimed) == 0 {
-    result.count(balance => balance != 0) <= bill.diners.size
-  }
 
   var owed = List<Int>()
   for seat, diner in bill.diners {

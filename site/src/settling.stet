@@ -1,6 +1,10 @@
 // Finds a short list of transfers that evens out some balances. A party is a position in the list
 // of balances, and one whose balance is positive is owed money.
 
+// These are more than any bill needs, and keep a balance from overflowing.
+pub const max_amount = 1_000_000_000_000
+const max_made = 1_000_000
+
 pub data Transfer { from: Size, to: Size, amount: Int }
 
 // What a party hands over in these transfers, less what it receives.
@@ -51,14 +55,86 @@ pub fn settle(balances: [Int]) -> List<Transfer> {
 // The transfers that are still needed once these have been made, in this order. One that was on the
 // list just comes off it. Any other is from before the balances changed, so the list is found anew.
 pub fn settle_after(balances: [Int], made: [Transfer]) -> List<Transfer> {
+  proved require balances.sum() == 0 and made.size <= max_made
+  proved require every balance in balances { -max_amount <= balance <= max_amount }
+  proved require every one in made {
+    max(one.from, one.to) < balances.size and 0 < one.amount <= max_amount
+  }
+
+  claim every party, balance in balances {
+    balance + net_paid(made, party) + net_paid(result, party) == 0
+  }
+
+  claim is_tidy(result, balances.size)
+
+  // Making transfers that are on the list, in any order, leaves its others as they were.
+  claim if are_on_list(made, settle(balances)) { is_rest_of(settle(balances), made, result) }
+
+  // If the last two parties take no part, there are fewer transfers than other parties.
+  claim if leaves_out_last_two(balances, made) {
+    result.is_empty() or result.size < balances.size - 2
+  }
+
+  claim terminates
+
   var left = balances.list(), transfers = settle(balances)
-  for one in made {
+  for done, one in made {
+    invariant left.size == balances.size and left.sum() == 0
+    invariant every party, balance in balances {
+      left[party] == balance + net_paid(made[..done], party)
+    }
+
+    invariant every party, balance in left { balance + net_paid(transfers, party) == 0 }
+    invariant every balance in left {
+      -(done + 1) * max_amount <= balance <= (done + 1) * max_amount
+    }
+
+    invariant is_tidy(transfers, balances.size)
+    invariant if are_on_list(made, settle(balances)) {
+      is_rest_of(settle(balances), made[..done], transfers)
+    }
+
+    invariant if leaves_out_last_two(balances, made) {
+      left[left.size - 2] == 0
+        and left[left.size - 1] == 0
+        and (transfers.is_empty() or transfers.size < balances.size - 2)
+    }
+
     left[one.from] += one.amount
     left[one.to] -= one.amount
+    prove if leaves_out_last_two(balances, made) {
+      left.count(balance => balance != 0) == left[..left.size - 2].count(balance => balance != 0)
+    }
+
     if transfers.find(one) is some(at) { transfers.remove(at) } else { transfers = settle(left) }
   }
 
   transfers
+}
+
+// Nobody has to pass money along, or to pay the same party twice.
+pub spec fn is_tidy(transfers: [Transfer], parties: Int) -> Bool {
+  has_no_pair_twice(transfers) and every one in transfers {
+    one.amount > 0
+      and max(one.from, one.to) < parties
+      and every other in transfers { one.to != other.from }
+  }
+}
+
+pub spec fn are_on_list(made: [Transfer], list: [Transfer]) -> Bool {
+  has_no_pair_twice(made) and every one in made { list.has(one) }
+}
+
+pub spec fn is_rest_of(list: [Transfer], made: [Transfer], rest: [Transfer]) -> Bool {
+  (every one in rest { list.has(one) and not made.has(one) })
+    and every one in list { made.has(one) or rest.has(one) }
+}
+
+pub spec fn leaves_out_last_two(balances: [Int], made: [Transfer]) -> Bool {
+  balances.size >= 2
+    and balances[balances.size - 2] == 0
+    and balances[balances.size - 1] == 0
+    and every one in made { max(one.from, one.to) < balances.size - 2 }
 }
 
 pub spec fn has_no_pair_twice(transfers: [Transfer]) -> Bool {

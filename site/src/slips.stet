@@ -2,7 +2,7 @@
 import ./bill { Bill, DinerId }
 import ./discounts { Discount }
 import ./reckoning { Portion, Reckoning, exact_total }
-import ./repayments { Outcome, party, work_out }
+import ./repayments { Outcome, Row, party, work_out }
 import ./settling { Transfer, net_paid }
 
 pub type Kind = dish | discount | charge | treat
@@ -178,12 +178,34 @@ pub fn errands(bill: Bill, outcome: Outcome, seat: Size) -> List<Errand> {
     result.sum(outlay) == net_paid(outcome.ticked, seat) + net_paid(outcome.repayments, seat)
   }
 
-  outcome.rows().filter(row => row.repayment.from == seat or row.repayment.to == seat).map(row => {
-    is_payment = row.repayment.from == seat
-    other = if is_payment { row.repayment.to } else { row.repayment.from }
-    label = "{verb(is_payment, row.is_ticked)} {in_words(bill, other)}"
-    Errand { is_payment, label, amount: row.repayment.amount }
-  })
+  errands_in(bill, outcome.rows(), seat)
+}
+
+fn errands_in(bill: Bill, rows: [Row], seat: Size) -> List<Errand> {
+  spec listed = rows.map(row => row.repayment)
+  claim result.size == listed.count(it => it.from == seat or it.to == seat)
+  claim every row in rows {
+    if row.repayment.from == seat or row.repayment.to == seat {
+      any errand in result { tells_of(errand, row.repayment, row.is_ticked, bill, seat) }
+    }
+  }
+
+  claim every errand in result {
+    any row in rows { tells_of(errand, row.repayment, row.is_ticked, bill, seat) }
+  }
+
+  claim if listed.all(it => it.from != it.to) { result.sum(outlay) == net_paid(listed, seat) }
+
+  rows
+    .filter(row => row.repayment.from == seat or row.repayment.to == seat)
+    .map(row => errand_for(bill, row, seat))
+}
+
+fn errand_for(bill: Bill, row: Row, seat: Size) -> Errand {
+  is_payment = row.repayment.from == seat
+  other = if is_payment { row.repayment.to } else { row.repayment.from }
+  label = "{verb(is_payment, row.is_ticked)} {in_words(bill, other)}"
+  Errand { is_payment, label, amount: row.repayment.amount }
 }
 
 table verb(is_payment: Bool, is_ticked: Bool) -> Str {
@@ -205,7 +227,13 @@ pub spec fn outlay(errand: Errand) -> Int {
   if errand.is_payment { errand.amount } else { -errand.amount }
 }
 
-pub spec fn tells_of(errand: Errand, repayment: Transfer, is_ticked: Bool, bill: Bill, seat: Int) -> Bool {
+pub spec fn tells_of(
+  errand: Errand,
+  repayment: Transfer,
+  is_ticked: Bool,
+  bill: Bill,
+  seat: Int,
+) -> Bool {
   (payer, receiver) = (name_on_slip(bill, repayment.from), name_on_slip(bill, repayment.to))
   errand.amount == repayment.amount
     and if errand.is_payment {
