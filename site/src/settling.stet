@@ -84,6 +84,7 @@ pub fn settle_after(balances: [Int], made: [Transfer]) -> List<Transfer> {
       left[party] == balance + net_paid(made[..done], party)
     }
 
+    // Whether the list was shortened or found anew, it evens out what's left.
     invariant every party, balance in left { balance + net_paid(transfers, party) == 0 }
     invariant every balance in left {
       -(done + 1) * max_amount <= balance <= (done + 1) * max_amount
