@@ -57,18 +57,22 @@ These rules have limits. Other lines that end in a number, such as "Check 45", a
 
 ### Proved
 
+The proofs are about the code that works out and changes a bill. That the page asks for the right change, and shows and copies the right answer, is only tested.
+
 **The arithmetic** gives an answer for every bill, and never panics (`work_out`). In that answer:
 
 - **With any discounts, the slips and the unclaimed dishes, with their tax and tip, add up to the bill exactly,** and each dish's price is divided exactly once (`reckon`).
 - **The savings from a discount add up to exactly what it takes off.** They go only to those who have a part of a dish that it covers, or to unclaimed dishes, and never take anyone's part of a dish below zero (`reckon`).
-- Every discount comes off once, and those that cover fewer dishes go first (`in_order`). Each takes its percentage of what's left of its dishes, or its amount up to what's left, and a dish's saving is less than a cent from its exact proportion (`mark_down`). So is a diner's saving on a dish (`divide_savings`).
+- Every discount comes off once, and those that cover fewer dishes go first (`in_order`). Each takes its percentage of what's left of its dishes, or its amount up to what's left, and a dish's saving is less than a cent from its exact proportion (`mark_down`).
+- Those who shared a dish share its saving in proportion, to within a cent. The division is proved (`divide_savings`), but that each diner is then given their own part of it is only tested.
 - **Nobody pays toward a dish that they didn't share, unless they're treating someone who did** (`reckon`). A guest who has a host pays nothing, and nor does someone who had nothing and has nobody to treat (`nobody_is_charged_for_nothing`).
-- **After the repayments, ticked and unticked, everyone has paid exactly their own share,** and the restaurant has had exactly the bill. That holds however the bill has changed since a tick, which always stands for the same money between the same two diners (`work_out`).
-- Ticking rows of the list that a bill has with no ticks leaves its other rows with the same parties and amounts (`work_out`). The list has each ticked and each unticked repayment once, marked as which it is (`Outcome.rows`).
+- **After the repayments, ticked and unticked, everyone has paid exactly their own share,** and the restaurant has had exactly the bill. That holds even if the bill changes after a tick, since the tick keeps its amount and its two diners (`work_out`). But removing either of them removes the tick, and that money is no longer counted.
+- Ticking a row changes no other row's names or amount (`work_out`). If the bill has changed since an earlier tick, that's only tested.
+- The list has each repayment once, and says whether it's ticked (`Outcome.rows`).
 - A diner's part of a dish is less than a cent from its exact proportion. So are their tax, their tip and their part of a treat, and none is negative (`reckon`). A percentage is rounded to the nearest cent (`percent_of`).
-- Among the unticked rows, nobody both makes and receives a repayment, or pays the same party twice. Once the bill is all claimed and exactly paid, eight diners have at most seven to make, and likewise for any number (`work_out`). The list isn't always the shortest possible.
+- Among the unticked rows, nobody both makes and receives a repayment, or pays the same party twice. Once the bill is all claimed and exactly paid, there are fewer of those rows than diners, so at most seven for eight (`work_out`). The list isn't always the shortest possible.
 
-The rest is proved only of calls that return.
+The rules below hold whenever the code gives an answer. Unless a rule says otherwise, it's only tested that the code never panics or hangs.
 
 **A slip:**
 
@@ -79,20 +83,23 @@ The rest is proved only of calls that return.
 **A bill, and the changes to it:**
 
 - In any bill, whether typed, saved or from a link, no two diners have the same id, or names that are the same but for capitals, and only seated diners have shares or ticks (`Bill`). A name that's typed or comes in a link is also refused if it differs from another only in how an accent was typed, in extra spaces or in invisible characters (`add_diner`, `rename_diner`, `read_bill`). That the check is made is proved, and what it ignores is only tested.
-- Nobody is seated or renamed as "Restaurant" or "Unclaimed", by that same comparison (`add_diner`, `rename_diner`). A link's bill that keeps `Bill`'s rules is read unless two of its names are the same, so one that has such a diner is read too (`read_bill`).
-- Adding, changing or removing a diner, a dish, a discount, a group, a payment or a treat does just that, and leaves the rest of the bill alone. So does serving a dish or taking it back. Each is refused only at a limit, for a taken or reserved name, or for a discount with no dish chosen, and then changes nothing (bill_changes.stet). Adding a diner, a dish, a discount or a group never panics.
-- **Ticking or unticking a repayment changes nobody's share and nothing that was paid to the restaurant.** It adds or removes just that one tick, and is refused only at a limit (`tick`, `untick`). Those other changes leave the ticks alone, except that a diner who's removed takes theirs (`remove_diner`), and a new bill has none (`start_afresh`, `dine_again`).
-- A dish that's added is covered by just the discounts on the whole bill (`add_dish`), and a new bill has none (`start_afresh`, `dine_again`).
+- Nobody is seated or renamed as "Restaurant" or "Unclaimed", by that same comparison (`add_diner`, `rename_diner`). A link isn't refused for already having such a diner (`read_bill`).
+- Adding, changing or removing a diner, a dish, a discount, a group, a payment or a treat does just that, and leaves the rest of the bill alone. So does serving a dish or taking it back. A diner who's removed takes their shares, their payment and their ticks, and no other of these changes touches a tick (bill_changes.stet). Adding a diner, a dish, a discount or a group never panics.
+- **Ticking or unticking a repayment changes nobody's share and nothing that was paid to the restaurant.** It adds or removes just that one tick (`tick`, `untick`).
+- A bill refuses those changes only at a limit, for a taken or reserved name, or for a discount with no dish chosen, and then stays as it was. The page may also refuse one if another tab has just changed the bill.
+- A dish that's added is covered by just the discounts on the whole bill (`add_dish`).
+- A new bill has no discounts and no ticks (`start_afresh`, `dine_again`).
 - Moving food from one plate to another loses no share (`move_shares`), and a newcomer has none, is in no group and is excused from no treat (`add_diner`).
 
 **A pasted receipt:**
 
-- **Every line after the last total is skipped, and every line above it is read,** as is every line of a text with no total (`read_receipt`).
+- **Every line after the last total is skipped, and every line above it is read,** as is every line of a text with no total (`read_receipt`). A line is still skipped if no amount is found at its end, as in "Steak 60.00 T". Finding the amounts and the totals is only tested.
 - Once a line's name and amount have been found, it's charged or taken off at exactly that amount, unless its name is one of those that are listed above as skipped. No such name, and no name for a discount, tax or tip, becomes a dish, and a negative amount is never a charge. The words that the section above names count as it says (`entry_for`, `entry_for_negative`).
 - The dishes are added in order and unclaimed, the tax as tax and the tip as tip. Each discount is added as an amount on just those dishes, and together they're no more than those dishes. The dishes, tax and tip, less those amounts, come to exactly the sum of the lines that weren't skipped, and the bill's own dishes, discounts, diners and ticks are left alone (`Reading.add_to`).
-- If both the bill and the paste have a dish, a pasted tax or tip is added to what the bill's came to, and otherwise it replaces the bill's. In the first case the bill grows by at least that sum, if it has no discounts or only pasted ones, and they and their dishes are as they were pasted. A tax or tip that isn't pasted stays as it's set (`Reading.add_to`).
-- **Receipts that are pasted one after another into a new bill, each with a dish, each add exactly their own sum,** discounts and all. So if they match their totals, the bill is the sum of those totals (`Reading.add_to`, `start_afresh`, `dine_again`).
-- **If there's a total, then either that sum is exactly the last total, or the verdict has the exact difference** (`read_receipt`, `Reading.verdict`). If there's none, the verdict has the last line that was found to say "total", if any was.
+- If both the bill and the paste have a dish, a pasted tax or tip is added to what the bill's came to, and otherwise it replaces the bill's. A tax or tip that isn't pasted stays as it's set (`Reading.add_to`).
+- A second receipt raises the bill by at least the sum of its lines (`Reading.add_to`). That isn't promised once you've typed or edited a discount, or changed the dishes under a pasted one: 20% off the whole bill comes off the second receipt too.
+- **Receipts that are pasted one after another into a new bill, each with a dish, each add exactly their own sum,** discounts and all. So if they match their totals, and nothing else is changed, the bill is the sum of those totals (`Reading.add_to`, `start_afresh`, `dine_again`).
+- **The check says that a paste matches only if its lines come to exactly its last total, and otherwise gives the exact difference** (`read_receipt`, `Reading.verdict`). A match doesn't show that each line was understood: a card payment that's read as a discount can match a "Balance due". With no total, the check quotes the last line that was found to say "total", if any was.
 
 ### Checked as the page runs
 
@@ -101,11 +108,10 @@ The rest is proved only of calls that return.
 
 ### Only tested
 
-- The short definitions that the proofs start from: what the dishes and the payments come to, how many shares a diner has, which dishes a discount covers, who treats whom, and which names are the same.
-- That listing a slip, the other changes to a bill, reading a receipt and choosing badges never panic.
+- The short definitions that the proofs start from: what the dishes and the payments come to, how many shares a diner has, which dishes a discount covers, that a bill puts its discounts in order before taking them off, who treats whom, and which names are the same.
 - That discounts on equally many dishes go in the order added, and what the receipt calls unused. savings_model.tests compares every saving, tax and tip with a slow model, to the cent.
 - That a bill from before there were discounts or ticks opens with the same slips and repayments, and nothing ticked (older_bills.tests).
-- That a ticked row keeps its place, and that a tick changes no other row even when the bill has changed since an earlier one (repayments.tests). Which rows have a checkbox, what a checkbox ticks, and the line under the list.
+- That ticking a row leaves it in its place. Which rows have a checkbox, what a checkbox ticks, and the line under the list.
 - That a drag, a tap or a typed amount asks for the right change, and that a good link or paste is accepted and a link gives back the bill that was sent.
 - Splitting pasted text into lines, and a line into its words, its letters and its amount, and telling which lines are totals, say "total" or are negative. That the dialog shows the verdict, and keeps it in sight. What it says of the bill's tax and tip, that a refused paste changes nothing, and that a paste doesn't change what a typed discount on chosen dishes takes.
 - That the page and the copied text show the right figures and badges beside the right names. whole_dinner.tests takes generated steps in two tabs, and checks the three main rules against what the page then shows.
