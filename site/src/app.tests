@@ -1,4 +1,4 @@
-import test_tabs { BrowserTab, css, open_blank_tab, open_tab, wait }
+import test_tabs { BrowserTab, css, open_tab, wait }
 import ./bill { Bill }
 import ./examples
 import ./money
@@ -6,13 +6,7 @@ import ./pages { open_with, shares }
 
 with test_tabs
 
-fn open_on_phone(width: Int = 390) -> BrowserTab {
-  tab = open_blank_tab()
-  tab.add_touch_screen()
-  tab.resize(width, 760)
-  tab.visit("/")
-  tab
-}
+fn open_on_phone(width: Int = 390) -> BrowserTab { pages.open_on_touch_screen(width, 760) }
 
 test "the page fits a small phone, with or without a dish in hand" {
   tab = open_on_phone(width: 340)

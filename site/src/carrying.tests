@@ -1,6 +1,6 @@
 import test_tabs { BrowserTab, css, wait }
-import ./examples { lunch }
-import ./pages { open_with, shares }
+import ./examples { lunch, plain_dinner }
+import ./pages { open_on_touch_screen, open_with, save_elsewhere, shares }
 
 with test_tabs
 
@@ -81,7 +81,7 @@ test "a dish that another tab removes in the middle of a drag isn't served" {
   hold_over(tab, "Pick up Cake", "Serve Ana")
   var without_cake = lunch()
   without_cake.remove_dish(without_cake.dishes[2].id)
-  pages.save_elsewhere(tab, without_cake)
+  save_elsewhere(tab, without_cake)
   tab.pointer_up()
   expect shares(tab) == ["$26.00", "$24.70", "$11.70"]
 }
@@ -106,4 +106,90 @@ test "a dish that's held at the window's edge scrolls to the plates that are out
   tab.point_at(css("h1"), 100.0, 370.0)
   wait(200ms)
   expect tab.bounding_box("Serve Cy").y < 380.0
+}
+
+type Hand = mouse | finger
+
+// A place in the window.
+data Spot { x: F64, y: F64 }
+
+fn Spot.plus(self, x: F64, y: F64) -> Spot { Spot { x: @x + x, y: @y + y } }
+
+fn middle_of(tab: BrowserTab, target: Str) -> Spot {
+  box = tab.bounding_box(target)
+  Spot { x: box.x + box.width / 2.0, y: box.y + box.height / 2.0 }
+}
+
+// Opens the sample.
+fn Hand.open(self, width: Int, height: Int) -> BrowserTab {
+  if self == :finger { return open_on_touch_screen(width, height) }
+  tab = test_tabs.open_tab("/")
+  tab.resize(width, height)
+  tab
+}
+
+// Returns where it pressed.
+fn Hand.press(self, tab: BrowserTab, target: Str) -> Spot {
+  box = tab.bounding_box(target)
+  if self == :finger {
+    tab.finger_down(target, box.width / 2.0, box.height / 2.0)
+  } else {
+    tab.point_at(target, box.width / 2.0, box.height / 2.0)
+    tab.pointer_down()
+  }
+
+  middle_of(tab, target)
+}
+
+// On a phone the table may move, and leave another plate at the spot that this returns.
+fn Hand.lift(self, tab: BrowserTab, food: Str) -> Spot {
+  spot = @press(tab, food)
+  if self == :finger { wait(1s) } else { @move_to(tab, spot.plus(6.0, 0.0)) }
+  spot
+}
+
+fn Hand.move_to(self, tab: BrowserTab, spot: Spot) {
+  page = tab.bounding_box(css("body"))
+  (x, y) = (spot.x - page.x, spot.y - page.y)
+  if self == :finger { tab.finger_move(css("body"), x, y) } else { tab.point_at(css("body"), x, y) }
+}
+
+fn Hand.let_go(self, tab: BrowserTab) {
+  if self == :finger { tab.finger_up() } else { tab.pointer_up() }
+}
+
+fn Hand.serve(self, tab: BrowserTab, food: Str, plate: Str) {
+  _ = @lift(tab, food)
+  @move_to(tab, middle_of(tab, plate))
+  @let_go(tab)
+}
+
+// Carries the food over a plate, and lets go `miss` pixels to the right of where it was lifted.
+fn Hand.put_back(self, tab: BrowserTab, food: Str, plate: Str, miss: F64 = 0.0) {
+  lifted_at = @lift(tab, food)
+  @move_to(tab, middle_of(tab, plate))
+  expect tab.count(css(".carried")) == 1
+  @move_to(tab, lifted_at.plus(miss, 0.0))
+  @let_go(tab)
+}
+
+test "putting the steak back doesn't serve the wine that was in hand" {
+  set_time_limit(3m)
+  hand = each(Hand.mouse, Hand.finger)
+  var bill = plain_dinner()
+  bill.unclaim(bill.dishes[1].id)
+  tab = hand.open(1280, 800)
+  save_elsewhere(tab, bill)
+  hand.serve(tab, "Pick up Wine", "Serve Ben")
+  hand.put_back(tab, css("#diner-1 .morsel"), "Serve Cy", miss: each(0.0, 8.0))
+  expect shares(tab) == ["$60.00", "$40.00", "$20.00"]
+}
+
+test "on the sample, putting the ribeye back doesn't serve the tiramisu" {
+  set_time_limit(3m)
+  hand = each(Hand.mouse, Hand.finger)
+  tab = hand.open(390, 800)
+  hand.serve(tab, "Pick up Tiramisu", "Serve Ben")
+  hand.put_back(tab, css("#diner-4 .morsel", text: "🥩"), "Serve Finn")
+  expect (shares(tab)[1], shares(tab)[3]) == ("$45.05", "$79.47")
 }

@@ -1,11 +1,19 @@
 // Helpers for the page tests.
 import json
-import test_tabs { BrowserTab, css, open_tab }
+import test_tabs { BrowserTab, css, open_blank_tab, open_tab }
 import ./bill { Bill }
 
 pub fn open_with(bill: Bill) -> BrowserTab {
   tab = open_tab("/")
   save_elsewhere(tab, bill)
+  tab
+}
+
+pub fn open_on_touch_screen(width: Int, height: Int) -> BrowserTab {
+  tab = open_blank_tab()
+  tab.add_touch_screen()
+  tab.resize(width, height)
+  tab.visit("/")
   tab
 }
 
