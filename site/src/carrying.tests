@@ -1,3 +1,5 @@
+import json
+import random
 import test_tabs { BrowserTab, css, wait }
 import ./examples { lunch, plain_dinner }
 import ./pages { open_on_touch_screen, open_with, save_elsewhere, shares }
@@ -192,4 +194,67 @@ test "on the sample, putting the ribeye back doesn't serve the tiramisu" {
   hand.serve(tab, "Pick up Tiramisu", "Serve Ben")
   hand.put_back(tab, css("#diner-4 .morsel", text: "🥩"), "Serve Finn")
   expect (shares(tab)[1], shares(tab)[3]) == ("$45.05", "$79.47")
+}
+
+// A phone, a tablet and a laptop.
+const screens: List<(Int, Int)> = [(390, 800), (1024, 768), (1280, 800)]
+
+// All of the lunch's food, as it lies on the plates.
+fn morsels() -> List<Text> {
+  [(1, "🍕"), (2, "🍕"), (2, "🍷"), (3, "🍷"), (3, "🍰")].map(
+    ((diner, food)) => css("#diner-{diner} .morsel", text: food)
+  )
+}
+
+// Leaves just this dish in hand, or none.
+fn hold(tab: BrowserTab, dish: Str?) {
+  tab.press("escape")
+  if dish is some(name) { tab.press_in("Pick up {name}", "space") }
+}
+
+test "food that's carried anywhere and brought back changes nothing, whatever was in hand" {
+  set_time_limit(5m)
+  hand = each(Hand.mouse, Hand.finger)
+  (width, height) = screens[each(0..screens.size)]
+  tab = hand.open(width, height)
+  save_elsewhere(tab, lunch())
+  var dice = random.new(u64(width))
+  for food in morsels() + ["Pizza", "Wine", "Cake"].map(dish => "Pick up {dish}") {
+    for in_hand in [some("Cake"), none] {
+      hold(tab, in_hand)
+      lifted_at = hand.lift(tab, food)
+
+      // The first stop is only just far enough away.
+      hand.move_to(tab, lifted_at.plus(0.0, -20.0))
+      for _ in 0..dice.below(3) {
+        hand.move_to(tab, middle_of(tab, "Serve {["Ana", "Ben", "Cy", "Everyone"][dice.below(4)]}"))
+      }
+
+      hand.move_to(tab, lifted_at.plus(F64(dice.below(15) - 7), F64(dice.below(15) - 7)))
+      expect tab.count(css(".carried")) == 1
+      hand.let_go(tab)
+      expect tab.stored(:local, "bill") == json.encode(lunch())
+    }
+  }
+}
+
+test "a slow or shaky tap on any food serves the dish in hand, and just once" {
+  set_time_limit(5m)
+  hand = each(Hand.mouse, Hand.finger)
+  (width, height) = screens[each(0..screens.size)]
+  tab = hand.open(width, height)
+  for at, food in morsels() {
+    var bill = lunch()
+    save_elsewhere(tab, bill)
+    hold(tab, "Cake")
+    spot = hand.press(tab, food)
+    if at % 2 == 0 { wait(1s) }
+    for shake in 0..at {
+      hand.move_to(tab, spot.plus(if shake % 2 == 0 { 7.0 } else { -4.0 }, 3.0))
+    }
+
+    hand.let_go(tab)
+    bill.serve(bill.dishes[2].id, bill.diners[(at + 1) / 2].id)
+    expect tab.stored(:local, "bill") == json.encode(bill)
+  }
 }
