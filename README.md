@@ -124,6 +124,7 @@ The rules below hold whenever the code gives an answer. Unless a rule says other
 - What's typed in a field is saved when you leave it or press Enter.
 - A guest's dishes, tax and tip are spread evenly over their hosts. Everyone is a host, even if they're seated later, unless they're taken off the list or are a guest too. A guest with no hosts pays as usual.
 - An odd cent goes to whoever was rounded down the most, and at a tie, to whoever has been charged least so far. They don't take turns, so if Ana has a steak and then shares ten $9.99 dishes with Ben, he pays all ten odd cents. Dishes, tax and tip are rounded separately, so two people who had the same can end a few cents apart.
+- Food that's carried away and let go where it was lifted changes nothing on the bill, and is then the dish in hand. A press on a plate that never strays more than 16 pixels is a tap, however slow, and serves the dish that was in hand.
 - Dropping a dish on a group gives a share to each member who has none. Changing the group later doesn't change that dish.
 - A diner can have up to 99 shares of a dish. Dragging food to a plate that would then have more is refused.
 - Removing a diner removes their shares and their payment. A name can't be typed for two diners, even with other capitals or extra spaces. Names that only look alike, in different alphabets, are different names, so "Ana" with a Cyrillic A can sit beside Ana.

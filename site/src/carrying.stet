@@ -7,7 +7,7 @@ import ./dinner { show }
 import ./food_pictures { picture_of }
 import ./serving { Target }
 
-// In pixels. A drag that's shorter than this counts as a tap.
+// In pixels. A drag that never gets further than this counts as a tap.
 const least_travel = 16.0
 
 // `from` is whose plate the dish was lifted off, if it didn't come from the receipt.
@@ -16,6 +16,7 @@ pub data Load { dish: DishId, from: DinerId? = none }
 var carried: Load? = none
 var picked_before: DishId? = none
 var pressed_at = (0.0, 0.0)
+var has_been_away = false
 
 // A browser follows a touch that hasn't moved with a click, on whatever is under the finger by
 // then. The page stops that if the touch has dropped a dish.
@@ -26,13 +27,14 @@ pub var aim: Target? = none
 
 live drag = dragging.drag<Load>(
   on.lift: lift(value),
-  on.follow: @aim = target_under_pointer(),
+  on.follow: follow(),
   on.drop: drop(),
   on.cancel: abandon(),
 )
 
-// On a phone the table rises under a resting finger, which mustn't serve whoever lands there.
-live has_traveled =
+// On a phone the table rises under a resting finger. Whoever lands there mustn't be served, whether
+// the finger stays or comes back.
+live is_away =
   (@drag.pointer.x - @pressed_at.0).abs() + (@drag.pointer.y - @pressed_at.1).abs() > least_travel
 
 pub live is_dragging = @carried is not none
@@ -45,15 +47,25 @@ pub fn begin(load: Load, event: PointerEvent, on_handle: Bool = false) {
 
 fn lift(load: Load) {
   @carried = load
+  @has_been_away = @is_away
   @picked_before = serving.picked?.id
   serving.pick(load.dish)
   @drag.capture_in(document.body)
 }
 
+fn follow() {
+  if @is_away { @has_been_away = true }
+  @aim = target_under_pointer()
+}
+
 fn drop() {
   load = @carried else return
   (@carried, @aim, @has_just_dropped) = (none, none, true)
-  if not @has_traveled { return finish_as_tap(load) }
+  if not @is_away {
+    if not @has_been_away { finish_as_tap(load) }
+    return
+  }
+
   match (load.from, target_under_pointer()) {
     (_, none) | (none, some(:receipt)) => serving.put_down()
     (none, some(target)) => serving.serve(target)
@@ -83,7 +95,7 @@ fn element_under_pointer() -> Element? {
 }
 
 fn target_under_pointer() -> Target? {
-  if not @has_traveled { return none }
+  if not @is_away { return none }
   id = (try element_under_pointer()?.closest(".target")).id
   serving.targets.first_where(target => target.element_id() == id)
 }
@@ -95,7 +107,7 @@ task scroll_at_edges {
   var last_frame = await Window.next_frame()
   loop {
     now = await Window.next_frame()
-    is_searching = @has_traveled and (@aim is none or @aim == :receipt)
+    is_searching = @is_away and (@aim is none or @aim == :receipt)
     if is_searching and element_under_pointer()?.as<HTMLElement>() is some(element) {
       @drag.scroll_near_edges(element, now - last_frame)
     }
