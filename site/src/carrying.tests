@@ -258,3 +258,34 @@ test "a slow or shaky tap on any food serves the dish in hand, and just once" {
     expect tab.stored(:local, "bill") == json.encode(bill)
   }
 }
+
+// Slides a finger down by `distance` without resting, and returns how far the page followed it.
+fn swipe(tab: BrowserTab, target: Str, distance: F64, drift: F64 = 0.0) -> F64 {
+  box = tab.bounding_box(target)
+  (x, y) = (box.width / 2.0, box.height / 2.0)
+  tab.finger_down(target, x, y)
+  top = tab.bounding_box(css("h1")).y
+  tab.finger_move(target, x + drift, y + distance)
+  tab.finger_up()
+  tab.bounding_box(css("h1")).y - top
+}
+
+fn picture(food: Str) -> Text { css(".dish .picture", text: food) }
+
+test "a swipe from a dish's picture scrolls the page, and serves nobody" {
+  tab = open_on_touch_screen(390, 800)
+  moved = swipe(tab, picture(picture_of("Tiramisu")), -60.0)
+  expect shares(tab)[0] == "$71.34" and moved < 0.0
+  expect tab.texts(css(".dish.unclaimed .name")) == ["Two beers", "Tiramisu"]
+  _ = swipe(tab, picture("🥩"), 200.0)
+  expect (shares(tab)[0], shares(tab)[3]) == ("$71.34", "$79.47")
+}
+
+test "a finger that rests on a dish's picture or its name drags it" {
+  set_time_limit(2m)
+  tab = open_on_touch_screen(390, 800)
+  expect shares(tab)[1] == "$28.94"
+  part = each(picture(picture_of("Tiramisu")), css(".dish .name", text: "Tiramisu"))
+  Hand.finger.serve(tab, part, "Serve Ben")
+  expect shares(tab)[1] == "$45.05"
+}
