@@ -289,3 +289,24 @@ test "a finger that rests on a dish's picture or its name drags it" {
   Hand.finger.serve(tab, part, "Serve Ben")
   expect shares(tab)[1] == "$45.05"
 }
+
+test "a swipe up or down scrolls the page and changes nothing, wherever it starts" {
+  set_time_limit(5m)
+  (width, height) = each((390, 800), (1024, 768))
+  in_hand = each(none, some("Cake"))
+  tab = open_on_touch_screen(width, height)
+  save_elsewhere(tab, lunch())
+  hold(tab, in_hand)
+  var starts = [".picture", ".name", ".sharers", ".price"].map(
+    part => css(".dish:first-child {part}")
+  ) + ["Edit Pizza", "Serve Everyone", "Serve Ben", "Edit Ben", css("#diner-1 .morsel")]
+  if in_hand is not none { starts.push("More for Cy") }
+  var dice = random.new(u64(width))
+  for start in starts {
+    for way in [-1.0, 1.0] {
+      moved = swipe(tab, start, way * F64(40 + dice.below(20)), drift: F64(dice.below(41) - 20))
+      expect moved * way > 0.0 and tab.stored(:local, "bill") == json.encode(lunch())
+      expect tab.count(css(".has-dish")) == if in_hand is none { 0 } else { 1 }
+    }
+  }
+}
