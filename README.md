@@ -14,7 +14,7 @@ It's written in Stet, whose pages are experimental, and it has only been tried i
 The first visit shows a sample dinner. **New bill** starts your own.
 
 1. Type in the dishes, or paste the whole receipt as text. Enter any discounts, the tax and the tip, and seat the diners.
-2. Drag each dish onto a plate, a group or Everyone. Or pick it with a tap or the keyboard, and then pick plates. Serving someone again, or pressing **+**, gives them a bigger share. Food can be dragged from one plate to another, or back to the receipt.
+2. Drag each dish onto a plate, a group or Everyone. On a touch screen, rest a finger on the dish first: one that sets off at once lifts nothing, and scrolls the page if it goes up or down. Or pick a dish with a tap or the keyboard, and then pick plates. Serving someone again, or pressing **+**, gives them a bigger share. Food can be dragged from one plate to another, or back to the receipt.
 3. For a birthday, tap the guest's name and turn on **It's our treat**.
 4. Under **Settle up**, enter who paid the restaurant. **Send** copies the repayments or a link, or prints the slips.
 5. As friends pay back, tick their rows in **Who pays back whom**.

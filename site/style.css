@@ -64,6 +64,10 @@ dialog footer .remove { margin-inline-end: auto }
   text-transform: none;
 }
 
+/* A finger and a mouse lift a dish in different ways, so each has its own directions. */
+@media (any-pointer: coarse) { .for-mouse { display: none } }
+@media not (any-pointer: coarse) { .for-touch { display: none } }
+
 body:has(.dragging) { cursor: grabbing; user-select: none }
 
 @media print {

@@ -19,12 +19,23 @@ test "on a phone, every plate comes into reach when a finger drags a dish by its
   tab = open_on_phone()
   handle = css(".dish .picture", text: "🥩")
   tab.finger_down(handle, 20.0, 15.0)
+  wait(1s)
   tab.finger_move(handle, 35.0, 30.0)
   expect tab.bounding_boxes(css(".plate")).all(box => box.y > 0.0 and box.y + box.height < 760.0)
   tab.finger_move("Serve Finn", 30.0, 20.0)
   tab.finger_up()
   expect tab.attribute(css("[aria-label='Pick up Ribeye steak'] .badges"), "aria-label")
     == "Dev, Finn"
+}
+
+test "the directions say to rest a finger on a touch screen of any size, and only there" {
+  set_time_limit(2m)
+  (width, has_touch) = (each(390, 1024), each(true, false))
+  tab = if has_touch { open_on_phone(width: width) } else { open_tab("/") }
+  tab.resize(width, 760)
+  shown = tab.texts(css(".directions, .serving-bar small"))
+  expect shown.size == if has_touch or width == 390 { 2 } else { 1 }
+  expect shown.all(line => line.lower_ascii().contains("rest a finger") == has_touch)
 }
 
 test "a finger that only rests on a dish doesn't serve the plate that rises under it" {

@@ -39,10 +39,9 @@ live is_away =
 
 pub live is_dragging = @carried is not none
 
-pub fn begin(load: Load, event: PointerEvent, on_handle: Bool = false) {
-  if @drag.begin(load, event.handle, on_handle: on_handle) {
-    @pressed_at = (event.client_x, event.client_y)
-  }
+// A finger has to rest before it lifts anything, since one that sets off at once is scrolling.
+pub fn begin(load: Load, event: PointerEvent) {
+  if @drag.begin(load, event.handle) { @pressed_at = (event.client_x, event.client_y) }
 }
 
 fn lift(load: Load) {

@@ -303,6 +303,8 @@ test "a swipe up or down scrolls the page and changes nothing, wherever it start
   if in_hand is not none { starts.push("More for Cy") }
   var dice = random.new(u64(width))
   for start in starts {
+    // This leaves the finger room to go either way.
+    tab.scroll_by(start, 0.0, middle_of(tab, start).y - 400.0)
     for way in [-1.0, 1.0] {
       moved = swipe(tab, start, way * F64(40 + dice.below(20)), drift: F64(dice.below(41) - 20))
       expect moved * way > 0.0 and tab.stored(:local, "bill") == json.encode(lunch())

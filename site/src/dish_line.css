@@ -29,7 +29,6 @@
   width: 40px;
   margin-inline-end: -0.5rem;
   font-size: 1.25rem;
-  touch-action: none;
 }
 .name {
   flex: 1;

@@ -14,13 +14,6 @@ pub view DishLine(dish: Dish) {
   var is_editing = false
   live is_picked = serving.picked?.id == dish.id
 
-  // A finger lifts a dish at once by its picture. Anywhere else it has to rest first, or it
-  // scrolls.
-  fn grip(press: PointerEvent) {
-    press.stop_propagation()
-    carrying.begin(Load { dish: dish.id }, press, on_handle: true)
-  }
-
   <li class="dish" class.unclaimed={dinner.bill.sharers_of(dish).is_empty()}>
     <button
       id="dish-{Int(dish.id)}"
@@ -31,7 +24,7 @@ pub view DishLine(dish: Dish) {
       on.click={if @is_picked { serving.put_down() } else { serving.pick(dish.id) }}
       on.pointerdown={carrying.begin(Load { dish: dish.id }, event)}
     >
-      <span class="picture" on.pointerdown={grip(event)}>{picture_of(dish.name)}</span>
+      <span class="picture">{picture_of(dish.name)}</span>
       <span class="name">{dish.name}</span>
       <Sharers dish={dish} id="sharers-{Int(dish.id)}"/>
       <span class="price" id="price-{Int(dish.id)}">{show(dish.price)}</span>

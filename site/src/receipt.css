@@ -22,8 +22,9 @@
 }
 .hint { margin: 1rem 0 1.5rem; color: var(--muted-foreground); text-align: center }
 
-/* A wide screen has these directions above the table. */
-.phone-hint { margin: 0; color: var(--muted-foreground); font-size: 0.875rem; text-align: center }
+.directions { margin: 0; color: var(--muted-foreground); font-size: 0.875rem; text-align: center }
+
+/* A wide screen has the directions for a mouse above the table. */
 @media (width >= 56rem) {
-  .phone-hint { display: none }
+  .directions.for-mouse { display: none }
 }

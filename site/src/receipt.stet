@@ -17,7 +17,8 @@ pub view Receipt() {
       on.change={dinner.change(bill => bill.title = read_name(value))}
     />
     if not dinner.bill.dishes.is_empty() {
-      <p class="phone-hint">"Tap a dish, or drag its picture, to hand it out."</p>
+      <p class="directions for-mouse">"Tap a dish, or drag its picture, to hand it out."</p>
+      <p class="directions for-touch">"Tap a dish, or rest a finger on it and then drag."</p>
     }
     <ul class="dishes" tabindex="-1">
       for dish in dinner.bill.dishes { <DishLine dish={dish}/> }
