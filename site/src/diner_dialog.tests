@@ -1,5 +1,6 @@
-import test_tabs { css, role }
-import ./examples { lunch }
+import json
+import test_tabs { BrowserTab, css, open_tab, role }
+import ./examples { lunch, plain_dinner }
 import ./pages { enter, open_with, repayments, shares }
 
 with test_tabs
@@ -81,4 +82,56 @@ test "a diner isn't renamed to a name that the repayments use for something else
   enter(tab, "Name", "Unclaimed")
   expect tab.texts(css(".seat .name")) == ["Ana", "Ben", "Cy"]
   expect tab.is_visible("The list of repayments uses “Unclaimed” already. Choose another name.")
+}
+
+const bens_row = "Ben has paid Ana $40.00"
+
+fn remove(tab: BrowserTab, name: Str) {
+  for control in ["Edit {name}", "Remove"] { tab.press_in(control, "space") }
+}
+
+fn refusal(name: Str) -> Text {
+  "Untick the repayments that name {name} first. Removing {name} would forget that money."
+}
+
+test "neither diner in a ticked row can be removed until it's unticked" {
+  tab = open_with(plain_dinner())
+  tab.click(bens_row)
+  saved = tab.stored(:local, "bill")
+  for name in ["Ben", "Ana"] {
+    remove(tab, name)
+    expect tab.stored(:local, "bill") == saved
+    expect tab.is_visible(refusal(name)) and not tab.is_visible("Removed {name}.")
+    tab.click("Cancel")
+  }
+
+  remove(tab, "Cy")
+  expect tab.is_visible("Removed Cy.") and tab.is_checked(bens_row)
+  expect repayments(tab) == ["Ben > Ana $40.00", "Unclaimed > Ana $20.00"]
+  tab.click(bens_row)
+  remove(tab, "Ben")
+  expect tab.texts(css(".seat .name")) == ["Ana"]
+}
+
+test "a diner isn't removed if another tab ticks their row while their dialog is open" {
+  (first, second) = (open_with(plain_dinner()), open_tab("/"))
+  first.click("Edit Ben")
+  second.click(bens_row)
+  first.click("Remove")
+  for tab in [first, second] {
+    expect repayments(tab) == ["Ben > Ana $40.00", "Cy > Ana $20.00"]
+  }
+
+  expect first.is_visible(refusal("Ben")) and second.is_checked(bens_row)
+}
+
+test "a tick that this tab hadn't heard of stops a removal too, and no undo is offered" {
+  var elsewhere = plain_dinner()
+  tab = open_with(elsewhere)
+  tab.click("Edit Ben")
+  elsewhere.tick(elsewhere.diners[1].id, elsewhere.diners[0].id, 4000)
+  tab.store(:local, "bill", json.encode(elsewhere), is_heard: false)
+  tab.click("Remove")
+  expect tab.stored(:local, "bill") == json.encode(elsewhere)
+  expect tab.is_visible(refusal("Ben")) and not tab.is_visible("Removed Ben.")
 }
