@@ -43,8 +43,12 @@ view Progress() {
       <small>"Add its dishes, and seat everyone who ate."</small>
     } else if @left > 0 {
       <strong>"{@left.with_noun("dish", "dishes")} left to hand out"</strong>
-      <small class="for-mouse">"Drag a dish onto a plate or a group. Or tap it, and then tap who had it."</small>
-      <small class="for-touch">"Rest a finger on a dish, then drag it. Or tap it, and then who had it."</small>
+      <small class="for-mouse">
+        "Drag a dish onto a plate or a group. Or tap it, and then tap who had it."
+      </small>
+      <small class="for-touch">
+        "Rest a finger on a dish, then drag it. Or tap it, and then who had it."
+      </small>
     } else {
       <strong>"Every dish is claimed"</strong>
       <small>"Tap a dish to give a bigger share to whoever had more."</small>
