@@ -106,6 +106,10 @@ pub type Bill {
   claim every tick in @ticks {
     @diners.any(diner => diner.id == tick.from) and @diners.any(diner => diner.id == tick.to)
   }
+  // Money that was handed over stays on the bill until it's unticked.
+  claim every method except [untick] {
+    @ticks.size >= old @ticks.size and every at, was in old @ticks { @ticks[at] == was }
+  }
 
 pub Bill is Json
 
