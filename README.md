@@ -29,7 +29,7 @@ Each repayment between two diners has a checkbox, and a row with the restaurant 
 - **Slips and copies.** For a ticked repayment, a slip says "Paid Ana" or "Got from Ben", and its line in the copied list ends in " (paid)".
 - **Ticks are part of the bill,** so they're saved, undone and sent in links. A new bill has none, even if it keeps the diners, and nor does a bill or a link from before there were ticks.
 - **If the bill changes afterward, the money that was handed over still counts.** The ticket left this open. A ticked row keeps its two diners and its amount, and the unticked rows make up the difference. So if Ben has paid Ana $40.00 and his share rises to $50.00, a second row has him pay her $10.00, and if it falls to $35.00, he gets $5.00 back, from whoever still owes. Unticking a row from before such a change works out the unticked rows again.
-- Removing a diner removes the ticks that name them, as it does their payment.
+- **A diner can't be removed while a ticked row names them,** even one that another tab has just ticked. The page says to untick those rows first. So ticked money counts until it's unticked or undone, or the whole bill is replaced.
 - One list has at most 31 rows, but ticks can pile up if the bill keeps changing. A bill holds 1,000 of them, so that its sums can't overflow and a link can't stall the page.
 
 ## Discounts
@@ -66,7 +66,7 @@ The proofs are about the code that works out and changes a bill. That the page a
 - Every discount comes off once, and those that cover fewer dishes go first (`in_order`). Each takes its percentage of what's left of its dishes, or its amount up to what's left, and a dish's saving is less than a cent from its exact proportion (`mark_down`).
 - Those who shared a dish share its saving in proportion, to within a cent. The division is proved (`divide_savings`), but that each diner is then given their own part of it is only tested.
 - **Nobody pays toward a dish that they didn't share, unless they're treating someone who did** (`reckon`). A guest who has a host pays nothing, and nor does someone who had nothing and has nobody to treat (`nobody_is_charged_for_nothing`).
-- **After the repayments, ticked and unticked, everyone has paid exactly their own share,** and the restaurant has had exactly the bill. That holds even if the bill changes after a tick, since the tick keeps its amount and its two diners (`work_out`). But removing either of them removes the tick, and that money is no longer counted.
+- **After the repayments, ticked and unticked, everyone has paid exactly their own share,** and the restaurant has had exactly the bill. That holds even if the bill changes after a tick, since the tick keeps its amount and its two diners (`work_out`).
 - Ticking a row changes no other row's names or amount (`work_out`). If the bill has changed since an earlier tick, that's only tested.
 - The list has each repayment once, and says whether it's ticked (`Outcome.rows`).
 - A diner's part of a dish is less than a cent from its exact proportion. So are their tax, their tip and their part of a treat, and none is negative (`reckon`). A percentage is rounded to the nearest cent (`percent_of`).
@@ -84,9 +84,10 @@ The rules below hold whenever the code gives an answer. Unless a rule says other
 
 - In any bill, whether typed, saved or from a link, no two diners have the same id, or names that are the same but for capitals, and only seated diners have shares or ticks (`Bill`). A name that's typed or comes in a link is also refused if it differs from another only in how an accent was typed, in extra spaces or in invisible characters (`add_diner`, `rename_diner`, `read_bill`). That the check is made is proved, and what it ignores is only tested.
 - Nobody is seated or renamed as "Restaurant" or "Unclaimed", by that same comparison (`add_diner`, `rename_diner`). A link isn't refused for already having such a diner (`read_bill`).
-- Adding, changing or removing a diner, a dish, a discount, a group, a payment or a treat does just that, and leaves the rest of the bill alone. So does serving a dish or taking it back. A diner who's removed takes their shares, their payment and their ticks, and no other of these changes touches a tick (bill_changes.stet). Adding a diner, a dish, a discount or a group never panics.
+- Adding, changing or removing a diner, a dish, a discount, a group, a payment or a treat does just that, and leaves the rest of the bill alone. So does serving a dish or taking it back. A diner who's removed takes their shares and their payment (bill_changes.stet). Adding a diner, a dish, a discount or a group never panics.
+- **No change to a bill loses or alters a tick, apart from unticking** (`Bill`). Removing a diner is refused just when a tick names them (`remove_diner`). Undo, a new bill and a link replace the whole bill, with its ticks.
 - **Ticking or unticking a repayment changes nobody's share and nothing that was paid to the restaurant.** It adds or removes just that one tick (`tick`, `untick`).
-- A bill refuses those changes only at a limit, for a taken or reserved name, or for a discount with no dish chosen, and then stays as it was. The page may also refuse one if another tab has just changed the bill.
+- A bill refuses those changes only at a limit, for a taken or reserved name, for a discount with no dish chosen, or to keep a diner whom a tick names, and then stays as it was. The page may also refuse one if another tab has just changed the bill.
 - A dish that's added is covered by just the discounts on the whole bill (`add_dish`).
 - A new bill has no discounts and no ticks (`start_afresh`, `dine_again`).
 - Moving food from one plate to another loses no share (`move_shares`), and a newcomer has none, is in no group and is excused from no treat (`add_diner`).

@@ -124,6 +124,7 @@ pub type Refusal =
   | out_of_ids
   | name_is_taken(Text)
   | name_is_reserved(Text)
+  | named_by_tick(Text)
   | amount_is_too_large
   | too_many_shares
 

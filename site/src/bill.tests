@@ -172,10 +172,17 @@ test "unticking takes back one tick, of just that amount and direction" {
   expect amounts_ticked(bill) == [500, 700]
 }
 
-test "a diner who leaves takes the ticks that name them, and gets no more" {
+test "a diner can leave only once no tick names them, and then gets no more" {
   (seat, left) = each((0, 1), (1, 0), (2, 2))
   var bill = with_ticks()
-  gone = bill.diners[seat].id
+  (gone, name) = (bill.diners[seat].id, copy bill.diners[seat].name)
+  for tick in with_ticks().ticks.filter(it => it.from == gone or it.to == gone) {
+    before = copy bill
+    expect bill.remove_diner(gone) fails :named_by_tick(name)
+    expect bill == before
+    bill.untick(tick.from, tick.to, tick.amount)
+  }
+
   bill.remove_diner(gone)
   bill.tick(gone, bill.diners[0].id, 100)
   bill.tick(bill.diners[0].id, gone, 100)

@@ -58,16 +58,16 @@ pub fn Bill.rename_diner(edit self, id: DinerId, name: Name) {
   @diners[@seat_of(id) else return].name = name
 }
 
-// Their shares and their ticks go with them, so a dish that only they had is unclaimed again.
+// Their shares go with them, so a dish that only they had is unclaimed again.
 pub fn Bill.remove_diner(edit self, id: DinerId) {
-  claim not @is_seated(id)
-  claim old @is_seated(id) or identical(self, old self)
-  claim @changes_only([:diners, :dishes, :groups, :ticks], old self)
-  claim @ticks == (old @ticks).filter(tick => tick.from != id and tick.to != id)
+  claim fails == any tick in old @ticks { tick.from == id or tick.to == id }
+  claim if succeeds { not @is_seated(id) }
+  claim if fails or not old @is_seated(id) { identical(self, old self) }
+  claim @changes_only([:diners, :dishes, :groups], old self)
 
   // The others keep their order, their payments, their treats, their shares and their groups.
   spec others = (old @diners).filter(diner => diner.id != id)
-  claim keeps_diners(@diners, others, id)
+  claim if succeeds { keeps_diners(@diners, others, id) }
   claim keeps_groups(@groups, old @groups, id)
   claim @dishes.size == old @dishes.size and every line, was in old @dishes {
     dish = @dishes[line]
@@ -76,9 +76,12 @@ pub fn Bill.remove_diner(edit self, id: DinerId) {
   }
 
   seat = @seat_of(id) else return
+  if @ticks.any(tick => tick.from == id or tick.to == id) {
+    fail Refusal.named_by_tick(@diners[seat].name)
+  }
+
   prove others == @diners.without(seat)
   for edit dish in @dishes { dish.shares.swap_remove(id) }
-  @ticks.retain(tick => tick.from != id and tick.to != id)
   @diners.remove(seat)
   @unlist(id)
 }

@@ -50,10 +50,9 @@ pub fn ask_to_check_again() {
 }
 
 // For a change that throws something away. The toast has a button to undo it.
-pub fn change_and_tell(message: Str, make_change: fn(edit Bill)) {
+pub fn change_and_tell(message: Str, make_change: fn(edit Bill) fails Refusal) {
   before = copy @bill
-  change(make_change)
-  if @bill != before { offer_undo(message) }
+  if change(make_change) and @bill != before { offer_undo(message) }
 }
 
 action offer_undo(message: Text) {
@@ -103,6 +102,8 @@ fn explain(refusal: Refusal) -> Text {
     :out_of_ids => "Nothing more can be added to this bill. Start a new one from scratch."
     :name_is_taken(name) => "{name} is at the table already. Add an initial to tell them apart."
     :name_is_reserved(name) => "The list of repayments uses “{name}” already. Choose another name."
+    :named_by_tick(name) =>
+      "Untick the repayments that name {name} first. Removing {name} would forget that money."
     :amount_is_too_large => "An amount can be at most {show(money.max_cents)}."
     :too_many_shares => "A diner can have at most {max_shares} shares of a dish."
   }

@@ -120,8 +120,11 @@ test "ticking changes no share and no other row, and no change loses money that 
       :treat(n) => bill.set_treat(ids[Int(n) % ids.size], true)
       :leave(n) if ids.size > 3 => {
         gone = ids[Int(n) % ids.size]
-        bill.remove_diner(gone)
-        handed_over.retain(((from, to, _)) => from != gone and to != gone)
+        if handed_over.any(((from, to, _)) => from == gone or to == gone) {
+          expect bill.remove_diner(gone) fails :named_by_tick(_)
+        } else {
+          bill.remove_diner(gone)
+        }
       }
       else => {}
     }

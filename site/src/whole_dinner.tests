@@ -107,8 +107,11 @@ fn Model.follow(edit self, step: Step, tab: BrowserTab) {
     :switch_tick(who) => @switch_tick(who, tab)
     :remove_ben if @seated.has(:ben) => {
       press_each(tab, ["Edit Ben", "Remove"])
-      @seated.retain(who => who != :ben)
-      @ticked.retain(row => not row.contains("Ben"))
+      if @ticked.any(row => row.contains("Ben")) {
+        press_each(tab, ["Cancel"])
+      } else {
+        @seated.retain(who => who != :ben)
+      }
     }
     else => {}
   }
@@ -253,6 +256,8 @@ test "whatever is done in two tabs, the slips on the page keep the three rules" 
 }
 
 test "the three rules are kept while two tabs tick repayments and go on changing the bill" {
+  (first, second, seated) =
+    each((Step.remove_ben, Step.switch_tick(:ben), 4), (Step.switch_tick(:ben), Step.remove_ben, 3))
   model = check_dinner([
     (:serve_everyone(:pizza), true),
     (:pay(:ana, dollars: 75), false),
@@ -262,10 +267,11 @@ test "the three rules are kept while two tabs tick repayments and go on changing
     (:switch_deal(:coupon), false),
     (:switch_tick(:di), true),
     (:switch_treat(:cy), false),
-    (each(Step.remove_ben, Step.switch_tick(:ben)), true),
+    (first, true),
+    (second, false),
   ])
 
-  expect model.ticked.size == 2
+  expect model.ticked.size == 2 and model.seated.size == seated
 }
 
 fn check_dinner(steps: [(Step, Bool)]) -> Model {
