@@ -13,9 +13,42 @@ import { extname, join } from "node:path"
 const forward = name => ({ name, drawn: name.replaceAll(" ", "") })
 const backward = name => ({ name, drawn: [...forward(name).drawn].reverse().join("") })
 
+// Names with no right-to-left text. Some have no direction, and take their neighbors'.
+const others = [forward("Ana B."), forward("李"), forward("12"), forward("🎂"), forward("(3)")]
+
+const rightToLeft = [
+  ...["דן", "עדי 2", "عمر", "ܡܪܝ", "ދވހ", "ߊߓߕ", "\ufb21\ufb22", "\ufe8d\ufea9", "𐤀𐤁", "𞤀𞤣"].map(backward),
+  forward("١٢"),
+  { name: "Jo דן", drawn: "Joןד" },
+  { name: "דן Jo", drawn: "Joןד" },
+
+  // A name that was pasted, or came in a link, may have marks that would act beyond its end.
+  { name: "\u200f7", drawn: "7" },
+  { name: "\u061c8", drawn: "8" },
+  { name: "\u202bEd", drawn: "Ed" },
+  { name: "\u202eFay", drawn: "yaF" },
+  { name: "\u2067Gus", drawn: "Gus" },
+  { name: "\u2069\u2069גל", drawn: "לג" },
+  { name: "\u2066\u2068טל", drawn: "לט" },
+  ...["\n", "\u001c", "\u0085", "\u2029"].map((end, at) => ({ name: `רן${end}${at}`, drawn: `${at}ןר` })),
+]
+
 async function checkLists() {
   const [ruth, cy] = [backward("רות"), forward("Cy")]
-  for (const ben of [backward("דן"), backward("عمر")]) await check(forward("Dinner"), ruth, [ben, cy])
+  for (const ben of [backward("דן"), backward("عمر")]) {
+    await check(forward("Dinner"), ruth, [ben, cy])
+  }
+
+  // Everyone pays everyone, and each right-to-left name is also the only one on a list.
+  const names = [...others, ...rightToLeft]
+  for (const payee of names) {
+    await check(forward("Dinner"), payee, names.filter(it => it != payee))
+  }
+
+  for (const one of rightToLeft) {
+    await check(one, others[2], others.slice(3))
+    await check(forward("1"), others[2], [one, ...others.slice(3)])
+  }
 }
 
 // Each payer had a $40 dish, the payee paid for them all, and the first row is ticked.
@@ -31,7 +64,7 @@ async function check(title, payee, payers) {
   })
 
   const expected = [
-    `${title.drawn}:$${40 * payers.length}.00`,
+    `${title.drawn}:$${(40 * payers.length).toLocaleString("en")}.00`,
     ...payers.map((payer, at) => `${payer.drawn}→${payee.drawn}:$40.00${at ? "" : "(paid)"}`),
   ]
 
