@@ -116,6 +116,7 @@ The rules below hold whenever the code gives an answer. Unless a rule says other
 - That a drag, a tap or a typed amount asks for the right change, and that a good link or paste is accepted and a link gives back the bill that was sent.
 - Splitting pasted text into lines, and a line into its words, its letters and its amount, and telling which lines are totals, say "total" or are negative. That the dialog shows the verdict, and keeps it in sight. What it says of the bill's tax and tip, that a refused paste changes nothing, and that a paste doesn't change what a typed discount on chosen dishes takes.
 - That the page and the copied text show the right figures and badges beside the right names. whole_dinner.tests takes generated steps in two tabs, and checks the three main rules against what the page then shows.
+- The order in which the copied list is drawn, which test/copied_list.mjs measures in Chromium. An app that ignores Unicode's isolate marks may still turn a line around.
 - Who gets the odd cents, saving, undo, two tabs at once, and the layout on a phone and on paper.
 
 ## Where the brief was silent
@@ -131,6 +132,7 @@ The rules below hold whenever the code gives an answer. Unless a rule says other
 - Removing a diner removes their shares and their payment. A name can't be typed for two diners, even with other capitals or extra spaces. Names that only look alike, in different alphabets, are different names, so "Ana" with a Cyrillic A can sit beside Ana.
 - "Restaurant" and "Unclaimed" are reserved, since the list of repayments uses them. They're compared as two diners' names are. A saved bill or a link that already has such a diner still opens. That diner keeps the name until they're renamed, even through **Keep these diners**, but can't be given another spelling of it.
 - A badge has a diner's initials. If those are shared, it has their first letter and then a later letter or a number, so Sam, Sara and Sean are Sm, Sr and Se. It can change when someone is seated, renamed or removed.
+- If the copied list has any right-to-left text, each of its lines gets invisible marks, so that it's drawn as payer, arrow, payee and amount from left to right, whichever way the names or the field run. A name's own isolate marks and line ends are then left out. Any other list, and a copied slip, gets no marks.
 - A link holds a copy of the whole bill, so anyone who has it can read it, and later changes don't reach them. One that was edited to seat two diners of one name, or to give shares or a tick to someone who isn't seated, is refused as damaged.
 - If another tab changes what an open dialog is editing, the dialog starts over with the new values. If it changes what the paste dialog should have said of the tax or the tip, the paste waits for a second press. A tick is refused if another tab has just changed the bill, so that the same money isn't ticked twice.
 - A bill holds up to 30 diners, 200 dishes and 8 groups. An amount has two decimals and is under ten million. Choosing a currency only changes the symbol.
@@ -141,9 +143,9 @@ The rules below hold whenever the code gives an answer. Unless a rule says other
 
 ## The code
 
-It's all in site/src, with each file's tests and styles beside it.
+It's all in site/src, with each file's tests and styles beside it. The script in test/ needs `chromium` on the PATH, or CHROME_PATH passed by `--script-env`.
 
-- The rules have no vars or views. Read `money`, `bill`, `bill_changes`, `sharing`, `prices`, `discounts`, `reckoning`, `settling`, `repayments` and `slips`, in that order. `pasted_text` reads a receipt, `fixed_discounts` proves that its discounts come off whole, and `monograms` letters the badges.
+- The rules have no vars or views. Read `money`, `bill`, `bill_changes`, `sharing`, `prices`, `discounts`, `reckoning`, `settling`, `repayments` and `slips`, in that order. `pasted_text` reads a receipt, `fixed_discounts` proves that its discounts come off whole, `monograms` letters the badges, and `text_direction` keeps a copied line in order.
 - The state is in `dinner` (the saved bill, and undo), `serving` (the dish in hand) and `carrying` (a drag).
 - The views begin at `app`.
 

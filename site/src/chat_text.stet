@@ -2,18 +2,27 @@
 import ./bill { Bill }
 import ./repayments { Outcome, Row, party }
 import ./slips
+import ./text_direction { has_right_to_left, isolated, left_to_right }
 
 pub fn for_everyone(bill: Bill, outcome: Outcome) -> Text {
-  var lines: List<Text> = ["{bill.title else "Dinner"}: {bill.currency.show(bill.total())}"]
+  plain = list_lines(bill, outcome, name => name).join("\n")
+  if not has_right_to_left(plain) { return plain }
+  list_lines(bill, outcome, isolated).map(line => left_to_right(line)).join("\n")
+}
+
+fn list_lines(bill: Bill, outcome: Outcome, write_name: fn(Str) -> Text) -> List<Text> {
+  title = write_name(bill.title else "Dinner")
+  var lines: List<Text> = ["{title}: {bill.currency.show(bill.total())}"]
   rows = outcome.rows()
   for Row { repayment, is_ticked } in rows {
-    (from, to) = (party(bill, repayment.from), party(bill, repayment.to))
+    from = write_name(party(bill, repayment.from).label())
+    to = write_name(party(bill, repayment.to).label())
     note = if is_ticked { " (paid)" } else { "" }
-    lines.push("{from.label()} → {to.label()}: {bill.currency.show(repayment.amount)}{note}")
+    lines.push("{from} → {to}: {bill.currency.show(repayment.amount)}{note}")
   }
 
   if rows.is_empty() { lines.push("Nobody owes anything.") }
-  lines.join("\n")
+  lines
 }
 
 pub fn for_diner(bill: Bill, outcome: Outcome, seat: Size) -> Text {
