@@ -1,4 +1,6 @@
+import json
 import test_tabs { BrowserTab, open_tab }
+import ./bill { Bill, Name }
 import ./examples { plain_dinner }
 import ./pages { enter, open_with, totals }
 
@@ -49,4 +51,119 @@ test "a figure that the field refuses is refused, though the other unit would al
   tab.click("Tip as an amount")
   expect tab.is_visible("“150” isn't a percentage from 0 to 100, such as 8.875.")
   expect tab.value("Tip amount") == "24.00"
+}
+
+table Line | label: Str {
+  tax      | "Tax"
+  tip      | "Tip"
+}
+
+table Unit | field: Str   | button: Str {
+  percent  | "percentage" | "as a percentage"
+  amount   | "amount"     | "as an amount"
+}
+
+// The figures are in thousandths, and lie on both sides of what each unit allows.
+table Figure | text: Str | thousandths: Int {
+  blank      | ""        | 0
+  small      | "0.01"    | 10
+  tax        | "9.60"    | 9600
+  fine       | "8.875"   | 8875
+  tip        | "20"      | 20_000
+  whole      | "100"     | 100_000
+  over       | "100.01"  | 100_010
+}
+
+fn Unit.allows(self, thousandths: Int) -> Bool {
+  if self == :percent { thousandths <= 100_000 } else { thousandths % 10 == 0 }
+}
+
+type Step =
+  | enter(Line, Figure)
+  | type_and_press(Line, Figure, Unit)
+  | press(Line, Unit)
+  | change_and_undo
+  | change_elsewhere(is_heard: Bool)
+
+type Steps = List<Step> where it.size <= 8
+
+// What a line on the $120 dinner should say.
+data Entry { unit: Unit = :percent, thousandths: Int = 0, is_just_typed: Bool = false }
+
+fn Entry.cents(self) -> Int {
+  if @unit == :amount { @thousandths / 10 } else { (@thousandths * 12 + 50) / 100 }
+}
+
+fn Entry.in_other_unit(self, unit: Unit) -> Entry {
+  if @is_just_typed and unit.allows(@thousandths) {
+    return Entry { unit, thousandths: @thousandths }
+  }
+
+  if unit == :amount { return Entry { unit, thousandths: @cents() * 10 } }
+  Entry { unit, thousandths: min((@cents() * 100 + 6) / 12, 100_000) }
+}
+
+data Model { entries: List<Entry> = [Entry {}, Entry {}] }
+
+fn Model.note_change(edit self) {
+  for edit entry in @entries { entry.is_just_typed = false }
+}
+
+fn Model.type_in(edit self, tab: BrowserTab, line: Line, figure: Figure) {
+  was = copy @entries[Int(line)]
+
+  // A blank needs something to rub out.
+  for text in ["1", figure.text] { tab.type("{line.label} {was.unit.field}", text) }
+  is_allowed = was.unit.allows(figure.thousandths)
+  if is_allowed and figure.thousandths != was.thousandths {
+    @note_change()
+    @entries[Int(line)].thousandths = figure.thousandths
+  }
+
+  @entries[Int(line)].is_just_typed = is_allowed
+}
+
+fn Model.press(edit self, tab: BrowserTab, line: Line, unit: Unit) {
+  tab.click("{line.label} {unit.button}")
+  if unit == @entries[Int(line)].unit { return }
+  @entries[Int(line)] = @entries[Int(line)].in_other_unit(unit)
+  @note_change()
+}
+
+test "whatever is typed and pressed, the tax and the tip are the figures that were meant" (
+  steps: Steps,
+) {
+  set_time_limit(2m)
+  tab = open_with(plain_dinner())
+  var model = Model {}
+  for at, step in steps {
+    match step {
+      :enter(line, figure) => {
+        model.type_in(tab, line, figure)
+        tab.press("enter")
+      }
+      :type_and_press(line, figure, unit) => {
+        model.type_in(tab, line, figure)
+        model.press(tab, line, unit)
+      }
+      :press(line, unit) => model.press(tab, line, unit)
+      :change_and_undo => {
+        enter(tab, "Restaurant", "Undone")
+        tab.click("Undo")
+        model.note_change()
+      }
+      :change_elsewhere(is_heard) => {
+        var bill = json.decode<Bill>(tab.stored(:local, "bill") else panic("a bill is saved"))
+        bill.title = Name("Elsewhere {at}")
+        tab.store(:local, "bill", json.encode(bill), is_heard: is_heard)
+        model.note_change()
+      }
+    }
+
+    for line in Line.all {
+      entry = model.entries[Int(line)]
+      expect tab.is_visible("{line.label} {entry.unit.field}")
+      expect totals(tab)[1 + Int(line)] == Currency.dollar.show(entry.cents())
+    }
+  }
 }
