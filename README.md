@@ -122,7 +122,8 @@ The rules below hold whenever the code gives an answer. Unless a rule says other
 ## Where the brief was silent
 
 - An unclaimed dish keeps its own tax and tip, and no diner is charged for it. Until it's handed out, "Unclaimed" owes that much in the list of repayments. The restaurant is in that list too if it has had too little or too much.
-- A tip that's a percentage is figured before tax. Switching an amount to a percentage gives the nearest one up to 100%, or 0% if there's nothing to take a percentage of.
+- A tip that's a percentage is figured before tax.
+- If you've just typed the tax or the tip, with or without Enter, pressing the other unit keeps that figure, so 9.60% becomes $9.60. That lasts until the bill next changes, even by an undo or in another tab, or until the page is reloaded or the field refuses a figure. Otherwise the buttons convert, as they do for a figure that the other unit doesn't allow, such as $8.875 or 150%. An amount then becomes the nearest percentage up to 100%, or 0% if there's nothing to take a percentage of.
 - What's typed in a field is saved when you leave it or press Enter.
 - A guest's dishes, tax and tip are spread evenly over their hosts. Everyone is a host, even if they're seated later, unless they're taken off the list or are a guest too. A guest with no hosts pays as usual.
 - An odd cent goes to whoever was rounded down the most, and at a tie, to whoever has been charged least so far. They don't take turns, so if Ana has a steak and then shares ten $9.99 dishes with Ben, he pays all ten odd cents. Dishes, tax and tip are rounded separately, so two people who had the same can end a few cents apart.

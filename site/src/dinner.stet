@@ -9,8 +9,9 @@ import ./money
 import ./repayments
 import ./sample
 
-live saved = storage.slot("bill", sample.dinner(), on.outside_change: forget_history())
+live saved = storage.slot("bill", sample.dinner(), on.outside_change: note_outside_change())
 var history = undo.History<Bill>.new(max_steps: 200)
+var changes = 0
 
 pub live bill = @saved.value
 pub live outcome = repayments.work_out(@bill)
@@ -77,15 +78,24 @@ pub fn newest() -> Bill {
   @bill
 }
 
+// This goes up whenever the bill changes, even by an undo or in another tab.
+pub fn count_changes() -> Int {
+  @saved.read_again()
+  @changes
+}
+
 fn save(next: Bill) {
   @saved.set(next)
+  @changes += 1
 
   // The toast's button would now undo some other change than the one that it names.
   offer_undo.stop()
 }
 
-// Going back from another tab's change would erase that tab's work.
-fn forget_history() {
+fn note_outside_change() {
+  @changes += 1
+
+  // Going back from another tab's change would erase that tab's work.
   @history.clear()
   offer_undo.stop()
 }

@@ -36,6 +36,20 @@ pub fn rate_of(part: Cents, whole: Int) -> Rate {
   min((part * hundred_percent + whole / 2) / whole, hundred_percent)
 }
 
+// The amount that's written with the same figure, as $9.60 is for 9.6%.
+pub fn cents_like(rate: Rate) -> Cents? {
+  claim every cents: Cents { (result == cents) == (cents * 1000 == rate * 100) }
+
+  if rate % 10 == 0 { rate / 10 } else { none }
+}
+
+// The percentage that's written with the same figure, as 20% is for $20.00.
+pub fn rate_like(cents: Cents) -> Rate? {
+  claim every rate: Rate { (result == rate) == (cents * 1000 == rate * 100) }
+
+  Rate.of(cents * 10)
+}
+
 // Writes an amount to be read, as in "$1,234.50".
 pub fn Currency.show(self, cents: Int) -> Text {
   sign = if cents < 0 { "−" } else { "" }

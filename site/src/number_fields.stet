@@ -3,11 +3,12 @@
 import widgets/toasts
 import ./money { Cents, Rate }
 
-pub view AmountField(cents: Cents, on.enter: Cents, ...input) {
+pub view AmountField(cents: Cents, on.enter: Cents, on.refuse, ...input) {
   fn enter(typed: Str) {
     if typed.is_blank() { return on.enter(0) }
     if money.read_cents(typed) is some(amount) { return on.enter(amount) }
     toasts.show("“{typed}” isn't an amount. Write it like 12.50.", kind: :error)
+    on.refuse()
   }
 
   <input
@@ -21,11 +22,12 @@ pub view AmountField(cents: Cents, on.enter: Cents, ...input) {
   />
 }
 
-pub view RateField(rate: Rate, on.enter: Rate, ...input) {
+pub view RateField(rate: Rate, on.enter: Rate, on.refuse, ...input) {
   fn enter(typed: Str) {
     if typed.is_blank() { return on.enter(0) }
     if money.read_rate(typed) is some(percent) { return on.enter(percent) }
     toasts.show("“{typed}” isn't a percentage from 0 to 100, such as 8.875.", kind: :error)
+    on.refuse()
   }
 
   <input

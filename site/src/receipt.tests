@@ -62,10 +62,10 @@ test "a dish that's only renamed keeps its price and its diners" {
 
 test "the tax and the tip are percentages or amounts" {
   tab = open_with(lunch())
-  enter(tab, "Tax percentage", "8.875")
   tab.click("Tip as an amount")
   expect tab.value("Tip amount") == "12.00"
   enter(tab, "Tip amount", "9")
+  enter(tab, "Tax percentage", "8.875")
   expect pages.totals(tab) == ["$60.00", "$5.33", "$9.00", "$74.33"]
   tab.click("Tip as a percentage")
   expect tab.value("Tip percentage") == "15"

@@ -43,37 +43,63 @@ view AddDiscount() {
   }
 }
 
-// Switching between a percentage and an amount keeps the charge as near as it can to what it was.
+// Switching between a percentage and an amount keeps a figure that has just been typed, if the
+// other unit allows it. Otherwise it keeps the charge as near as it can to what it was.
 view ChargeLine(label: Str, charge: Charge, base: Int, on.enter: Charge) {
+  // How many changes the bill had had when the figure was typed.
+  var typed_after: Int? = none
   live amount = charge.on(base)
+
+  fn note_typing() { @typed_after = dinner.count_changes() }
+  fn is_just_typed() -> Bool { @typed_after == dinner.count_changes() }
+
+  fn enter(typed: Charge) {
+    on.enter(typed)
+    note_typing()
+  }
+
+  fn switch_to_percentage() {
+    :amount(cents) = charge else return
+    kept = if is_just_typed() { money.rate_like(cents) } else { none }
+    on.enter(:percent(kept else money.rate_of(cents, base)))
+  }
+
+  fn switch_to_amount() {
+    :percent(rate) = charge else return
+    kept = if is_just_typed() { money.cents_like(rate) } else { none }
+    on.enter(:amount(kept else min(@amount, money.max_cents)))
+  }
 
   <div>
     <dt>{label}</dt>
-    <dd class="entry">
+    // A field sends nothing if the figure that it had is typed again, so this listens for typing.
+    <dd class="entry" on.input={note_typing()}>
       match charge {
         :percent(rate) => <RateField
           aria-label="{label} percentage"
           rate={rate}
-          on.enter={on.enter(:percent(value))}
+          on.enter={enter(:percent(value))}
+          on.refuse={@typed_after = none}
         />
         :amount(cents) => <AmountField
           aria-label="{label} amount"
           cents={cents}
-          on.enter={on.enter(:amount(value))}
+          on.enter={enter(:amount(value))}
+          on.refuse={@typed_after = none}
         />
       }
       <span class="segmented">
         <button
           aria-label="{label} as a percentage"
           aria-pressed={charge is :percent(_)}
-          on.click={if charge is :amount(cents) { on.enter(:percent(money.rate_of(cents, base))) }}
+          on.click={switch_to_percentage()}
         >
           "%"
         </button>
         <button
           aria-label="{label} as an amount"
           aria-pressed={charge is :amount(_)}
-          on.click={on.enter(:amount(min(@amount, money.max_cents)))}
+          on.click={switch_to_amount()}
         >
           {dinner.bill.currency.symbol}
         </button>

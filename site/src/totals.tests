@@ -20,6 +20,14 @@ test "a figure that was just typed is kept when the other unit is pressed" {
   expect tab.value("Tip percentage") == "20" and totals(tab)[2] == "$24.00"
 }
 
+test "a tap on the other unit keeps the figure too, while it's still being typed" {
+  (typed, kept) = each(("20", "20.00"), ("35.5", "35.50"))
+  tab = pages.open_on_touch_screen(390, 800)
+  tab.type("Tip percentage", typed)
+  tab.tap("Tip as an amount")
+  expect tab.value("Tip amount") == kept
+}
+
 test "a typed figure that the other unit doesn't allow is converted" {
   tab = open_with(plain_dinner())
   tab.type("Tax percentage", "8.875")
@@ -111,9 +119,11 @@ fn Model.note_change(edit self) {
 
 fn Model.type_in(edit self, tab: BrowserTab, line: Line, figure: Figure) {
   was = copy @entries[Int(line)]
+  field = "{line.label} {was.unit.field}"
 
   // A blank needs something to rub out.
-  for text in ["1", figure.text] { tab.type("{line.label} {was.unit.field}", text) }
+  if figure == :blank { tab.type(field, "1") }
+  tab.type(field, figure.text)
   is_allowed = was.unit.allows(figure.thousandths)
   if is_allowed and figure.thousandths != was.thousandths {
     @note_change()
@@ -124,7 +134,7 @@ fn Model.type_in(edit self, tab: BrowserTab, line: Line, figure: Figure) {
 }
 
 fn Model.press(edit self, tab: BrowserTab, line: Line, unit: Unit) {
-  tab.click("{line.label} {unit.button}")
+  tab.press_in("{line.label} {unit.button}", "space")
   if unit == @entries[Int(line)].unit { return }
   @entries[Int(line)] = @entries[Int(line)].in_other_unit(unit)
   @note_change()
@@ -149,7 +159,7 @@ test "whatever is typed and pressed, the tax and the tip are the figures that we
       :press(line, unit) => model.press(tab, line, unit)
       :change_and_undo => {
         enter(tab, "Restaurant", "Undone")
-        tab.click("Undo")
+        tab.press_in("Undo", "space")
         model.note_change()
       }
       :change_elsewhere(is_heard) => {
