@@ -53,6 +53,13 @@ A line is a name and then an amount, with any kind of space between them. It end
 
 These rules have limits. Other lines that end in a number, such as "Check 45", are taken for dishes, apart from Table, Guests, VAT, Cash, Change, Card, Visa and Mastercard. Those labels are skipped even if their amount is negative, and so is any name with the word "total" or "subtotal", such as "Total discount". A negative line that says "gift card" or "deposit" is skipped too, since that's somebody's payment. Any other negative line is a discount, even "Amex -20.00" or "Wings (6)". But a total in brackets is still a total, and "Schnitzel 12,-" is skipped. A dish or a discount is skipped if it has no name, or one of over 60 characters. A paste with a discount and no dish is refused, even if the discount is zero. A plain space always ends a dish's name, so "Caviar 1 200,00" costs 200. A tip that's written after the last total has to be typed in. So does a dish named "牛肉 Tip", since a label beside another script counts. A paid receipt that ends in "Balance due 0.00" is checked against zero, so its last lines have to be deleted.
 
+## Known limits
+
+- A pasted card payment or voided dish is read as a discount, a dish whose name says "tax" as tax, and "Taxes" or "Tips" as a dish. A suggested tip above the last total is charged, and another currency is taken at face value. Each can still match the total.
+- Once the bill has changed, unticking can reorder the rows, and only undo brings that tick back.
+- Only one bill is saved, and undo doesn't outlast a reload.
+- If every dish costs nothing, the tip stays unclaimed.
+
 ## The rules
 
 ### Proved
@@ -91,6 +98,7 @@ The rules below hold whenever the code gives an answer. Unless a rule says other
 - A dish that's added is covered by just the discounts on the whole bill (`add_dish`).
 - A new bill has no discounts and no ticks (`start_afresh`, `dine_again`).
 - Moving food from one plate to another loses no share (`move_shares`), and a newcomer has none, is in no group and is excused from no treat (`add_diner`).
+- A figure that's kept in the other unit is exactly the same figure, and there is one whenever that unit allows it (`cents_like`, `rate_like`).
 
 **A pasted receipt:**
 
@@ -113,6 +121,7 @@ The rules below hold whenever the code gives an answer. Unless a rule says other
 - That discounts on equally many dishes go in the order added, and what the receipt calls unused. savings_model.tests compares every saving, tax and tip with a slow model, to the cent.
 - That a bill from before there were discounts or ticks opens with the same slips and repayments, and nothing ticked (older_bills.tests).
 - That ticking a row leaves it in its place. Which rows have a checkbox, what a checkbox ticks, and the line under the list.
+- That a scroll, or putting food back, serves nobody, and when a tax or a tip counts as just typed.
 - That a drag, a tap or a typed amount asks for the right change, and that a good link or paste is accepted and a link gives back the bill that was sent.
 - Splitting pasted text into lines, and a line into its words, its letters and its amount, and telling which lines are totals, say "total" or are negative. That the dialog shows the verdict, and keeps it in sight. What it says of the bill's tax and tip, that a refused paste changes nothing, and that a paste doesn't change what a typed discount on chosen dishes takes.
 - That the page and the copied text show the right figures and badges beside the right names. whole_dinner.tests takes generated steps in two tabs, and checks the three main rules against what the page then shows.
@@ -127,7 +136,8 @@ The rules below hold whenever the code gives an answer. Unless a rule says other
 - What's typed in a field is saved when you leave it or press Enter.
 - A guest's dishes, tax and tip are spread evenly over their hosts. Everyone is a host, even if they're seated later, unless they're taken off the list or are a guest too. A guest with no hosts pays as usual.
 - An odd cent goes to whoever was rounded down the most, and at a tie, to whoever has been charged least so far. They don't take turns, so if Ana has a steak and then shares ten $9.99 dishes with Ben, he pays all ten odd cents. Dishes, tax and tip are rounded separately, so two people who had the same can end a few cents apart.
-- Food that's carried away and let go where it was lifted changes nothing on the bill, and is then the dish in hand. A press on a plate that never strays more than 16 pixels is a tap, however slow, and serves the dish that was in hand.
+- Food that's carried away and let go where it was lifted changes nothing on the bill, and is then the dish in hand. A press on a plate's food that never strays more than 16 pixels, across and down together, is a tap, however slow, and serves the dish that was in hand.
+- A finger has rested once it has kept within a few pixels for a quarter of a second.
 - Dropping a dish on a group gives a share to each member who has none. Changing the group later doesn't change that dish.
 - A diner can have up to 99 shares of a dish. Dragging food to a plate that would then have more is refused.
 - Removing a diner removes their shares and their payment. A name can't be typed for two diners, even with other capitals or extra spaces. Names that only look alike, in different alphabets, are different names, so "Ana" with a Cyrillic A can sit beside Ana.
