@@ -187,6 +187,15 @@ test "putting the steak back doesn't serve the wine that was in hand" {
   expect shares(tab) == ["$60.00", "$40.00", "$20.00"]
 }
 
+test "food that's put back is then the dish in hand" {
+  tab = open_with(plain_dinner())
+  tab.click("Pick up Wine")
+  Hand.mouse.put_back(tab, css("#diner-1 .morsel"), "Serve Cy")
+  expect shares(tab) == ["$60.00", "$40.00", "$20.00"] and tab.is_visible("Steak · $60.00")
+  tab.click("Serve Cy")
+  expect shares(tab) == ["$30.00", "$40.00", "$50.00"]
+}
+
 test "on the sample, putting the ribeye back doesn't serve the tiramisu" {
   set_time_limit(3m)
   hand = each(Hand.mouse, Hand.finger)
@@ -279,6 +288,16 @@ test "a swipe from a dish's picture scrolls the page, and serves nobody" {
   expect tab.texts(css(".dish.unclaimed .name")) == ["Two beers", "Tiramisu"]
   _ = swipe(tab, picture("🥩"), 200.0)
   expect (shares(tab)[0], shares(tab)[3]) == ("$71.34", "$79.47")
+}
+
+test "a finger that slides sideways from a dish's picture without resting lifts nothing" {
+  tab = open_on_touch_screen(1024, 768)
+  spot = Hand.finger.press(tab, picture(picture_of("Tiramisu")))
+  Hand.finger.move_to(tab, spot.plus(60.0, 0.0))
+  Hand.finger.move_to(tab, middle_of(tab, "Serve Elif"))
+  expect tab.count(css(".carried")) == 0
+  Hand.finger.let_go(tab)
+  expect tab.texts(css(".dish.unclaimed .name")) == ["Two beers", "Tiramisu"]
 }
 
 test "a finger that rests on a dish's picture or its name drags it" {

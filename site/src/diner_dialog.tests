@@ -59,6 +59,13 @@ test "a dialog that's left half done changes nothing, and starts afresh" {
   expect tab.value("Name") == "Cy" and not tab.is_checked("It's our treat")
 }
 
+test "a diner with no name can't be saved, and there's no message" {
+  tab = open_with(plain_dinner())
+  tab.click("Edit Ben")
+  enter(tab, "Name", "")
+  expect tab.is_disabled("Save") and tab.count(css("dialog [role=alert], .toast")) == 0
+}
+
 test "a diner is renamed, but not to another's name" {
   tab = open_with(lunch())
   tab.click("Edit Ana")

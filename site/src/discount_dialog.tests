@@ -1,7 +1,7 @@
 import json
 import test_tabs { BrowserTab, css, open_tab, role }
 import ./bill { Bill }
-import ./examples { on_lines, steak_dinner }
+import ./examples { on_lines, plain_dinner, steak_dinner }
 import ./pages { enter, open_with, shares, totals }
 
 with test_tabs
@@ -65,6 +65,21 @@ test "a happy hour on the wine comes off before the coupon, and is undone in one
   expect totals(tab)[3] == "$108.00"
 }
 
+test "a paste can put a discount on chosen dishes first, and so change what it takes" {
+  var bill = Bill()
+  bill.add_dish("Steak", 6000)
+  tab = open_with(bill)
+  add(tab, "Coupon", "20")
+  add(tab, "Half", "50%", dishes: ["Steak"])
+  coupon: Text = "Coupon, $20.00 off the whole bill, −$20.00"
+  expect pages.discounts(tab) == [coupon, "Half, 50% off Steak, −$20.00"]
+  expect totals(tab)[3] == "$20.00"
+  tab.paste("New dish", "Beer 10\nTotal 10")
+  tab.click("Add to the receipt")
+  expect pages.discounts(tab) == ["Half, 50% off Steak, −$30.00", coupon]
+  expect totals(tab)[3] == "$20.00"
+}
+
 test "the receipt shows what's unused of a voucher, which stays when its dish is removed" {
   tab = open_with(steak_dinner())
   add(tab, "Voucher", "50", dishes: ["Wine"])
@@ -102,6 +117,17 @@ test "a discount is renamed, widened, made an amount, left alone or removed" {
   tab.click("Edit Deal")
   tab.click("Remove")
   expect pages.discounts(tab).is_empty() and totals(tab)[3] == "$130.00"
+}
+
+test "a discount keeps its figure when the other unit is pressed, even after it was saved" {
+  tab = open_with(plain_dinner())
+  add(tab, "Deal", "10%")
+  expect pages.discounts(tab) == ["Deal, 10% off the whole bill, −$12.00"]
+  tab.click("Edit Deal")
+  tab.click("Discount as an amount")
+  tab.click("Save")
+  expect pages.discounts(tab) == ["Deal, $10.00 off the whole bill, −$10.00"]
+  expect totals(tab)[3] == "$110.00"
 }
 
 test "two dishes of one name can be told apart, and chosen apart" {

@@ -152,6 +152,13 @@ test "a total ends the receipt when it names its currency, or has a dot between 
   expect pages.totals(tab)[3] == "$1,200.00"
 }
 
+test "a dish with a dot between thousands is skipped, though a total with one is read" {
+  tab = open_pasted(Bill(), "Menu 1,200 / Wine 1.200,00 / Total 2.400,00")
+  expect tab.texts(css(".preview .figure")) == ["$1,200.00", "skipped", "skipped"]
+  expect verdict(tab)
+    == "The lines come to $1,200.00, which is $1,200.00 less than the receipt's $2,400.00."
+}
+
 test "a reduction isn't charged when its minus comes before the currency" {
   tab = open_pasted(Bill(), "Pizza € 20,00 / Happy hour -€ 5,00")
   expect tab.texts(css(".preview .figure")) == ["$20.00", "−$5.00"]
@@ -380,6 +387,16 @@ test "a total of discounts and a payment are skipped, and the dialog warns of th
   expect tab.texts(css(".preview .figure"))[2] == "skipped" and is_warned(tab)
   expect verdict(tab)
     == "The lines come to $108.00, which is $20.00 more than the receipt's $88.00."
+}
+
+test "a voided dish is read as a discount and Taxes as a dish, and the total still matches" {
+  receipt = "Burger 20.00 / Void burger -20.00 / Pasta 15.00 / Taxes 1.50 / Total 16.50"
+  tab = open_pasted(Bill(), receipt)
+  expect verdict(tab) == "The lines come to $16.50, and match the receipt's total."
+  tab.click("Add to the receipt")
+  expect tab.texts(css(".dish .name")) == ["Burger", "Pasta", "Taxes"]
+  expect pages.discounts(tab) == ["Void burger, $20.00 off Burger, Pasta, Taxes, −$20.00"]
+  expect pages.totals(tab) == ["$36.50", "$0.00", "$0.00", "$16.50"]
 }
 
 test "a paste is refused whole if its discounts are more than its dishes, or too many" {

@@ -1,5 +1,5 @@
 import test_tabs { css, role }
-import ./examples { lunch }
+import ./examples { lunch, plain_dinner }
 import ./pages { open_with, shares }
 
 with test_tabs
@@ -38,4 +38,32 @@ test "changing or removing a group leaves its dishes as they are" {
   tab.click("Remove")
   expect tab.texts(css(".platter strong")) == ["Everyone"]
   expect shares(tab) == ["$31.20", "$29.90", "$16.90"]
+}
+
+test "a group whose only member was removed serves nobody, and can be removed but not saved" {
+  var bill = plain_dinner()
+  bill.add_group("Solo", [bill.diners[2].id])
+  tab = open_with(bill)
+  tab.click("Edit Cy")
+  tab.click("Remove")
+  tab.drag("Pick up Pasta", "Serve Solo")
+  expect tab.texts(css(".dish.unclaimed .name")) == ["Pasta"]
+  expect shares(tab) == ["$60.00", "$40.00"]
+
+  tab.click("Edit Solo")
+  expect tab.is_disabled("Save")
+  tab.click("Remove")
+  expect tab.is_visible("Removed Solo.") and tab.texts(css(".platter strong")) == ["Everyone"]
+  tab.click(css(".toast button", text: "Undo"))
+  expect tab.texts(css(".platter strong")) == ["Everyone", "Solo"]
+}
+
+test "a new group is offered only while there are fewer than eight" {
+  var bill = plain_dinner()
+  for n in 0..8 { bill.add_group("Group {n}", [bill.diners[0].id]) }
+  tab = open_with(bill)
+  expect not tab.is_visible("New group")
+  tab.click("Edit Group 3")
+  tab.click("Remove")
+  expect tab.is_visible("New group")
 }

@@ -1,6 +1,6 @@
 import test_tabs { css, open_tab, role }
 import ./bill { Bill }
-import ./examples { lunch }
+import ./examples { lunch, plain_dinner }
 import ./pages { enter, open_with }
 
 with test_tabs
@@ -49,6 +49,16 @@ test "a dish is corrected, left alone or removed" {
   tab.click("Remove")
   expect tab.texts(css(".dish .name")) == ["Calzone", "Wine"]
   expect pages.totals(tab) == ["$38.00", "$3.80", "$7.60", "$49.40"]
+}
+
+test "saving a dish with no name asks for one, until something is typed" {
+  tab = open_with(plain_dinner())
+  tab.click("Edit Wine")
+  tab.type("Dish", "")
+  tab.click("Save")
+  expect tab.texts(css("dialog [role=alert]")) == ["Give the dish a name."]
+  tab.type("Dish", "R")
+  expect tab.count(css("dialog [role=alert]")) == 0
 }
 
 test "a dish that's only renamed keeps its price and its diners" {

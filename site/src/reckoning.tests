@@ -42,6 +42,18 @@ test "a tip on nothing is unclaimed" {
   expect shares(bill) == [0] and reckon(bill).unclaimed.tip == 500
 }
 
+test "odd cents don't take turns, but go to whoever has been charged least" {
+  var bill = Bill()
+  (ana, ben, steak) = (bill.add_diner("Ana"), bill.add_diner("Ben"), bill.add_dish("Steak", 6000))
+  bill.serve(steak, ana)
+  for _ in 0..10 {
+    tapa = bill.add_dish("Tapa", 999)
+    bill.pass_around(tapa, [ana, ben])
+  }
+
+  expect shares(bill) == [10_990, 5000]
+}
+
 // The claims only cover calls that return, so this looks for a bill that panics too.
 test "every dish and every portion is paid for exactly once" (sketch: Sketch) {
   bill = sketch.bill()

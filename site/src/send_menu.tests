@@ -59,6 +59,14 @@ test "the copied text is in the bill's currency, and says when all is settled" {
   expect tab.copied()?.ends_with("Your share: €24.70\nAlready paid: €24.70") == true
 }
 
+test "a copied slip gets no direction marks, even if it names someone from right to left" {
+  var bill = examples.plain_dinner()
+  bill.rename_diner(bill.diners[0].id, "רות")
+  tab = open_with(bill)
+  tab.click("Copy Ben's slip")
+  expect tab.copied() == "Dinner: Ben's slip\nWine: $40.00\nYour share: $40.00\nPay רות: $40.00"
+}
+
 test "a friend opens the link, and a reload keeps their changes" {
   friend = open_tab(lunch_link(), browser: "friend")
   expect shares(friend) == ["$26.00", "$24.70", "$27.30"]

@@ -44,6 +44,14 @@ test "a figure is converted if the bill has changed since it was typed" {
   expect tab.value("Tip amount") == "24.00"
 }
 
+test "a figure is converted if the page has been reloaded since it was typed" {
+  tab = open_with(plain_dinner())
+  enter(tab, "Tax percentage", "10")
+  tab.reload()
+  tab.click("Tax as an amount")
+  expect tab.value("Tax amount") == "12.00" and totals(tab)[1] == "$12.00"
+}
+
 test "the sample's tip is converted, unless its figure is typed again" {
   is_typed = each(false, true)
   tab = open_tab("/")
