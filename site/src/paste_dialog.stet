@@ -4,7 +4,8 @@ import widgets/dialog
 import ./bill { Bill }
 import ./dinner { show }
 import ./food_pictures { picture_of }
-import ./pasted_text { Entry, Reading }
+import ./pasted_names { Entry }
+import ./pasted_text { Reading }
 
 pub view PasteDialog(edit text: Text, on.close) {
   live reading = pasted_text.read_receipt(@text)

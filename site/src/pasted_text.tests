@@ -1,17 +1,8 @@
 // Receipts are printed from generated lines, so a test knows what each line is without reading it.
 import test_tabs { css }
-import ./examples { Sketch }
+import ./examples { Sketch, TotalName }
+import ./money { Currency }
 import ./pages { open_with }
-
-table TotalName | text: Str {
-  total         | "Total"
-  grand         | "GRAND TOTAL"
-  hyphenated    | "Grand-Total"
-  total_due     | "total due"
-  amount_due    | "Amount Due"
-  balance_due   | "Balance due"
-  spaced_out    | "T O T A L"
-}
 
 table Punctuation | before: Str | between: Str | after: Str {
   plain           | ""          | " "          | ""
@@ -142,204 +133,11 @@ test "however the lines are read, the bill comes to the total, or I was told the
   }
 }
 
-table Word | text: Str {
-  tax      | "TAX"
-  gratuity | "Gratuity"
-  total    | "total"
-  subtotal | "SubTotal"
-  discount | "Discount"
-  taxi     | "Taxi"
-  pretax   | "Pretax"
-  accented | "taxé"
-  totally  | "Totally"
-  tip      | "tip"
-  rate     | "18%"
-}
-
-table Gap   | text: Str {
-  space     | " "
-  dash      | "-"
-  bracket   | " ("
-  slash     | "/"
-  long_dash | "—"
-}
-
-// With at most five words, a name is short enough for a dish.
-type Words = List<(Gap, Word)> where it.size <= 5
-
-test "a name counts by its whole words, wherever they stand in it" (words: Words, cents: Cents) {
-  name = "Bar{words.map(((gap, word)) => "{gap.text}{word.text}").join("")}"
-  used = words.map(((_, word)) => word)
-  entry = read_entry("{name} {money.write_cents(cents)}")
-  if used.has(:total) or used.has(:subtotal) {
-    expect entry is none
-  } else if used.has(:tax) {
-    expect entry == :tax(cents)
-  } else if used.has(:gratuity) {
-    expect entry == :tip(cents)
-  } else if used.has(:discount) {
-    expect entry == :discount(name, cents)
-  } else {
-    expect entry == :dish(name, cents)
-  }
-}
-
-test read_total {
-  "Total 1,234.50"     => 123_450
-  "Total...50"         => 5000
-  "Total:$.50"         => 50
-  "Total-18"           => 1800
-  "Total:- ₹500/-"     => 50_000
-  "Total ₹1,00,000.50" => 10_000_050
-  "Total 2 18.00"      => none
-  "Total 18 3 100"     => none
-  "Total 08.01.2027"   => none
-  "Total GST 3.44"     => none
-  "Balance due 0.00"   => 0
-  "Balance due -$5.00" => none
-  "Balance due −5.00"  => none
-  "Balance due -Rs. 5" => none
-  "Total: ________"    => none
-  "Total 3 items"      => none
-  "Total items 3"      => none
-  "Total 餃子 8"       => none
-  "20% total 81.60"    => none
-  "Sub total 40"       => none
-}
-
-expect read_total("Total{".".repeat(70)} 18.00") == 1800
-
-test "each name that README.md lists is read as it says" {
-  for name in ["GST", "hst", "P.S.T.", "SalesTax"] { expect read_entry("{name} 1") == :tax(100) }
-  for name in ["Tip", "Service", "Service charge"] { expect read_entry("{name} 1") == :tip(100) }
-  for name in ["Table", "Guests", "VAT", "Cash", "Change", "Card", "Visa", "Mastercard"] {
-    expect read_entry("{name} 1") is none and read_entry("{name} -1") is none
-  }
-
-  for name in ["Discounts", "Lunch coupon", "Gift voucher", "Pre-tax discount", "PRE TAX COUPON"] {
-    expect read_entry("{name} 1") == :discount(name, 100)
-  }
-
-  for name in ["Pre-tax", "Tax after discount", "Tax on pre-tax discount"] {
-    expect read_entry("{name} 1") == :tax(100)
-  }
-
-  for name in ["Tax", "Tip", "Auto gratuity", "Tax after discount", "Visa promo"] {
-    expect read_entry("{name} -1") == :discount(name, 100)
-  }
-
-  for name in [
-    "Total savings", "Subtotal", "Amount due", "GIFT CARD 1234", "Giftcard", "Less deposit",
-  ] {
-    expect read_entry("{name} -1") is none
-  }
-
-  expect read_entry("Bottle deposit 1") == :dish("Bottle deposit", 100)
-  expect read_entry("{"x".repeat(61)} -1") is none
-
-  expect read_entry("{"x".repeat(60)} 1") == :dish("x".repeat(60), 100)
-  expect read_entry("{"x".repeat(61)} 1") is none
-}
-
-test "a line isn't missed for having a no-break or a wide space" {
-  line =
-    each("Soup\u{a0}12.50", "Soup 12,50\u{a0}€", "Soup 12,50\u{202f}€", "Soup\u{3000}12.50\u{a0}")
-  expect read_entry(line) == :dish("Soup", 1250)
-}
-
-test "a no-break space between thousands doesn't cut a price short" {
-  expect read_entry("Caviar 1\u{202f}200,00\u{a0}€") is none
-}
-
 test "any text is read, and can't hide the lines around it" (junk: Text, cents: Cents) {
   price = money.write_cents(cents)
   reading = read_receipt("Tea {price}\n{junk}\n{junk} 1\nTotal{junk}\nPie {price}\nTotal 1.00")
   expect reading.entries[0] == :dish("Tea", cents) and reading.total == 100
   expect reading.entries.last_items(2) == [:dish("Pie", cents), :skipped("Total 1.00")]
-}
-
-const short_labels: List<Text> = [
-  "GST", "Tip", "Service", "SalesTax", "VAT", "Cash", "Table", "Amount due",
-]
-
-test "a label with an accent or an accented letter anywhere in it is a dish" (place: u8) {
-  label = short_labels[each(0..short_labels.size)]
-  letter = each("é", "ố", "Ø", "ß", "ł", "\u{301}")
-
-  // An accent goes on the letter before it.
-  at = label[..1 + Int(place) % label.size].trim_end().size
-  name = "{label[..at]}{letter}{label[at..]}"
-  expect read_entry("{name} 1") == :dish(name, 100)
-}
-
-test "a label still counts beside its translation in another script, or a picture" {
-  beside = each("服务费", "サービス料", "ค่าบริการ", "Чаевые", "Чаи\u{306}", "❤️")
-  expect read_entry("{beside} Service 1") == :tip(100)
-  expect read_entry("GST {beside} 1") == :tax(100)
-}
-
-table Grouping | thousands: Str | decimals: Str {
-  ungrouped    | ""             | "."
-  english      | ","            | "."
-  german       | "."            | ","
-  french       | "\u{202f}"     | ","
-  spaced       | " "            | ","
-  swiss        | "'"            | "."
-}
-
-table Unit   | before: Str | after: Str {
-  bare       | ""          | ""
-  symbol     | ""          | "\u{a0}€"
-  code_first | "EUR "      | ""
-  code_last  | ""          | " USD"
-  touching   | ""          | "gbp"
-  bracketed  | "(CAD) "    | ""
-  country    | "US$"       | ""
-  rupees     | "Rs."       | ""
-}
-
-test "a total is read however its digits are grouped and its currency is named" (
-  name: TotalName,
-  grouping: Grouping,
-  unit: Unit,
-  cents: Cents,
-  has_decimals: Bool,
-) {
-  whole = (cents / 100).with_commas().replace(",", grouping.thousands)
-  decimals = if has_decimals { "{grouping.decimals}{(cents % 100).zero_pad(2)}" } else { "" }
-  expect read_total("{name.text} {unit.before}{whole}{decimals}{unit.after}")
-    == if has_decimals { cents } else { cents - cents % 100 }
-}
-
-test "a negative amount is a discount and not a total, wherever its minus is" (
-  cents: Cents,
-  currency: Currency,
-) {
-  minus = each("-", "−", "–")
-  form = each("-9", "-$9", "-$ 9", "$-9", "$ -9", "$- 9", "-9 $", "9-", "$ 9-", "9- $", "(-9)")
-  amount =
-    form.replace("-", minus).replace("$", currency.symbol).replace("9", money.write_cents(cents))
-  expect read_entry("Happy hour {amount}") == :discount("Happy hour", cents)
-  expect read_total("Balance due {amount}") is none and read_entry("Balance due {amount}") is none
-}
-
-test "an amount in brackets is a discount" (cents: Cents, currency: Currency) {
-  form = each("(9)", "($9)", "($ 9)", "$(9)", "$ (9)", "(9 $)", "(9) $", "( 9 )", "(-$ 9)")
-  amount = form.replace("$", currency.symbol).replace("9", money.write_cents(cents))
-  expect read_entry("Member (gold) {amount}") == :discount("Member (gold)", cents)
-}
-
-test "other dashes and brackets don't make a discount" {
-  line = each(
-    "Schnitzel 12,-",
-    "Fondue 18.–",
-    "Tea ---5",
-    "Tel 555-1234",
-    "Wings(6)",
-    "Pie (hot)",
-    "Tea 5)",
-  )
-  expect read_entry(line) is none
 }
 
 // Ten receipts of twenty lines fit on one bill.
