@@ -25,10 +25,46 @@ pub fn split_off_price(line: Str) -> (Text, Amount)? {
   (name, figure) = (words[..start].join(" "), words[start..].join(" "))
   if read_negative(figure) is some(off) { return (name, :negative(off)) }
   price = try money.read_cents(figure)
-  if not ends_in_minus("{name} ") { return (name, :positive(price)) }
+  if not ends_in_signed_currency(name) { return (name, :positive(price)) }
 
-  // The minus is in the word before, as in "-€ 5".
+  // The name's last word belongs to the amount.
   (words[..max(start - 1, 0)].join(" "), :negative(price))
+}
+
+// Reads "-5.00", "5.00-" or "(5.00)", with a currency symbol on either side of the sign.
+fn read_negative(figure: Str) -> Cents? {
+  bare = money.without_symbol(figure)
+  inside = bare.strip_prefix("(")?.strip_suffix(")")
+  if inside is some(amount) and money.read_cents(amount) is some(cents) { return cents }
+
+  // There may be a minus inside the brackets too.
+  signed = if inside is some(amount) { money.without_symbol(amount.trim()) } else { bare }
+  for minus in minus_signs {
+    if signed.strip_prefix(minus) is some(rest) { return money.read_cents(rest) }
+
+    // In "12,-" the dash stands for no cents.
+    if signed.strip_suffix(minus) is some(rest)
+        and not (rest.ends_with(",") or rest.ends_with(".")) {
+      return money.read_cents(rest)
+    }
+  }
+
+  none
+}
+
+// Whether the last word is a minus with a currency or a bracket. That counts even across a space,
+// as in "-€ 5", but a dash that stands alone, as in "Tea - 5", only leads up to the amount.
+fn ends_in_signed_currency(text: Str) -> Bool {
+  word = unicode.words(text).last() else return false
+  word.char_count() > 1 and is_minus(word)
+}
+
+// Whether a word is just a minus, apart from its currency or an opening bracket.
+fn is_minus(word: Str) -> Bool {
+  var sign = word.trim_prefix("(").lower_ascii().replace("rs.", "")
+  for currency in Currency.all { sign = sign.replace(currency.symbol, "") }
+  for currency in currency_words { sign = sign.replace(currency, "") }
+  minus_signs.has(sign)
 }
 
 // Text that's copied from a web page often has no-break spaces. One between digits is left as it
@@ -63,7 +99,10 @@ pub fn cut_around_digits(line: Str) -> CutLine {
 
 // This is none if the amount is negative.
 pub fn CutLine.amount(self) -> Cents? {
-  if ends_in_minus(@before) or starts_with_minus(@after) { return none }
+  (_, touching_before) = unicode.split_suffix_where(@before, char => not char.is_space())
+  (touching_after, _) = unicode.split_prefix_where(@after, char => not char.is_space())
+  if is_minus(touching_before) or is_minus(touching_after) { return none }
+  if ends_in_signed_currency(@before) { return none }
 
   // One dot is a decimal point in "$.50", but not in "Rs.50", and a row of them only leads up to
   // the amount.
@@ -85,45 +124,4 @@ fn without_grouping(figure: Str) -> Text {
     and hundreds.size == 3
   if not is_grouped { return figure }
   groups.join("") + if last.size == 3 { "" } else { ".{last}" }
-}
-
-// Whether digits that came right after this would be a negative amount, as in "-5" or "-€ 5". A
-// dash that stands alone, as in "Tea - 5", only leads up to the amount.
-fn ends_in_minus(text: Str) -> Bool {
-  word = unicode.words(text).last() else return false
-  is_minus(word) and (text.ends_with(word) or word.char_count() > 1)
-}
-
-// Whether digits that came right before this would be a negative amount, as in "5.00-".
-fn starts_with_minus(text: Str) -> Bool {
-  is_minus(unicode.split_prefix_where(text, char => not char.is_space()).0)
-}
-
-// Whether a word is just a minus, apart from its currency or an opening bracket.
-fn is_minus(word: Str) -> Bool {
-  var sign = word.trim_prefix("(").lower_ascii().replace("rs.", "")
-  for currency in Currency.all { sign = sign.replace(currency.symbol, "") }
-  for currency in currency_words { sign = sign.replace(currency, "") }
-  minus_signs.has(sign)
-}
-
-// Reads "-5.00", "5.00-" or "(5.00)", with a currency symbol on either side of the sign.
-fn read_negative(figure: Str) -> Cents? {
-  bare = money.without_symbol(figure)
-  inside = bare.strip_prefix("(")?.strip_suffix(")") else return read_with_minus(bare)
-  money.read_cents(inside) else read_with_minus(money.without_symbol(inside.trim()))
-}
-
-fn read_with_minus(figure: Str) -> Cents? {
-  for minus in minus_signs {
-    if figure.strip_prefix(minus) is some(rest) { return money.read_cents(rest) }
-
-    // In "12,-" the dash stands for no cents.
-    if figure.strip_suffix(minus) is some(rest)
-        and not (rest.ends_with(",") or rest.ends_with(".")) {
-      return money.read_cents(rest)
-    }
-  }
-
-  none
 }
