@@ -3,7 +3,6 @@
 import json { Json }
 import unicode
 import ./discounts { Cover, Discount, DiscountId, in_order, mark_down }
-import ./fixed_discounts { are_fixed }
 import ./money { Cents, Currency, Rate }
 import ./prices { Prices }
 import ./reckoning { reckon }
@@ -132,15 +131,14 @@ pub fn Bill.new() -> Bill { Bill {} }
 
 // An empty bill in the same currency.
 pub fn Bill.start_afresh(self) -> Bill {
-  claim result.total() == 0 and result.has_fixed_charges() and result.discounts.is_empty()
-  claim result.ticks.is_empty()
+  claim result.total() == 0 and result.discounts.is_empty() and result.ticks.is_empty()
 
   Bill { currency: @currency, discounts: [], ticks: [] }
 }
 
 // An empty bill for the same friends, of whom none has paid or is being treated.
 pub fn Bill.dine_again(self) -> Bill {
-  claim result.dishes.is_empty() and result.total() == 0 and result.has_fixed_charges()
+  claim result.dishes.is_empty() and result.total() == 0
   claim result.diners.map(diner => diner.name) == @diners.map(diner => diner.name)
   claim every diner in result.diners { diner.paid == 0 and not diner.is_guest }
   claim result.diners.map(diner => diner.id) == @diners.map(diner => diner.id)
@@ -206,14 +204,6 @@ pub fn Charge.on(self, subtotal: Int) -> Int {
 }
 
 pub fn Charge.is_zero(self) -> Bool { self is :percent(0) | :amount(0) }
-
-// Whether the tax and the tip are each zero, or else an amount that goes with the bill's dishes,
-// and the discounts are amounts that their own dishes can bear.
-pub spec fn Bill.has_fixed_charges(self) -> Bool {
-  (@tax.is_zero() or (@tax is :amount(_) and @dishes.size > 0))
-    and (@tip.is_zero() or (@tip is :amount(_) and @dishes.size > 0))
-    and are_fixed(@discounts, @dishes)
-}
 
 pub fn Bill.subtotal(self) -> Int {
   claim 0 <= result <= max_subtotal

@@ -426,11 +426,12 @@ fn Bill.has_name(self, id: DinerId, name: Name) -> Bool {
 
 spec fn Bill.is_seated(self, id: DinerId) -> Bool { @diners.any(diner => diner.id == id) }
 
-type Part = tip | diners | dishes | groups | discounts | ticks
+pub type Part = tax | tip | diners | dishes | groups | discounts | ticks
 
 // Whether the rest of the bill is as it was.
-spec fn Bill.changes_only(self, parts: [Part], was: Bill) -> Bool {
-  (@title, @currency, @tax) == (was.title, was.currency, was.tax)
+pub spec fn Bill.changes_only(self, parts: [Part], was: Bill) -> Bool {
+  (@title, @currency) == (was.title, was.currency)
+    and (parts.has(:tax) or @tax == was.tax)
     and (parts.has(:tip) or @tip == was.tip)
     and (parts.has(:diners) or @diners == was.diners)
     and (parts.has(:dishes) or identical(@dishes, was.dishes))

@@ -105,11 +105,11 @@ pub fn Sketch.bill(self) -> Bill {
 
 // The ways that a receipt may name its total.
 pub table TotalName | text: Str {
-  total         | "Total"
-  grand         | "GRAND TOTAL"
-  hyphenated    | "Grand-Total"
-  total_due     | "total due"
-  amount_due    | "Amount Due"
-  balance_due   | "Balance due"
-  spaced_out    | "T O T A L"
+  total             | "Total"
+  grand             | "GRAND TOTAL"
+  hyphenated        | "Grand-Total"
+  total_due         | "total due"
+  amount_due        | "Amount Due"
+  balance_due       | "Balance due"
+  spaced_out        | "T O T A L"
 }

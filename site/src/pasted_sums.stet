@@ -1,16 +1,80 @@
-// Proofs that the discounts which come with pasted receipts each take off their whole amount, in
-// whatever order they come off. Nothing here is run.
+// Proves what a pasted receipt does to a bill's total. That rests on each pasted discount taking
+// off its whole amount, in whatever order they come off. Nothing here is run.
 import ./bill { Bill, Dish }
 import ./discounts { Cover, Discount, comes_off, covered }
+import ./pasted_names { Entry }
+import ./pasted_text {
+  Reading, amount_of, is_added, kept_charges, off_in, price_in, tax_in, tip_in,
+}
 import ./prices { left_after }
 
-pub spec fn amount_of(discount: Discount) -> Int {
-  if discount.off is :amount(cents) { cents } else { 0 }
+// `Reading.add_to` claims what this requires, so this holds of every paste that isn't refused.
+pub proof fn a_receipt_adds_its_own_sum(reading: Reading, was: Bill, now: Bill) {
+  require is_added(reading.entries, was, now)
+
+  spec has_dish = reading.entries.any(entry => entry is :dish(_, _))
+  spec has_tax = reading.entries.any(entry => entry is :tax(_))
+  spec has_tip = reading.entries.any(entry => entry is :tip(_))
+  spec kept = kept_charges(reading.entries, was)
+
+  // What's added comes to exactly the sum that was checked.
+  claim reading.sum()
+    == now.subtotal()
+      - was.subtotal()
+      - (now.discounts.sum(amount_of) - was.discounts.sum(amount_of))
+      + (if has_tax { now.tax_amount() - kept.0 } else { 0 })
+      + (if has_tip { now.tip_amount() - kept.1 } else { 0 })
+
+  // A receipt that has a dish takes nothing away from a bill that has one, if its discounts are
+  // like pasted ones. One on the whole bill would cover the new dishes too.
+  claim if has_dish and was.dishes.size > 0 and are_as_pasted(was.discounts, was.dishes) {
+    now.total() >= was.total() + reading.sum()
+  }
+
+  // Receipts that are pasted one after another into a new bill each add exactly their own sum.
+  claim if has_dish and is_as_pasted(was) {
+    now.total() == was.total() + reading.sum() and is_as_pasted(now)
+  }
+
+  entries = reading.entries
+  (food, tax, tip) =
+    (entries.sum(price_in) - entries.sum(off_in), entries.sum(tax_in), entries.sum(tip_in))
+  prove reading.sum() == food + tax + tip
+  if are_as_pasted(was.discounts, was.dishes) {
+    a_receipt_keeps_discounts_as_pasted(entries, was, now)
+
+    // So on both bills, the discounts take off just their amounts.
+    pasted_discounts_come_off_whole(was)
+    pasted_discounts_come_off_whole(now)
+    prove now.after_discounts() == was.after_discounts() + food
+    if has_dish and was.dishes.size > 0 {
+      prove now.tax_amount() >= was.tax_amount() + tax
+      prove now.tip_amount() >= was.tip_amount() + tip
+    }
+
+    if has_dish and is_as_pasted(was) {
+      prove now.dishes.size > 0
+      prove now.tax_amount() == was.tax_amount() + tax
+      prove now.tip_amount() == was.tip_amount() + tip
+    }
+  }
 }
 
-// Whether each discount is an amount on chosen dishes, whose prices are enough for it and for all
-// the others that cover any of them.
-pub spec fn are_fixed(discounts: [Discount], dishes: [Dish]) -> Bool {
+pub proof fn a_new_bill_is_as_pasted(last: Bill) {
+  claim is_as_pasted(last.start_afresh()) and is_as_pasted(last.dine_again())
+}
+
+// Whether the tax, the tip and the discounts are as pastes into a new bill leave them. The tax and
+// the tip are then each zero, or else an amount that goes with the bill's dishes.
+spec fn is_as_pasted(bill: Bill) -> Bool {
+  (bill.tax.is_zero() or (bill.tax is :amount(_) and bill.dishes.size > 0))
+    and (bill.tip.is_zero() or (bill.tip is :amount(_) and bill.dishes.size > 0))
+    and are_as_pasted(bill.discounts, bill.dishes)
+}
+
+// Whether the discounts are as pastes leave them. Each is then an amount on chosen dishes, whose
+// prices are enough for it and for all the others that cover any of them.
+spec fn are_as_pasted(discounts: [Discount], dishes: [Dish]) -> Bool {
   opaque
   every discount in discounts {
     discount.off is :amount(_)
@@ -36,8 +100,8 @@ spec fn overlap(one: Cover, other: Cover, dishes: [Dish]) -> Bool {
   any dish in dishes { one.has(dish.id) and other.has(dish.id) }
 }
 
-proof fn fixed_discounts_come_off_whole(bill: Bill) {
-  require are_fixed(bill.discounts, bill.dishes)
+proof fn pasted_discounts_come_off_whole(bill: Bill) {
+  require are_as_pasted(bill.discounts, bill.dishes)
   claim bill.after_discounts() == bill.subtotal() - bill.discounts.sum(amount_of)
 
   (ordered, marked) = (bill.discounts_in_order(), bill.prices())
@@ -48,8 +112,8 @@ proof fn fixed_discounts_come_off_whole(bill: Bill) {
     permutation_sum(ordered, bill.discounts, other => demand_of(other, discount.cover, bill.dishes))
   }
 
-  prove are_fixed(ordered, bill.dishes)
-  prove are_marked_down(ordered, bill.dishes, marked.full, marked.savings)
+  prove are_as_pasted(ordered, bill.dishes)
+  prove come_off_in_turn(ordered, bill.dishes, marked.full, marked.savings)
   prove every turn, discount in ordered { marked.savings[turn].sum() == amount_of(discount) } by {
     comes_off_whole(ordered, bill.dishes, marked.full, marked.savings, turn)
   }
@@ -60,7 +124,7 @@ proof fn fixed_discounts_come_off_whole(bill: Bill) {
 }
 
 // What `mark_down` claims.
-spec fn are_marked_down(
+spec fn come_off_in_turn(
   ordered: [Discount],
   dishes: [Dish],
   full: [Int],
@@ -81,7 +145,7 @@ proof fn comes_off_whole(
   savings: [List<Int>],
   turn: Int,
 ) {
-  require are_fixed(ordered, dishes) and are_marked_down(ordered, dishes, full, savings)
+  require are_as_pasted(ordered, dishes) and come_off_in_turn(ordered, dishes, full, savings)
   require 0 <= turn < ordered.size
   claim savings[turn].sum() == amount_of(ordered[turn])
 
@@ -100,7 +164,7 @@ proof fn at_least_left(
   turn: Int,
 ) {
   require ordered.all(discount => discount.off is :amount(_))
-  require are_marked_down(ordered, dishes, full, savings) and 0 <= turn <= ordered.size
+  require come_off_in_turn(ordered, dishes, full, savings) and 0 <= turn <= ordered.size
   claim covered(left_after(full, savings[..turn]), cover, dishes).sum()
     >= price_of(cover, dishes) - demand_on(cover, ordered[..turn], dishes)
   decreases turn
@@ -119,75 +183,21 @@ proof fn at_least_left(
   }
 }
 
-// Whether the bill's old discounts are as they were, and each new one is an amount on just the new
-// dishes.
-pub spec fn adds_own_discounts(was: Bill, now: Bill) -> Bool {
-  now.discounts.size >= was.discounts.size and every at, discount in now.discounts {
-    if at < was.discounts.size {
-      identical(discount, was.discounts[at])
-    } else {
-      discount.off is :amount(_) and is_just(discount.cover, now.dishes, was.dishes.size)
-    }
-  }
-}
-
-// Whether the chosen dishes are those from this line on.
-pub spec fn is_just(cover: Cover, dishes: [Dish], from: Int) -> Bool {
-  cover is :chosen(_) and every line, dish in dishes { cover.has(dish.id) == (line >= from) }
-}
-
-// Whether none of the dishes from this line on has been chosen for any of the discounts.
-pub spec fn are_unchosen(dishes: [Dish], from: Int, discounts: [Discount]) -> Bool {
-  every line, dish in dishes {
-    every discount in discounts {
-      line < from or discount.cover is :whole_bill or not discount.cover.has(dish.id)
-    }
-  }
-}
-
-pub proof fn a_receipt_adds_its_own_sum(was: Bill, now: Bill) {
-  require adds_own_discounts(was, now) and are_unchosen(now.dishes, was.dishes.size, was.discounts)
-  require now.dishes.size >= was.dishes.size
-    and every line, dish in was.dishes { identical(now.dishes[line], dish) }
-  require now.discounts.sum(amount_of) - was.discounts.sum(amount_of)
-    <= now.subtotal() - was.subtotal()
-  claim if are_fixed(was.discounts, was.dishes) { are_fixed(now.discounts, now.dishes) }
-  claim if are_fixed(was.discounts, was.dishes) {
-    now.after_discounts() - was.after_discounts()
-      == now.subtotal()
-        - was.subtotal()
-        - (now.discounts.sum(amount_of) - was.discounts.sum(amount_of))
-  }
-
-  if are_fixed(was.discounts, was.dishes) {
-    a_receipt_keeps_discounts_fixed(was, now)
-
-    // So on both bills, the discounts take off just their amounts.
-    fixed_discounts_come_off_whole(was)
-    fixed_discounts_come_off_whole(now)
-  }
-}
-
-proof fn a_receipt_keeps_discounts_fixed(was: Bill, now: Bill) {
-  require are_fixed(was.discounts, was.dishes) and adds_own_discounts(was, now)
-  require now.dishes.size >= was.dishes.size
-    and every line, dish in was.dishes { identical(now.dishes[line], dish) }
-  require are_unchosen(now.dishes, was.dishes.size, was.discounts)
-  require now.discounts.sum(amount_of) - was.discounts.sum(amount_of)
-    <= now.subtotal() - was.subtotal()
-  claim are_fixed(now.discounts, now.dishes)
+proof fn a_receipt_keeps_discounts_as_pasted(entries: [Entry], was: Bill, now: Bill) {
+  require are_as_pasted(was.discounts, was.dishes) and is_added(entries, was, now)
+  claim are_as_pasted(now.discounts, now.dishes)
 
   (dishes, added) = (now.dishes[was.dishes.size..], now.discounts[was.discounts.size..])
-  joined_are_fixed(was.discounts, was.dishes, added, dishes)
+  joined_are_as_pasted(was.discounts, was.dishes, added, dishes)
 }
 
-proof fn joined_are_fixed(
+proof fn joined_are_as_pasted(
   earlier: [Discount],
   earlier_dishes: [Dish],
   added: [Discount],
   dishes: [Dish],
 ) {
-  require are_fixed(earlier, earlier_dishes)
+  require are_as_pasted(earlier, earlier_dishes)
   require added.sum(amount_of) <= dishes.sum(dish => Int(dish.price))
   require every discount in earlier { dishes.all(dish => not discount.cover.has(dish.id)) }
   require every discount in added {
@@ -197,7 +207,7 @@ proof fn joined_are_fixed(
       and earlier_dishes.all(dish => not discount.cover.has(dish.id))
   }
 
-  claim are_fixed(earlier + added, earlier_dishes + dishes)
+  claim are_as_pasted(earlier + added, earlier_dishes + dishes)
 
   all = earlier_dishes + dishes
 
