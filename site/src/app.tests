@@ -1,7 +1,7 @@
-import test_tabs { BrowserTab, css, open_tab, wait }
+import test_tabs { BoundingBox, BrowserTab, css, open_tab, wait }
 import ./bill { Bill }
 import ./examples
-import ./money
+import ./money { Cents }
 import ./pages { open_with, shares }
 
 with test_tabs
@@ -90,23 +90,6 @@ test "after any clicks and typing, the slips on the page add up to the total on 
   }
 }
 
-test "the largest dinner is drawn whole, and can be changed" {
-  set_time_limit(3m)
-  var bill = Bill()
-  for n in 0..30 { bill.add_diner("Diner {n}") }
-  everyone = bill.diners.map(diner => diner.id)
-  for n in 0..200 {
-    dish = bill.add_dish("Dish {n}", 3000)
-    bill.pass_around(dish, everyone)
-  }
-
-  tab = open_with(bill)
-  pages.enter(tab, "Tip percentage", "10")
-  tab.click("Diner 29 paid the rest")
-  expect shares(tab) == List.filled(30, Text("$220.00"))
-  expect pages.repayments(tab) == List.filled_by(29, n => "Diner {n} > Diner 29 $220.00")
-}
-
 test "on a phone, the initial that tells two diners apart is on their place cards" {
   tab = open_on_phone()
   pages.enter(tab, "New diners", "Christopher A, Christopher B")
@@ -135,6 +118,13 @@ test "on a phone, the platters of a large party don't cover its plates" {
   expect platter.y + platter.height <= tab.bounding_box("Serve Gus").y
 }
 
+// Neighbors may touch, and their edges fall on fractions of a pixel.
+fn are_apart(one: BoundingBox, other: BoundingBox) -> Bool {
+  across = min(one.x + one.width, other.x + other.width) - max(one.x, other.x)
+  down = min(one.y + one.height, other.y + other.height) - max(one.y, other.y)
+  min(across, down) < 1.0
+}
+
 test "no two places to serve a dish overlap, at any table and on any screen" {
   set_time_limit(3m)
   (diners, groups) = each((2, 0), (8, 8), (30, 3))
@@ -149,12 +139,7 @@ test "no two places to serve a dish overlap, at any table and on any screen" {
     boxes = tab.bounding_boxes(css(".tabletop .target"))
     expect boxes.size == diners + groups + 1
     for at, one in boxes {
-      for other in boxes[..at] {
-        // Neighbors may touch, and their edges fall on fractions of a pixel.
-        across = min(one.x + one.width, other.x + other.width) - max(one.x, other.x)
-        down = min(one.y + one.height, other.y + other.height) - max(one.y, other.y)
-        expect min(across, down) < 1.0
-      }
+      for other in boxes[..at] { expect are_apart(one, other) }
     }
   }
 }
@@ -177,24 +162,35 @@ test "on a phone, the − and + hide neither food nor a name, whichever way it's
     steppers = tab.bounding_boxes(css(".stepper"))
     expect steppers.size == diners
     for other in tab.bounding_boxes(css(".morsel, .place-card, .runner")) {
-      for one in steppers {
-        across = min(one.x + one.width, other.x + other.width) - max(one.x, other.x)
-        down = min(one.y + one.height, other.y + other.height) - max(one.y, other.y)
-        expect min(across, down) < 1.0
-      }
+      for one in steppers { expect are_apart(one, other) }
     }
   }
 }
 
-test "the largest dinner takes the most discounts, each on every dish" {
-  set_time_limit(3m)
+// Thirty diners share each of 200 dishes equally.
+fn largest_dinner(price: Cents) -> Bill {
   var bill = Bill()
   everyone = List.filled_by(30, n => bill.add_diner("Diner {n}"))
   for n in 0..200 {
-    dish = bill.add_dish("Dish {n}", 999_999_999)
+    dish = bill.add_dish("Dish {n}", price)
     bill.pass_around(dish, everyone)
   }
 
+  bill
+}
+
+test "the largest dinner is drawn whole, and can be changed" {
+  set_time_limit(3m)
+  tab = open_with(largest_dinner(3000))
+  pages.enter(tab, "Tip percentage", "10")
+  tab.click("Diner 29 paid the rest")
+  expect shares(tab) == List.filled(30, Text("$220.00"))
+  expect pages.repayments(tab) == List.filled_by(29, n => "Diner {n} > Diner 29 $220.00")
+}
+
+test "the largest dinner takes the most discounts, each on every dish" {
+  set_time_limit(3m)
+  var bill = largest_dinner(999_999_999)
   every_dish = examples.on_lines(bill, List.filled_by(200, line => Int(line)))
   for n in 0..30 {
     bill.add_discount("Deal {n}", :amount(999_999_937), every_dish)
@@ -209,12 +205,8 @@ test "the largest dinner takes the most discounts, each on every dish" {
 
 test "the largest dinner holds the most ticks, and unticking makes room for another" {
   set_time_limit(3m)
-  var bill = Bill()
-  everyone = List.filled_by(30, n => bill.add_diner("Diner {n}"))
-  for n in 0..200 {
-    dish = bill.add_dish("Dish {n}", 3000)
-    bill.pass_around(dish, everyone)
-  }
+  var bill = largest_dinner(3000)
+  everyone = bill.diners.map(diner => diner.id)
 
   // None of these is on the list, so each has it found anew. They come to $5,005.
   bill.set_paid(everyone[29], 600_000)

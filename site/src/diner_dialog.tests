@@ -1,7 +1,7 @@
 import json
 import test_tabs { BrowserTab, css, open_tab, role }
 import ./examples { lunch, plain_dinner }
-import ./pages { enter, open_with, repayments, shares }
+import ./pages { enter, open_with, press_each, repayments, save_elsewhere, shares }
 
 with test_tabs
 
@@ -93,9 +93,7 @@ test "a diner isn't renamed to a name that the repayments use for something else
 
 const bens_row = "Ben has paid Ana $40.00"
 
-fn remove(tab: BrowserTab, name: Str) {
-  for control in ["Edit {name}", "Remove"] { tab.press_in(control, "space") }
-}
+fn remove(tab: BrowserTab, name: Str) { press_each(tab, ["Edit {name}", "Remove"]) }
 
 fn refusal(name: Str) -> Text {
   "Untick the repayments that name {name} first. Removing {name} would forget that money."
@@ -137,7 +135,7 @@ test "a tick that this tab hadn't heard of stops a removal too, and no undo is o
   tab = open_with(elsewhere)
   tab.click("Edit Ben")
   elsewhere.tick(elsewhere.diners[1].id, elsewhere.diners[0].id, 4000)
-  tab.store(:local, "bill", json.encode(elsewhere), is_heard: false)
+  save_elsewhere(tab, elsewhere, is_heard: false)
   tab.click("Remove")
   expect tab.stored(:local, "bill") == json.encode(elsewhere)
   expect tab.is_visible(refusal("Ben")) and not tab.is_visible("Removed Ben.")

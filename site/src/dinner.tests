@@ -43,7 +43,7 @@ test "saving a dialog untouched leaves the bill as another tab made it" {
   tab = open_with(elsewhere)
   tab.press_in(each("Edit Pizza", "Edit Ana", "Edit Pals"), "space")
   Change.all[each(0..Change.all.size)].apply(edit elsewhere)
-  tab.store(:local, "bill", json.encode(elsewhere), is_heard: each(true, false))
+  save_elsewhere(tab, elsewhere, is_heard: each(true, false))
   tab.press_in("Save", "space")
   expect tab.stored(:local, "bill") == json.encode(elsewhere)
 }
@@ -66,7 +66,7 @@ test "each way to replace the bill ends the same, whether or not another tab's s
   elsewhere.currency = :euro
   endings = [true, false].map(is_heard => {
     tab = test_tabs.open_tab("/", browser: "{is_heard}")
-    tab.store(:local, "bill", json.encode(elsewhere), is_heard: is_heard)
+    save_elsewhere(tab, elsewhere, is_heard: is_heard)
     if way == "a link" {
       tab.visit("/#bill={codec.base64_url(json.encode(birthday_lunch()))}")
     } else {

@@ -2,7 +2,7 @@ import json
 import test_tabs { BrowserTab, css, open_tab, role }
 import ./bill { Bill }
 import ./examples { on_lines, plain_dinner, steak_dinner }
-import ./pages { enter, open_with, shares, totals }
+import ./pages { copy_link, enter, open_with, save_elsewhere, shares, totals }
 
 with test_tabs
 
@@ -31,9 +31,7 @@ test "a coupon lowers the tax but not the tip, and outlasts a reload and a link"
   tab = open_with(steak_dinner())
   add(tab, "Coupon", "20")
   tab.click("Ana paid the rest")
-  tab.click("Send")
-  tab.click("Copy a link to this bill")
-  friend = open_tab("/#{(tab.copied() else "").cut('#').1 else ""}", browser: "friend")
+  friend = open_tab(copy_link(tab), browser: "friend")
   tab.reload()
   for page in [tab, friend] {
     expect pages.discounts(page) == ["Coupon, $20.00 off the whole bill, −$20.00"]
@@ -166,7 +164,7 @@ test "saving the dialog doesn't put back what another tab has changed of the dis
     :percent(rate),
     on_lines(elsewhere, [lines]),
   )
-  tab.store(:local, "bill", json.encode(elsewhere), is_heard: each(true, false))
+  save_elsewhere(tab, elsewhere, is_heard: each(true, false))
   tab.press_in("Save", "space")
   expect tab.stored(:local, "bill") == json.encode(elsewhere)
 }

@@ -17,13 +17,34 @@ pub fn open_on_touch_screen(width: Int, height: Int) -> BrowserTab {
   tab
 }
 
-// Saves a bill as another tab would.
-pub fn save_elsewhere(tab: BrowserTab, bill: Bill) { tab.store(:local, "bill", json.encode(bill)) }
+// Saves a bill as another tab would. This tab may not have heard of that yet.
+pub fn save_elsewhere(tab: BrowserTab, bill: Bill, is_heard: Bool = true) {
+  tab.store(:local, "bill", json.encode(bill), is_heard: is_heard)
+}
 
 // Types in a field, and presses Enter.
 pub fn enter(tab: BrowserTab, field: Str, text: Str) {
   tab.type(field, text)
   tab.press_in(field, "enter")
+}
+
+// Presses each control with the keyboard. Some can only be clicked in Chromium, which is slow.
+pub fn press_each(tab: BrowserTab, controls: [Text]) {
+  for control in controls { tab.press_in(control, "space") }
+}
+
+// Chooses an item of the Send menu, and returns what it copied.
+pub fn copy_from_menu(tab: BrowserTab, item: Str) -> Text {
+  tab.click("Send")
+  tab.click(item)
+  tab.copied() else panic("nothing was copied")
+}
+
+// Copies a link to the bill, and returns it as an address that a friend's tab can open.
+pub fn copy_link(tab: BrowserTab) -> Text {
+  link = copy_from_menu(tab, "Copy a link to this bill")
+  expect link.starts_with("http")
+  "/#{link.cut('#').1 else ""}"
 }
 
 // The subtotal, the tax, the tip and the total.

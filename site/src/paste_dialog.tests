@@ -3,7 +3,7 @@ import test_tabs { BrowserTab, css }
 import ./bill { Bill, Charge }
 import ./examples { lunch, steak_dinner }
 import ./money { Cents }
-import ./pages { open_with }
+import ./pages { open_with, press_each, save_elsewhere }
 
 with test_tabs
 
@@ -252,7 +252,7 @@ test "a tax that another tab has just entered isn't replaced until the dialog ha
   tab = open_pasted(Bill(), "Tea 10.00 / Tax 1.00")
   var elsewhere = Bill()
   elsewhere.tax = :amount(500)
-  tab.store(:local, "bill", json.encode(elsewhere), is_heard: false)
+  save_elsewhere(tab, elsewhere, is_heard: false)
   tab.click("Add to the receipt")
   expect tab.is_visible("Another tab has just changed the bill. Check this, and save it again.")
   expect tab.stored(:local, "bill") == json.encode(elsewhere)
@@ -263,7 +263,7 @@ test "a tax that another tab has just entered isn't replaced until the dialog ha
 
 test "a paste is added to what another tab has just saved, if the dialog has nothing new to say" {
   tab = open_pasted(steak_with(:amount(100), :amount(0)), "Tea 10.00 / Tax 1.00")
-  tab.store(:local, "bill", json.encode(lunch()), is_heard: false)
+  save_elsewhere(tab, lunch(), is_heard: false)
   tab.click("Add to the receipt")
   expect pages.totals(tab) == ["$70.00", "$7.00", "$14.00", "$91.00"]
 }
@@ -341,7 +341,7 @@ test "a pasted coupon covers just its own receipt's dishes" {
 
   pages.enter(tab, "New diners", "Ana, Ben, Cy")
   for (dish, diner) in [("Steak", "Ana"), ("Wine", "Ben"), ("Beer", "Cy")] {
-    for control in ["Pick up {dish}", "Serve {diner}"] { tab.press_in(control, "space") }
+    press_each(tab, ["Pick up {dish}", "Serve {diner}"])
   }
 
   expect pages.shares(tab) == ["$52.80", "$35.20", "$11.00"]

@@ -1,7 +1,7 @@
 import json
 import test_tabs { BrowserTab, css, open_tab }
 import ./examples { one_dish_each, plain_dinner }
-import ./pages { enter, open_with, repayments, shares, slip }
+import ./pages { copy_link, enter, open_with, press_each, repayments, save_elsewhere, shares, slip }
 
 with test_tabs
 
@@ -21,9 +21,7 @@ fn open_ticked(boxes: [Text]) -> BrowserTab {
 
 test "a ticked repayment stays in its place, and outlasts a reload and a link" {
   tab = open_ticked([bens])
-  tab.click("Send")
-  tab.click("Copy a link to this bill")
-  friend = open_tab("/#{(tab.copied() else "").cut('#').1 else ""}", browser: "friend")
+  friend = open_tab(copy_link(tab), browser: "friend")
   tab.reload()
   for page in [tab, friend] {
     expect repayments(page) == ["Ben > Ana $40.00", "Cy > Ana $20.00"]
@@ -82,7 +80,7 @@ test "a row with the unclaimed dishes has none either, and handing them out keep
   expect repayments(tab) == ["Ben > Ana $40.00", "Cy > Ana $20.00", "Unclaimed > Ana $10.00"]
   expect tab.count(css(".repayments input")) == 2 and line_below(tab) == "$10.00 still to pay"
 
-  for control in ["Pick up Pie", "Serve Ben", "Done"] { tab.press_in(control, "space") }
+  press_each(tab, ["Pick up Pie", "Serve Ben", "Done"])
   expect repayments(tab) == ["Ben > Ana $40.00", "Ben > Ana $10.00", "Cy > Ana $20.00"]
   expect struck(tab) == "Ben Ana $40.00 Cy Ana $20.00" and line_below(tab) == "$10.00 still to pay"
   expect slip(tab, "Ben").ends_with("Your share $50.00 Paid Ana $40.00 Pay Ana $10.00")
@@ -93,7 +91,7 @@ test "a row with the unclaimed dishes has none either, and handing them out keep
 
 test "someone who has paid back and is then treated gets it back, unless it's unticked" {
   tab = open_ticked([bens, cys])
-  for control in ["Edit Cy", "It's our treat", "Save"] { tab.press_in(control, "space") }
+  press_each(tab, ["Edit Cy", "It's our treat", "Save"])
   expect repayments(tab)
     == ["Ana > Cy $10.00", "Ben > Ana $40.00", "Ben > Cy $10.00", "Cy > Ana $20.00"]
   expect struck(tab) == "Ben Ana $40.00 Cy Ana $20.00" and line_below(tab) == "$20.00 still to pay"
@@ -110,7 +108,7 @@ test "the same dinner for the same diners starts with nothing ticked" {
   tab.paste("New dish", "Steak 60\nWine 40\nPasta 20")
   tab.click("Add to the receipt")
   for (dish, diner) in [("Steak", "Ana"), ("Wine", "Ben"), ("Pasta", "Cy")] {
-    for control in ["Pick up {dish}", "Serve {diner}", "Done"] { tab.press_in(control, "space") }
+    press_each(tab, ["Pick up {dish}", "Serve {diner}", "Done"])
   }
 
   tab.click("Ana paid the rest")
@@ -123,7 +121,7 @@ test "a row that another tab has just ticked or changed isn't ticked as it was s
   tab = open_with(elsewhere)
   (ana, ben) = (elsewhere.diners[0].id, elsewhere.diners[1].id)
   if is_ticked { elsewhere.tick(ben, ana, 4000) } else { elsewhere.set_paid(ana, 11_000) }
-  tab.store(:local, "bill", json.encode(elsewhere), is_heard: false)
+  save_elsewhere(tab, elsewhere, is_heard: false)
   tab.click(bens)
   expect tab.stored(:local, "bill") == json.encode(elsewhere) and tab.is_checked(bens) == is_ticked
   expect tab.is_visible("Another tab has just changed the bill. Check this, and save it again.")

@@ -2,21 +2,11 @@ import codec
 import json
 import test_tabs { BrowserTab, css, open_tab }
 import ./examples { lunch }
-import ./pages { enter, open_with, shares }
+import ./pages { copy_from_menu, copy_link, enter, open_with, shares }
 
 with test_tabs
 
-fn copy_from_menu(tab: BrowserTab, item: Str) -> Text {
-  tab.click("Send")
-  tab.click(item)
-  tab.copied() else panic("nothing was copied")
-}
-
-fn lunch_link() -> Text {
-  link = copy_from_menu(open_with(lunch()), "Copy a link to this bill")
-  expect link.starts_with("http")
-  "/#{link.cut('#').1 else ""}"
-}
+fn lunch_link() -> Text { copy_link(open_with(lunch())) }
 
 test "the repayments and a slip are copied as text" {
   tab = open_with(lunch())

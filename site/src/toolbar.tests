@@ -1,7 +1,6 @@
-import json
 import test_tabs { css, open_tab }
 import ./examples { lunch }
-import ./pages { enter, open_with, shares }
+import ./pages { enter, open_with, save_elsewhere, shares }
 
 with test_tabs
 
@@ -76,7 +75,7 @@ test "a save that this tab hasn't heard of yet isn't lost to a change or an undo
   enter(tab, "Tip percentage", "10")
   var elsewhere = lunch()
   elsewhere.add_dish("Tea", 400)
-  tab.store(:local, "bill", json.encode(elsewhere), is_heard: false)
+  save_elsewhere(tab, elsewhere, is_heard: false)
   if each(true, false) { enter(tab, "Tax percentage", "5") } else { tab.click(undo_button) }
   expect pages.totals(tab)[0] == "$64.00"
 }
@@ -85,7 +84,7 @@ test "a name that another tab has just seated is taken, though this tab hasn't h
   tab = open_with(lunch())
   var elsewhere = lunch()
   elsewhere.add_diner("Di")
-  tab.store(:local, "bill", json.encode(elsewhere), is_heard: false)
+  save_elsewhere(tab, elsewhere, is_heard: false)
   enter(tab, "New diners", "di")
   expect tab.texts(css(".seat .name")) == ["Ana", "Ben", "Cy", "Di"]
 }
@@ -95,7 +94,7 @@ test "a diner whom another tab has just removed isn't served" {
   tab.click("Pick up Cake")
   var elsewhere = lunch()
   elsewhere.remove_diner(elsewhere.diners[1].id)
-  tab.store(:local, "bill", json.encode(elsewhere), is_heard: false)
+  save_elsewhere(tab, elsewhere, is_heard: false)
   tab.click("Serve Ben")
   expect shares(tab) == ["$39.00", "$39.00"]
 }
@@ -120,7 +119,7 @@ test "a new bill keeps a diner whom another tab has just seated" {
   var elsewhere = lunch()
   elsewhere.add_diner("Di")
   elsewhere.currency = :euro
-  tab.store(:local, "bill", json.encode(elsewhere), is_heard: false)
+  save_elsewhere(tab, elsewhere, is_heard: false)
   tab.click("New bill")
   tab.click("Keep these diners")
   expect shares(tab) == List.filled(4, Text("€0.00"))

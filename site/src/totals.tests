@@ -2,7 +2,7 @@ import json
 import test_tabs { BrowserTab, open_tab }
 import ./bill { Bill, Name }
 import ./examples { plain_dinner }
-import ./pages { enter, open_with, totals }
+import ./pages { enter, open_with, save_elsewhere, totals }
 
 with test_tabs
 
@@ -173,7 +173,7 @@ test "whatever is typed and pressed, the tax and the tip are the figures that we
       :change_elsewhere(is_heard) => {
         var bill = json.decode<Bill>(tab.stored(:local, "bill") else panic("a bill is saved"))
         bill.title = Name("Elsewhere {at}")
-        tab.store(:local, "bill", json.encode(bill), is_heard: is_heard)
+        save_elsewhere(tab, bill, is_heard: is_heard)
         model.note_change()
       }
     }

@@ -2,7 +2,7 @@
 // shows. The model is a plain record of what was done, and shares no arithmetic with the page.
 import test_tabs { BrowserTab, css, open_tab, role }
 import ./bill { Bill }
-import ./pages { enter, open_with }
+import ./pages { enter, open_with, press_each }
 
 with test_tabs
 
@@ -146,11 +146,6 @@ fn add_deal(tab: BrowserTab, deal: Deal) {
 
 fn press_holding(tab: BrowserTab, food: Food, control: Str) {
   press_each(tab, ["Pick up {food.label}", control, "Done"])
-}
-
-// Some of these can only be clicked in Chromium, which is too slow for a generated test.
-fn press_each(tab: BrowserTab, controls: [Text]) {
-  for control in controls { tab.press_in(control, "space") }
 }
 
 fn cents_in(figure: Str) -> Int {
