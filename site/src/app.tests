@@ -1,3 +1,4 @@
+// The page as a whole: its layout on any screen, random use of it, and the largest dinner.
 import test_tabs { BoundingBox, BrowserTab, css, open_tab, wait }
 import ./bill { Bill }
 import ./examples
@@ -15,19 +16,6 @@ test "the page fits a small phone, with or without a dish in hand" {
   expect tab.count(css(".stepper")) == 8 and not tab.overflows_horizontally(css("html"))
 }
 
-test "on a phone, every plate comes into reach when a finger drags a dish by its picture" {
-  tab = open_on_phone()
-  handle = css(".dish .picture", text: "🥩")
-  tab.finger_down(handle, 20.0, 15.0)
-  wait(1s)
-  tab.finger_move(handle, 35.0, 30.0)
-  expect tab.bounding_boxes(css(".plate")).all(box => box.y > 0.0 and box.y + box.height < 760.0)
-  tab.finger_move("Serve Finn", 30.0, 20.0)
-  tab.finger_up()
-  expect tab.attribute(css("[aria-label='Pick up Ribeye steak'] .badges"), "aria-label")
-    == "Dev, Finn"
-}
-
 test "the directions say to rest a finger on a touch screen of any size, and only there" {
   set_time_limit(2m)
   (width, has_touch) = (each(390, 1024), each(true, false))
@@ -36,43 +24,6 @@ test "the directions say to rest a finger on a touch screen of any size, and onl
   shown = tab.texts(css(".directions, .serving-bar small"))
   expect shown.size == if has_touch or width == 390 { 2 } else { 1 }
   expect shown.all(line => line.lower_ascii().contains("rest a finger") == has_touch)
-}
-
-test "a finger that only rests on a dish doesn't serve the plate that rises under it" {
-  set_time_limit(2m)
-  (dish, price) =
-    each(("Whole sea bass", "$48.00"), ("Carbonara", "$22.00"), ("Tiramisu", "$12.50"))
-  tab = open_on_phone()
-  before = shares(tab)
-  tab.finger_down("Pick up {dish}", 120.0, 20.0)
-  wait(1s)
-  expect tab.count(css(".carried")) == 1
-  tab.finger_up()
-  expect shares(tab) == before and tab.is_visible("{dish} · {price}")
-
-  // The next tap is meant.
-  tab.tap("Serve Finn")
-  expect pages.slip(tab, "Finn").contains(dish)
-}
-
-test "a tap or a click on a dish's picture only picks it up" {
-  tab = open_on_phone()
-  before = shares(tab)
-  handle = css(".dish .picture", text: "🐟")
-  if each(true, false) { tab.tap(handle) } else { tab.click(handle) }
-  expect shares(tab) == before and tab.is_visible("Whole sea bass · $48.00")
-  expect tab.count(css("dialog")) == 0
-}
-
-test "a touch that the browser cancels serves nobody" {
-  tab = open_on_phone()
-  before = shares(tab)
-  tab.finger_down("Pick up Chianti", 120.0, 20.0)
-  wait(1s)
-  tab.finger_move("Serve Finn", 30.0, 20.0)
-  expect tab.texts(css(".aimed .name")) == ["Finn"]
-  tab.cancel_touch()
-  expect shares(tab) == before and tab.count(css(".carried, .aimed")) == 0
 }
 
 fn add_up(figures: [Text]) -> Int {

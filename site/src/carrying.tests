@@ -6,11 +6,80 @@ import ./pages { open_on_touch_screen, open_with, save_elsewhere, shares }
 
 with test_tabs
 
-fn hold_over(tab: BrowserTab, from: Str, to: Str) {
-  tab.point_at(from, 60.0, 15.0)
-  tab.pointer_down()
-  tab.point_at(to, 40.0, 30.0)
+type Hand = mouse | finger
+
+// A place in the window.
+data Spot { x: F64, y: F64 }
+
+fn Spot.plus(self, x: F64, y: F64) -> Spot { Spot { x: @x + x, y: @y + y } }
+
+fn middle_of(tab: BrowserTab, target: Str) -> Spot {
+  box = tab.bounding_box(target)
+  Spot { x: box.x + box.width / 2.0, y: box.y + box.height / 2.0 }
 }
+
+// Opens the sample.
+fn Hand.open(self, width: Int, height: Int) -> BrowserTab {
+  if self == :finger { return open_on_touch_screen(width, height) }
+  tab = test_tabs.open_tab("/")
+  tab.resize(width, height)
+  tab
+}
+
+// Presses this far from the target's corner, or else in its middle, and returns where that is.
+fn Hand.press(self, tab: BrowserTab, target: Str, offset: (F64, F64)? = none) -> Spot {
+  box = tab.bounding_box(target)
+  (x, y) = offset else (box.width / 2.0, box.height / 2.0)
+  if self == :finger {
+    tab.finger_down(target, x, y)
+  } else {
+    tab.point_at(target, x, y)
+    tab.pointer_down()
+  }
+
+  // The press may have scrolled the target into sight.
+  pressed = tab.bounding_box(target)
+  Spot { x: pressed.x + x, y: pressed.y + y }
+}
+
+// On a phone the table may move, and leave another plate at the spot that this returns.
+fn Hand.lift(self, tab: BrowserTab, food: Str) -> Spot {
+  spot = @press(tab, food)
+  if self == :finger { wait(1s) } else { @move_to(tab, spot.plus(6.0, 0.0)) }
+  spot
+}
+
+fn Hand.move_to(self, tab: BrowserTab, spot: Spot) {
+  page = tab.bounding_box(css("body"))
+  (x, y) = (spot.x - page.x, spot.y - page.y)
+  if self == :finger { tab.finger_move(css("body"), x, y) } else { tab.point_at(css("body"), x, y) }
+}
+
+fn Hand.let_go(self, tab: BrowserTab) {
+  if self == :finger { tab.finger_up() } else { tab.pointer_up() }
+}
+
+// Returns where the food was lifted.
+fn Hand.hold_over(self, tab: BrowserTab, food: Str, plate: Str) -> ignorable Spot {
+  lifted_at = @lift(tab, food)
+  @move_to(tab, middle_of(tab, plate))
+  lifted_at
+}
+
+fn Hand.serve(self, tab: BrowserTab, food: Str, plate: Str) {
+  @hold_over(tab, food, plate)
+  @let_go(tab)
+}
+
+// Carries the food over a plate, and lets go `miss` pixels to the right of where it was lifted.
+fn Hand.put_back(self, tab: BrowserTab, food: Str, plate: Str, miss: F64 = 0.0) {
+  lifted_at = @hold_over(tab, food, plate)
+  expect tab.count(css(".carried")) == 1
+  @move_to(tab, lifted_at.plus(miss, 0.0))
+  @let_go(tab)
+}
+
+fn picture(food: Str) -> Text { css(".dish .picture", text: food) }
 
 test "a dish is dragged onto a plate, and again for a bigger share" {
   tab = open_with(lunch())
@@ -70,7 +139,7 @@ test "dragging from a plate to the receipt leaves the dish to the others who had
 
 test "a drag that's escaped, or let go over nothing, changes nothing" {
   tab = open_with(lunch())
-  hold_over(tab, "Pick up Cake", "Serve Ana")
+  Hand.mouse.hold_over(tab, "Pick up Cake", "Serve Ana")
   expect tab.texts(css(".aimed .name")) == ["Ana"] and tab.count(css(".carried")) == 1
   if each(true, false) { tab.press("escape") } else { tab.point_at(css("h1"), 5.0, 5.0) }
   tab.pointer_up()
@@ -80,7 +149,7 @@ test "a drag that's escaped, or let go over nothing, changes nothing" {
 
 test "a dish that another tab removes in the middle of a drag isn't served" {
   tab = open_with(lunch())
-  hold_over(tab, "Pick up Cake", "Serve Ana")
+  Hand.mouse.hold_over(tab, "Pick up Cake", "Serve Ana")
   var without_cake = lunch()
   without_cake.remove_dish(without_cake.dishes[2].id)
   save_elsewhere(tab, without_cake)
@@ -110,69 +179,49 @@ test "a dish that's held at the window's edge scrolls to the plates that are out
   expect tab.bounding_box("Serve Cy").y < 380.0
 }
 
-type Hand = mouse | finger
-
-// A place in the window.
-data Spot { x: F64, y: F64 }
-
-fn Spot.plus(self, x: F64, y: F64) -> Spot { Spot { x: @x + x, y: @y + y } }
-
-fn middle_of(tab: BrowserTab, target: Str) -> Spot {
-  box = tab.bounding_box(target)
-  Spot { x: box.x + box.width / 2.0, y: box.y + box.height / 2.0 }
+test "on a phone, every plate comes into reach when a finger drags a dish by its picture" {
+  tab = open_on_touch_screen(390, 760)
+  lifted_at = Hand.finger.lift(tab, picture("🥩"))
+  Hand.finger.move_to(tab, lifted_at.plus(15.0, 15.0))
+  expect tab.bounding_boxes(css(".plate")).all(box => box.y > 0.0 and box.y + box.height < 760.0)
+  Hand.finger.move_to(tab, middle_of(tab, "Serve Finn"))
+  Hand.finger.let_go(tab)
+  expect tab.attribute(css("[aria-label='Pick up Ribeye steak'] .badges"), "aria-label")
+    == "Dev, Finn"
 }
 
-// Opens the sample.
-fn Hand.open(self, width: Int, height: Int) -> BrowserTab {
-  if self == :finger { return open_on_touch_screen(width, height) }
-  tab = test_tabs.open_tab("/")
-  tab.resize(width, height)
-  tab
-}
-
-// Returns where it pressed.
-fn Hand.press(self, tab: BrowserTab, target: Str) -> Spot {
-  box = tab.bounding_box(target)
-  if self == :finger {
-    tab.finger_down(target, box.width / 2.0, box.height / 2.0)
-  } else {
-    tab.point_at(target, box.width / 2.0, box.height / 2.0)
-    tab.pointer_down()
-  }
-
-  middle_of(tab, target)
-}
-
-// On a phone the table may move, and leave another plate at the spot that this returns.
-fn Hand.lift(self, tab: BrowserTab, food: Str) -> Spot {
-  spot = @press(tab, food)
-  if self == :finger { wait(1s) } else { @move_to(tab, spot.plus(6.0, 0.0)) }
-  spot
-}
-
-fn Hand.move_to(self, tab: BrowserTab, spot: Spot) {
-  page = tab.bounding_box(css("body"))
-  (x, y) = (spot.x - page.x, spot.y - page.y)
-  if self == :finger { tab.finger_move(css("body"), x, y) } else { tab.point_at(css("body"), x, y) }
-}
-
-fn Hand.let_go(self, tab: BrowserTab) {
-  if self == :finger { tab.finger_up() } else { tab.pointer_up() }
-}
-
-fn Hand.serve(self, tab: BrowserTab, food: Str, plate: Str) {
-  _ = @lift(tab, food)
-  @move_to(tab, middle_of(tab, plate))
-  @let_go(tab)
-}
-
-// Carries the food over a plate, and lets go `miss` pixels to the right of where it was lifted.
-fn Hand.put_back(self, tab: BrowserTab, food: Str, plate: Str, miss: F64 = 0.0) {
-  lifted_at = @lift(tab, food)
-  @move_to(tab, middle_of(tab, plate))
+test "a finger that only rests on a dish doesn't serve the plate that rises under it" {
+  set_time_limit(2m)
+  (dish, price) =
+    each(("Whole sea bass", "$48.00"), ("Carbonara", "$22.00"), ("Tiramisu", "$12.50"))
+  tab = open_on_touch_screen(390, 760)
+  before = shares(tab)
+  _ = Hand.finger.press(tab, "Pick up {dish}", offset: (120.0, 20.0))
+  wait(1s)
   expect tab.count(css(".carried")) == 1
-  @move_to(tab, lifted_at.plus(miss, 0.0))
-  @let_go(tab)
+  Hand.finger.let_go(tab)
+  expect shares(tab) == before and tab.is_visible("{dish} · {price}")
+
+  // The next tap is meant.
+  tab.tap("Serve Finn")
+  expect pages.slip(tab, "Finn").contains(dish)
+}
+
+test "a tap or a click on a dish's picture only picks it up" {
+  tab = open_on_touch_screen(390, 760)
+  before = shares(tab)
+  if each(true, false) { tab.tap(picture("🐟")) } else { tab.click(picture("🐟")) }
+  expect shares(tab) == before and tab.is_visible("Whole sea bass · $48.00")
+  expect tab.count(css("dialog")) == 0
+}
+
+test "a touch that the browser cancels serves nobody" {
+  tab = open_on_touch_screen(390, 760)
+  before = shares(tab)
+  Hand.finger.hold_over(tab, "Pick up Chianti", "Serve Finn")
+  expect tab.texts(css(".aimed .name")) == ["Finn"]
+  tab.cancel_touch()
+  expect shares(tab) == before and tab.count(css(".carried, .aimed")) == 0
 }
 
 test "putting the steak back doesn't serve the wine that was in hand" {
@@ -278,8 +327,6 @@ fn swipe(tab: BrowserTab, target: Str, distance: F64, drift: F64 = 0.0) -> F64 {
   tab.finger_up()
   tab.bounding_box(css("h1")).y - top
 }
-
-fn picture(food: Str) -> Text { css(".dish .picture", text: food) }
 
 test "a swipe from a dish's picture scrolls the page, and serves nobody" {
   tab = open_on_touch_screen(390, 800)
