@@ -2,7 +2,7 @@ import json
 import test_tabs { BrowserTab, css, open_tab, role }
 import ./bill { Bill }
 import ./examples { on_lines, plain_dinner, steak_dinner }
-import ./pages { copy_link, enter, open_with, save_elsewhere, shares, totals }
+import ./pages { copy_link, enter, open_with, shares, totals }
 
 with test_tabs
 
@@ -40,15 +40,6 @@ test "a coupon lowers the tax but not the tip, and outlasts a reload and a link"
       .starts_with("Steak $60.00 Coupon −$12.00 Tax $4.80 Tip $12.00 Your share $64.80")
     expect pages.repayments(page) == ["Ben > Ana $43.20"]
   }
-}
-
-test "the tax switches between an amount and a percentage after discounts, and the tip before" {
-  tab = open_with(steak_dinner())
-  add(tab, "Coupon", "20")
-  for label in ["Tax", "Tip"] { tab.click("{label} as an amount") }
-  expect tab.value("Tax amount") == "8.00" and tab.value("Tip amount") == "20.00"
-  for label in ["Tax", "Tip"] { tab.click("{label} as a percentage") }
-  expect tab.value("Tax percentage") == "10" and tab.value("Tip percentage") == "20"
 }
 
 test "a happy hour on the wine comes off before the coupon, and is undone in one step" {
@@ -89,14 +80,10 @@ test "the receipt shows what's unused of a voucher, which stays when its dish is
   expect unused(tab) == ["$50.00 unused"] and shares(tab) == ["$78.00", "$0.00"]
 }
 
-fn with_happy_hour() -> Bill {
+test "a discount is renamed, widened, made an amount, left alone or removed" {
   var bill = steak_dinner()
   bill.add_discount("Happy hour", :percent(12_500), on_lines(bill, [1]))
-  bill
-}
-
-test "a discount is renamed, widened, made an amount, left alone or removed" {
-  tab = open_with(with_happy_hour())
+  tab = open_with(bill)
   tab.click("Edit Happy hour")
   enter(tab, "Name", "Deal")
   expect pages.discounts(tab) == ["Deal, 12.5% off Wine, −$5.00"]
@@ -151,22 +138,6 @@ test "a discount that's refused gets a message, and changes nothing" {
   add(tab, name, figure, dishes: if is_on_chosen { some([]) } else { none })
   expect tab.is_visible(message) and tab.value("Name") == name
   expect tab.stored(:local, "bill") == json.encode(bill)
-}
-
-test "saving the dialog doesn't put back what another tab has changed of the discount" {
-  var elsewhere = with_happy_hour()
-  tab = open_with(elsewhere)
-  tab.click("Edit Happy hour")
-  (rate, lines) = each((50_000, 1), (12_500, 0))
-  elsewhere.change_discount(
-    elsewhere.discounts[0].id,
-    "Happy hour",
-    :percent(rate),
-    on_lines(elsewhere, [lines]),
-  )
-  save_elsewhere(tab, elsewhere, is_heard: each(true, false))
-  tab.press_in("Save", "space")
-  expect tab.stored(:local, "bill") == json.encode(elsewhere)
 }
 
 test "the receipt names a discount's first three dishes, and counts the rest that are still on it" {

@@ -3,6 +3,9 @@ import json
 import test_tabs { BrowserTab, css, open_blank_tab, open_tab }
 import ./bill { Bill }
 
+// A toast may have an Undo button too.
+pub const undo_button = css(".toolbar [aria-label=Undo]")
+
 pub fn open_with(bill: Bill) -> BrowserTab {
   tab = open_tab("/")
   save_elsewhere(tab, bill)

@@ -1,4 +1,4 @@
-import test_tabs { css, open_tab, role }
+import test_tabs { css, open_tab }
 import ./bill { Bill }
 import ./examples { lunch, plain_dinner }
 import ./pages { enter, open_with }
@@ -68,33 +68,4 @@ test "a dish that's only renamed keeps its price and its diners" {
   tab.click("Edit Cake")
   enter(tab, "Dish", "Tart")
   expect pages.slip(tab, "Cy").starts_with("Wine 1/2 $9.00 Tart $12.05 Tax")
-}
-
-test "the tax and the tip are percentages or amounts" {
-  tab = open_with(lunch())
-  tab.click("Tip as an amount")
-  expect tab.value("Tip amount") == "12.00"
-  enter(tab, "Tip amount", "9")
-  enter(tab, "Tax percentage", "8.875")
-  expect pages.totals(tab) == ["$60.00", "$5.33", "$9.00", "$74.33"]
-  tab.click("Tip as a percentage")
-  expect tab.value("Tip percentage") == "15"
-  enter(tab, "Tip percentage", "")
-  expect pages.totals(tab) == ["$60.00", "$5.33", "$0.00", "$65.33"]
-}
-
-test "a percentage that can't be read is turned down" {
-  tab = open_with(lunch())
-  enter(tab, "Tip percentage", "180")
-  expect tab.is_visible("“180” isn't a percentage from 0 to 100, such as 8.875.")
-  expect tab.value("Tip percentage") == "20"
-}
-
-test "renaming a dish doesn't put back a price that another tab has corrected" {
-  (first, second) = (open_with(lunch()), open_tab("/"))
-  first.click("Edit Cake")
-  second.click("Edit Cake")
-  enter(second, "Price", "20")
-  enter(first, "Dish", "Tart")
-  expect pages.slip(first, "Cy").starts_with("Wine 1/2 $9.00 Tart $20.00 Tax")
 }

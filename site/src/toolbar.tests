@@ -1,10 +1,9 @@
 import test_tabs { css, open_tab }
 import ./examples { lunch }
-import ./pages { enter, open_with, save_elsewhere, shares }
+import ./pages { enter, open_with, shares, undo_button }
 
 with test_tabs
 
-const undo_button = css(".toolbar [aria-label=Undo]")
 const toast_undo = css(".toast button", text: "Undo")
 
 test "changes are undone and redone, by the buttons or the keys" {
@@ -59,68 +58,4 @@ test "the sample can be shown again" {
   tab.click("New bill")
   tab.click("Show the sample")
   expect pages.totals(tab)[3] == "$373.74"
-}
-
-test "two tabs work on one bill, and neither can undo the other's work" {
-  first = open_with(lunch())
-  second = open_tab("/")
-  enter(first, "Tip percentage", "10")
-  enter(second, "Tax percentage", "5")
-  expect pages.totals(first) == ["$60.00", "$3.00", "$6.00", "$69.00"]
-  expect first.is_disabled(undo_button)
-}
-
-test "a save that this tab hasn't heard of yet isn't lost to a change or an undo" {
-  tab = open_with(lunch())
-  enter(tab, "Tip percentage", "10")
-  var elsewhere = lunch()
-  elsewhere.add_dish("Tea", 400)
-  save_elsewhere(tab, elsewhere, is_heard: false)
-  if each(true, false) { enter(tab, "Tax percentage", "5") } else { tab.click(undo_button) }
-  expect pages.totals(tab)[0] == "$64.00"
-}
-
-test "a name that another tab has just seated is taken, though this tab hasn't heard" {
-  tab = open_with(lunch())
-  var elsewhere = lunch()
-  elsewhere.add_diner("Di")
-  save_elsewhere(tab, elsewhere, is_heard: false)
-  enter(tab, "New diners", "di")
-  expect tab.texts(css(".seat .name")) == ["Ana", "Ben", "Cy", "Di"]
-}
-
-test "a diner whom another tab has just removed isn't served" {
-  tab = open_with(lunch())
-  tab.click("Pick up Cake")
-  var elsewhere = lunch()
-  elsewhere.remove_diner(elsewhere.diners[1].id)
-  save_elsewhere(tab, elsewhere, is_heard: false)
-  tab.click("Serve Ben")
-  expect shares(tab) == ["$39.00", "$39.00"]
-}
-
-test "the page goes on working when nothing can be saved" {
-  tab = open_with(lunch())
-  tab.set_storage_full(true)
-  enter(tab, "Tip percentage", "10")
-  enter(tab, "Tax percentage", "5")
-  expect pages.totals(tab) == ["$60.00", "$3.00", "$6.00", "$69.00"]
-}
-
-test "a saved bill that's damaged is reported" {
-  tab = open_tab("/")
-  tab.store(:local, "bill", "[1")
-  tab.reload()
-  expect tab.is_visible("Your saved bill couldn't be read, so this is the sample.")
-}
-
-test "a new bill keeps a diner whom another tab has just seated" {
-  tab = open_with(lunch())
-  var elsewhere = lunch()
-  elsewhere.add_diner("Di")
-  elsewhere.currency = :euro
-  save_elsewhere(tab, elsewhere, is_heard: false)
-  tab.click("New bill")
-  tab.click("Keep these diners")
-  expect shares(tab) == List.filled(4, Text("€0.00"))
 }

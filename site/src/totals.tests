@@ -1,10 +1,40 @@
 import json
 import test_tabs { BrowserTab, open_tab }
 import ./bill { Bill, Name }
-import ./examples { plain_dinner }
+import ./examples { lunch, plain_dinner, steak_dinner }
 import ./pages { enter, open_with, save_elsewhere, totals }
 
 with test_tabs
+
+test "the tax and the tip are percentages or amounts" {
+  tab = open_with(lunch())
+  tab.click("Tip as an amount")
+  expect tab.value("Tip amount") == "12.00"
+  enter(tab, "Tip amount", "9")
+  enter(tab, "Tax percentage", "8.875")
+  expect totals(tab) == ["$60.00", "$5.33", "$9.00", "$74.33"]
+  tab.click("Tip as a percentage")
+  expect tab.value("Tip percentage") == "15"
+  enter(tab, "Tip percentage", "")
+  expect totals(tab) == ["$60.00", "$5.33", "$0.00", "$65.33"]
+}
+
+test "a percentage that can't be read is turned down" {
+  tab = open_with(lunch())
+  enter(tab, "Tip percentage", "180")
+  expect tab.is_visible("“180” isn't a percentage from 0 to 100, such as 8.875.")
+  expect tab.value("Tip percentage") == "20"
+}
+
+test "the tax switches between an amount and a percentage after discounts, and the tip before" {
+  var bill = steak_dinner()
+  bill.add_discount("Coupon", :amount(2000), :whole_bill)
+  tab = open_with(bill)
+  for label in ["Tax", "Tip"] { tab.click("{label} as an amount") }
+  expect tab.value("Tax amount") == "8.00" and tab.value("Tip amount") == "20.00"
+  for label in ["Tax", "Tip"] { tab.click("{label} as a percentage") }
+  expect tab.value("Tax percentage") == "10" and tab.value("Tip percentage") == "20"
+}
 
 test "a figure that was just typed is kept when the other unit is pressed" {
   tab = open_with(plain_dinner())
