@@ -245,6 +245,10 @@ fn unserved_dinner() -> Bill {
   bill
 }
 
+// This is slow, and worth it. No claim covers what the page draws, and no other test reads the
+// spec's three rules off the page after shares, treats, discounts, payments and ticks in any order.
+// A run takes under two seconds. About nine tenths of that is opening the two tabs and taking the
+// steps, so it could only be much cheaper with one tab or fewer steps, and would then check less.
 test "whatever is done in two tabs, the slips on the page keep the three rules" (steps: Steps) {
   set_time_limit(3m)
   _ = check_dinner(steps)
