@@ -48,8 +48,6 @@ button.outlined:hover { background: var(--secondary) }
 .figure { font-family: var(--font-figures); white-space: nowrap }
 input.number { font-family: var(--font-figures); text-align: end }
 
-dialog footer .remove { margin-inline-end: auto }
-
 /* An element in a diner's color sets --hue, and gets these shades of it. */
 .colored {
   --mark: oklch(0.64 0.14 var(--hue));

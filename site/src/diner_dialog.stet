@@ -1,8 +1,8 @@
 // Renames or removes a diner, or makes them the guest of the others.
-import widgets/dialog
 import ./bill { Diner, DinerId, max_name_length, read_name }
 import ./diner_picker { DinerPicker }
 import ./dinner
+import ./edit_dialog { EditDialog, remove_and_tell }
 
 pub view DinerDialog(diner: Diner, on.close) {
   var typed_name: Text = diner.name
@@ -20,28 +20,27 @@ pub view DinerDialog(diner: Diner, on.close) {
   }
 
   fn remove() {
-    dinner.change_and_tell("Removed {diner.name}.", bill => bill.remove_diner(diner.id))
+    remove_and_tell(diner.name, bill => bill.remove_diner(diner.id))
   }
 
-  <dialog.Dialog aria-label="Edit the diner" on.close={on.close()}>
-    <form autocomplete="off" on.submit={save()}>
-      <h2>{diner.name}</h2>
-      <label>"Name" <input maxlength={max_name_length} value={edit @typed_name}/></label>
-      <label><input type="checkbox" role="switch" checked={edit @is_guest}/>"It's our treat"</label>
-      if @is_guest {
-        <Hosts guest={diner} excused={edit @excused}/>
-      } else {
-        <small class="muted">
-          "For a birthday guest. Their dishes, tax and tip go to the others."
-        </small>
-      }
-      <footer>
-        <button type="button" class="ghost danger remove" on.click={remove()}>"Remove"</button>
-        <button type="button" on.click={on.close()}>"Cancel"</button>
-        <button class="primary" disabled={read_name(@typed_name) is none}>"Save"</button>
-      </footer>
-    </form>
-  </dialog.Dialog>
+  <EditDialog
+    label="Edit the diner"
+    heading={diner.name}
+    can_save={read_name(@typed_name) is not none}
+    on.save={save()}
+    on.remove={remove()}
+    on.close={on.close()}
+  >
+    <label>"Name" <input maxlength={max_name_length} value={edit @typed_name}/></label>
+    <label><input type="checkbox" role="switch" checked={edit @is_guest}/>"It's our treat"</label>
+    if @is_guest {
+      <Hosts guest={diner} excused={edit @excused}/>
+    } else {
+      <small class="muted">
+        "For a birthday guest. Their dishes, tax and tip go to the others."
+      </small>
+    }
+  </EditDialog>
 }
 
 view Hosts(guest: Diner, edit excused: List<DinerId>) {

@@ -1,8 +1,8 @@
 // The forms that add a dish to the receipt, and correct one that's there.
 import icons { Icon }
-import widgets/dialog
 import ./bill { Dish, max_name_length, read_name }
 import ./dinner
+import ./edit_dialog { EditDialog, remove_and_tell }
 import ./money
 import ./paste_dialog { PasteDialog }
 import ./pasted_text { with_newlines }
@@ -67,35 +67,26 @@ pub view DishDialog(dish: Dish, on.close) {
   var typed_price = money.write_cents(dish.price)
   var problem = ""
 
+  fn complain(message: Str) { @problem = message }
+
   fn save() {
-    name = read_name(@typed_name) else {
-      @problem = needs_name
-      return
-    }
-
-    price = money.read_cents(@typed_price) else {
-      @problem = needs_price
-      return
-    }
-
+    name = read_name(@typed_name) else return complain(needs_name)
+    price = money.read_cents(@typed_price) else return complain(needs_price)
     if dinner.change_as_shown(bill => bill.correct_dish(dish.id, name, price)) { on.close() }
   }
 
   fn remove() {
-    dinner.change_and_tell("Removed {dish.name}.", bill => bill.remove_dish(dish.id))
+    remove_and_tell(dish.name, bill => bill.remove_dish(dish.id))
   }
 
-  <dialog.Dialog aria-label="Edit the dish" on.close={on.close()}>
-    <form autocomplete="off" on.submit={save()} on.input={@problem = ""}>
-      <h2>"Edit the dish"</h2>
-      <label>"Dish" <input maxlength={max_name_length} value={edit @typed_name}/></label>
-      <label>"Price" <input inputmode="decimal" value={edit @typed_price}/></label>
-      if not @problem.is_empty() { <p class="danger" role="alert">{@problem}</p> }
-      <footer>
-        <button type="button" class="ghost danger remove" on.click={remove()}>"Remove"</button>
-        <button type="button" on.click={on.close()}>"Cancel"</button>
-        <button class="primary">"Save"</button>
-      </footer>
-    </form>
-  </dialog.Dialog>
+  <EditDialog
+    label="Edit the dish"
+    problem={edit @problem}
+    on.save={save()}
+    on.remove={remove()}
+    on.close={on.close()}
+  >
+    <label>"Dish" <input maxlength={max_name_length} value={edit @typed_name}/></label>
+    <label>"Price" <input inputmode="decimal" value={edit @typed_price}/></label>
+  </EditDialog>
 }

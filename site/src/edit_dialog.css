@@ -1,0 +1,1 @@
+.remove { margin-inline-end: auto }
