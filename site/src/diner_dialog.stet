@@ -1,8 +1,8 @@
 // Renames or removes a diner, or makes them the guest of the others.
 import ./bill { Diner, DinerId, max_name_length, read_name }
-import ./diner_picker { DinerPicker }
 import ./dinner
 import ./edit_dialog { EditDialog, remove_and_tell }
+import ./pickers { DinerPicker }
 
 pub view DinerDialog(diner: Diner, on.close) {
   var typed_name: Text = diner.name

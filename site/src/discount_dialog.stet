@@ -2,9 +2,9 @@
 import ./bill { Charge, DishId, max_name_length, read_name }
 import ./dinner
 import ./discounts { Cover, Discount }
-import ./dish_picker { DishPicker }
 import ./edit_dialog { EditDialog, remove_and_tell }
 import ./money
+import ./pickers { DishPicker }
 
 pub view DiscountDialog(discount: Discount?, on.close) {
   var typed_name: Text = "{discount?.name else ""}"

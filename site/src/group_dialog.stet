@@ -1,8 +1,8 @@
 // Makes a new group if `group` is none, and otherwise changes or removes that one.
 import ./bill { DinerId, Group, max_name_length, read_name }
-import ./diner_picker { DinerPicker }
 import ./dinner
 import ./edit_dialog { EditDialog, remove_and_tell }
+import ./pickers { DinerPicker }
 
 pub view GroupDialog(group: Group?, on.close) {
   var typed_name: Text = "{group?.name else ""}"

@@ -1,1 +1,0 @@
-.picker { display: grid; gap: 0.375rem }
