@@ -1,15 +1,15 @@
 // Adds a discount if `discount` is none, and otherwise changes or removes that one.
-import ./bill { Charge, DishId, max_name_length, read_name }
+import ./bill { DishId, max_name_length, read_name }
 import ./dinner
 import ./discounts { Cover, Discount }
 import ./edit_dialog { EditDialog, remove_and_tell }
-import ./money
+import ./number_fields { Unit, UnitButtons, unit_of, write_figure }
 import ./pickers { DishPicker }
 
 pub view DiscountDialog(discount: Discount?, on.close) {
   var typed_name: Text = "{discount?.name else ""}"
-  var typed_figure = discount.map(existing => write(existing.off)) else ""
-  var is_percent = discount?.off is some(:percent(_))
+  var typed_figure = discount.map(existing => write_figure(existing.off)) else ""
+  var unit = discount.map(existing => unit_of(existing.off)) else Unit.amount
   var is_on_chosen = discount?.cover is some(:chosen(_))
   var chosen: Set<DishId> = if discount?.cover is some(:chosen(ids)) { ids } else { Set() }
   var problem = ""
@@ -19,16 +19,7 @@ pub view DiscountDialog(discount: Discount?, on.close) {
 
   fn save() {
     name = read_name(@typed_name) else return complain("Give the discount a name.")
-    off: Charge = if @is_percent {
-      :percent(
-        money.read_rate(@typed_figure) else return complain("Give it a percentage from 0 to 100.")
-      )
-    } else {
-      :amount(
-        money.read_cents(@typed_figure) else return complain("Give it an amount, such as 5.00.")
-      )
-    }
-
+    off = @unit.read(@typed_figure) else return complain(needs_figure(@unit))
     cover: Cover = if @is_on_chosen { :chosen(@chosen) } else { :whole_bill }
     is_saved = dinner.change_as_shown(bill => match discount {
       some(existing) => bill.change_discount(existing.id, name, off, cover)
@@ -38,7 +29,8 @@ pub view DiscountDialog(discount: Discount?, on.close) {
     if is_saved { on.close() }
   }
 
-  fn switch_unit(to_percent: Bool) { (@is_percent, @problem) = (to_percent, "") }
+  // Unlike the tax and the tip, a discount always keeps its figure.
+  fn switch_unit(unit: Unit) { (@unit, @problem) = (unit, "") }
 
   fn remove() {
     existing = discount else return
@@ -58,27 +50,10 @@ pub view DiscountDialog(discount: Discount?, on.close) {
     </label>
     <div class="off">
       <label>
-        if @is_percent { "Percentage off" } else { "Amount off" }
+        if @unit == :percent { "Percentage off" } else { "Amount off" }
         <input class="number" inputmode="decimal" value={edit @typed_figure}/>
       </label>
-      <span class="segmented">
-        <button
-          type="button"
-          aria-label="Discount as a percentage"
-          aria-pressed={@is_percent}
-          on.click={switch_unit(true)}
-        >
-          "%"
-        </button>
-        <button
-          type="button"
-          aria-label="Discount as an amount"
-          aria-pressed={not @is_percent}
-          on.click={switch_unit(false)}
-        >
-          {dinner.bill.currency.symbol}
-        </button>
-      </span>
+      <UnitButtons label="Discount" unit={@unit} on.choose={switch_unit(value)}/>
     </div>
     <span class="segmented cover" role="group" aria-label="What it covers">
       <button type="button" aria-pressed={not @is_on_chosen} on.click={@is_on_chosen = false}>
@@ -96,9 +71,7 @@ pub view DiscountDialog(discount: Discount?, on.close) {
   </EditDialog>
 }
 
-fn write(off: Charge) -> Text {
-  match off {
-    :percent(rate) => money.write_rate(rate)
-    :amount(cents) => money.write_cents(cents)
-  }
+table needs_figure(unit: Unit) -> Str {
+  :percent => "Give it a percentage from 0 to 100."
+  :amount  => "Give it an amount, such as 5.00."
 }

@@ -4,7 +4,7 @@ import ./dinner { show }
 import ./discount_dialog { DiscountDialog }
 import ./discount_line { DiscountLine }
 import ./money { Currency }
-import ./number_fields { AmountField, RateField }
+import ./number_fields { ChargeField, UnitButtons, unit_of }
 
 pub view Totals() {
   live savings = dinner.bill.prices().savings
@@ -48,6 +48,7 @@ view AddDiscount() {
 view ChargeLine(label: Str, charge: Charge, base: Int, on.enter: Charge) {
   // How many changes the bill had had when the figure was typed.
   var typed_after: Int? = none
+  live unit = unit_of(charge)
   live amount = charge.on(base)
 
   fn note_typing() { @typed_after = dinner.count_changes() }
@@ -74,36 +75,18 @@ view ChargeLine(label: Str, charge: Charge, base: Int, on.enter: Charge) {
     <dt>{label}</dt>
     // A field sends nothing if the figure that it had is typed again, so this listens for typing.
     <dd class="entry" on.input={note_typing()}>
-      match charge {
-        :percent(rate) => <RateField
-          aria-label="{label} percentage"
-          rate={rate}
-          on.enter={enter(:percent(value))}
-          on.refuse={@typed_after = none}
-        />
-        :amount(cents) => <AmountField
-          aria-label="{label} amount"
-          cents={cents}
-          on.enter={enter(:amount(value))}
-          on.refuse={@typed_after = none}
-        />
-      }
-      <span class="segmented">
-        <button
-          aria-label="{label} as a percentage"
-          aria-pressed={charge is :percent(_)}
-          on.click={switch_to_percentage()}
-        >
-          "%"
-        </button>
-        <button
-          aria-label="{label} as an amount"
-          aria-pressed={charge is :amount(_)}
-          on.click={switch_to_amount()}
-        >
-          {dinner.bill.currency.symbol}
-        </button>
-      </span>
+      <ChargeField
+        key={@unit}
+        aria-label="{label} {@unit.noun}"
+        charge={charge}
+        on.enter={enter(value)}
+        on.refuse={@typed_after = none}
+      />
+      <UnitButtons
+        label={label}
+        unit={@unit}
+        on.choose={if value == :percent { switch_to_percentage() } else { switch_to_amount() }}
+      />
     </dd>
     <dd class="sum">{show(@amount)}</dd>
   </div>
