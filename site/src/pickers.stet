@@ -21,9 +21,11 @@ pub view DinerPicker(
 }
 
 pub view DishPicker(chosen: Set<DishId>, on.change: Set<DishId>) {
-  live choices = dinner.bill.dishes.map(
-    dish => Choice { id: Int(dish.id), name: dish.name, label: label_of(dish) }
-  )
+  live choices = dinner.bill.dishes.map(dish => Choice {
+    id: Int(dish.id),
+    name: dish.name,
+    label: label_of(dish),
+  })
 
   <Picker
     id="dish-picker"
