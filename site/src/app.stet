@@ -2,7 +2,7 @@ import site
 import widgets/shortcuts
 import widgets/toasts
 import widgets/tooltips
-import ./carrying { CarriedDish }
+import ./carrying { CarriedDish, DragArea }
 import ./dining_table { DiningTable }
 import ./dinner
 import ./links { LinkQuestion }
@@ -34,14 +34,7 @@ fn press(key: KeyEvent) {
 }
 
 view Page() {
-  <div
-    class="page"
-    on.keydown={press(event)}
-    class.dragging={carrying.is_dragging}
-    on.touchstart={carrying.start_touch()}
-    on.touchmove={if carrying.is_dragging { event.prevent_default() }}
-    on.touchend={if carrying.has_just_dropped { event.prevent_default() }}
-  >
+  <DragArea class="page" on.keydown={press(event)}>
     <Toolbar/>
     <main>
       <div class="workspace">
@@ -60,5 +53,5 @@ view Page() {
     <LinkQuestion/>
     <toasts.ToastList/>
     <tooltips.Tooltips/>
-  </div>
+  </DragArea>
 }
