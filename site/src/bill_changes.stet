@@ -300,14 +300,14 @@ pub fn Bill.change_group(edit self, id: GroupId, name: Name, members: [DinerId])
     == (old @groups).map(was => if was.id == id { Group { id, name, members } } else { was })
   claim @changes_only([:groups], old self)
 
-  @groups[@place_of(id) else return] = Group { id, name, members }
+  @groups[@place_of_group(id) else return] = Group { id, name, members }
 }
 
 pub fn Bill.remove_group(edit self, id: GroupId) {
   claim @groups == (old @groups).filter(group => group.id != id)
   claim @changes_only([:groups], old self)
 
-  @groups.remove(@place_of(id) else return)
+  @groups.remove(@place_of_group(id) else return)
 }
 
 pub fn Bill.add_discount(edit self, name: Name, off: Charge, cover: Cover) {
@@ -346,14 +346,14 @@ pub fn Bill.change_discount(edit self, id: DiscountId, name: Name, off: Charge, 
 
   if @chooses_none(cover) { fail Refusal.no_dish_is_chosen }
   discount = Discount { id, name, off, cover: @on_receipt(cover) }
-  @discounts[@turn_of(id) else return] = discount
+  @discounts[@place_of_discount(id) else return] = discount
 }
 
 pub fn Bill.remove_discount(edit self, id: DiscountId) {
   claim @discounts == (old @discounts).filter(discount => discount.id != id)
   claim @changes_only([:discounts], old self)
 
-  @discounts.remove(@turn_of(id) else return)
+  @discounts.remove(@place_of_discount(id) else return)
 }
 
 pub fn Bill.tick(edit self, from: DinerId, to: DinerId, amount: Int) {
@@ -400,8 +400,8 @@ fn Bill.on_receipt(self, cover: Cover) -> Cover {
   :chosen(ids.filter(id => @dishes.any(dish => dish.id == id)))
 }
 
-fn Bill.turn_of(self, id: DiscountId) -> Int? { @discounts.find_where(it => it.id == id) }
-fn Bill.place_of(self, id: GroupId) -> Int? { @groups.find_where(group => group.id == id) }
+fn Bill.place_of_discount(self, id: DiscountId) -> Int? { @discounts.find_where(it => it.id == id) }
+fn Bill.place_of_group(self, id: GroupId) -> Int? { @groups.find_where(group => group.id == id) }
 pub fn Bill.seat_of(self, id: DinerId) -> Int? { @diners.find_where(diner => diner.id == id) }
 fn Bill.line_of(self, id: DishId) -> Int? { @dishes.find_where(dish => dish.id == id) }
 

@@ -54,7 +54,7 @@ test "odd cents don't take turns, but go to whoever has been charged least" {
   expect shares(bill) == [10_990, 5000]
 }
 
-// The claims only cover calls that return, so this looks for a bill that panics too.
+// `reckon` claims this too, but this adds up with `Portion.total`, as the page does.
 test "every dish and every portion is paid for exactly once" (sketch: Sketch) {
   bill = sketch.bill()
   reckoning = reckon(bill)

@@ -148,7 +148,7 @@ fn take_off_rows(edit orders: List<Prices>, rows: [List<Int>]) {
   }
 
   claim orders.size == old orders.size
-  claim every seat, was in old orders { is_marked_down(orders[seat], was, rows[seat]) }
+  claim every seat, was in old orders { has_taken_off(orders[seat], was, rows[seat]) }
   claim orders.sum(order => order.left.sum())
     == (old orders).sum(order => order.left.sum()) - rows.sum(row => row.sum())
   claim every line: Size {
@@ -160,7 +160,8 @@ fn take_off_rows(edit orders: List<Prices>, rows: [List<Int>]) {
   for seat, row in rows { orders[seat].take_off(row) }
 }
 
-spec fn is_marked_down(now: Prices, was: Prices, row: List<Int>) -> Bool {
+// Whether an order is as it was, but with this row of savings taken off.
+spec fn has_taken_off(now: Prices, was: Prices, row: List<Int>) -> Bool {
   now.full == was.full
     and now.savings == was.savings + [row]
     and now.left.sum() == was.left.sum() - row.sum()

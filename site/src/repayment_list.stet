@@ -57,7 +57,7 @@ view Checkbox(row: Row) {
 }
 
 view StillToPay() {
-  live unticked = dinner.outcome.repayments
+  live unticked = dinner.outcome.unticked
 
   if @unticked.is_empty() {
     <p class="status success">"Everyone is square"</p>

@@ -27,9 +27,8 @@ pub fn party(bill: Bill, number: Size) -> Party {
   if number == bill.diners.size { :unclaimed } else { :restaurant }
 }
 
-// `ticked` has the repayments that have been made, and `repayments` has those that are still to
-// make.
-pub data Outcome { reckoning: Reckoning, ticked: List<Transfer>, repayments: List<Transfer> }
+// The ticked repayments have been made, and the unticked ones are still to make.
+pub data Outcome { reckoning: Reckoning, ticked: List<Transfer>, unticked: List<Transfer> }
 
 // A row of the list of who pays back whom.
 pub data Row { repayment: Transfer, is_ticked: Bool }
@@ -37,15 +36,15 @@ pub data Row { repayment: Transfer, is_ticked: Bool }
 // These are in order of payer and then receiver, so a row that's ticked stays in its place.
 pub fn Outcome.rows(self) -> List<Row> {
   claim every repayment in @ticked { result.has(Row { repayment, is_ticked: true }) }
-  claim every repayment in @repayments { result.has(Row { repayment, is_ticked: false }) }
+  claim every repayment in @unticked { result.has(Row { repayment, is_ticked: false }) }
   claim every row in result {
-    if row.is_ticked { @ticked.has(row.repayment) } else { @repayments.has(row.repayment) }
+    if row.is_ticked { @ticked.has(row.repayment) } else { @unticked.has(row.repayment) }
   }
 
-  claim is_permutation(result.map(row => row.repayment), @ticked + @repayments)
+  claim is_permutation(result.map(row => row.repayment), @ticked + @unticked)
 
   rows = @ticked.map(repayment => Row { repayment, is_ticked: true })
-    + @repayments.map(repayment => Row { repayment, is_ticked: false })
+    + @unticked.map(repayment => Row { repayment, is_ticked: false })
   rows.sorted_by(row => (row.repayment.from, row.repayment.to))
 }
 
@@ -57,36 +56,36 @@ pub fn work_out(bill: Bill) -> Outcome {
 
   // After the repayments, everyone has paid exactly their own share, counting what was ticked.
   claim every seat, diner in bill.diners {
-    diner.paid + net_paid(result.ticked, seat) + net_paid(result.repayments, seat)
+    diner.paid + net_paid(result.ticked, seat) + net_paid(result.unticked, seat)
       == result.reckoning.bears[seat].sum()
   }
 
   // And the restaurant has had exactly the bill.
-  claim bill.paid() - net_paid(result.repayments, bill.diners.size + 1) == bill.total()
+  claim bill.paid() - net_paid(result.unticked, bill.diners.size + 1) == bill.total()
 
   // There are no other parties.
-  claim every one in result.repayments { max(one.from, one.to) <= bill.diners.size + 1 }
+  claim every one in result.unticked { max(one.from, one.to) <= bill.diners.size + 1 }
 
   // What's unclaimed is owed by whoever claims it.
-  claim net_paid(result.repayments, bill.diners.size) == exact_total(result.reckoning.unclaimed)
+  claim net_paid(result.unticked, bill.diners.size) == exact_total(result.reckoning.unclaimed)
 
   // Nobody has to pass money along.
-  claim every one in result.repayments {
-    one.amount > 0 and every other in result.repayments { one.to != other.from }
+  claim every one in result.unticked {
+    one.amount > 0 and every other in result.unticked { one.to != other.from }
   }
 
   // Nobody has to pay the same party twice.
-  claim settling.has_no_pair_twice(result.repayments)
+  claim settling.has_no_pair_twice(result.unticked)
 
   // Once the bill is all claimed and paid, there are fewer repayments than diners.
   claim if bill.paid() == bill.total() and exact_total(result.reckoning.unclaimed) == 0 {
-    result.repayments.is_empty() or result.repayments.size < bill.diners.size
+    result.unticked.is_empty() or result.unticked.size < bill.diners.size
   }
 
   // Ticking rows of the list that the bill has with no ticks changes none of its other rows.
   claim {
     list = settle(balances(bill, result.reckoning, bill.total()))
-    if are_on_list(result.ticked, list) { is_rest_of(list, result.ticked, result.repayments) }
+    if are_on_list(result.ticked, list) { is_rest_of(list, result.ticked, result.unticked) }
   }
 
   claim never panics
@@ -99,8 +98,8 @@ pub fn work_out(bill: Bill) -> Outcome {
     amount: tick.amount,
   })
 
-  repayments = settle_after(balances(bill, reckoning, bill.total()), ticked)
-  Outcome { reckoning, ticked, repayments }
+  unticked = settle_after(balances(bill, reckoning, bill.total()), ticked)
+  Outcome { reckoning, ticked, unticked }
 }
 
 spec fn stands_for_ticks(ticked: [Transfer], bill: Bill) -> Bool {

@@ -2,7 +2,7 @@ import ./examples { Sketch, lunch, plain_dinner }
 import ./money { Cents }
 
 fn describe(bill: Bill) -> List<Text> {
-  work_out(bill).repayments.map(it => "{name(bill, it.from)} to {name(bill, it.to)}: {it.amount}")
+  work_out(bill).unticked.map(it => "{name(bill, it.from)} to {name(bill, it.to)}: {it.amount}")
 }
 
 fn name(bill: Bill, number: Size) -> Text {
@@ -44,7 +44,7 @@ test "making the repayments leaves each diner out of pocket by their share" (ske
   bill = sketch.bill()
   outcome = work_out(bill)
   var spent = bill.diners.map(diner => Int(diner.paid)) + [0, 0]
-  for repayment in outcome.repayments {
+  for repayment in outcome.unticked {
     spent[repayment.from] += repayment.amount
     spent[repayment.to] -= repayment.amount
   }
@@ -100,7 +100,7 @@ test "ticking changes no share and no other row, and no change loses money that 
   for step in steps {
     (was, before) = (copy bill, work_out(bill))
     ids = bill.diners.map(diner => diner.id)
-    open = before.repayments.filter(it => max(it.from, it.to) < ids.size)
+    open = before.unticked.filter(it => max(it.from, it.to) < ids.size)
     match step {
       :tick(n) if not open.is_empty() => {
         row = open[Int(n) % open.size]
@@ -109,7 +109,7 @@ test "ticking changes no share and no other row, and no change loses money that 
         after = work_out(bill)
         expect after.reckoning == before.reckoning and bill.diners == was.diners
         expect after.ticked == before.ticked + [row]
-        expect after.repayments == before.repayments.filter(it => it != row)
+        expect after.unticked == before.unticked.filter(it => it != row)
       }
       :untick(n) if not handed_over.is_empty() => {
         (from, to, amount) = handed_over.remove(Int(n) % handed_over.size)
@@ -137,7 +137,7 @@ test "ticking changes no share and no other row, and no change loses money that 
         if to == diner.id { spent -= amount }
       }
 
-      for repayment in outcome.repayments {
+      for repayment in outcome.unticked {
         if repayment.from == seat { spent += repayment.amount }
         if repayment.to == seat { spent -= repayment.amount }
       }

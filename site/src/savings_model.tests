@@ -1,4 +1,4 @@
-// Works out discounts, tax and tip slowly, from the ticket's words, and compares that with
+// Works out discounts, tax and tip slowly, from README.md's rules, and compares that with
 // `reckon`. It shares no arithmetic with the page, and takes only the dishes' parts at full price
 // from it.
 import random

@@ -1,5 +1,6 @@
 // Finds a short list of transfers that evens out some balances. A party is a position in the list
-// of balances, and one whose balance is positive is owed money.
+// of balances, and one whose balance is positive is owed money. The last two parties are the
+// unclaimed dishes and the restaurant, and the others are the diners.
 
 // These are more than any bill needs, and keep a balance from overflowing.
 pub const max_amount = 1_000_000_000_000
@@ -70,10 +71,8 @@ pub fn settle_after(balances: [Int], made: [Transfer]) -> List<Transfer> {
   // Making transfers that are on the list, in any order, leaves its others as they were.
   claim if are_on_list(made, settle(balances)) { is_rest_of(settle(balances), made, result) }
 
-  // If the last two parties take no part, there are fewer transfers than other parties.
-  claim if leaves_out_last_two(balances, made) {
-    result.is_empty() or result.size < balances.size - 2
-  }
+  // If only the diners take part, there are fewer transfers than diners.
+  claim if is_among_diners(balances, made) { result.is_empty() or result.size < balances.size - 2 }
 
   claim terminates
 
@@ -95,7 +94,7 @@ pub fn settle_after(balances: [Int], made: [Transfer]) -> List<Transfer> {
       is_rest_of(settle(balances), made[..done], transfers)
     }
 
-    invariant if leaves_out_last_two(balances, made) {
+    invariant if is_among_diners(balances, made) {
       left[left.size - 2] == 0
         and left[left.size - 1] == 0
         and (transfers.is_empty() or transfers.size < balances.size - 2)
@@ -103,7 +102,7 @@ pub fn settle_after(balances: [Int], made: [Transfer]) -> List<Transfer> {
 
     left[one.from] += one.amount
     left[one.to] -= one.amount
-    prove if leaves_out_last_two(balances, made) {
+    prove if is_among_diners(balances, made) {
       left.count(balance => balance != 0) == left[..left.size - 2].count(balance => balance != 0)
     }
 
@@ -131,7 +130,8 @@ pub spec fn is_rest_of(list: [Transfer], made: [Transfer], rest: [Transfer]) -> 
     and every one in list { made.has(one) or rest.has(one) }
 }
 
-pub spec fn leaves_out_last_two(balances: [Int], made: [Transfer]) -> Bool {
+// Whether the unclaimed dishes and the restaurant are even, and in no transfer that was made.
+pub spec fn is_among_diners(balances: [Int], made: [Transfer]) -> Bool {
   balances.size >= 2
     and balances[balances.size - 2] == 0
     and balances[balances.size - 1] == 0

@@ -155,14 +155,14 @@ pub fn errands(bill: Bill, outcome: Outcome, seat: Size) -> List<Errand> {
   // it's told as done just if it's ticked.
   claim result.size
     == outcome.ticked.count(it => it.from == seat or it.to == seat)
-      + outcome.repayments.count(it => it.from == seat or it.to == seat)
+      + outcome.unticked.count(it => it.from == seat or it.to == seat)
   claim every repayment in outcome.ticked {
     if repayment.from == seat or repayment.to == seat {
       any errand in result { tells_of(errand, repayment, true, bill, seat) }
     }
   }
 
-  claim every repayment in outcome.repayments {
+  claim every repayment in outcome.unticked {
     if repayment.from == seat or repayment.to == seat {
       any errand in result { tells_of(errand, repayment, false, bill, seat) }
     }
@@ -170,12 +170,12 @@ pub fn errands(bill: Bill, outcome: Outcome, seat: Size) -> List<Errand> {
 
   claim every errand in result {
     (any repayment in outcome.ticked { tells_of(errand, repayment, true, bill, seat) })
-      or (any repayment in outcome.repayments { tells_of(errand, repayment, false, bill, seat) })
+      or (any repayment in outcome.unticked { tells_of(errand, repayment, false, bill, seat) })
   }
 
   claim if outcome.ticked.all(it => it.from != it.to)
-      and outcome.repayments.all(it => it.from != it.to) {
-    result.sum(outlay) == net_paid(outcome.ticked, seat) + net_paid(outcome.repayments, seat)
+      and outcome.unticked.all(it => it.from != it.to) {
+    result.sum(outlay) == net_paid(outcome.ticked, seat) + net_paid(outcome.unticked, seat)
   }
 
   errands_in(bill, outcome.rows(), seat)
