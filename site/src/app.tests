@@ -1,11 +1,45 @@
-// The page as a whole: its layout on any screen, random use of it, and the largest dinner.
+// The page as a whole: README.md's example, the layout, random use, and the largest dinner.
 import test_tabs { BoundingBox, BrowserTab, css, open_tab, wait }
 import ./bill { Bill }
 import ./examples
 import ./money { Cents }
-import ./pages { open_with, shares }
+import ./pages { enter, open_with, repayments, shares, slip }
 
 with test_tabs
+
+test "the example in README.md runs as it's shown" {
+  set_time_limit(2m)
+  tab = open_tab("/")
+  tab.click("New bill")
+  tab.click("Start from scratch")
+  tab.click("Paste a whole receipt")
+  tab.paste(css("textarea"), "Pizza 30.00\nWine 18.00\nCake 12.00\nTax 6.00\nTotal 66.00")
+  expect tab.is_visible("The lines come to $66.00, and match the receipt's total.")
+  tab.click("Add to the receipt")
+  enter(tab, "Tip percentage", "20")
+  expect pages.totals(tab)[3] == "$78.00"
+
+  tab.type("New diners", "Ana, Ben, Cy")
+  tab.click("Seat them")
+  for diner in ["Ana", "Ana", "Ben"] { tab.drag("Pick up Pizza", "Serve {diner}") }
+  for diner in ["Ben", "Cy"] { tab.drag("Pick up Wine", "Serve {diner}") }
+  tab.drag("Pick up Cake", "Serve Cy")
+  expect slip(tab, "Ana").starts_with("Pizza 2/3 $20.00 Tax $2.00 Tip $4.00 Your share $26.00")
+  expect slip(tab, "Ben")
+    .starts_with("Pizza 1/3 $10.00 Wine 1/2 $9.00 Tax $1.90 Tip $3.80 Your share $24.70")
+  expect slip(tab, "Cy")
+    .starts_with("Wine 1/2 $9.00 Cake $12.00 Tax $2.10 Tip $4.20 Your share $27.30")
+
+  enter(tab, "Ana paid", "50")
+  tab.click("Ben paid the rest")
+  expect tab.value("Ben paid") == "28.00"
+  expect repayments(tab) == ["Cy > Ana $24.00", "Cy > Ben $3.30"]
+
+  pages.press_each(tab, ["Edit Cy", "It's our treat", "Save"])
+  expect shares(tab) == ["$39.65", "$38.35", "$0.00"] and repayments(tab) == ["Ben > Ana $10.35"]
+  tab.click("Ben has paid Ana $10.35")
+  expect tab.is_visible("Everyone is square")
+}
 
 fn open_on_phone(width: Int = 390) -> BrowserTab { pages.open_on_touch_screen(width, 760) }
 
@@ -43,7 +77,7 @@ test "after any clicks and typing, the slips on the page add up to the total on 
 
 test "on a phone, the initial that tells two diners apart is on their place cards" {
   tab = open_on_phone()
-  pages.enter(tab, "New diners", "Christopher A, Christopher B")
+  enter(tab, "New diners", "Christopher A, Christopher B")
   expect not tab.overflows_horizontally(css(".seat .name", text: "Christopher B"))
 }
 
@@ -63,7 +97,7 @@ test "every place card has its whole name, at any table and on any screen" {
 
 test "on a phone, the platters of a large party don't cover its plates" {
   tab = open_on_phone()
-  pages.enter(tab, "New diners", "Ida, Jo, Kai, Lu")
+  enter(tab, "New diners", "Ida, Jo, Kai, Lu")
   tab.tap("Pick up Chianti")
   platter = tab.bounding_box("Serve Everyone")
   expect platter.y + platter.height <= tab.bounding_box("Serve Gus").y
@@ -133,10 +167,10 @@ fn largest_dinner(price: Cents) -> Bill {
 test "the largest dinner is drawn whole, and can be changed" {
   set_time_limit(3m)
   tab = open_with(largest_dinner(3000))
-  pages.enter(tab, "Tip percentage", "10")
+  enter(tab, "Tip percentage", "10")
   tab.click("Diner 29 paid the rest")
   expect shares(tab) == List.filled(30, Text("$220.00"))
-  expect pages.repayments(tab) == List.filled_by(29, n => "Diner {n} > Diner 29 $220.00")
+  expect repayments(tab) == List.filled_by(29, n => "Diner {n} > Diner 29 $220.00")
 }
 
 test "the largest dinner takes the most discounts, each on every dish" {
@@ -148,7 +182,7 @@ test "the largest dinner takes the most discounts, each on every dish" {
   }
 
   tab = open_with(bill)
-  pages.enter(tab, "Tax percentage", "10")
+  enter(tab, "Tax percentage", "10")
   expect pages.totals(tab) == ["$1,999,999,998.00", "$170,000,001.69", "$0.00", "$1,870,000,018.59"]
   expect tab.texts(css(".tally")) == ["$1,870,000,018.59 on slips = the $1,870,000,018.59 bill"]
   expect tab.count(css(".slip .is-discount")) == 900

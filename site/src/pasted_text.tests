@@ -166,7 +166,7 @@ test "receipts that each have a dish and match their totals make a bill of those
   }
 }
 
-test "a receipt that has a dish changes nothing that the bill's discounts on chosen dishes take" (
+test "with no discount on the whole bill, a receipt leaves alone what the bill's discounts take" (
   sketch: Sketch,
   receipt: Receipt,
 ) {
@@ -258,6 +258,7 @@ test "the limits that README.md gives are as it says" {
   expect read_entry("Caviar 1 200,00") == :dish("Caviar 1", 20_000)
   expect read_entry("Wings (6)") == :discount("Wings", 600)
   expect read_entry("Amex -20.00") == :discount("Amex", 2000)
+  expect read_entry("Tips 3.00") == :dish("Tips", 300) and read_entry("Steak 60.00 T") is none
   paid = read_receipt("Tea 5.00\nTotal 5.00\nVisa 5.00\nBalance due 0.00")
   expect paid.verdict() == :differs(0, 500)
 }
