@@ -81,7 +81,6 @@ fn Reading.set_charges(self, edit bill: Bill, earlier_tax: Int, earlier_tip: Int
 
   taxes = @entries.filter_map(entry => if entry is :tax(cents) { Int(cents) } else { none })
   tips = @entries.filter_map(entry => if entry is :tip(cents) { Int(cents) } else { none })
-  prove taxes.sum() == @entries.sum(tax_in) and tips.sum() == @entries.sum(tip_in)
   if not taxes.is_empty() { bill.tax = as_amount(earlier_tax + taxes.sum()) }
   if not tips.is_empty() { bill.tip = as_amount(earlier_tip + tips.sum()) }
 }

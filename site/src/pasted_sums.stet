@@ -60,6 +60,7 @@ pub proof fn a_receipt_adds_its_own_sum(reading: Reading, was: Bill, now: Bill) 
   }
 }
 
+// So the last of those claims holds from the first paste on, however the bill was started.
 pub proof fn a_new_bill_is_as_pasted(last: Bill) {
   claim is_as_pasted(last.start_afresh()) and is_as_pasted(last.dine_again())
 }
